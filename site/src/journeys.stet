@@ -1,0 +1,116 @@
+// The quickest way to send a letter from each town to one address.
+import ./country { Town, town_count }
+import ./route { Route }
+
+// How many ticks a journey is likely to take, counting the waits, and how many trains it uses.
+pub data Journey { ticks: Size, rides: Size }
+
+// This is what a connection means. One train can pick a letter up at `from` and drop it at `to`.
+pub spec fn can_ride(routes: [Route], from: Town, to: Town) -> Bool {
+  from != to and any route in routes { route.has_hook(from) and route.has_net(to) }
+}
+
+// A chain of exactly this many rides leads from the town to the address.
+pub spec fn can_reach(routes: [Route], from: Town, address: Town, rides: Int) -> Bool {
+  if rides <= 0 { return from == address }
+  any next: Town {
+    can_ride(routes, from, next) and can_reach(routes, next, address, rides - 1)
+  }
+}
+
+// `journeys` has an entry for each town, and it's none just where no chain of rides can be found.
+pub spec fn are_right(journeys: [Journey?], routes: [Route], address: Town) -> Bool {
+  are_possible(journeys, routes, address) and every from: Town { is_linked(journeys, routes, from) }
+}
+
+spec fn are_possible(journeys: [Journey?], routes: [Route], address: Town) -> Bool {
+  journeys.size == town_count and has_journey(journeys, address) and every from: Town {
+    if journeys[Int(from)] is some(journey) { can_reach(routes, from, address, journey.rides) }
+  }
+}
+
+// The town has a journey, unless no ride leads from it to another town that has one.
+spec fn is_linked(journeys: [Journey?], routes: [Route], from: Town) -> Bool {
+  has_journey(journeys, from) or every next: Town {
+    not (can_ride(routes, from, next) and has_journey(journeys, next))
+  }
+}
+
+pub spec fn has_journey(journeys: [Journey?], from: Town) -> Bool {
+  Int(from) < journeys.size and journeys[Int(from)] is not none
+}
+
+// If each town is linked to its neighbors, then no chain of rides has been missed, however long.
+pub proof fn none_missed(journeys: [Journey?], routes: [Route], address: Town, rides: Int) {
+  require are_right(journeys, routes, address)
+  claim every from: Town {
+    if can_reach(routes, from, address, rides) { has_journey(journeys, from) }
+  }
+
+  if rides > 0 { none_missed(journeys, routes, address, rides - 1) }
+}
+
+// The time of the best single ride. On average a letter first waits for half of a round trip.
+fn ride_time(routes: [Route], from: Town, to: Town) -> Int? {
+  claim (result is not none) == can_ride(routes, from, to)
+
+  if from == to { return none }
+  var best: Int? = none
+  for route in routes {
+    if not (route.has_hook(from) and route.has_net(to)) { continue }
+    (start, end) = (route.find(from), route.find(to))
+    ticks = route.time_between(0, route.stops.size - 1) + route.time_between(
+      start else panic("a hook has a stop"),
+      end else panic("a net has a stop"),
+    )
+    best = min(ticks, best else ticks)
+  }
+
+  best
+}
+
+// Works outward from the address, until no town's journey can be made any quicker.
+pub fn to(address: Town, routes: [Route]) -> List<Journey?> {
+  claim are_right(result, routes, address)
+
+  var journeys: List<Journey?> = List.filled(town_count, none)
+  journeys[Int(address)] = Journey { ticks: 0, rides: 0 }
+  loop {
+    invariant are_possible(journeys, routes, address)
+
+    spec before = journeys
+    var has_improved = false
+    for index, from in Town.all {
+      invariant are_possible(journeys, routes, address)
+      invariant has_improved or journeys == before
+      invariant has_improved or every done in Town.all[..index] { is_linked(before, routes, done) }
+
+      better = best_from(from, journeys, routes, address) else continue
+      if journeys[index] is some(known) and known.ticks <= better.ticks { continue }
+      journeys[index] = better
+      has_improved = true
+    }
+
+    if not has_improved { return journeys }
+  }
+}
+
+// The quickest journey that takes one ride, and goes on by a journey that's already known.
+fn best_from(from: Town, journeys: [Journey?], routes: [Route], address: Town) -> Journey? {
+  proved require are_possible(journeys, routes, address)
+  claim if result is some(journey) {
+    can_reach(routes, from, address, journey.rides)
+  } else {
+    is_linked(journeys, routes, from)
+  }
+
+  var best: Journey? = none
+  for next in Town.all {
+    onward = journeys[Int(next)] else continue
+    ticks = onward.ticks + (ride_time(routes, from, next) else continue)
+    if best is some(known) and known.ticks <= ticks { continue }
+    best = Journey { ticks, rides: onward.rides + 1 }
+  }
+
+  best
+}

@@ -1,0 +1,79 @@
+// All of the routes, with the connections that they make.
+import ./country { Town, town_count }
+import ./journeys { Journey, are_right, can_reach, has_journey }
+import ./route { Express, Route, express_count, most_stops }
+
+// The Post Office owns this many hooks, and as many nets.
+pub const apparatus_stock = 42
+
+pub fn hooks_used(routes: [Route]) -> Int {
+  routes.sum(route => route.stops.count(stop => stop.has_hook))
+}
+
+pub fn nets_used(routes: [Route]) -> Int {
+  routes.sum(route => route.stops.count(stop => stop.has_net))
+}
+
+// A route isn't too long, and names no town twice.
+fn is_drawable(route: Route) -> Bool {
+  route.stops.size <= most_stops
+    and route.stops.all(stop => route.stops.count(other => other.town == stop.town) == 1)
+}
+
+fn can_build(routes: [Route]) -> Bool {
+  routes.size == express_count
+    and routes.all(is_drawable)
+    and hooks_used(routes) <= apparatus_stock
+    and nets_used(routes) <= apparatus_stock
+}
+
+// `by_address` is worked out afresh for each new set of routes, so it can't go stale.
+pub type Network { pub readonly routes: List<Route>, by_address: List<List<Journey?>> }
+  claim can_build(@routes)
+  claim @by_address.size == town_count
+  claim every address: Town { are_right(@by_address[Int(address)], @routes, address) }
+
+// There's a route for each express, in order.
+pub fn Network.of(take routes: List<Route>) -> Network? {
+  claim (result is not none) == can_build(old routes)
+  claim if result is some(network) { network.routes == old routes }
+
+  if not can_build(routes) { return none }
+  Network { routes, by_address: Town.all.map(address => journeys.to(address, routes)) }
+}
+
+pub fn Network.route(self, express: Express) -> read Route { @routes[Int(express)] }
+
+// The town is the address itself, or has an onward connection that leads all the way there.
+pub spec fn Network.leads(self, from: Town, address: Town) -> Bool {
+  any rides: Int { can_reach(@routes, from, address, rides) }
+}
+
+pub fn Network.journey(self, from: Town, address: Town) -> Journey? {
+  claim (result is not none) == @leads(from, address)
+
+  known = @by_address[Int(address)]
+  prove every rides: Int {
+    if can_reach(@routes, from, address, rides) { has_journey(known, from) }
+  } by {
+    journeys.none_missed(known, @routes, address, rides)
+  }
+
+  known[Int(from)]
+}
+
+// Where a train should drop the mail for an address, and how long that mail will take in all.
+pub data Exit { town: Town, ticks: Int }
+
+// For each address, the best of the drops that a train has ahead of it, from this call on.
+pub fn Network.exits(self, express: Express, call: Int) -> List<Exit?> {
+  drops = @route(express).drops_from(call)
+  Town.all.map(address => {
+    choices = drops.filter_map(drop => {
+      onward = try @journey(drop.town, address)
+      Exit { town: drop.town, ticks: drop.ticks + onward.ticks }
+    })
+
+    choices.min_by(exit => exit.ticks)
+  })
+}
