@@ -1,0 +1,128 @@
+// Where every letter is. Other modules can only move a letter by the methods here, so the rules
+// that these keep hold whatever the trains and the clerks do.
+import ./country { Town }
+import ./network { Network }
+import ./place { Place, PlaceNumber, is_handover, place_count }
+
+// A letter is known by its number.
+pub type Letter = Size
+
+pub data Envelope { sender: Town, address: Town }
+
+// `heaps` lists the letters in each place. For each letter, `places` says which heap it's in, and
+// `depths` how far up that heap it lies.
+pub type Mail {
+  pub readonly envelopes: List<Envelope>,
+  pub readonly places: List<PlaceNumber>,
+  depths: List<Size>,
+  heaps: List<List<Letter>>,
+}
+  claim @heaps.size == place_count and @places.size == @envelopes.size == @depths.size
+  // Every letter is in the heap where it's said to be.
+  claim every letter, number in @places { @heaps[number].get(@depths[letter]) == letter }
+  // A heap holds nothing else, so no letter is in two heaps, or in one heap twice.
+  claim every number, heap in @heaps {
+    every depth, letter in heap { @places.get(letter) == number and @depths[letter] == depth }
+  }
+  // Nobody gets another town's mail.
+  claim every letter, number in @places {
+    if Place.numbered(number) is :doormat(town) { @envelopes[letter].address == town }
+  }
+
+pub fn Mail.new() -> Mail {
+  claim result.size() == 0
+
+  Mail { envelopes: [], places: [], depths: [], heaps: List.filled(place_count, []) }
+}
+
+pub fn Mail.size(self) -> Int { @envelopes.size }
+
+pub fn Mail.address_of(self, letter: Letter) -> Town { @envelopes[letter].address }
+
+pub fn Mail.place_of(self, letter: Letter) -> Place { Place.numbered(@places[letter]) }
+
+// The letters in a place, from the bottom of the heap up.
+pub fn Mail.at(self, place: Place) -> [Letter] {
+  claim every letter in result { letter < @size() and @place_of(letter) == place }
+
+  @heaps[place.number()]
+}
+
+// The first rule of the world, said without the bookkeeping.
+pub proof fn is_in_exactly_one_place(mail: Mail, letter: Letter, place: Place) {
+  require letter < mail.size()
+  claim mail.at(place).has(letter) == (place == mail.place_of(letter))
+  claim every i, a in mail.at(place) {
+    every j, b in mail.at(place) { i == j or a != b }
+  }
+}
+
+// Hands a new letter in at its sender's post office.
+pub fn Mail.post(edit self, envelope: Envelope) {
+  claim @envelopes == old @envelopes + [envelope]
+  claim @places == old @places + [Place.office(envelope.sender).number()]
+
+  office = Place.office(envelope.sender).number()
+  @depths.push(@heaps[office].size)
+  @heaps[office].push(@envelopes.size)
+  @places.push(office)
+  @envelopes.push(envelope)
+}
+
+// The letter is now in this place, and nothing else has changed.
+spec fn has_moved(before: Mail, after: Mail, letter: Letter, to: Place) -> Bool {
+  after.envelopes == before.envelopes
+    and after.places == before.places.with_item_at(letter, to.number())
+}
+
+pub fn Mail.hand_over(edit self, letter: Letter, to: Place) {
+  proved require letter < @size() and is_handover(@place_of(letter), to)
+  claim has_moved(old self, self, letter, to)
+
+  @move(letter, to)
+}
+
+pub fn Mail.hand_over_all(edit self, from: Place, to: Place) {
+  proved require is_handover(from, to) and from != to
+  claim @envelopes == old @envelopes and @at(from).is_empty()
+
+  while @at(from).last() is some(letter) { @hand_over(letter, to) }
+}
+
+// This is the only way off a train. Every caller has to prove that the town is the letter's
+// address, or has an onward connection to it.
+pub fn Mail.drop(edit self, letter: Letter, town: Town, network: Network) {
+  proved require letter < @size() and @place_of(letter) is :aboard(_, _)
+  proved require network.leads(town, @address_of(letter))
+  spec landing = if old @address_of(letter) == town { Place.doormat(town) } else { :office(town) }
+  claim has_moved(old self, self, letter, landing)
+
+  @move(letter, if @address_of(letter) == town { :doormat(town) } else { :office(town) })
+}
+
+// A letter that has been delivered becomes its own reply, so there are always as many letters.
+pub fn Mail.answer(edit self, letter: Letter, town: Town) {
+  proved require letter < @size() and @place_of(letter) == :doormat(town)
+  spec reply = Envelope { sender: town, address: old @envelopes[letter].sender }
+  claim @envelopes == (old @envelopes).with_item_at(letter, reply)
+  claim @places == (old @places).with_item_at(letter, Place.office(town).number())
+
+  @move(letter, :office(town))
+  @envelopes[letter] = Envelope { sender: town, address: @envelopes[letter].sender }
+}
+
+// The top letter of the old heap fills the gap, so a move takes the same time from any depth.
+fn Mail.move(edit self, letter: Letter, to: Place) {
+  proved require letter < @size()
+  proved require if to is :doormat(town) { @address_of(letter) == town }
+  claim has_moved(old self, self, letter, to)
+
+  (from, depth) = (@places[letter], @depths[letter])
+  _ = @heaps[from].swap_remove(depth)
+  if @heaps[from].get(depth) is some(filler) { @depths[filler] = depth }
+
+  number = to.number()
+  @depths[letter] = @heaps[number].size
+  @heaps[number].push(letter)
+  @places[letter] = number
+}

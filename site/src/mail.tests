@@ -1,0 +1,35 @@
+import ./network { network_of }
+import ./route { Route }
+
+// Three letters from Tarn, which have been snatched aboard the Highlander.
+fn snatched_mail() -> Mail {
+  var mail = Mail()
+  for address in [Town.ravenby, :crewdon, :ravenby] {
+    mail.post(Envelope { sender: :tarn, address })
+  }
+
+  mail.hand_over_all(:office(:tarn), :hook(:tarn, :highlander))
+  mail.hand_over_all(:hook(:tarn, :highlander), :aboard(:highlander, :bags))
+  mail
+}
+
+test "a letter can be taken from the bottom of a heap" {
+  var mail = snatched_mail()
+  mail.hand_over(0, :aboard(:highlander, :pile))
+  expect mail.at(:aboard(:highlander, :bags)) == [2, 1]
+  expect mail.at(:aboard(:highlander, :pile)) == [0]
+  expect mail.at(:office(:tarn)).is_empty()
+}
+
+test "a dropped letter is delivered at its address, and waits anywhere else" {
+  network = network_of([Route.through([:tarn, :ravenby, :crewdon])])
+  var mail = snatched_mail()
+  mail.drop(0, :ravenby, network)
+  mail.drop(1, :ravenby, network)
+  expect mail.place_of(0) == :doormat(:ravenby)
+  expect mail.place_of(1) == :office(:ravenby)
+
+  mail.answer(0, :ravenby)
+  expect mail.envelopes[0] == Envelope { sender: :ravenby, address: :tarn }
+  expect mail.at(:office(:ravenby)) == [1, 0]
+}

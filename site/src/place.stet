@@ -1,0 +1,77 @@
+// The places where a letter can be. Each is a town, a bag, a sorting pile or a pigeonhole.
+import ./country { Town, town_count }
+import ./route { Express, express_count }
+
+// A carriage has this many pigeonholes that can be given to a stop.
+pub const hole_count = 4
+pub type Hole = Int where 0 <= it < hole_count
+
+// It has two more for bundles of mixed mail, whose stops have no hole yet.
+pub type Bundle = soon | later
+
+// A place inside a carriage. `bags` are those that have been snatched and not yet opened.
+pub type Spot = bags | pile | hole(Hole) | bundle(Bundle)
+
+// `office` is a town's post office, and `doormat` is the end of a letter's journey. `hook` is the
+// bag that hangs by the track for one train.
+pub type Place = office(Town) | doormat(Town) | hook(Town, Express) | aboard(Express, Spot)
+
+// The moves that need no net. A letter can't leave a train by one, or get from town to town.
+pub table is_handover(from: Place, to: Place) -> Bool {
+  :office(town)       | :hook(same, _)   => town == same
+  :hook(town, _)      | :office(same)    => town == same
+  :hook(_, express)   | :aboard(same, _) => express == same
+  :aboard(express, _) | :aboard(same, _) => express == same
+  _                   | _                => false
+}
+
+// Places are numbered, so that they can index a list here and on the GPU.
+const spot_count = 2 + hole_count + Bundle.all.size
+const first_hook = 2 * town_count
+const first_aboard = first_hook + town_count * express_count
+pub const place_count = first_aboard + express_count * spot_count
+
+pub type PlaceNumber = Int where 0 <= it < place_count
+
+pub fn Place.number(self) -> PlaceNumber {
+  claim Place.numbered(result) == self
+
+  match self {
+    :office(town) => Int(town)
+    :doormat(town) => town_count + Int(town)
+    :hook(town, express) => first_hook + Int(town) * express_count + Int(express)
+    :aboard(express, spot) => first_aboard + Int(express) * spot_count + spot.number()
+  }
+}
+
+pub fn Place.numbered(number: PlaceNumber) -> Place {
+  if number < town_count { return :office(Town.all[number]) }
+  if number < first_hook { return :doormat(Town.all[number - town_count]) }
+  if number < first_aboard {
+    hook = number - first_hook
+    return :hook(Town.all[hook / express_count], Express.all[hook % express_count])
+  }
+
+  aboard = number - first_aboard
+  :aboard(Express.all[aboard / spot_count], Spot.numbered(aboard % spot_count))
+}
+
+table Spot.number(self) -> Int {
+  :bags           => 0
+  :pile           => 1
+  :bundle(:soon)  => 2
+  :bundle(:later) => 3
+  :hole(hole)     => 4 + hole
+}
+
+table Spot.numbered(number: Int) -> Spot {
+  0    => :bags
+  1    => :pile
+  2    => :bundle(:soon)
+  3    => :bundle(:later)
+  else => :hole(number - 4)
+}
+
+pub proof fn numbers_are_all_used(number: PlaceNumber) {
+  claim Place.numbered(number).number() == number
+}
