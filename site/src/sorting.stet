@@ -1,0 +1,71 @@
+// The clerks' work inside a carriage.
+import ./country { Town }
+import ./mail { Letter, Mail }
+import ./network { Exit, Network }
+import ./place { Spot, hole_count }
+import ./rack { Rack }
+import ./route { Express }
+
+// The first mixed bundle takes the mail for this many stops beyond those that have holes.
+const soon_stops = 2
+
+// What the clerks know of the line. `ahead` lists the stops that have nets, nearest first, and
+// `exits` says which of them is best for each address.
+pub data Waybill { ahead: List<Town>, exits: List<Exit?> }
+
+pub fn Waybill.from(call: Int, express: Express, network: Network) -> Waybill {
+  Waybill {
+    ahead: network.route(express).drops_from(call).map(drop => drop.town),
+    exits: network.exits(express, call),
+  }
+}
+
+// It's none if no stop has a connection to the address. Such mail stays aboard until one has.
+pub fn Waybill.exit_for(self, address: Town) -> Town? { @exits[Int(address)]?.town }
+
+// How many other drops come before the one for this address.
+fn Waybill.drops_before(self, address: Town) -> Int? { @ahead.find(try @exit_for(address)) }
+
+// The nearest stops have their own holes, and the rest of the mail is left mixed.
+pub fn spot_for(address: Town, waybill: Waybill, rack: Rack) -> Spot {
+  exit = waybill.exit_for(address) else return :bundle(:later)
+  if rack.hole_for(exit) is some(hole) { return :hole(hole) }
+  is_soon = waybill.drops_before(address) is some(drops) and drops < hole_count + soon_stops
+  :bundle(if is_soon { :soon } else { :later })
+}
+
+// Sorts the top letter of the pile, and returns it.
+pub fn sort_one(edit mail: Mail, express: Express, waybill: Waybill, rack: Rack) -> Letter? {
+  letter = try mail.at(:aboard(express, :pile)).last()
+  mail.hand_over(letter, :aboard(express, spot_for(mail.address_of(letter), waybill, rack)))
+  letter
+}
+
+// Tips whatever is most urgent onto the pile. Returns false if there's nothing to do.
+pub fn refill_pile(edit mail: Mail, express: Express, waybill: Waybill) -> Bool {
+  var chosen: Spot? = none, soonest = hole_count
+  for spot in [Spot.bags, :bundle(:soon), :bundle(:later)] {
+    due = drops_until_due(mail, express, spot, waybill)
+    if due < soonest { (chosen, soonest) = (spot, due) }
+  }
+
+  mail.hand_over_all(:aboard(express, chosen else return false), :aboard(express, :pile))
+  true
+}
+
+// A bundle isn't worth untying until something in it has a hole, but a bag is always worth opening.
+fn drops_until_due(mail: Mail, express: Express, spot: Spot, waybill: Waybill) -> Int {
+  letters = mail.at(:aboard(express, spot))
+  var due = if spot == :bags and not letters.is_empty() { hole_count - 1 } else { hole_count }
+  by_address = Town.all.map(address => waybill.drops_before(address) else hole_count)
+  for letter in letters { due = min(due, by_address[Int(mail.address_of(letter))]) }
+  due
+}
+
+// How many letters should leave the train at this town, but haven't reached its hole.
+pub fn count_unsorted(mail: Mail, express: Express, town: Town, waybill: Waybill) -> Int {
+  [Spot.bags, :pile, :bundle(:soon), :bundle(:later)].sum(spot => {
+    mail.at(:aboard(express, spot))
+      .count(letter => waybill.exit_for(mail.address_of(letter)) == town)
+  })
+}

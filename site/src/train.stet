@@ -1,0 +1,150 @@
+// An express on its route, which exchanges mail at each stop without slowing down.
+import ./country { Town }
+import ./mail { Letter, Mail }
+import ./network { Network }
+import ./place { Hole, Place, hole_count }
+import ./rack { Rack, has_next_stop }
+import ./route { Express, Route, Stop }
+import ./sorting { Waybill }
+
+pub const bag_capacity = 2000
+const letters_per_clerk = 2
+
+// It takes the clerks this many ticks to clear the net after a stop.
+const clearing_ticks = 30
+
+pub type Clerks = Int where 1 <= it <= 4
+
+// What happened at a stop. `missed` counts the letters that weren't sorted in time, and rode on.
+pub data Exchange { stop: Stop, snatched: Int = 0, dropped: Int = 0, missed: Int = 0 }
+
+// The train is `elapsed` ticks along the leg that ends at `call`. `just_sorted` has the letters
+// that were sorted in the last tick.
+pub type Train {
+  pub readonly express: Express,
+  pub readonly call: Int,
+  pub readonly elapsed: Int = 0,
+  pub readonly rack: Rack,
+  pub readonly waybill: Waybill,
+  pub readonly just_sorted: List<Letter> = [],
+  pub readonly last_exchange: Exchange? = none,
+  pub clerks: Clerks,
+  is_caught_up: Bool = false,
+}
+
+pub fn Train.new(
+  express: Express,
+  call: Int,
+  clerks: Clerks,
+  edit mail: Mail,
+  network: Network,
+) -> Train {
+  var train = Train {
+    express,
+    call,
+    clerks,
+    rack: Rack(),
+    waybill: Waybill.from(call, express, network),
+  }
+
+  train.relabel(edit mail)
+  train.hang_next_bag(edit mail, network)
+  train
+}
+
+pub fn Train.tick(edit self, edit mail: Mail, network: Network) {
+  @just_sorted.clear()
+  route = network.route(@express)
+  if not route.is_running() { return }
+
+  @sort(edit mail)
+  @elapsed += 1
+  if @elapsed >= route.leg_time(@call) { @pass(route.stop_at(@call), edit mail, network) }
+}
+
+fn Train.sort(edit self, edit mail: Mail) {
+  is_table_clear = mail.at(:aboard(@express, :pile)).is_empty()
+  if is_table_clear and not @is_caught_up and @elapsed >= clearing_ticks {
+    @is_caught_up = not sorting.refill_pile(edit mail, @express, @waybill)
+  }
+
+  for _ in 0..@clerks * letters_per_clerk {
+    @just_sorted.push(sorting.sort_one(edit mail, @express, @waybill, @rack) else return)
+  }
+}
+
+fn Train.pass(edit self, stop: Stop, edit mail: Mail, network: Network) {
+  // The stop's hole goes to the next stop that lacks one, and the other holes keep their labels.
+  claim every hole in 0..hole_count {
+    if stop.has_net and (old @rack).labels[hole] == stop.town {
+      has_next_stop(@rack, hole, @waybill.ahead)
+    } else {
+      @rack.labels[hole] == (old @rack).labels[hole]
+    }
+  }
+
+  var exchange = Exchange { stop }
+  freed = if stop.has_net { @rack.hole_for(stop.town) } else { none }
+  if freed is some(hole) {
+    exchange.missed = sorting.count_unsorted(mail, @express, stop.town, @waybill)
+    exchange.dropped = drop_bag(edit mail, @express, hole, stop.town, network)
+  }
+
+  if stop.has_hook {
+    exchange.snatched = mail.at(:hook(stop.town, @express)).size
+    mail.hand_over_all(:hook(stop.town, @express), :aboard(@express, :bags))
+  }
+
+  (@call, @elapsed, @last_exchange, @is_caught_up) = (@call + 1, 0, exchange, false)
+  @waybill = Waybill.from(@call, @express, network)
+  if freed is some(hole) { @rack.free(hole, @waybill.ahead) }
+  @hang_next_bag(edit mail, network)
+}
+
+// Empties a hole into the town's net, and returns how many letters went. The routes may have
+// changed since a letter was sorted, so any that would now be stranded goes back on the pile.
+fn drop_bag(edit mail: Mail, express: Express, hole: Hole, town: Town, network: Network) -> Int {
+  claim mail.at(:aboard(express, :hole(hole))).is_empty()
+
+  var dropped = 0
+  while mail.at(:aboard(express, :hole(hole))).last() is some(letter) {
+    if network.journey(town, mail.address_of(letter)) is none {
+      mail.hand_over(letter, :aboard(express, :pile))
+    } else {
+      mail.drop(letter, town, network)
+      dropped += 1
+    }
+  }
+
+  dropped
+}
+
+// The postmaster at the next stop bags the letters for which this train is as good as any.
+fn Train.hang_next_bag(self, edit mail: Mail, network: Network) {
+  route = network.route(@express)
+  if not route.is_running() or not route.stop_at(@call).has_hook { return }
+
+  town = route.stop_at(@call).town
+  exits = network.exits(@express, @call + 1)
+  is_wanted = Town.all.map(address => {
+    exit = exits[Int(address)] else return false
+    best = network.journey(town, address) else return false
+    exit.ticks <= best.ticks
+  })
+
+  for depth in reverse 0..mail.at(:office(town)).size {
+    if mail.at(:hook(town, @express)).size >= bag_capacity { return }
+    letter = mail.at(:office(town))[depth]
+    if is_wanted[Int(mail.address_of(letter))] { mail.hand_over(letter, :hook(town, @express)) }
+  }
+}
+
+// Frees each hole that isn't labeled for one of the nearest stops, and tips it onto the pile.
+fn Train.relabel(edit self, edit mail: Mail) {
+  nearest = @waybill.ahead[..min(hole_count, @waybill.ahead.size)]
+  for hole in 0..hole_count {
+    if @rack.labels[hole] is some(town) and nearest.has(town) { continue }
+    mail.hand_over_all(:aboard(@express, :hole(hole)), :aboard(@express, :pile))
+    @rack.free(hole, @waybill.ahead)
+  }
+}

@@ -1,0 +1,94 @@
+import ./mail { Envelope }
+import ./network { network_of }
+
+const long_line =
+  Route.through([:tarn, :ravenby, :crewdon, :ashwick, :lydport, :kingsmere, :ryemouth, :dovering])
+
+// The Highlander alone, as it comes up to its first stop.
+type Run { mail: Mail, network: Network, train: Train }
+
+fn Run.new(routes: [Route], posted: [(Town, Town, Int)], clerks: Clerks = 4) -> Run {
+  var mail = Mail()
+  for (sender, address, count) in posted {
+    for _ in 0..count { mail.post(Envelope { sender, address }) }
+  }
+
+  network = network_of(routes)
+  train = Train(:highlander, 0, clerks, edit mail, network)
+  Run { mail, network, train }
+}
+
+fn Run.tick(edit self, ticks: Int) {
+  for _ in 0..ticks { @train.tick(edit @mail, @network) }
+}
+
+fn Run.pass(edit self, town: Town) -> Exchange {
+  loop {
+    @tick(1)
+    if @train.elapsed == 0 and @train.last_exchange is some(last) and last.stop.town == town {
+      return last
+    }
+  }
+}
+
+fn Run.count(self, place: Place) -> Int { @mail.at(place).size }
+
+test "a bag is hung, snatched, sorted and dropped" {
+  var run = Run([long_line], [(:tarn, :ravenby, 30), (:tarn, :crewdon, 20)])
+  expect run.count(:hook(:tarn, :highlander)) == 50
+  expect run.pass(:tarn).snatched == 50
+  expect run.count(:aboard(:highlander, :bags)) == 50
+
+  expect run.pass(:ravenby).dropped == 30
+  expect run.count(:doormat(:ravenby)) == 30
+  expect run.count(:aboard(:highlander, :hole(run.train.rack.hole_for(:crewdon) else 0))) == 20
+}
+
+test "distant mail waits in mixed bundles, and is sorted again once it has a hole" {
+  var run = Run([long_line], [(:tarn, :kingsmere, 7), (:tarn, :ryemouth, 5), (:tarn, :dovering, 3)])
+  _ = run.pass(:tarn)
+  run.tick(100)
+  expect run.count(:aboard(:highlander, :bundle(:soon))) == 12
+  expect run.count(:aboard(:highlander, :bundle(:later))) == 3
+
+  _ = run.pass(:ravenby)
+  run.tick(100)
+  expect run.train.rack.labels[1] == :kingsmere
+  expect run.count(:aboard(:highlander, :hole(1))) == 7
+  expect run.count(:aboard(:highlander, :bundle(:soon))) == 5
+
+  _ = run.pass(:dovering)
+  expect [Town.kingsmere, :ryemouth, :dovering].map(town => run.count(:doormat(town))) == [7, 5, 3]
+}
+
+test "letters that miss their drop ride on to another connection" {
+  branch = Route.through([:ravenby, :millbeck, :crewdon])
+  var run = Run([long_line, branch], [(:tarn, :millbeck, 800)], clerks: 1)
+  _ = run.pass(:tarn)
+  first = run.pass(:ravenby)
+  expect first.dropped == (308 - clearing_ticks) * letters_per_clerk
+  expect first.missed == 800 - first.dropped
+  expect run.pass(:crewdon).dropped == first.missed
+  expect run.count(:office(:crewdon)) == first.missed
+}
+
+test "a bag holds only so much, and leaves out mail that has no connection" {
+  run = Run([long_line], [(:tarn, :crewdon, bag_capacity + 5), (:tarn, :skerrow, 9)])
+  expect run.count(:hook(:tarn, :highlander)) == bag_capacity
+  expect run.count(:office(:tarn)) == 14
+}
+
+test "mail waits for a train that's going its way" {
+  var run = Run([long_line], [(:ravenby, :tarn, 10)])
+  expect run.pass(:ravenby).snatched == 0
+  expect run.pass(:ravenby).snatched == 10
+}
+
+test "nothing is snatched without a hook, or dropped without a net" {
+  var bare = long_line
+  bare.stops[1] = Stop { town: :ravenby, has_hook: false, has_net: false }
+  var run = Run([bare], [(:tarn, :ravenby, 10), (:ravenby, :crewdon, 10)])
+  expect run.pass(:ravenby) == Exchange { stop: bare.stops[1] }
+  expect run.train.rack.hole_for(:ravenby) is none
+  expect run.count(:office(:tarn)) == 10 and run.count(:office(:ravenby)) == 10
+}
