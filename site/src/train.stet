@@ -7,7 +7,7 @@ import ./rack { Rack, has_next_stop }
 import ./route { Express, Route, Stop }
 import ./sorting { Waybill }
 
-pub const bag_capacity = 2000
+pub const bag_capacity = 1600
 const letters_per_clerk = 2
 
 // It takes the clerks this many ticks to clear the net after a stop.

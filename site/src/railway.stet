@@ -1,0 +1,117 @@
+// The whole railway, from dusk to morning and round again.
+import random
+import ./country { Town }
+import ./mail { Envelope, Mail }
+import ./network { Network }
+import ./route { Express, Route }
+import ./train { Clerks, Train }
+
+pub const letter_count = 100_000
+
+// The night runs from ten until six, and takes four minutes. The day is hurried through.
+pub const night_ticks = 14_400
+pub const day_ticks = 900
+
+// `time` counts the ticks since dusk. `mornings` has the number of letters that arrived on each
+// night that has ended, and `at_dawn` has the latest of those by town, until the next dusk.
+pub type Railway {
+  pub readonly mail: Mail,
+  pub readonly network: Network,
+  pub readonly trains: List<Train>,
+  pub readonly time: Int = 0,
+  pub readonly mornings: List<Int> = [],
+  expected: List<Int>,
+  at_dawn: List<Int>? = none,
+}
+
+// The world opens with four routes. They leave some towns dark, and two trains in the shed.
+pub const first_routes: List<Route> = [
+  Route.through([:glenorrin, :inverloy, :ravenby, :millbeck, :elmstead, :kingsmere, :ryemouth]),
+  Route.through([:penhallow, :trewin, :saltley, :ashwick, :lydport, :kingsmere]),
+  Route.through([:whitsea, :holme, :yarrow, :fenwick, :dunwold, :kingsmere, :oakhurst, :crewdon]),
+  Route.through([:kilbrack, :carrick, :crewdon, :millbeck, :thornby, :fenwick]),
+  Route {},
+  Route {},
+]
+
+const first_calls = [5, 4, 3, 1, 0, 0]
+const first_clerks: [Clerks; _] = [3, 2, 2, 2, 1, 1]
+
+pub fn Railway.new(seed: Int, letters: Size = letter_count) -> Railway {
+  claim result.mail.size() == letters
+
+  network = Network.of(first_routes) else panic("the first routes can be built")
+  var mail = write_letters(seed, letters)
+  var trains = List<Train>()
+  for express in Express.all {
+    trains.push(
+      Train(express, first_calls[Int(express)], first_clerks[Int(express)], edit mail, network)
+    )
+  }
+
+  Railway { expected: count_by_address(mail), mail, network, trains }
+}
+
+// Large towns send and receive the most, and people write more often to their neighbors.
+fn write_letters(seed: Int, count: Size) -> Mail {
+  claim result.size() == count
+
+  pairs = Town.all.flat_map(sender => Town.all.map(address => Envelope { sender, address }))
+  var running_totals = List<Int>(), total = 0
+  for Envelope { sender, address } in pairs {
+    if sender != address {
+      total += sender.size * address.size * 100_000 / (country.running_time(sender, address) + 400)
+    }
+
+    running_totals.push(total)
+  }
+
+  var mail = Mail(), rng = random.new(seed)
+  for _ in 0..count {
+    drawn = rng.below(total)
+    mail.post(pairs[running_totals.partition_point(sum => sum <= drawn)])
+  }
+
+  mail
+}
+
+fn count_by_address(mail: Mail) -> List<Int> {
+  var counts = List.filled(country.town_count, 0)
+  for envelope in mail.envelopes { counts[Int(envelope.address)] += 1 }
+  counts
+}
+
+pub fn Railway.tick(edit self) {
+  claim @mail.size() == old @mail.size()
+
+  for edit train in @trains { train.tick(edit @mail, @network) }
+
+  @time += 1
+  if @time == night_ticks {
+    @at_dawn = Town.all.map(town => @arrived(town))
+    @mornings.push(Town.all.sum(town => @arrived(town)))
+  } else if @time == night_ticks + day_ticks {
+    @begin_night()
+  }
+}
+
+// Everyone who got a letter answers it. The letters that are still on their way carry on.
+fn Railway.begin_night(edit self) {
+  for town in Town.all {
+    while @mail.at(:doormat(town)).last() is some(letter) { @mail.answer(letter, town) }
+  }
+
+  (@time, @at_dawn, @expected) = (0, none, count_by_address(@mail))
+}
+
+pub fn Railway.is_night(self) -> Bool { @time < night_ticks }
+
+pub fn Railway.train(self, express: Express) -> read Train { @trains[Int(express)] }
+
+// How many of tonight's letters are addressed to the town.
+pub fn Railway.expected_at(self, town: Town) -> Int { @expected[Int(town)] }
+
+// How many of those have come. One that comes after six o'clock is too late to count.
+pub fn Railway.arrived(self, town: Town) -> Int {
+  if @at_dawn is some(counts) { counts[Int(town)] } else { @mail.at(:doormat(town)).size }
+}
