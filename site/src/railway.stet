@@ -1,5 +1,6 @@
 // The whole railway, from dusk to morning and round again.
 import random
+import ./changes { Change, Refusal }
 import ./country { Town }
 import ./mail { Envelope, Mail }
 import ./network { Network }
@@ -7,6 +8,9 @@ import ./route { Express, Route }
 import ./train { Clerks, Train }
 
 pub const letter_count = 100_000
+
+// The Post Office has this many clerks to share among the trains.
+const clerk_roster = 14
 
 // The night runs from ten until six, and takes four minutes. The day is hurried through.
 pub const night_ticks = 14_400
@@ -102,6 +106,23 @@ fn Railway.begin_night(edit self) {
   }
 
   (@time, @at_dawn, @expected) = (0, none, count_by_address(@mail))
+}
+
+// A new route can make or break a connection anywhere, so every train has to think again.
+pub fn Railway.change(edit self, express: Express, change: Change) {
+  claim @mail.envelopes == old @mail.envelopes
+
+  before = replace(edit @network, changes.apply(change, express, @network))
+  for edit train in @trains {
+    train.replan(before.route(train.express), edit @mail, @network)
+  }
+}
+
+pub fn Railway.spare_clerks(self) -> Int { clerk_roster - @trains.sum(train => train.clerks) }
+
+pub fn Railway.staff(edit self, express: Express, clerks: Clerks) {
+  if clerks - @train(express).clerks > @spare_clerks() { fail Refusal.out_of_clerks }
+  @trains[Int(express)].clerks = clerks
 }
 
 pub fn Railway.is_night(self) -> Bool { @time < night_ticks }

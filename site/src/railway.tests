@@ -1,4 +1,4 @@
-import ./place { Place, place_count }
+import ./place { Place, hole_count, place_count }
 
 pub fn run_for(edit railway: Railway, ticks: Int) {
   for _ in 0..ticks { railway.tick() }
@@ -48,4 +48,106 @@ test "with little to carry, every letter that has a connection arrives" {
     expect railway.mail.place_of(letter)
       == if has_connection { Place.doormat(address) } else { :office(sender) }
   }
+}
+
+fn count_aboard(railway: Railway, express: Express) -> Int {
+  railway.mail.places.count(number => Place.numbered(number) is :aboard(on, _) and on == express)
+}
+
+test "a train that loses its route keeps its mail, and delivers it when it has another" {
+  var railway = Railway(1, letters: 5000)
+  run_for(edit railway, 1500)
+  aboard = count_aboard(railway, :highlander)
+  railway.change(:highlander, :clear)
+  run_for(edit railway, 1500)
+  expect count_aboard(railway, :highlander) == aboard > 100
+
+  for stop in first_routes[0].stops { railway.change(:highlander, :add(stop.town)) }
+  for stop in first_routes[0].stops { railway.change(:highlander, :switch_hook(stop.town)) }
+  run_for(edit railway, 6000)
+  expect count_aboard(railway, :highlander) < aboard / 2
+}
+
+test "drawing a route onward doesn't move its train" {
+  var railway = Railway(1, letters: 10)
+  run_for(edit railway, 100)
+  railway.change(:highlander, :lay(:glenorrin, :skerrow))
+  train = railway.train(:highlander)
+  expect train.elapsed == 100
+  expect railway.network.route(:highlander).stop_at(train.call).town == :kingsmere
+}
+
+test "there are only so many clerks" {
+  var railway = Railway(1, letters: 10)
+  railway.staff(:night_owl, 4)
+  expect railway.staff(:moonraker, 2) fails Refusal.out_of_clerks
+  railway.staff(:highlander, 2)
+  railway.staff(:moonraker, 2)
+  expect railway.spare_clerks() == 0
+}
+
+// Finds the towns that mail can reach by spreading out from one, without the network's own table.
+fn reachable_from(start: Town, routes: [Route]) -> Set<Town> {
+  var reached = Set.of([start])
+  for _ in 0..routes.size {
+    for route in routes {
+      if route.stops.any(stop => stop.has_hook and reached.has(stop.town)) {
+        for stop in route.stops {
+          if stop.has_net { reached.add(stop.town) }
+        }
+      }
+    }
+  }
+
+  reached
+}
+
+// Runs one tick, and checks that each letter that came off a train can get home from there.
+fn tick_and_check_drops(edit railway: Railway) {
+  before = copy railway.mail.places
+  railway.tick()
+  for letter, number in before {
+    if number == railway.mail.places[letter] or Place.numbered(number) is not :aboard(_, _) {
+      continue
+    }
+
+    if railway.mail.place_of(letter) is :office(town) | :doormat(town) | :hook(town, _) {
+      expect reachable_from(town, railway.network.routes).has(railway.mail.address_of(letter))
+    }
+  }
+}
+
+fn check_holes(railway: Railway) {
+  for train in railway.trains {
+    drops = railway.network.route(train.express).drops_from(train.call)
+    nearest = drops[..min(hole_count, drops.size)].map(drop => drop.town)
+    expect Set.of(train.rack.labels.filter_map(label => label)) == Set.of(nearest)
+    for hole, label in train.rack.labels {
+      expect label is not none or railway.mail.at(:aboard(train.express, :hole(hole))).is_empty()
+    }
+  }
+}
+
+test "whatever is redrawn, the nearest stops have the holes and no letter is stranded" (
+  steps: List<(Express, Change, u8)>,
+) {
+  set_time_limit(120s)
+  var railway = Railway(3, letters: 400)
+  run_for(edit railway, 700)
+  for (express, change, pause) in steps {
+    _ = railway.change(express, change) catch _ {}
+    check_holes(railway)
+    for _ in 0..Int(pause) * 2 { tick_and_check_drops(edit railway) }
+    check_holes(railway)
+  }
+
+  expect count_everywhere(railway.mail) == 400
+}
+
+test "letters that were sorted for a connection stay aboard if it's taken away" {
+  var railway = Railway(1, letters: 5000)
+  run_for(edit railway, 1500)
+  for express in [Express.westerner, :fenman, :midlander] { railway.change(express, :clear) }
+  for _ in 0..4000 { tick_and_check_drops(edit railway) }
+  expect railway.mail.at(:aboard(:highlander, :bundle(:later))).size > 50
 }

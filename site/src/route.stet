@@ -29,6 +29,10 @@ pub fn Route.is_running(self) -> Bool { @stops.size >= 2 }
 
 pub fn Route.find(self, town: Town) -> Int? { @stops.find_where(stop => stop.town == town) }
 
+pub fn Route.ends_at(self, town: Town) -> Bool {
+  @stops.first()?.town == town or @stops.last()?.town == town
+}
+
 pub fn Route.has_hook(self, town: Town) -> Bool {
   @stops.any(stop => stop.town == town and stop.has_hook)
 }
@@ -51,6 +55,15 @@ pub fn Route.stop_at(self, call: Int) -> Stop {
 // How long the train takes to reach this call from the one before it.
 pub fn Route.leg_time(self, call: Int) -> Int {
   running_time(@stop_at(call - 1).town, @stop_at(call).town)
+}
+
+// The call that's reached by running from one town straight to another, if the route does that.
+pub fn Route.call_between(self, from: Town, to: Town) -> Int? {
+  for call in 0..@call_count() {
+    if @stop_at(call - 1).town == from and @stop_at(call).town == to { return call }
+  }
+
+  none
 }
 
 // How long it takes between the stops at two positions in the list.

@@ -139,6 +139,23 @@ fn Train.hang_next_bag(self, edit mail: Mail, network: Network) {
   }
 }
 
+// Takes in a change to the network. The train keeps its place if its leg is still on the route, and
+// otherwise starts again. Its mail stays aboard either way, even if it's sent to the shed.
+pub fn Train.replan(edit self, before: Route, edit mail: Mail, network: Network) {
+  var same_leg: Int? = none
+  if before.is_running() {
+    (from, to) = (before.stop_at(@call - 1).town, before.stop_at(@call).town)
+    mail.hand_over_all(:hook(to, @express), :office(to))
+    same_leg = network.route(@express).call_between(from, to)
+  }
+
+  if same_leg is none { (@elapsed, @last_exchange) = (0, none) }
+  (@call, @is_caught_up) = (same_leg else 1, false)
+  @waybill = Waybill.from(@call, @express, network)
+  @relabel(edit mail)
+  @hang_next_bag(edit mail, network)
+}
+
 // Frees each hole that isn't labeled for one of the nearest stops, and tips it onto the pile.
 fn Train.relabel(edit self, edit mail: Mail) {
   nearest = @waybill.ahead[..min(hole_count, @waybill.ahead.size)]
