@@ -1,0 +1,61 @@
+// What the page knows, and the loop that runs the world and draws it.
+import browser
+import gpu
+import graphics
+import shading { Vec2, vec2 }
+import extra/gestures { Motion }
+import ../map/lens { Lens }
+import ../map/map { MapPainter }
+import ../world { World }
+
+// It's none until the browser has answered.
+pub var has_gpu: Bool? = none
+pub var lens = Lens {}
+var map_canvas: HTMLCanvasElement? = none
+
+pub fn show_map_on(canvas: HTMLCanvasElement) { @map_canvas = canvas }
+
+pub fn move_lens(motion: Motion) { @lens.follow(motion) }
+
+// A browser may take its GPU away, as after a long sleep, and then have none for a while.
+task find_gpu {
+  loop {
+    @has_gpu = await gpu.start()
+    if @has_gpu == true {
+      await gpu.lost()
+      @has_gpu = none
+    }
+
+    await sleep(2s)
+  }
+}
+
+// The world belongs to this task, and outlives any one GPU.
+task play {
+  var world = World(1)
+  var painter: MapPainter? = none
+  var last_frame = await Window.next_frame()
+  loop {
+    now = await Window.next_frame()
+
+    // A hidden tab gets no frames, so the gap is limited.
+    seconds = min(now - last_frame, 250.0) / 1000.0
+    last_frame = now
+    if @has_gpu != true {
+      painter = none
+      continue
+    }
+
+    world.advance(seconds)
+    canvas = @map_canvas else continue
+    if painter is none { painter = MapPainter() }
+    @lens.screen = fit(canvas)
+    if edit painter is some(map) { map.draw(canvas, world, @lens) }
+  }
+}
+
+// Gives a canvas the right number of pixels, and returns its size on the page.
+fn fit(canvas: HTMLCanvasElement) -> Vec2 {
+  graphics.resize_to_display(canvas, most_pixels: 3_000_000)
+  vec2(F32(max(canvas.client_width, 1)), F32(max(canvas.client_height, 1)))
+}

@@ -1,0 +1,39 @@
+// Helpers for the tests that open the page and look at it.
+import shading { Vec2, vec2 }
+import test_tabs { BrowserTab, TestColor, css, open_blank_tab, wait }
+import ./map/lens { Lens }
+
+pub const map = "#map"
+
+pub fn open_world() -> BrowserTab {
+  tab = open_blank_tab()
+  tab.add_gpu()
+  tab.resize(1000, 700)
+  tab.set_frame_rate(4)
+  tab.visit("/")
+  wait(1s)
+  tab
+}
+
+// Lets time pass without drawing, which is slow in a test.
+pub fn skip(tab: BrowserTab, time: Duration) {
+  tab.set_gpu_drawing(false)
+  wait(time - 500ms)
+  tab.set_gpu_drawing(true)
+  wait(500ms)
+}
+
+pub fn color_at(tab: BrowserTab, canvas: Str, pixel: Vec2) -> TestColor {
+  tab.color_at(css(canvas), F64(pixel.x), F64(pixel.y))
+}
+
+pub fn size_of(tab: BrowserTab, canvas: Str) -> Vec2 {
+  box = tab.bounding_box(css(canvas))
+  vec2(F32(box.width), F32(box.height))
+}
+
+// Where a place in the country is on the map, before any zooming.
+pub fn on_map(tab: BrowserTab, place: Vec2) -> Vec2 { Lens { screen: size_of(tab, map) }.to_pixels(place) }
+
+pub fn map_color(tab: BrowserTab, place: Vec2) -> TestColor { color_at(tab, map, on_map(tab, place)) }
+
