@@ -2,8 +2,10 @@
 import shading { vec2 }
 import test_tabs { BrowserTab, css, open_tab, wait }
 import ./map/towns
+import ./map/track { Leg }
 import ./rules/country { Town }
-import ./viewing { map_color, open_world, skip }
+import ./rules/railway { first_routes }
+import ./viewing { map_color, open_world, skip, world_after }
 
 with test_tabs
 
@@ -38,4 +40,23 @@ test "windows light where the post arrives, and nowhere else" {
   skip(tab, 150s)
   expect lit_houses(tab, :yarrow) >= 4
   expect lit_houses(tab, :dovering) == 0
+}
+
+test "each route is drawn in its own color, with a lit train on it" {
+  set_time_limit(3m)
+  tab = open_world()
+  red = map_color(tab, Leg.ending_at(2, first_routes[0], :highlander).at(0.5))
+  green = map_color(tab, Leg.ending_at(2, first_routes[1], :westerner).at(0.5))
+  expect red.r > red.g + 40 and green.g > green.r + 25
+
+  railway = world_after(0s).railway
+  for train in railway.trains[..4] {
+    coach = map_color(tab, track.behind(train, railway.network.route(train.express), 62))
+    expect coach.r + coach.g + coach.b > 480
+  }
+
+  // The Highlander's hook and net stand at Inverloy.
+  halt = track.halt(:highlander, :inverloy)
+  expect map_color(tab, halt + vec2(-1.4, -3.4)).r > 130
+    and map_color(tab, halt + vec2(1.5, -3.2)).r > 130
 }

@@ -2,6 +2,7 @@
 import shading { Vec2, vec2 }
 import test_tabs { BrowserTab, TestColor, css, open_blank_tab, wait }
 import ./map/lens { Lens }
+import ./world { World }
 
 pub const map = "#map"
 
@@ -13,6 +14,13 @@ pub fn open_world() -> BrowserTab {
   tab.visit("/")
   wait(1s)
   tab
+}
+
+// The page's world, this long after `open_world`.
+pub fn world_after(time: Duration) -> World {
+  var world = World(1)
+  world.advance(1.0 + F64(time.ms()) / 1000.0)
+  world
 }
 
 // Lets time pass without drawing, which is slow in a test.
@@ -33,7 +41,10 @@ pub fn size_of(tab: BrowserTab, canvas: Str) -> Vec2 {
 }
 
 // Where a place in the country is on the map, before any zooming.
-pub fn on_map(tab: BrowserTab, place: Vec2) -> Vec2 { Lens { screen: size_of(tab, map) }.to_pixels(place) }
+pub fn on_map(tab: BrowserTab, place: Vec2) -> Vec2 {
+  Lens { screen: size_of(tab, map) }.to_pixels(place)
+}
 
-pub fn map_color(tab: BrowserTab, place: Vec2) -> TestColor { color_at(tab, map, on_map(tab, place)) }
-
+pub fn map_color(tab: BrowserTab, place: Vec2) -> TestColor {
+  color_at(tab, map, on_map(tab, place))
+}

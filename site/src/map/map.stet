@@ -3,9 +3,12 @@ import browser
 import gpu
 import graphics { Texture }
 import ../art/film
+import ../art/sketch { Sketch }
+import ../rules/route { Express }
 import ../world { World }
 import ./land
 import ./lens { Lens }
+import ./lines
 import ./towns { House }
 
 // What the map keeps on the GPU. It's made again if the browser takes the GPU away.
@@ -20,5 +23,27 @@ pub fn MapPainter.draw(edit self, canvas: HTMLCanvasElement, world: World, lens:
   film.expose(canvas, lens.camera(), (edit pass, pixel_size) => {
     pass.fill(pixel => land.color_at(pixel.position_2d(), @land, sky, pixel_size))
     towns.draw(edit pass, @houses, world.lit, sky, pixel_size)
+    sketch_railway(world).draw(edit pass, pixel_size)
   })
+}
+
+fn sketch_railway(world: World) -> Sketch {
+  var sketch = Sketch()
+  network = world.railway.network
+  for express in Express.all {
+    lines.add_route(edit sketch, network.route(express), express, express == :highlander)
+  }
+
+  lines.add_apparatus(edit sketch, network.route(:highlander), :highlander)
+  for train in world.railway.trains {
+    lines.add_train(
+      edit sketch,
+      train,
+      network.route(train.express),
+      F32(world.fraction),
+      world.sky(),
+    )
+  }
+
+  sketch
 }

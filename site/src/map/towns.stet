@@ -1,16 +1,12 @@
 // The towns' houses. A town's windows light up in step with its share of the night's mail.
 import gpu
 import graphics { RenderPass }
-import shading {
-  Quad, Rgba, Vec2, abs, direction, fract, random, rgb, smoothstep, sqrt,
-  vec2,
-}
+import shading { Quad, Rgba, Vec2, abs, direction, fract, random, rgb, smoothstep, sqrt, vec2 }
+import ../art/colors { lamplight }
 import ../art/sky { Sky }
 import ../rules/country { Town }
 import ../rules/railway { Railway }
 import ./lens { position_of }
-
-const lamplight = rgb(1, 0.56, 0.16)
 
 // Turning by this much for each house spreads them evenly round the middle of a town.
 const golden_angle: F32 = 2.39996

@@ -1,0 +1,23 @@
+// The colors that tell one train or one town from another, in the pictures and on the page.
+import math { tau }
+import shading { Rgb, cos, rgb, srgb }
+import ../rules/country { Town, town_count }
+import ../rules/route { Express }
+
+pub const lamplight = rgb(1, 0.56, 0.16)
+
+pub table livery(express: Express) -> Rgb {
+  :highlander => srgb(0xf0605a)
+  :westerner  => srgb(0x52cf94)
+  :fenman     => srgb(0x56b4f5)
+  :midlander  => srgb(0xc58af5)
+  :night_owl  => srgb(0xe9e26a)
+  :moonraker  => srgb(0xf78fc1)
+}
+
+// The color of the envelopes that are addressed to a town. Stepping round the color wheel by
+// eleven towns at a time keeps neighbors well apart.
+pub fn envelope_color(address: Town) -> Rgb {
+  hue = F32(Int(address) * 11 % town_count) / F32(town_count) * tau
+  (rgb(cos(hue), cos(hue - tau / 3), cos(hue + tau / 3)) * 0.3 + 0.68).map(level => level * level)
+}
