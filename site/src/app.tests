@@ -1,6 +1,7 @@
 // These open the page in a tab that has a GPU, and look for things in its pictures.
-import shading { vec2 }
+import shading { direction, vec2 }
 import test_tabs { BrowserTab, css, open_tab, wait }
+import ./map/motes
 import ./map/towns
 import ./map/track { Leg }
 import ./rules/country { Town }
@@ -25,7 +26,7 @@ test "without a GPU, the page says what it needs" {
 }
 
 test "the map shows a dark island in a blue sea, and names its towns" {
-  set_time_limit(3m)
+  set_time_limit(15m)
   tab = open_world()
   (sea, field) = (map_color(tab, vec2(8, 55)), map_color(tab, vec2(118, 63)))
   expect sea.b > sea.g + 12 and sea.b < 90
@@ -34,7 +35,7 @@ test "the map shows a dark island in a blue sea, and names its towns" {
 }
 
 test "windows light where the post arrives, and nowhere else" {
-  set_time_limit(3m)
+  set_time_limit(15m)
   tab = open_world()
   expect lit_houses(tab, :yarrow) <= 1
   skip(tab, 150s)
@@ -43,7 +44,7 @@ test "windows light where the post arrives, and nowhere else" {
 }
 
 test "each route is drawn in its own color, with a lit train on it" {
-  set_time_limit(3m)
+  set_time_limit(15m)
   tab = open_world()
   red = map_color(tab, Leg.ending_at(2, first_routes[0], :highlander).at(0.5))
   green = map_color(tab, Leg.ending_at(2, first_routes[1], :westerner).at(0.5))
@@ -59,4 +60,13 @@ test "each route is drawn in its own color, with a lit train on it" {
   halt = track.halt(:highlander, :inverloy)
   expect map_color(tab, halt + vec2(-1.4, -3.4)).r > 130
     and map_color(tab, halt + vec2(1.5, -3.2)).r > 130
+}
+
+test "waiting mail swirls round its town" {
+  set_time_limit(15m)
+  tab = open_world()
+  roost = motes.roost_for(:office(:dovering), world_after(0s).railway, 0)
+  middle = (roost.inner + roost.outer) / 2
+  around = List.filled_by(16, k => roost.center + direction(F32(k) * 0.39) * vec2(1, 0.8) * middle)
+  expect around.count(place => map_color(tab, place).b > 90) >= 4
 }

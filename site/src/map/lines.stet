@@ -37,11 +37,19 @@ pub fn add_apparatus(edit sketch: Sketch, route: Route, express: Express) {
 }
 
 const hook_strokes = [vec2(-0.7, -0.6), vec2(-0.7, -3.4), vec2(-2, -3.4), vec2(-2, -2.6)]
-const net_strokes = [vec2(1.5, -0.6), vec2(1.5, -1.8), vec2(0.5, -3.2), vec2(2.5, -3.2), vec2(1.5, -1.8)]
+
+const net_strokes = [
+  vec2(1.5, -0.6), vec2(1.5, -1.8), vec2(0.5, -3.2), vec2(2.5, -3.2), vec2(1.5, -1.8),
+]
 
 fn add_strokes(edit sketch: Sketch, origin: Vec2, points: [Vec2], color: Rgb) {
-  for k in 1..points.size { sketch.line(origin + points[k - 1], origin + points[k], 0.7, black, alpha: 0.5) }
-  for k in 1..points.size { sketch.line(origin + points[k - 1], origin + points[k], 0.26, color) }
+  for k in 1..points.size {
+    sketch.line(origin + points[k - 1], origin + points[k], 0.7, black, alpha: 0.5)
+  }
+
+  for k in 1..points.size {
+    sketch.line(origin + points[k - 1], origin + points[k], 0.26, color)
+  }
 }
 
 fn points_along(route: Route, express: Express) -> List<Vec2> {

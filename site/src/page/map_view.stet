@@ -31,7 +31,7 @@ pub view MapView() {
 }
 
 view TownName(town: Town) {
-  live at = state.lens.to_pixels(position_of(town) + vec2(0, towns.radius_of(town) * 0.8 + 0.6))
+  live at = state.lens.to_pixels(position_of(town) + vec2(0, towns.radius_of(town) * 0.88 + 1.2))
 
   <span class="town-name" class.city={town.size >= 7} style.left="{@at.x}px" style.top="{@at.y}px">
     {town.title}
