@@ -5,7 +5,7 @@ import ./map/motes
 import ./map/towns
 import ./map/track { Leg }
 import ./rules/country { Town }
-import ./rules/railway { first_routes }
+import ./rules/plan { first_routes }
 import ./viewing { map_color, open_world, skip, world_after }
 
 with test_tabs

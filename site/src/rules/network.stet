@@ -20,7 +20,7 @@ fn is_drawable(route: Route) -> Bool {
     and route.stops.all(stop => route.stops.count(other => other.town == stop.town) == 1)
 }
 
-fn can_build(routes: [Route]) -> Bool {
+pub fn can_build(routes: [Route]) -> Bool {
   routes.size == express_count
     and routes.all(is_drawable)
     and hooks_used(routes) <= apparatus_stock

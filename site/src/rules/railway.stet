@@ -1,16 +1,13 @@
 // The whole railway, from dusk to morning and round again.
 import random
-import ./changes { Change, Refusal }
 import ./country { Town }
 import ./mail { Envelope, Mail }
 import ./network { Network }
-import ./route { Express, Route }
-import ./train { Clerks, Train }
+import ./plan { Plan }
+import ./route { Express }
+import ./train { Train }
 
 pub const letter_count = 100_000
-
-// The Post Office has this many clerks to share among the trains.
-const clerk_roster = 14
 
 // The night runs from ten until six, and takes four minutes. The day is hurried through.
 pub const night_ticks = 14_400
@@ -28,28 +25,19 @@ pub type Railway {
   at_dawn: List<Int>? = none,
 }
 
-// The world opens with four routes. They leave some towns dark, and two trains in the shed.
-pub const first_routes: List<Route> = [
-  Route.through([:glenorrin, :inverloy, :ravenby, :millbeck, :elmstead, :kingsmere, :ryemouth]),
-  Route.through([:penhallow, :trewin, :saltley, :ashwick, :lydport, :kingsmere]),
-  Route.through([:whitsea, :holme, :yarrow, :fenwick, :dunwold, :kingsmere, :oakhurst, :crewdon]),
-  Route.through([:kilbrack, :carrick, :crewdon, :millbeck, :thornby, :fenwick]),
-  Route {},
-  Route {},
-]
-
+// Where each train is when the first night begins.
 const first_calls = [5, 4, 3, 1, 0, 0]
-const first_clerks: [Clerks; _] = [3, 2, 2, 2, 1, 1]
 
 pub fn Railway.new(seed: Int, letters: Size = letter_count) -> Railway {
   claim result.mail.size() == letters
 
-  network = Network.of(first_routes) else panic("the first routes can be built")
+  plan = Plan()
+  network = plan.network()
   var mail = write_letters(seed, letters)
   var trains = List<Train>()
   for express in Express.all {
     trains.push(
-      Train(express, first_calls[Int(express)], first_clerks[Int(express)], edit mail, network)
+      Train(express, first_calls[Int(express)], plan.clerks_on(express), edit mail, network)
     )
   }
 
@@ -108,21 +96,18 @@ fn Railway.begin_night(edit self) {
   (@time, @at_dawn, @expected) = (0, none, count_by_address(@mail))
 }
 
-// A new route can make or break a connection anywhere, so every train has to think again.
-pub fn Railway.change(edit self, express: Express, change: Change) {
+// Brings the railway into line with a plan, while its trains run.
+pub fn Railway.adopt(edit self, plan: Plan) {
   claim @mail.envelopes == old @mail.envelopes
 
-  before = replace(edit @network, changes.apply(change, express, @network))
+  for edit train in @trains { train.clerks = plan.clerks_on(train.express) }
+  if plan.routes == @network.routes { return }
+
+  // A new route can make or break a connection anywhere, so every train has to think again.
+  before = replace(edit @network, plan.network())
   for edit train in @trains {
     train.replan(before.route(train.express), edit @mail, @network)
   }
-}
-
-pub fn Railway.spare_clerks(self) -> Int { clerk_roster - @trains.sum(train => train.clerks) }
-
-pub fn Railway.staff(edit self, express: Express, clerks: Clerks) {
-  if clerks - @train(express).clerks > @spare_clerks() { fail Refusal.out_of_clerks }
-  @trains[Int(express)].clerks = clerks
 }
 
 pub fn Railway.is_night(self) -> Bool { @time < night_ticks }

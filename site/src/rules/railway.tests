@@ -1,4 +1,6 @@
 import ./place { Place, hole_count, place_count }
+import ./plan { Change, first_routes }
+import ./route { Route }
 
 pub fn run_for(edit railway: Railway, ticks: Int) {
   for _ in 0..ticks { railway.tick() }
@@ -50,40 +52,49 @@ test "with little to carry, every letter that has a connection arrives" {
   }
 }
 
+fn redraw(edit railway: Railway, edit plan: Plan, express: Express, change: Change) {
+  plan.change(express, change)
+  railway.adopt(plan)
+}
+
 fn count_aboard(railway: Railway, express: Express) -> Int {
   railway.mail.places.count(number => Place.numbered(number) is :aboard(on, _) and on == express)
 }
 
 test "a train that loses its route keeps its mail, and delivers it when it has another" {
-  var railway = Railway(1, letters: 5000)
+  var railway = Railway(1, letters: 5000), plan = Plan()
   run_for(edit railway, 1500)
   aboard = count_aboard(railway, :highlander)
-  railway.change(:highlander, :clear)
+  redraw(edit railway, edit plan, :highlander, :clear)
   run_for(edit railway, 1500)
   expect count_aboard(railway, :highlander) == aboard > 100
 
-  for stop in first_routes[0].stops { railway.change(:highlander, :add(stop.town)) }
-  for stop in first_routes[0].stops { railway.change(:highlander, :switch_hook(stop.town)) }
+  for stop in first_routes[0].stops {
+    redraw(edit railway, edit plan, :highlander, :add(stop.town))
+  }
+
+  for stop in first_routes[0].stops {
+    redraw(edit railway, edit plan, :highlander, :switch_hook(stop.town))
+  }
+
   run_for(edit railway, 6000)
   expect count_aboard(railway, :highlander) < aboard / 2
 }
 
 test "drawing a route onward doesn't move its train" {
-  var railway = Railway(1, letters: 10)
+  var railway = Railway(1, letters: 10), plan = Plan()
   run_for(edit railway, 100)
-  railway.change(:highlander, :lay(:glenorrin, :skerrow))
+  redraw(edit railway, edit plan, :highlander, :lay(:glenorrin, :skerrow))
   train = railway.train(:highlander)
   expect train.elapsed == 100
   expect railway.network.route(:highlander).stop_at(train.call).town == :kingsmere
 }
 
-test "there are only so many clerks" {
-  var railway = Railway(1, letters: 10)
-  railway.staff(:night_owl, 4)
-  expect railway.staff(:moonraker, 2) fails Refusal.out_of_clerks
-  railway.staff(:highlander, 2)
-  railway.staff(:moonraker, 2)
-  expect railway.spare_clerks() == 0
+test "a train works with as many clerks as the plan gives it" {
+  var railway = Railway(1, letters: 10), plan = Plan()
+  plan.staff(:fenman, 4)
+  railway.adopt(plan)
+  expect railway.trains.map(train => train.clerks) == [3, 2, 4, 2, 1, 1]
 }
 
 // Finds the towns that mail can reach by spreading out from one, without the network's own table.
@@ -132,10 +143,10 @@ test "whatever is redrawn, the nearest stops have the holes and no letter is str
   steps: List<(Express, Change, u8)>,
 ) {
   set_time_limit(120s)
-  var railway = Railway(3, letters: 400)
+  var railway = Railway(3, letters: 400), plan = Plan()
   run_for(edit railway, 700)
   for (express, change, pause) in steps {
-    _ = railway.change(express, change) catch _ {}
+    _ = redraw(edit railway, edit plan, express, change) catch _ {}
     check_holes(railway)
     for _ in 0..Int(pause) * 2 { tick_and_check_drops(edit railway) }
     check_holes(railway)
@@ -145,9 +156,12 @@ test "whatever is redrawn, the nearest stops have the holes and no letter is str
 }
 
 test "letters that were sorted for a connection stay aboard if it's taken away" {
-  var railway = Railway(1, letters: 5000)
+  var railway = Railway(1, letters: 5000), plan = Plan()
   run_for(edit railway, 1500)
-  for express in [Express.westerner, :fenman, :midlander] { railway.change(express, :clear) }
+  for express in [Express.westerner, :fenman, :midlander] {
+    redraw(edit railway, edit plan, express, :clear)
+  }
+
   for _ in 0..4000 { tick_and_check_drops(edit railway) }
   expect railway.mail.at(:aboard(:highlander, :bundle(:later))).size > 50
 }

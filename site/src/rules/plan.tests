@@ -1,9 +1,13 @@
-import ./network { network_of }
-
 const northward = Route.through([:ashwick, :crewdon, :ravenby])
 
+fn plan_of(routes: [Route]) -> Plan {
+  Plan { ..Plan(), routes: List.filled_by(Express.all.size, i => routes.get(i) else Route {}) }
+}
+
 fn after(change: Change, route: Route = northward) -> List<Town> {
-  apply(change, :highlander, network_of([route])).route(:highlander).stops.map(stop => stop.town)
+  var plan = plan_of([route])
+  plan.change(:highlander, change)
+  plan.route(:highlander).stops.map(stop => stop.town)
 }
 
 test "a route is drawn on from either end, and rubbed out by going back" {
@@ -31,13 +35,23 @@ test "a town is added where it makes the shortest detour" {
 
 test "when the stock runs out, a new stop is bare until apparatus is taken down elsewhere" {
   long = Route.through(Town.all[..10])
-  var network = network_of([long, long, long, long, Route.through([:tarn])])
-  network = apply(:lay(:holme, :yarrow), :moonraker, network)
-  expect network.route(:moonraker).stops
+  var plan = plan_of([long, long, long, long, Route.through([:tarn])])
+  plan.change(:moonraker, :lay(:holme, :yarrow))
+  expect plan.route(:moonraker).stops
     == [Stop { town: :holme }, Stop { town: :yarrow, has_hook: false, has_net: false }]
-  expect apply(:switch_hook(:yarrow), :moonraker, network) fails Refusal.out_of_hooks
-  expect apply(:switch_net(:yarrow), :moonraker, network) fails Refusal.out_of_nets
+  expect plan.change(:moonraker, :switch_hook(:yarrow)) fails Refusal.out_of_hooks
+  expect plan.change(:moonraker, :switch_net(:yarrow)) fails Refusal.out_of_nets
 
-  network = apply(:switch_net(:tarn), :night_owl, network)
-  expect apply(:switch_net(:yarrow), :moonraker, network).route(:moonraker).has_net(:yarrow)
+  plan.change(:night_owl, :switch_net(:tarn))
+  plan.change(:moonraker, :switch_net(:yarrow))
+  expect plan.route(:moonraker).has_net(:yarrow)
+}
+
+test "there are only so many clerks" {
+  var plan = Plan()
+  plan.staff(:night_owl, 4)
+  expect plan.staff(:moonraker, 2) fails Refusal.out_of_clerks
+  plan.staff(:highlander, 2)
+  plan.staff(:moonraker, 2)
+  expect plan.spare_clerks() == 0
 }

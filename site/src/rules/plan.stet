@@ -1,7 +1,40 @@
-// The changes that a person can make to a route.
+// What a person decides: the routes, their hooks and nets, and how many clerks each train has.
 import ./country { Town, running_time }
-import ./network { Network, apparatus_stock, hooks_used, nets_used }
+import ./network { Network, apparatus_stock, can_build, hooks_used, nets_used }
 import ./route { Express, Route, Stop, most_stops }
+import ./train { Clerks }
+
+// The Post Office has this many clerks to share among the trains.
+const clerk_roster = 14
+
+// The world opens with four routes. They leave some towns dark, and two trains in the shed.
+pub const first_routes: List<Route> = [
+  Route.through([:glenorrin, :inverloy, :ravenby, :millbeck, :elmstead, :kingsmere, :ryemouth]),
+  Route.through([:penhallow, :trewin, :saltley, :ashwick, :lydport, :kingsmere]),
+  Route.through([:whitsea, :holme, :yarrow, :fenwick, :dunwold, :kingsmere, :oakhurst, :crewdon]),
+  Route.through([:kilbrack, :carrick, :crewdon, :millbeck, :thornby, :fenwick]),
+  Route {},
+  Route {},
+]
+
+pub type Plan { pub readonly routes: List<Route>, clerks: List<Clerks> }
+  claim can_build(@routes)
+
+pub fn Plan.new() -> Plan { Plan { routes: first_routes, clerks: [3, 2, 2, 2, 1, 1] } }
+
+pub fn Plan.route(self, express: Express) -> read Route { @routes[Int(express)] }
+
+pub fn Plan.clerks_on(self, express: Express) -> Clerks { @clerks[Int(express)] }
+
+pub fn Plan.spare_clerks(self) -> Int { clerk_roster - @clerks.sum() }
+
+pub fn Plan.spare_hooks(self) -> Int { apparatus_stock - hooks_used(@routes) }
+
+pub fn Plan.spare_nets(self) -> Int { apparatus_stock - nets_used(@routes) }
+
+pub fn Plan.network(self) -> Network {
+  Network.of(@routes) else panic("a plan's routes can always be built")
+}
 
 // `lay` draws the route onward from one of its ends, or rubs out that end if it goes back the way
 // that it came. `add` fits a town in wherever that makes the shortest detour.
@@ -23,9 +56,15 @@ pub table Refusal | reason: Str {
   out_of_clerks   | "Every clerk is at work. Take one off another train."
 }
 
-// The network as it would be after the change.
-pub fn apply(change: Change, express: Express, network: Network) -> Network {
-  var routes = network.routes
+pub fn Plan.staff(edit self, express: Express, clerks: Clerks) {
+  if clerks - @clerks_on(express) > @spare_clerks() { fail Refusal.out_of_clerks }
+  @clerks[Int(express)] = clerks
+}
+
+pub fn Plan.change(edit self, express: Express, change: Change) {
+  claim if fails { identical(self, old self) }
+
+  var routes = @routes
   edit route = routes[Int(express)]
   match change {
     :lay(from, to) => lay(edit route, from, to)
@@ -36,10 +75,14 @@ pub fn apply(change: Change, express: Express, network: Network) -> Network {
     :clear => route.stops.clear()
   }
 
-  equip_new_stops(edit routes, express, network.route(express))
+  equip_new_stops(edit routes, express, @route(express))
   if hooks_used(routes) > apparatus_stock { fail Refusal.out_of_hooks }
   if nets_used(routes) > apparatus_stock { fail Refusal.out_of_nets }
-  Network.of(routes) else panic("each way that a change can go wrong has been refused")
+  if not can_build(routes) {
+    panic("each way that a change can go wrong has been refused")
+  }
+
+  @routes = routes
 }
 
 // A new stop gets a hook and a net, for as long as the stock lasts.
