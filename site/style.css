@@ -6,11 +6,65 @@
   --font-heading: "Iowan Old Style", "Palatino Linotype", Palatino, Georgia, "DejaVu Serif", serif;
   --radius: 6px;
   --night: #080c18;
+  --panel: #0c1120;
+  --rule: #222b44;
+  --gold: #f3c271;
+  --cream: #efe6d0;
+  --dim: #93a0bd;
 }
 
 html, body { margin: 0; height: 100%; background: var(--night); }
-main { height: 100dvh; display: grid; }
+main { height: 100dvh; display: grid; grid-template-columns: 17rem minmax(0, 1fr); color: var(--cream); }
 canvas { position: absolute; inset: 0; width: 100%; height: 100%; }
+
+/* The sidebar */
+aside {
+  grid-row: 1 / -1;
+  display: flex;
+  flex-direction: column;
+  gap: 0.9rem;
+  padding: 1rem;
+  overflow-y: auto;
+  background: var(--panel);
+  border-right: 1px solid var(--rule);
+}
+aside p, aside dl, aside ul { margin: 0; }
+h1 { margin: 0; font: italic 1.65rem/1.1 var(--font-heading); color: var(--gold); }
+small { color: var(--dim); }
+
+.timepiece { display: flex; align-items: center; justify-content: space-between; }
+.timepiece p { display: grid; line-height: 1.2; }
+.timepiece strong { font: 1.2rem var(--font-heading); font-variant-numeric: tabular-nums; white-space: nowrap; }
+
+.tally .delivered { --tone: var(--gold); }
+.tally .aboard { --tone: #f4f1ff; }
+.tally, .tally .waiting { --tone: #46649f; }
+.tally .bar { display: flex; height: 6px; border-radius: 3px; overflow: hidden; background: var(--tone); }
+.tally .bar span { background: var(--tone); }
+.tally dl { display: grid; grid-template-columns: repeat(3, 1fr); gap: 0; margin-top: 0.5rem; }
+.tally dt { font-size: 0.75rem; color: var(--dim); }
+.tally dt::before { content: "● "; color: var(--tone); }
+.tally dd { margin: 0; font-variant-numeric: tabular-nums; }
+
+.trains { display: grid; gap: 2px; padding: 0; list-style: none; }
+.trains li { margin: 0; }
+.trains button {
+  display: grid;
+  grid-template-columns: 1fr auto;
+  gap: 0;
+  width: 100%;
+  padding: 0.3rem 0.6rem;
+  border-left: 3px solid;
+  border-radius: 0 var(--radius) var(--radius) 0;
+  text-align: left;
+  line-height: 1.3;
+}
+.trains button:hover { background: #131a2e; }
+.trains button[aria-pressed=true] { background: #1b243e; }
+.trains b { font: 0.95rem/1.3 var(--font-heading); }
+.trains .number { color: var(--cream); }
+.trains small { grid-column: 1 / -1; font-size: 0.75rem; }
+.missed { color: #ff9d7a; }
 
 /* The map */
 .map { position: relative; overflow: hidden; }

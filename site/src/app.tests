@@ -5,6 +5,7 @@ import ./map/motes
 import ./map/towns
 import ./map/track { Leg }
 import ./rules/country { Town }
+import ./rules/place { Place }
 import ./rules/plan { first_routes }
 import ./viewing { map_color, open_world, skip, world_after }
 
@@ -69,4 +70,30 @@ test "waiting mail swirls round its town" {
   middle = (roost.inner + roost.outer) / 2
   around = List.filled_by(16, k => roost.center + direction(F32(k) * 0.39) * vec2(1, 0.8) * middle)
   expect around.count(place => map_color(tab, place).b > 90) >= 4
+}
+
+test "the tally accounts for every letter, at the pace that's chosen" {
+  set_time_limit(15m)
+  tab = open_world()
+  tab.set_gpu_drawing(false)
+  expect tab.texts(css("[role=timer]")) == ["10:32 pm"]
+
+  tab.click("Fast forward")
+  wait(5s)
+  tab.click("Pause")
+  wait(2s)
+  expect tab.texts(css("[role=timer]")) == ["11:12 pm"]
+
+  mail = world_after(20s).railway.mail
+  places = mail.places.map(number => Place.numbered(number))
+  delivered = places.count(place => place is :doormat(_))
+  aboard = places.count(place => place is :aboard(_, _))
+  expect delivered > 1000 and aboard > 1000
+  expect tab.texts(css(".tally dd"))
+    == [delivered, aboard, 100_000 - delivered - aboard].map(n => n.with_commas())
+
+  on_highlander = places.count(place => place is :aboard(:highlander, _))
+  expect tab.texts(css(".trains .number"))[0] == on_highlander.with_commas()
+  expect tab.texts(css(".trains small"))[4..]
+    == ["In the shed, with no route", "In the shed, with no route"]
 }

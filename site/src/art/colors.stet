@@ -21,3 +21,9 @@ pub fn envelope_color(address: Town) -> Rgb {
   hue = F32(Int(address) * 11 % town_count) / F32(town_count) * tau
   (rgb(cos(hue), cos(hue - tau / 3), cos(hue + tau / 3)) * 0.3 + 0.68).map(level => level * level)
 }
+
+// The color's red, green and blue, from 0 to 255, as CSS takes them.
+pub fn to_bytes(color: Rgb) -> (Int, Int, Int) {
+  level = color.to_srgb() * 255
+  (level.r.to_int_clamped(), level.g.to_int_clamped(), level.b.to_int_clamped())
+}

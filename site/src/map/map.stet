@@ -24,7 +24,13 @@ pub fn MapPainter.new() -> MapPainter {
   }
 }
 
-pub fn MapPainter.draw(edit self, canvas: HTMLCanvasElement, world: World, lens: Lens) {
+pub fn MapPainter.draw(
+  edit self,
+  canvas: HTMLCanvasElement,
+  world: World,
+  lens: Lens,
+  chosen: Express,
+) {
   sky = world.sky()
   seconds = world.seconds - replace(edit @drawn_at, world.seconds)
   @motes.fly(world.railway, F32(world.fraction), F32(seconds), sky.seconds)
@@ -32,18 +38,18 @@ pub fn MapPainter.draw(edit self, canvas: HTMLCanvasElement, world: World, lens:
     pass.fill(pixel => land.color_at(pixel.position_2d(), @land, sky, pixel_size))
     towns.draw(edit pass, @houses, world.lit, sky, pixel_size)
     @motes.draw(edit pass, pixel_size)
-    sketch_railway(world).draw(edit pass, pixel_size)
+    sketch_railway(world, chosen).draw(edit pass, pixel_size)
   })
 }
 
-fn sketch_railway(world: World) -> Sketch {
+fn sketch_railway(world: World, chosen: Express) -> Sketch {
   var sketch = Sketch()
   network = world.railway.network
   for express in Express.all {
-    lines.add_route(edit sketch, network.route(express), express, express == :highlander)
+    lines.add_route(edit sketch, network.route(express), express, express == chosen)
   }
 
-  lines.add_apparatus(edit sketch, network.route(:highlander), :highlander)
+  lines.add_apparatus(edit sketch, network.route(chosen), chosen)
   for train in world.railway.trains {
     lines.add_train(
       edit sketch,

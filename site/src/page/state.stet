@@ -6,16 +6,37 @@ import shading { Vec2, vec2 }
 import extra/gestures { Motion }
 import ../map/lens { Lens }
 import ../map/map { MapPainter }
+import ../rules/route { Express }
 import ../world { World }
+import ./report { Report }
+
+pub table Pace | label: Str     | rate: F64 {
+  paused       | "Pause"        | 0.0
+  slow         | "Slow motion"  | 0.2
+  usual        | "Play"         | 1.0
+  fast         | "Fast forward" | 4.0
+}
+
+// Figures that changed on every frame would be a blur.
+const report_interval_ms = 120.0
 
 // It's none until the browser has answered.
 pub var has_gpu: Bool? = none
 pub var lens = Lens {}
+pub var pace = Pace.usual
+pub var report = Report {}
+
+// The train whose route is picked out on the map.
+pub var chosen = Express.highlander
 var map_canvas: HTMLCanvasElement? = none
 
 pub fn show_map_on(canvas: HTMLCanvasElement) { @map_canvas = canvas }
 
 pub fn move_lens(motion: Motion) { @lens.follow(motion) }
+
+pub fn set_pace(wanted: Pace) { @pace = wanted }
+
+pub fn choose(express: Express) { @chosen = express }
 
 // A browser may take its GPU away, as after a long sleep, and then have none for a while.
 task find_gpu {
@@ -34,7 +55,8 @@ task find_gpu {
 task play {
   var world = World(1)
   var painter: MapPainter? = none
-  var last_frame = await Window.next_frame()
+  @report = Report.of(world.railway)
+  var last_frame = await Window.next_frame(), last_report = 0.0
   loop {
     now = await Window.next_frame()
 
@@ -46,11 +68,15 @@ task play {
       continue
     }
 
-    world.advance(seconds)
+    world.advance(seconds * @pace.rate)
+    if now - last_report >= report_interval_ms {
+      (@report, last_report) = (Report.of(world.railway), now)
+    }
+
     canvas = @map_canvas else continue
     if painter is none { painter = MapPainter() }
     @lens.screen = fit(canvas)
-    if edit painter is some(map) { map.draw(canvas, world, @lens) }
+    if edit painter is some(map) { map.draw(canvas, world, @lens, @chosen) }
   }
 }
 

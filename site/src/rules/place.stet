@@ -56,6 +56,8 @@ pub fn Place.numbered(number: PlaceNumber) -> Place {
   :aboard(Express.all[aboard / spot_count], Spot.numbered(aboard % spot_count))
 }
 
+pub fn Spot.all() -> List<Spot> { List.filled_by(spot_count, number => Spot.numbered(number)) }
+
 table Spot.number(self) -> Int {
   :bags           => 0
   :pile           => 1

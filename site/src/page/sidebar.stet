@@ -1,0 +1,86 @@
+// The column beside the map: the clock, the night's tally and the list of trains.
+import icons { Icon }
+import ../art/colors { livery, to_bytes }
+import ../rules/railway { letter_count }
+import ./report { TrainReport }
+import ./state { Pace }
+
+pub view Sidebar() {
+  <aside>
+    <h1>"The Night Mail"</h1>
+    <Timepiece/>
+    <Tally/>
+    <ul class="trains" aria-label="Trains">
+      for train in state.report.trains { <li><TrainButton train={train}/></li> }
+    </ul>
+  </aside>
+}
+
+view Timepiece() {
+  <div class="timepiece">
+    <p>
+      <strong role="timer">{state.report.clock}</strong><small>"Night {state.report.night}"</small>
+    </p>
+    <div class="segmented" role="group" aria-label="Pace">
+      for pace in Pace.all {
+        <button
+          class="icon small"
+          aria-label={pace.label}
+          data-tip={pace.label}
+          aria-pressed={state.pace == pace}
+          on.click={state.set_pace(pace)}
+        >
+          match pace {
+            :paused => <Icon name={icons.pause}/>
+            :slow => <Icon name={icons.snail}/>
+            :usual => <Icon name={icons.play}/>
+            :fast => <Icon name={icons.fast_forward}/>
+          }
+        </button>
+      }
+    </div>
+  </div>
+}
+
+fn percent(letters: Int) -> F64 { F64(letters) * 100.0 / F64(letter_count) }
+
+view Tally() {
+  <div class="tally">
+    <div class="bar" aria-hidden="true">
+      <span class="delivered" style.width="{percent(state.report.delivered)}%"></span>
+      <span class="aboard" style.width="{percent(state.report.aboard)}%"></span>
+    </div>
+    <dl>
+      <div class="delivered">
+        <dt>"Delivered"</dt><dd>{state.report.delivered.with_commas()}</dd>
+      </div>
+      <div class="aboard"><dt>"Aboard"</dt><dd>{state.report.aboard.with_commas()}</dd></div>
+      <div class="waiting"><dt>"Waiting"</dt><dd>{state.report.waiting.with_commas()}</dd></div>
+    </dl>
+  </div>
+}
+
+view TrainButton(train: TrainReport) {
+  live tint = to_bytes(livery(train.express))
+  live missed = train.last_exchange?.missed else 0
+
+  <button
+    class="plain"
+    aria-label={train.express.title}
+    aria-pressed={state.chosen == train.express}
+    style.color="rgb({@tint.0} {@tint.1} {@tint.2})"
+    on.click={state.choose(train.express)}
+  >
+    <b>{train.express.title}</b>
+    <span class="number">
+      if train.aboard > 0 { {train.aboard.with_commas()} }
+    </span>
+    if @missed > 0 {
+      <small class="missed">"{@missed.with_commas()} missed their drop"</small>
+    } else if train.next_stop is some(town) {
+      <small>"Next: {town.title}"</small>
+    } else {
+      <small>"In the shed, with no route"</small>
+    }
+  </button>
+}
