@@ -14,7 +14,7 @@
 }
 
 html, body { margin: 0; height: 100%; background: var(--night); }
-main { height: 100dvh; display: grid; grid-template-columns: 17rem minmax(0, 1fr); color: var(--cream); }
+main { height: 100dvh; display: grid; grid-template-columns: 17rem minmax(0, 1fr); grid-template-rows: minmax(0, 1fr) auto; color: var(--cream); }
 canvas { position: absolute; inset: 0; width: 100%; height: 100%; }
 
 /* The sidebar */
@@ -80,3 +80,6 @@ small { color: var(--dim); }
   pointer-events: none;
 }
 .town-name.city { font-size: 12px; text-transform: uppercase; letter-spacing: 0.12em; color: #e4e9f5; }
+
+/* The cutaway */
+.cutaway { position: relative; height: min(33dvh, 30vw); overflow: hidden; }

@@ -1,5 +1,6 @@
-// The Night Mail. rules/ runs the railway, map/ draws it, and page/ has the controls.
+// The Night Mail. rules/ runs the railway, map/ and cutaway/ draw it, and page/ has the controls.
 import widgets/tooltips
+import ./page/cutaway_view { CutawayView }
 import ./page/map_view { MapView }
 import ./page/sidebar { Sidebar }
 
@@ -7,6 +8,7 @@ view Page() {
   <main class="dark">
     <Sidebar/>
     <MapView/>
+    <CutawayView/>
     <tooltips.Tooltips/>
   </main>
 }

@@ -1,13 +1,15 @@
 // These open the page in a tab that has a GPU, and look for things in its pictures.
 import shading { direction, vec2 }
-import test_tabs { BrowserTab, css, open_tab, wait }
+import test_tabs { BrowserTab, TestColor, css, open_tab, wait }
+import ./cutaway/lineside
+import ./cutaway/stage { door_x }
 import ./map/motes
 import ./map/towns
 import ./map/track { Leg }
 import ./rules/country { Town }
 import ./rules/place { Place }
 import ./rules/plan { first_routes }
-import ./viewing { map_color, open_world, skip, world_after }
+import ./viewing { map_color, open_world, skip, stage_color, world_after }
 
 with test_tabs
 
@@ -96,4 +98,34 @@ test "the tally accounts for every letter, at the pace that's chosen" {
   expect tab.texts(css(".trains .number"))[0] == on_highlander.with_commas()
   expect tab.texts(css(".trains small"))[4..]
     == ["In the shed, with no route", "In the shed, with no route"]
+}
+
+test "the cutaway shows the chosen train under the moon" {
+  set_time_limit(15m)
+  tab = open_world()
+  (boiler, moon) = (vec2(45, -16), vec2(78, -31))
+  expect stage_color(tab, boiler).r > stage_color(tab, boiler).g + 30
+  expect stage_color(tab, moon).b > 180 and stage_color(tab, moon - vec2(0, 6)).b < 160
+
+  tab.click("Westerner")
+  wait(250ms)
+  expect stage_color(tab, boiler).g > stage_color(tab, boiler).r + 30
+}
+
+fn is_canvas_colored(color: TestColor) -> Bool {
+  color.r > 130 and color.r > color.g > color.b + 15
+}
+
+test "a bag comes up on its hook, and another is left in the net" {
+  set_time_limit(15m)
+  tab = open_world()
+  skip(tab, 1500ms)
+  coming = lineside.sightings(world_after(1500ms).railway, :highlander, 0)[1]
+  expect coming.has_hanging_bag and 15 < coming.ahead < 60
+  expect is_canvas_colored(stage_color(tab, vec2(door_x + coming.ahead, -17.2)))
+
+  skip(tab, 1250ms)
+  gone = lineside.sightings(world_after(2750ms).railway, :highlander, 0)[0]
+  expect gone.has_netted_bag and -80 < gone.ahead < -20
+  expect is_canvas_colored(stage_color(tab, vec2(door_x + gone.ahead + 16, -1.4)))
 }

@@ -1,15 +1,17 @@
 // Helpers for the tests that open the page and look at it.
 import shading { Vec2, vec2 }
 import test_tabs { BrowserTab, TestColor, css, open_blank_tab, wait }
+import ./cutaway/stage
 import ./map/lens { Lens }
 import ./world { World }
 
 pub const map = "#map"
+const cutaway = "#cutaway"
 
 pub fn open_world() -> BrowserTab {
   tab = open_blank_tab()
   tab.add_gpu()
-  tab.resize(1000, 700)
+  tab.resize(1200, 720)
   tab.set_frame_rate(4)
   tab.visit("/")
   wait(1s)
@@ -47,4 +49,9 @@ pub fn on_map(tab: BrowserTab, place: Vec2) -> Vec2 {
 
 pub fn map_color(tab: BrowserTab, place: Vec2) -> TestColor {
   color_at(tab, map, on_map(tab, place))
+}
+
+// The color at a place in the cutaway, in feet.
+pub fn stage_color(tab: BrowserTab, place: Vec2) -> TestColor {
+  color_at(tab, cutaway, stage.to_pixels(place, size_of(tab, cutaway)))
 }

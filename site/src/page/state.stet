@@ -4,6 +4,7 @@ import gpu
 import graphics
 import shading { Vec2, vec2 }
 import extra/gestures { Motion }
+import ../cutaway/cutaway
 import ../map/lens { Lens }
 import ../map/map { MapPainter }
 import ../rules/route { Express }
@@ -28,9 +29,13 @@ pub var report = Report {}
 
 // The train whose route is picked out on the map.
 pub var chosen = Express.highlander
+pub var cutaway_size = vec2(1, 1)
 var map_canvas: HTMLCanvasElement? = none
+var cutaway_canvas: HTMLCanvasElement? = none
 
 pub fn show_map_on(canvas: HTMLCanvasElement) { @map_canvas = canvas }
+
+pub fn show_cutaway_on(canvas: HTMLCanvasElement) { @cutaway_canvas = canvas }
 
 pub fn move_lens(motion: Motion) { @lens.follow(motion) }
 
@@ -73,10 +78,20 @@ task play {
       (@report, last_report) = (Report.of(world.railway), now)
     }
 
-    canvas = @map_canvas else continue
     if painter is none { painter = MapPainter() }
+    if edit painter is some(map) { draw(world, edit map) }
+  }
+}
+
+fn draw(world: World, edit map: MapPainter) {
+  if @map_canvas is some(canvas) {
     @lens.screen = fit(canvas)
-    if edit painter is some(map) { map.draw(canvas, world, @lens, @chosen) }
+    map.draw(canvas, world, @lens, @chosen)
+  }
+
+  if @cutaway_canvas is some(canvas) {
+    @cutaway_size = fit(canvas)
+    cutaway.draw(canvas, @cutaway_size, world, @chosen)
   }
 }
 

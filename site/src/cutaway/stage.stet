@@ -1,0 +1,25 @@
+// Where things are in the view from the lineside. Lengths are in feet, and the rails are at y = 0.
+// The train keeps still, facing right, and the country runs past it.
+import shading { Camera2d, Vec2, mix, saturate, vec2 }
+
+pub const carriage_left: F32 = -68
+pub const carriage_right: F32 = 20
+pub const floor_y: F32 = -6.5
+pub const ceiling_y: F32 = -30
+
+// Bags come and go by this door.
+pub const door_x: F32 = 12.5
+
+pub const feet_per_tick: F32 = 0.9
+
+// A narrow screen keeps the whole carriage, and loses the engine.
+pub fn camera(screen: Vec2) -> Camera2d {
+  size = screen * max(43 / screen.y, 94 / screen.x)
+  middle = mix(-24, 4, saturate((size.x - 94) / 56))
+  Camera2d { top_left: vec2(middle - size.x / 2, 4.5 - size.y), size }
+}
+
+pub fn to_pixels(place: Vec2, screen: Vec2) -> Vec2 {
+  shown = camera(screen)
+  (place - shown.top_left) / shown.size * screen
+}
