@@ -82,4 +82,25 @@ small { color: var(--dim); }
 .town-name.city { font-size: 12px; text-transform: uppercase; letter-spacing: 0.12em; color: #e4e9f5; }
 
 /* The cutaway */
-.cutaway { position: relative; height: min(33dvh, 30vw); overflow: hidden; }
+.cutaway { position: relative; height: min(35dvh, 22vw); overflow: hidden; }
+.hole-label {
+  position: absolute;
+  display: grid;
+  justify-items: center;
+  translate: -50% 0;
+  width: 9.6em;
+  pointer-events: none;
+}
+.hole-label b {
+  display: block;
+  font: 600 1.6em/1.55 var(--font-heading);
+  letter-spacing: -0.03em;
+  text-align: center;
+  white-space: nowrap;
+  color: #22150a;
+}
+.hole-label .plate { width: 100%; border-radius: 2px; background: currentColor; animation: relabel 0.9s; }
+.hole-label span { margin-top: 0.3em; font-size: 1.5em; line-height: 1.2; color: var(--cream); }
+.hole-label span:not(:empty) { padding: 0 0.35em; border-radius: 1em; background: #170c05cc; }
+@keyframes relabel { from { box-shadow: 0 0 14px 5px #fff; scale: 1.25; } }
+.caption { margin: 0; position: absolute; top: 0.3rem; left: 0.75rem; font-size: 0.8rem; text-shadow: 0 0 4px #000, 0 1px 2px #000; }

@@ -2,7 +2,7 @@
 import shading { direction, vec2 }
 import test_tabs { BrowserTab, TestColor, css, open_tab, wait }
 import ./cutaway/lineside
-import ./cutaway/stage { door_x }
+import ./cutaway/stage { clerk_xs, door_x, hole_center, table_y }
 import ./map/motes
 import ./map/towns
 import ./map/track { Leg }
@@ -128,4 +128,44 @@ test "a bag comes up on its hook, and another is left in the net" {
   gone = lineside.sightings(world_after(2750ms).railway, :highlander, 0)[0]
   expect gone.has_netted_bag and -80 < gone.ahead < -20
   expect is_canvas_colored(stage_color(tab, vec2(door_x + gone.ahead + 16, -1.4)))
+}
+
+fn brightness(color: TestColor) -> Int { color.r + color.g + color.b }
+
+test "the pigeonholes are labeled for the nearest stops, and fill with their towns' letters" {
+  set_time_limit(15m)
+  tab = open_world()
+  labels = css(".hole-label b")
+  expect tab.texts(labels)
+    == ["Far mix", "Near mix", "Kingsmere", "Ravenby", "Elmstead", "Millbeck"]
+
+  // Kingsmere goes by, and its hole is given to Inverloy.
+  skip(tab, 5s)
+  expect tab.texts(labels) == ["Far mix", "Near mix", "Inverloy", "Ravenby", "Elmstead", "Millbeck"]
+  expect tab.texts(css(".caption")) == ["Kingsmere: dropped 811, snatched 1,600."]
+
+  mail = world_after(5s).railway.mail
+  counts = stage.pigeonholes.map(spot => mail.at(:aboard(:highlander, spot)).size)
+  expect tab.texts(css(".hole-label .number")) == counts.map(count => count.with_commas())
+
+  // Elmstead's envelopes are orange and Millbeck's are green, against the dark of the hole.
+  (elmstead, millbeck) =
+    (stage_color(tab, hole_center(4) + vec2(0, 3)), stage_color(tab, hole_center(5) + vec2(0, 3)))
+  expect elmstead.r > elmstead.b + 50
+    and millbeck.g > millbeck.r + 10
+    and brightness(millbeck) > 330
+}
+
+test "clerks stand at a heaped table, and letters fly from their hands" {
+  set_time_limit(15m)
+  tab = open_world()
+  skip(tab, 3s)
+  legs = clerk_xs.map(x => stage_color(tab, vec2(x + 0.9, -8.3)))
+
+  // Three pairs of navy trousers show against the green wall.
+  expect legs.map(color => color.b > color.g) == [true, true, true, false]
+  expect brightness(stage_color(tab, vec2(-7.5, table_y - 1))) > 300
+
+  tosses = world_after(3s).bustle.tosses
+  expect tosses[30..60].count(toss => brightness(stage_color(tab, toss.flight(0).0)) > 400) >= 20
 }

@@ -13,8 +13,9 @@ pub fn open_world() -> BrowserTab {
   tab.add_gpu()
   tab.resize(1200, 720)
   tab.set_frame_rate(4)
+  tab.set_gpu_drawing(false)
   tab.visit("/")
-  wait(1s)
+  skip(tab, 1s)
   tab
 }
 
@@ -25,7 +26,7 @@ pub fn world_after(time: Duration) -> World {
   world
 }
 
-// Lets time pass without drawing, which is slow in a test.
+// Lets time pass. Only its last two frames are drawn, since drawing is slow in a test.
 pub fn skip(tab: BrowserTab, time: Duration) {
   tab.set_gpu_drawing(false)
   wait(time - 500ms)

@@ -1,8 +1,10 @@
 // The railway, with the things that only the viewer sees, moved on by the viewer's time.
 import shading { mix }
 import ./art/sky { Sky }
+import ./cutaway/bustle { Bustle }
 import ./map/towns
 import ./rules/railway { Railway }
+import ./rules/route { Express }
 
 const ticks_per_second = 60.0
 
@@ -16,12 +18,18 @@ pub type World {
   pub readonly seconds: F64 = 0.0,
   pub readonly fraction: F64 = 0.0,
   pub readonly lit: List<F32>,
+  pub readonly bustle: Bustle,
 }
 
 pub fn World.new(seed: Int) -> World {
   var railway = Railway(seed)
   for _ in 0..opening_ticks { railway.tick() }
-  World { lit: towns.shares(railway), railway }
+  World { lit: towns.shares(railway), bustle: Bustle(:highlander, railway), railway }
+}
+
+// Chooses the train that the cutaway shows.
+pub fn World.watch(edit self, express: Express) {
+  if express != @bustle.express { @bustle = Bustle(express, @railway) }
 }
 
 pub fn World.advance(edit self, seconds: F64) {
@@ -35,6 +43,7 @@ pub fn World.advance(edit self, seconds: F64) {
 
 fn World.tick(edit self) {
   @railway.tick()
+  @bustle.tick(@railway)
   for town, share in towns.shares(@railway) { @lit[town] = mix(@lit[town], share, 0.02) }
 }
 

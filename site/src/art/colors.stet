@@ -1,7 +1,7 @@
 // The colors that tell one train or one town from another, in the pictures and on the page.
 import math { tau }
 import shading { Rgb, cos, rgb, srgb }
-import ../rules/country { Town, town_count }
+import ../rules/country { Town }
 import ../rules/route { Express }
 
 pub const lamplight = rgb(1, 0.56, 0.16)
@@ -16,10 +16,10 @@ pub table livery(express: Express) -> Rgb {
 }
 
 // The color of the envelopes that are addressed to a town. Stepping round the color wheel by
-// eleven towns at a time keeps neighbors well apart.
+// this much for each town keeps neighbors well apart.
 pub fn envelope_color(address: Town) -> Rgb {
-  hue = F32(Int(address) * 11 % town_count) / F32(town_count) * tau
-  (rgb(cos(hue), cos(hue - tau / 3), cos(hue + tau / 3)) * 0.3 + 0.68).map(level => level * level)
+  hue = F32(Int(address)) * 0.283 * tau
+  (rgb(cos(hue), cos(hue - tau / 3), cos(hue + tau / 3)) * 0.29 + 0.69).map(level => level * level)
 }
 
 // The color's red, green and blue, from 0 to 255, as CSS takes them.

@@ -4,14 +4,15 @@ import shading { Vec2 }
 import ../art/colors { livery }
 import ../art/film
 import ../art/sketch { Sketch }
-import ../rules/route { Express }
 import ../world { World }
 import ./backdrop
+import ./carriage
 import ./engine
 import ./lineside
 import ./stage { feet_per_tick }
 
-pub fn draw(canvas: HTMLCanvasElement, screen: Vec2, world: World, express: Express) {
+pub fn draw(canvas: HTMLCanvasElement, screen: Vec2, world: World) {
+  express = world.bustle.express
   sky = world.sky()
   is_running = world.railway.network.route(express).is_running()
   travelled = if is_running { sky.seconds * 60 * feet_per_tick } else { 0 }
@@ -29,9 +30,12 @@ pub fn draw(canvas: HTMLCanvasElement, screen: Vec2, world: World, express: Expr
   engine.add_coachwork(edit in_front, paint, travelled, sky)
   for seen in sightings { seen.add_apparatus(edit in_front) }
 
+  inside = carriage.sketch(world.railway, world.bustle, sky.seconds, F32(world.fraction))
+
   film.expose(canvas, stage.camera(screen), (edit pass, pixel_size) => {
     pass.fill(pixel => backdrop.color_at(pixel.position_2d(), travelled, sky, pixel_size))
     behind.draw(edit pass, pixel_size)
+    inside.draw_lit(edit pass, pixel_size, carriage.light_at)
     in_front.draw(edit pass, pixel_size)
   })
 }

@@ -77,8 +77,11 @@ fn add_wheel(edit sketch: Sketch, x: F32, radius: F32, travelled: F32, paint: Rg
   hub = vec2(x, -radius)
   sketch.disc(hub, radius, steel * 0.7, shade: 0.6)
   sketch.disc(hub, radius - 0.45, iron * 0.4)
-  for spoke in 0..5 {
-    reach = direction(travelled / radius + F32(spoke) * tau / 10) * (radius - 0.6)
+
+  // A small wheel spins so fast that more spokes would seem to turn backward.
+  pairs = if radius < 3 { 3 } else { 5 }
+  for spoke in 0..pairs {
+    reach = direction(travelled / radius + F32(spoke) * tau / F32(2 * pairs)) * (radius - 0.6)
     sketch.line(hub - reach, hub + reach, 0.32, paint * 0.6)
   }
 

@@ -1,9 +1,9 @@
 // The land and the sea, by moonlight.
 import gpu
-import graphics { Fragment, Sampler, Texture }
+import graphics { Texture }
 import shading {
-  Camera2d, Rgb, Vec2, abs, direction, exp, floor, fract, ln, noise, rgb, rgba, saturate, sin,
-  smoothstep, transparent, vec2,
+  Camera2d, Rgb, Rgba, Vec2, abs, direction, exp, floor, fract, ln, noise, rgb, rgba, sin,
+  smoothstep, vec2,
 }
 import ../art/sky { Sky, rough_noise }
 import ../rules/country { Town }
@@ -11,38 +11,34 @@ import ./lens { position_of }
 
 const surveyed = Camera2d { top_left: vec2(-25, -22), size: vec2(250, 145) }
 
-// The land's shape is worked out once. Each texel has how far inland it is, how high, how wooded,
-// and how near to a river.
+// The land's shape is worked out once, and kept in a texture.
 pub fn survey() -> Texture {
   towns = gpu.Buffer.of(Town.all.map(position_of))
-  graphics.create_texture_by_drawing(
-    1500,
-    870,
-    transparent,
-    (edit pass) => {
-      pass.camera = surveyed
-      pass.fill_with_alpha(:replace, pixel => {
-        at = pixel.position_2d()
-        var nearest: F32 = 1000, crowding: F32 = 1e-9
-        for town in towns.items() {
-          nearest = min(nearest, (at - town).length())
-          crowding += exp((at - town).length() / -4)
-        }
+  land = graphics.create_writable_texture(1500, 870)
+  land.fill((column, row) => {
+    uv = (vec2(F32(column), F32(row)) + 0.5) / vec2(1500, 870)
+    terrain_at(surveyed.top_left + uv * surveyed.size, towns.items())
+  })
 
-        // The coast keeps its distance from the towns, and the hills and woods lie between them.
-        inland =
-          max(11 + ln(crowding) * 4 + (rough_noise(at * 0.085 + 3) - 0.45) * 24, 7.5 - nearest)
-        wildness = smoothstep(4, 13, nearest) * smoothstep(0, 5, inland)
-        upland =
-          0.35 + smoothstep(0.3, 0.7, noise(at * 0.02 + 5) + (70 - at.x * 0.3 - at.y) * 0.007)
-        ridges = (1 - abs(rough_noise(at * 0.09) * 2 - 1)).powi(3)
-        woods = rough_noise(at * 0.11 + 40) + wildness * 0.2 - upland * ridges * wildness * 0.3
-        river = (noise(at * 0.028 + 11) - 0.5 + (rough_noise(at * 0.17) - 0.5) * 0.13) * 40
-        rgba(inland, ridges * wildness * upland * smoothstep(0, 4, abs(river)), woods, river)
-      })
-    },
-    sampler: Sampler { repeats: false, mipmaps: false },
-  )
+  land
+}
+
+// How far inland a place is, how high, how wooded, and how far from a river.
+fn terrain_at(at: Vec2, towns: [Vec2]) -> Rgba {
+  var nearest: F32 = 1000, crowding: F32 = 1e-9
+  for town in towns {
+    nearest = min(nearest, (at - town).length())
+    crowding += exp((at - town).length() / -4)
+  }
+
+  // The coast keeps its distance from the towns, and the hills and woods lie between them.
+  inland = max(11 + ln(crowding) * 4 + (rough_noise(at * 0.085 + 3) - 0.45) * 24, 7.5 - nearest)
+  wildness = smoothstep(4, 13, nearest) * smoothstep(0, 5, inland)
+  upland = 0.35 + smoothstep(0.3, 0.7, noise(at * 0.02 + 5) + (70 - at.x * 0.3 - at.y) * 0.007)
+  hills = (1 - abs(rough_noise(at * 0.09) * 2 - 1)).powi(3) * wildness * upland
+  woods = rough_noise(at * 0.11 + 40) + wildness * 0.2 - hills * 0.3
+  river = (noise(at * 0.028 + 11) - 0.5 + (rough_noise(at * 0.17) - 0.5) * 0.13) * 40
+  rgba(inland, hills * smoothstep(0, 4, abs(river)), woods, river)
 }
 
 pub fn color_at(at: Vec2, land: Texture, sky: Sky, pixel_size: F32) -> Rgb {

@@ -1,5 +1,10 @@
-// The cutaway's canvas, with its labels.
+// The cutaway's canvas, with the labels of its pigeonholes.
 import browser
+import shading { rgb, vec2 }
+import ../art/colors { envelope_color, to_bytes }
+import ../cutaway/stage
+import ../rules/train { Exchange }
+import ./report { HoleReport }
 import ./state
 
 pub view CutawayView() {
@@ -10,5 +15,51 @@ pub view CutawayView() {
       aria-label="The {state.chosen.title} at speed, with clerks sorting letters in its carriage."
       on.mount={state.show_cutaway_on(element)}
     ></canvas>
+    if state.has_gpu == true and state.report.trains.get(Int(state.chosen)) is some(train) {
+      for column, hole in train.pigeonholes key column { <HoleLabel column={column} hole={hole}/> }
+      if train.last_exchange is some(exchange) { <Caption exchange={exchange}/> }
+    }
   </section>
+}
+
+fn title_of(hole: HoleReport) -> Str {
+  match hole.spot {
+    :bundle(:soon) => "Near mix"
+    :bundle(:later) => "Far mix"
+    else => hole.town?.title else "Spare"
+  }
+}
+
+// One em of the label is one foot of the carriage.
+view HoleLabel(column: Int, hole: HoleReport) {
+  live at = stage.to_pixels(stage.hole_center(column) - vec2(0, 6.2), state.cutaway_size)
+  live foot = state.cutaway_size.y / stage.camera(state.cutaway_size).size.y
+  live tint = to_bytes(hole.town.map(envelope_color) else rgb(0.5, 0.42, 0.3))
+
+  <div class="hole-label" style.left="{@at.x}px" style.top="{@at.y}px" style.font-size="{@foot}px">
+    // A new label is a new element, so that it flashes as it goes up.
+    for title in [title_of(hole)] {
+      <div class="plate" style.color="rgb({@tint.0} {@tint.1} {@tint.2})"><b>{title}</b></div>
+    }
+    <span class="number">
+      if hole.letters > 0 { {hole.letters.with_commas()} }
+    </span>
+  </div>
+}
+
+view Caption(exchange: Exchange) {
+  <p class="caption">
+    <b>"{exchange.stop.town.title}: "</b>
+    if exchange.stop.has_net { "dropped {exchange.dropped.with_commas()}" } else { "no net" }
+    if exchange.stop.has_hook {
+      ", snatched {exchange.snatched.with_commas()}."
+    } else {
+      ", no hook."
+    }
+    if exchange.missed > 0 {
+      <span class="missed">
+        " {exchange.missed.with_commas()} weren't sorted in time, and ride on."
+      </span>
+    }
+  </p>
 }

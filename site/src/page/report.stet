@@ -1,5 +1,6 @@
 // The figures that the page shows. They're copied out of the railway a few times a second, so that
 // the views needn't watch a hundred thousand letters.
+import ../cutaway/stage
 import ../rules/country { Town }
 import ../rules/place { Place, Spot }
 import ../rules/railway { Railway, day_ticks, night_ticks }
@@ -22,7 +23,11 @@ pub data TrainReport {
   aboard: Int,
   next_stop: Town?,
   last_exchange: Exchange?,
+  pigeonholes: List<HoleReport>,
 }
+
+// `town` is none for a hole that's spare, or that holds a mixed bundle.
+pub data HoleReport { spot: Spot, town: Town?, letters: Int }
 
 // `waiting` counts the letters in the post office and in the bags on its hooks.
 pub data TownReport { town: Town, arrived: Int, expected: Int, waiting: Int }
@@ -51,6 +56,11 @@ fn train_report(train: Train, railway: Railway) -> TrainReport {
     aboard: Spot.all().sum(spot => count(railway, :aboard(train.express, spot))),
     next_stop: if route.is_running() { route.stop_at(train.call).town } else { none },
     last_exchange: train.last_exchange,
+    pigeonholes: stage.pigeonholes.map(spot => HoleReport {
+      spot,
+      town: if spot is :hole(hole) { train.rack.labels[hole] } else { none },
+      letters: count(railway, :aboard(train.express, spot)),
+    }),
   }
 }
 

@@ -73,6 +73,7 @@ task play {
       continue
     }
 
+    world.watch(@chosen)
     world.advance(seconds * @pace.rate)
     if now - last_report >= report_interval_ms {
       (@report, last_report) = (Report.of(world.railway), now)
@@ -91,7 +92,7 @@ fn draw(world: World, edit map: MapPainter) {
 
   if @cutaway_canvas is some(canvas) {
     @cutaway_size = fit(canvas)
-    cutaway.draw(canvas, @cutaway_size, world, @chosen)
+    cutaway.draw(canvas, @cutaway_size, world)
   }
 }
 
