@@ -66,9 +66,26 @@ small { color: var(--dim); }
 .trains small { grid-column: 1 / -1; font-size: 0.75rem; }
 .missed { color: #ff9d7a; }
 
+.route { display: grid; gap: 0.35rem; padding-top: 0.6rem; border-top: 1px solid var(--rule); }
+.route header, .staffing, .stops li { display: flex; align-items: center; gap: 0.3rem; margin: 0; }
+.route header > :first-child, .staffing > :first-child, .stops li > :first-child { flex: 1; }
+h2 { margin: 0; font: 1.05rem/1.3 var(--font-heading); }
+.stops { display: grid; gap: 2px; margin: 0; padding: 0; }
+button.toggle {
+  padding: 0.1rem 0.5rem;
+  border: 1px dashed #4a5678;
+  border-radius: 1rem;
+  font-size: 0.75rem;
+  color: var(--dim);
+}
+button.toggle[aria-pressed=true] { border: 1px solid #8a6d3a; color: var(--gold); background: #f3c2711a; }
+button.remove { display: grid; padding: 0.25rem; color: var(--dim); }
+button.toggle:hover, button.remove:hover { color: #fff; }
+
 /* The map */
 .map { position: relative; overflow: hidden; }
-.map canvas { touch-action: none; }
+.map canvas { touch-action: none; cursor: grab; }
+.map canvas.on-town { cursor: crosshair; }
 .no-gpu { position: absolute; inset: 40% 1rem auto; text-align: center; }
 .town-name {
   position: absolute;

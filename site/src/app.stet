@@ -1,4 +1,5 @@
 // The Night Mail. rules/ runs the railway, map/ and cutaway/ draw it, and page/ has the controls.
+import widgets/toasts
 import widgets/tooltips
 import ./page/cutaway_view { CutawayView }
 import ./page/map_view { MapView }
@@ -9,6 +10,7 @@ view Page() {
     <Sidebar/>
     <MapView/>
     <CutawayView/>
+    <toasts.ToastList/>
     <tooltips.Tooltips/>
   </main>
 }

@@ -9,7 +9,7 @@ import ./map/track { Leg }
 import ./rules/country { Town }
 import ./rules/place { Place }
 import ./rules/plan { first_routes }
-import ./viewing { map_color, open_world, skip, stage_color, world_after }
+import ./viewing { draw_through, point_at, map_color, open_world, skip, stage_color, world_after }
 
 with test_tabs
 
@@ -168,4 +168,68 @@ test "clerks stand at a heaped table, and letters fly from their hands" {
 
   tosses = world_after(3s).bustle.tosses
   expect tosses[30..60].count(toss => brightness(stage_color(tab, toss.flight(0).0)) > 400) >= 20
+}
+
+fn stops(tab: BrowserTab) -> List<Text> { tab.texts(css(".route .stops li > span")) }
+
+test "a drag draws a route for a spare train, and its towns light up" {
+  set_time_limit(15m)
+  tab = open_world()
+  tab.set_gpu_drawing(false)
+  draw_through(tab, [:dunwold, :dovering, :eastness, :dovering])
+  expect tab.texts(css(".route h2")) == ["The Night Owl"]
+  expect stops(tab) == ["Dunwold", "Dovering"]
+  expect tab.texts(css(".stock")) == ["To spare: 13 hooks, 13 nets, 3 clerks"]
+
+  tab.click("Fast forward")
+  skip(tab, 30s)
+  expect lit_houses(tab, :dovering) >= 2 and lit_houses(tab, :eastness) == 0
+}
+
+test "a route is drawn on from its end, and its apparatus and clerks can be changed" {
+  set_time_limit(15m)
+  tab = open_world()
+  tab.set_gpu_drawing(false)
+  draw_through(tab, [:glenorrin, :skerrow, :kilbrack])
+  expect stops(tab)[..3] == ["Kilbrack", "Skerrow", "Glenorrin"]
+  tab.click("Undo")
+  expect stops(tab)[0] == "Glenorrin" and tab.is_disabled("Undo")
+
+  tab.click("Net at Ravenby for the Highlander")
+  tab.click("Hook at Kingsmere for the Highlander")
+  tab.click("Skip Elmstead for the Highlander")
+  tab.click("Hook at Inverloy for the Highlander")
+  tab.click("One clerk more")
+  expect tab.texts(css(".stock")) == ["To spare: 18 hooks, 17 nets, 2 clerks"]
+  expect tab.is_disabled("One clerk more")
+  skip(tab, 500ms)
+  expect not tab.texts(css(".hole-label b")).has("Ravenby")
+  expect map_color(tab, track.halt(:highlander, :inverloy) + vec2(-1.4, -3.4)).r < 110
+  fourth_clerk = stage_color(tab, vec2(clerk_xs[3] + 0.9, -8.3))
+  expect fourth_clerk.b > fourth_clerk.g
+
+  tab.set_gpu_drawing(false)
+  tab.click("Send to the shed")
+  wait(500ms)
+  expect tab.texts(css(".trains small"))[0] == "In the shed, with no route"
+  draw_through(tab, Town.all[..11])
+  expect stops(tab).size == 10 and tab.is_visible("A route can't have more than ten stops.")
+}
+
+test "the wheel zooms the map, and a drag over open country moves it" {
+  set_time_limit(15m)
+  tab = open_world()
+  tab.set_gpu_drawing(false)
+  name = css(".town-name", text: "Millbeck")
+  before = tab.bounding_box(name).x
+  point_at(tab, vec2(92, 30))
+  tab.scroll_by(css("#map"), 0.0, -300.0)
+  zoomed = tab.bounding_box(name).x
+  expect zoomed > before + 5.0
+
+  point_at(tab, vec2(96, 34))
+  tab.pointer_down()
+  point_at(tab, vec2(86, 34))
+  tab.pointer_up()
+  expect tab.bounding_box(name).x < zoomed - 20.0 and tab.is_disabled("Undo")
 }

@@ -2,7 +2,8 @@
 import shading { Vec2, vec2 }
 import test_tabs { BrowserTab, TestColor, css, open_blank_tab, wait }
 import ./cutaway/stage
-import ./map/lens { Lens }
+import ./map/lens { Lens, position_of }
+import ./rules/country { Town }
 import ./world { World }
 
 pub const map = "#map"
@@ -46,6 +47,21 @@ pub fn size_of(tab: BrowserTab, canvas: Str) -> Vec2 {
 // Where a place in the country is on the map, before any zooming.
 pub fn on_map(tab: BrowserTab, place: Vec2) -> Vec2 {
   Lens { screen: size_of(tab, map) }.to_pixels(place)
+}
+
+pub fn point_at(tab: BrowserTab, place: Vec2) {
+  pixel = on_map(tab, place)
+  tab.point_at(css(map), F64(pixel.x), F64(pixel.y))
+}
+
+// Drags the pointer through these towns, and lets go.
+pub fn draw_through(tab: BrowserTab, towns: [Town]) {
+  for index, town in towns {
+    point_at(tab, position_of(town))
+    if index == 0 { tab.pointer_down() }
+  }
+
+  tab.pointer_up()
 }
 
 pub fn map_color(tab: BrowserTab, place: Vec2) -> TestColor {

@@ -3,6 +3,7 @@ import shading { mix }
 import ./art/sky { Sky }
 import ./cutaway/bustle { Bustle }
 import ./map/towns
+import ./rules/plan { Plan }
 import ./rules/railway { Railway }
 import ./rules/route { Express }
 
@@ -26,6 +27,8 @@ pub fn World.new(seed: Int) -> World {
   for _ in 0..opening_ticks { railway.tick() }
   World { lit: towns.shares(railway), bustle: Bustle(:highlander, railway), railway }
 }
+
+pub fn World.adopt(edit self, plan: Plan) { @railway.adopt(plan) }
 
 // Chooses the train that the cutaway shows.
 pub fn World.watch(edit self, express: Express) {

@@ -10,6 +10,7 @@ import ../world { World }
 import ./land
 import ./lens { Lens }
 import ./lines
+import ./marks { Marks }
 import ./motes { Motes }
 import ./towns { House }
 
@@ -29,7 +30,7 @@ pub fn MapPainter.draw(
   canvas: HTMLCanvasElement,
   world: World,
   lens: Lens,
-  chosen: Express,
+  marks: Marks,
 ) {
   sky = world.sky()
   seconds = world.seconds - replace(edit @drawn_at, world.seconds)
@@ -38,12 +39,13 @@ pub fn MapPainter.draw(
     pass.fill(pixel => land.color_at(pixel.position_2d(), @land, sky, pixel_size))
     towns.draw(edit pass, @houses, world.lit, sky, pixel_size)
     @motes.draw(edit pass, pixel_size)
-    sketch_railway(world, chosen).draw(edit pass, pixel_size)
+    sketch_railway(world, marks, lens).draw(edit pass, pixel_size)
   })
 }
 
-fn sketch_railway(world: World, chosen: Express) -> Sketch {
+fn sketch_railway(world: World, marks: Marks, lens: Lens) -> Sketch {
   var sketch = Sketch()
+  chosen = world.bustle.express
   network = world.railway.network
   for express in Express.all {
     lines.add_route(edit sketch, network.route(express), express, express == chosen)
@@ -60,5 +62,6 @@ fn sketch_railway(world: World, chosen: Express) -> Sketch {
     )
   }
 
+  marks.add_to(edit sketch, chosen, lens)
   sketch
 }

@@ -6,7 +6,7 @@ import ../art/colors { lamplight }
 import ../art/sky { Sky }
 import ../rules/country { Town }
 import ../rules/railway { Railway }
-import ./lens { position_of }
+import ./lens { Lens, position_of }
 
 // Turning by this much for each house spreads them evenly round the middle of a town.
 const golden_angle: F32 = 2.39996
@@ -20,6 +20,13 @@ fn house_count(town: Town) -> Int { 7 + town.size * 4 }
 pub fn radius_of(town: Town) -> F32 { spiral_radius(house_count(town)) }
 
 fn spiral_radius(number: Int) -> F32 { sqrt(F32(number) + 3) * 0.92 }
+
+// The town that a pointer at this place is on. A small town still has room for a finger.
+pub fn under(place: Vec2, lens: Lens) -> Town? {
+  nearest = try Town.all.min_by(town => (position_of(town) - place).length())
+  reach = max(radius_of(nearest), 14 / lens.pixels_per_mile())
+  if (position_of(nearest) - place).length() <= reach { nearest } else { none }
+}
 
 // All the houses, from north to south, so that the nearer ones are drawn in front.
 pub fn build() -> List<House> {

@@ -4,6 +4,7 @@ import shading { rgb, vec2 }
 import ../art/colors { envelope_color, to_bytes }
 import ../cutaway/stage
 import ../rules/train { Exchange }
+import ./planning
 import ./report { HoleReport }
 import ./state
 
@@ -12,10 +13,10 @@ pub view CutawayView() {
     <canvas
       id="cutaway"
       role="img"
-      aria-label="The {state.chosen.title} at speed, with clerks sorting letters in its carriage."
+      aria-label="The {planning.chosen.title} at speed, with clerks sorting letters in its carriage."
       on.mount={state.show_cutaway_on(element)}
     ></canvas>
-    if state.has_gpu == true and state.report.trains.get(Int(state.chosen)) is some(train) {
+    if state.has_gpu == true and state.report.trains.get(Int(planning.chosen)) is some(train) {
       for column, hole in train.pigeonholes key column { <HoleLabel column={column} hole={hole}/> }
       if train.last_exchange is some(exchange) { <Caption exchange={exchange}/> }
     }

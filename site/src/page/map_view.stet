@@ -5,21 +5,68 @@ import extra/gestures
 import ../map/lens { position_of }
 import ../map/towns
 import ../rules/country { Town }
+import ./planning
 import ./state
 
+var pointers = gestures.Pointers.new()
+
+// The town under a press that hasn't yet turned out to be a tap or a stroke.
+var pressed: Town? = none
+
+// Notes where the pointer is, and returns the town that it's on.
+fn locate(event: PointerEvent) -> Town? {
+  place = state.lens.to_miles(vec2(F32(event.x), F32(event.y)))
+  state.point_at(place)
+  towns.under(place, state.lens)
+}
+
+fn press(event: PointerEvent) {
+  if event.button != 0 { return }
+  @pointers.press(event)
+  planning.end_stroke()
+  @pressed = if @pointers.count() == 1 { locate(event) } else { none }
+}
+
+// A drag that starts on a town draws a route. Any other drag, or a pinch, moves the map.
+fn drag(event: PointerEvent) {
+  under = locate(event)
+  motion = @pointers.move(event) else return
+  if @pressed.take() is some(town) { planning.begin_stroke(town) }
+  if planning.drawing_from is none {
+    state.move_lens(motion)
+  } else if under is some(town) {
+    planning.draw_to(town)
+  }
+}
+
+fn lift(event: PointerEvent) {
+  @pointers.lift(event)
+  let_go()
+}
+
+fn let_go() {
+  @pressed = none
+  planning.end_stroke()
+}
+
 pub view MapView() {
-  var pointers = gestures.Pointers.new()
+  live is_on_town = state.pointer.map(place => towns.under(place, state.lens) is not none) == true
 
   <section class="map" aria-label="Map">
     <canvas
       id="map"
+      class.on-town={@is_on_town}
       role="img"
       aria-label="An island by moonlight, where mail trains run between the towns."
       on.mount={state.show_map_on(element)}
-      on.pointerdown={@pointers.press(event)}
-      on.pointermove={if @pointers.move(event) is some(motion) { state.move_lens(motion) }}
-      on.pointerup={@pointers.lift(event)}
-      on.pointercancel={@pointers.cancel(event)}
+      on.pointerdown={press(event)}
+      on.pointermove={drag(event)}
+      on.pointerup={lift(event)}
+      on.pointercancel={
+        @pointers.cancel(event)
+        let_go()
+      }
+      on.pointerleave={state.point_at(none)}
       on.wheel.prevent={state.move_lens(gestures.wheel(event, always_zooms: true))}
     ></canvas>
     if state.has_gpu == true {

@@ -2,7 +2,9 @@
 import icons { Icon }
 import ../art/colors { livery, to_bytes }
 import ../rules/railway { letter_count }
+import ./planning
 import ./report { TrainReport }
+import ./route_editor { RouteEditor }
 import ./state { Pace }
 
 pub view Sidebar() {
@@ -13,6 +15,7 @@ pub view Sidebar() {
     <ul class="trains" aria-label="Trains">
       for train in state.report.trains { <li><TrainButton train={train}/></li> }
     </ul>
+    <RouteEditor/>
   </aside>
 }
 
@@ -67,9 +70,9 @@ view TrainButton(train: TrainReport) {
   <button
     class="plain"
     aria-label={train.express.title}
-    aria-pressed={state.chosen == train.express}
+    aria-pressed={planning.chosen == train.express}
     style.color="rgb({@tint.0} {@tint.1} {@tint.2})"
-    on.click={state.choose(train.express)}
+    on.click={planning.choose(train.express)}
   >
     <b>{train.express.title}</b>
     <span class="number">

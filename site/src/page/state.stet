@@ -7,8 +7,9 @@ import extra/gestures { Motion }
 import ../cutaway/cutaway
 import ../map/lens { Lens }
 import ../map/map { MapPainter }
-import ../rules/route { Express }
+import ../map/marks { Marks }
 import ../world { World }
+import ./planning
 import ./report { Report }
 
 pub table Pace | label: Str     | rate: F64 {
@@ -24,11 +25,11 @@ const report_interval_ms = 120.0
 // It's none until the browser has answered.
 pub var has_gpu: Bool? = none
 pub var lens = Lens {}
+
+// Where the pointer is on the map, in miles.
+pub var pointer: Vec2? = none
 pub var pace = Pace.usual
 pub var report = Report {}
-
-// The train whose route is picked out on the map.
-pub var chosen = Express.highlander
 pub var cutaway_size = vec2(1, 1)
 var map_canvas: HTMLCanvasElement? = none
 var cutaway_canvas: HTMLCanvasElement? = none
@@ -39,9 +40,9 @@ pub fn show_cutaway_on(canvas: HTMLCanvasElement) { @cutaway_canvas = canvas }
 
 pub fn move_lens(motion: Motion) { @lens.follow(motion) }
 
-pub fn set_pace(wanted: Pace) { @pace = wanted }
+pub fn point_at(place: Vec2?) { @pointer = place }
 
-pub fn choose(express: Express) { @chosen = express }
+pub fn set_pace(wanted: Pace) { @pace = wanted }
 
 // A browser may take its GPU away, as after a long sleep, and then have none for a while.
 task find_gpu {
@@ -73,7 +74,8 @@ task play {
       continue
     }
 
-    world.watch(@chosen)
+    world.adopt(planning.current)
+    world.watch(planning.chosen)
     world.advance(seconds * @pace.rate)
     if now - last_report >= report_interval_ms {
       (@report, last_report) = (Report.of(world.railway), now)
@@ -87,7 +89,7 @@ task play {
 fn draw(world: World, edit map: MapPainter) {
   if @map_canvas is some(canvas) {
     @lens.screen = fit(canvas)
-    map.draw(canvas, world, @lens, @chosen)
+    map.draw(canvas, world, @lens, Marks { pointer: @pointer, drawing_from: planning.drawing_from })
   }
 
   if @cutaway_canvas is some(canvas) {

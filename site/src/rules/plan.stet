@@ -56,6 +56,14 @@ pub table Refusal | reason: Str {
   out_of_clerks   | "Every clerk is at work. Take one off another train."
 }
 
+// Whose route a stroke from this town should draw. It carries on a route that ends there, or else
+// starts one for a train that's in the shed. The train that's been chosen has the first claim.
+pub fn Plan.express_to_draw(self, town: Town, chosen: Express) -> Express? {
+  if @route(chosen).ends_at(town) or @route(chosen).stops.is_empty() { return chosen }
+  if Express.all.first_where(other => @route(other).ends_at(town)) is some(other) { return other }
+  Express.all.first_where(other => @route(other).stops.is_empty())
+}
+
 pub fn Plan.staff(edit self, express: Express, clerks: Clerks) {
   if clerks - @clerks_on(express) > @spare_clerks() { fail Refusal.out_of_clerks }
   @clerks[Int(express)] = clerks

@@ -55,3 +55,12 @@ test "there are only so many clerks" {
   plan.staff(:moonraker, 2)
   expect plan.spare_clerks() == 0
 }
+
+test "a stroke carries on a route that ends at its town, or starts one for a spare train" {
+  plan = Plan()
+  expect plan.express_to_draw(:glenorrin, :highlander) == :highlander
+  expect plan.express_to_draw(:penhallow, :highlander) == :westerner
+  expect plan.express_to_draw(:penhallow, :moonraker) == :moonraker
+  expect plan.express_to_draw(:millbeck, :highlander) == :night_owl
+  expect plan_of(List.filled(6, northward)).express_to_draw(:crewdon, :highlander) is none
+}

@@ -1,0 +1,100 @@
+// The plan that the person is working on. The railway adopts it on the next frame.
+import extra/undo
+import widgets/toasts
+import ../rules/country { Town }
+import ../rules/plan { Change, Plan }
+import ../rules/route { Express }
+import ../rules/train { Clerks }
+
+pub var current = Plan()
+var history = undo.History<Plan>.new()
+pub live can_undo = @history.can_undo()
+
+// The train that the cutaway shows, and whose route is being worked on.
+pub var chosen = Express.highlander
+
+// While a route is being drawn, `end` is the town that it has reached. `before` is the plan as it
+// was, so that the whole stroke is one step to undo.
+data Stroke { end: Town, before: Plan }
+
+var stroke: Stroke? = none
+pub live drawing_from = @stroke?.end
+
+pub fn choose(express: Express) {
+  end_stroke()
+  @chosen = express
+}
+
+pub fn change(express: Express, wanted: Change) {
+  end_stroke()
+  _ = @history.change(edit @current, it => it.change(express, wanted)) catch refusal {
+    toasts.show(refusal.reason, kind: :warning)
+    return
+  }
+
+  if wanted is :add(town) { warn_if_bare(express, town) }
+}
+
+pub fn staff(clerks: Clerks) {
+  end_stroke()
+  express = @chosen
+  _ = @history.change(edit @current, it => it.staff(express, clerks)) catch refusal {
+    toasts.show(refusal.reason, kind: :warning)
+  }
+}
+
+pub fn undo_change() {
+  end_stroke()
+  @history.undo(edit @current)
+}
+
+pub fn begin_stroke(town: Town) {
+  express = @current.express_to_draw(town, @chosen) else {
+    toasts.show(
+      "Every train has a route. Draw on from the end of one, or send a train to the shed."
+    )
+    return
+  }
+
+  choose(express)
+  @stroke = Stroke { end: town, before: @current }
+}
+
+pub fn draw_to(town: Town) {
+  end = @stroke?.end else return
+  if town == end { return }
+  _ = @current.change(@chosen, :lay(end, town)) catch refusal {
+    // Sweeping over a town that the route already has is no mistake.
+    if refusal != :already_there {
+      toasts.show(refusal.reason, kind: :warning)
+      end_stroke()
+    }
+
+    return
+  }
+
+  if edit @stroke is some(drawn) { drawn.end = town }
+  warn_if_bare(@chosen, town)
+}
+
+pub fn end_stroke() {
+  finished = @stroke.take() else return
+
+  // A route that has been rubbed out as far as its first town is gone altogether.
+  if not @current.route(@chosen).is_running() {
+    _ = @current.change(@chosen, :clear) catch _ {}
+  }
+
+  if finished.before != @current { @history.record(finished.before) }
+}
+
+fn warn_if_bare(express: Express, town: Town) {
+  route = @current.route(express)
+  if (@current.spare_hooks() == 0 and not route.has_hook(town))
+      or (@current.spare_nets() == 0 and not route.has_net(town)) {
+    toasts.show(
+      "There wasn't enough apparatus for {town.title}. Take some down elsewhere.",
+      kind: :warning,
+    )
+  }
+}
