@@ -83,7 +83,7 @@ button.remove { display: grid; padding: 0.25rem; color: var(--dim); }
 button.toggle:hover, button.remove:hover { color: #fff; }
 
 /* The map */
-.map { position: relative; overflow: hidden; }
+.map { position: relative; overflow: clip; }
 .map canvas { touch-action: none; cursor: grab; }
 .map canvas.on-town { cursor: crosshair; }
 .no-gpu { position: absolute; inset: 40% 1rem auto; text-align: center; }
@@ -94,9 +94,34 @@ button.toggle:hover, button.remove:hover { color: #fff; }
   letter-spacing: 0.04em;
   color: #b9c4dc;
   text-shadow: 0 0 3px #000, 0 1px 2px #000;
+  white-space: nowrap;
+}
+.town-name:hover { color: #fff; }
+.town-name.city { font-size: 12px; text-transform: uppercase; letter-spacing: 0.12em; color: #e4e9f5; }
+.hint {
+  position: absolute;
+  inset: 0.5rem auto auto 0.75rem;
+  max-width: 15rem;
+  margin: 0;
+  font: italic 0.8rem/1.35 var(--font-heading);
+  text-shadow: 0 0 4px #000, 0 1px 2px #000;
   pointer-events: none;
 }
-.town-name.city { font-size: 12px; text-transform: uppercase; letter-spacing: 0.12em; color: #e4e9f5; }
+.map-card {
+  position: absolute;
+  display: grid;
+  gap: 0.3rem;
+  width: 15.5rem;
+  padding: 0.6rem 0.75rem;
+  border: 1px solid var(--rule);
+  border-radius: var(--radius);
+  font-size: 0.8rem;
+  background: #0c1120e6;
+}
+.map-card p { margin: 0; }
+.map-card header { display: flex; align-items: center; justify-content: space-between; }
+.town-card { inset: 0.5rem 0.5rem auto auto; }
+.town-card.left { inset: 0.5rem auto auto 0.5rem; }
 
 /* The cutaway */
 .cutaway { position: relative; height: min(35dvh, 22vw); overflow: hidden; }

@@ -233,3 +233,28 @@ test "the wheel zooms the map, and a drag over open country moves it" {
   tab.pointer_up()
   expect tab.bounding_box(name).x < zoomed - 20.0 and tab.is_disabled("Undo")
 }
+
+test "a tap on a town opens its card, from which a train can be sent there" {
+  set_time_limit(15m)
+  tab = open_world()
+  tab.set_gpu_drawing(false)
+  expect tab.texts(css(".hint"))
+    == ["No post can reach 6 towns. Drag from town to town to draw a route."]
+  draw_through(tab, [:skerrow])
+
+  mail = world_after(0s).railway.mail
+  expected = mail.envelopes.count(envelope => envelope.address == :skerrow)
+  posted = mail.envelopes.count(envelope => envelope.sender == :skerrow)
+  expect tab.texts(css(".town-card p")) == [
+    "0 of its {expected.with_commas()} letters have come.",
+    "{posted.with_commas()} are waiting here for a train.",
+    "No train has a net here, so its windows stay dark.",
+  ]
+
+  tab.click("Send the Highlander here")
+  expect stops(tab)[0] == "Skerrow" and tab.texts(css(".town-card li > span")) == ["Highlander"]
+  expect tab.has_text(css(".hint"), "reach 5 towns") and tab.count(css(".town-card p")) == 2
+
+  tab.click(css(".town-name", text: "Kingsmere"))
+  expect tab.texts(css(".town-card li > span")) == ["Highlander", "Westerner", "Fenman"]
+}

@@ -7,11 +7,15 @@ import ../map/towns
 import ../rules/country { Town }
 import ./planning
 import ./state
+import ./town_card { TownCard }
 
 var pointers = gestures.Pointers.new()
 
 // The town under a press that hasn't yet turned out to be a tap or a stroke.
 var pressed: Town? = none
+
+// The town whose card is open.
+var inspected: Town? = none
 
 // Notes where the pointer is, and returns the town that it's on.
 fn locate(event: PointerEvent) -> Town? {
@@ -40,7 +44,7 @@ fn drag(event: PointerEvent) {
 }
 
 fn lift(event: PointerEvent) {
-  @pointers.lift(event)
+  if @pointers.lift(event) { @inspected = @pressed }
   let_go()
 }
 
@@ -71,6 +75,8 @@ pub view MapView() {
     ></canvas>
     if state.has_gpu == true {
       for town in Town.all { <TownName town={town}/> }
+      <Hint/>
+      if @inspected is some(town) { <TownCard town={town} on.close={@inspected = none}/> }
     } else if state.has_gpu == false {
       <p class="no-gpu">"The Night Mail needs a browser that has WebGPU."</p>
     }
@@ -80,7 +86,27 @@ pub view MapView() {
 view TownName(town: Town) {
   live at = state.lens.to_pixels(position_of(town) + vec2(0, towns.radius_of(town) * 0.88 + 1.2))
 
-  <span class="town-name" class.city={town.size >= 7} style.left="{@at.x}px" style.top="{@at.y}px">
+  <button
+    class="town-name plain"
+    class.city={town.size >= 7}
+    style.left="{@at.x}px"
+    style.top="{@at.y}px"
+    on.click={@inspected = town}
+  >
     {town.title}
-  </span>
+  </button>
+}
+
+view Hint() {
+  live dark_towns = Town.all.count(town => not planning.current.can_deliver_to(town))
+
+  <p class="hint">
+    if planning.drawing_from is not none {
+      "Drag on to the next town, or back to rub one out."
+    } else if @dark_towns > 0 {
+      "No post can reach {@dark_towns.with_noun("town", "towns")}. Drag from town to town to draw a route."
+    } else {
+      "Every town has a net. How many windows can you light by six?"
+    }
+  </p>
 }

@@ -32,6 +32,10 @@ pub fn Plan.spare_hooks(self) -> Int { apparatus_stock - hooks_used(@routes) }
 
 pub fn Plan.spare_nets(self) -> Int { apparatus_stock - nets_used(@routes) }
 
+pub fn Plan.can_deliver_to(self, town: Town) -> Bool {
+  @routes.any(route => route.is_running() and route.has_net(town))
+}
+
 pub fn Plan.network(self) -> Network {
   Network.of(@routes) else panic("a plan's routes can always be built")
 }
