@@ -28,6 +28,7 @@ aside {
   background: var(--panel);
   border-right: 1px solid var(--rule);
 }
+aside > * { flex: none; }
 aside p, aside dl, aside ul { margin: 0; }
 h1 { margin: 0; font: italic 1.65rem/1.1 var(--font-heading); color: var(--gold); }
 small { color: var(--dim); }
@@ -65,6 +66,22 @@ small { color: var(--dim); }
 .trains .number { color: var(--cream); }
 .trains small { grid-column: 1 / -1; font-size: 0.75rem; }
 .missed { color: #ff9d7a; }
+
+.letter {
+  display: grid;
+  gap: 0.25rem;
+  padding: 0.5rem 0.6rem;
+  border: 1px solid #8a6d3a;
+  border-radius: var(--radius);
+  font-size: 0.78rem;
+  background: #f3c2710f;
+}
+.letter header { display: flex; align-items: center; justify-content: space-between; }
+.letter h2 { font-size: 0.95rem; color: var(--gold); }
+.letter ol { height: 8.4em; display: flex; flex-direction: column; justify-content: end; margin: 0; padding: 0; overflow: hidden; }
+.letter li { display: grid; grid-template-columns: 3.6rem 1fr; align-items: baseline; margin: 0; line-height: 1.4; color: var(--dim); }
+.letter li:last-child { color: var(--cream); }
+.letter small { font-size: 0.68rem; }
 
 .route { display: grid; gap: 0.35rem; padding-top: 0.6rem; border-top: 1px solid var(--rule); }
 .route header, .staffing, .stops li { display: flex; align-items: center; gap: 0.3rem; margin: 0; }

@@ -9,7 +9,10 @@ import ./map/track { Leg }
 import ./rules/country { Town }
 import ./rules/place { Place }
 import ./rules/plan { first_routes }
-import ./viewing { draw_through, point_at, map_color, open_world, skip, stage_color, world_after }
+import ./viewing {
+  color_at, draw_through, map, on_map, point_at, map_color, open_world, skip, stage_color,
+  world_after,
+}
 
 with test_tabs
 
@@ -257,4 +260,24 @@ test "a tap on a town opens its card, from which a train can be sent there" {
 
   tab.click(css(".town-name", text: "Kingsmere"))
   expect tab.texts(css(".town-card li > span")) == ["Highlander", "Westerner", "Fenman"]
+}
+
+test "a letter can be followed, on the map and in the carriage" {
+  set_time_limit(15m)
+  tab = open_world()
+  tab.set_gpu_drawing(false)
+  tab.click("Follow a letter")
+  wait(250ms)
+  expect tab.texts(css(".letter li span")) == ["Hung on the hook at Kingsmere"]
+  expect tab.has_text(css(".letter h2"), "Kingsmere to ")
+
+  skip(tab, 2s)
+  expect tab.texts(css(".letter li span"))[1..] == ["Snatched by the Highlander"]
+  expect brightness(stage_color(tab, stage.center_of(:bags) + vec2(0.8, 0.5))) > 640
+  train = motes.roost_for(:aboard(:highlander, :bags), world_after(2250ms).railway, 0).center
+  expect brightness(color_at(tab, map, on_map(tab, train) + vec2(5, -22))) > 640
+
+  tab.click("Stop following")
+  wait(250ms)
+  expect tab.is_visible("Follow a letter")
 }

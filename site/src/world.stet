@@ -2,6 +2,7 @@
 import shading { mix }
 import ./art/sky { Sky }
 import ./cutaway/bustle { Bustle }
+import ./diary { Diary }
 import ./map/towns
 import ./rules/plan { Plan }
 import ./rules/railway { Railway }
@@ -20,6 +21,7 @@ pub type World {
   pub readonly fraction: F64 = 0.0,
   pub readonly lit: List<F32>,
   pub readonly bustle: Bustle,
+  pub readonly diary: Diary? = none,
 }
 
 pub fn World.new(seed: Int) -> World {
@@ -35,6 +37,11 @@ pub fn World.watch(edit self, express: Express) {
   if express != @bustle.express { @bustle = Bustle(express, @railway) }
 }
 
+// Follows the letter that `luck` picks, or stops following if it's none.
+pub fn World.follow(edit self, luck: Size?) {
+  @diary = if luck is some(pick) { Diary.begin(@railway, @bustle.express, pick) } else { none }
+}
+
 pub fn World.advance(edit self, seconds: F64) {
   @seconds += seconds
   @fraction += seconds * ticks_per_second
@@ -47,6 +54,7 @@ pub fn World.advance(edit self, seconds: F64) {
 fn World.tick(edit self) {
   @railway.tick()
   @bustle.tick(@railway)
+  if edit @diary is some(kept) { kept.keep(@railway) }
   for town, share in towns.shares(@railway) { @lit[town] = mix(@lit[town], share, 0.02) }
 }
 

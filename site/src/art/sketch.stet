@@ -2,7 +2,7 @@
 import gpu
 import graphics { RenderPass }
 import math { tau }
-import shading { Quad, Rgb, Rgba, Vec2, abs, saturate, smoothstep, vec2, white }
+import shading { Quad, Rgb, Rgba, Vec2, abs, rgb, saturate, smoothstep, vec2, white }
 
 // A `slab` is a rounded box, and a `gable` is a triangle that points up. A `puff` covers softly.
 // A `glow` and a `beam` add light, and the beam fans out along its axis.
@@ -103,6 +103,16 @@ pub fn Sketch.ring(edit self, center: Vec2, radius: F32, width: F32, color: Rgb)
     (from, to) = (shading.direction(F32(k) * tau / 32), shading.direction(F32(k + 1) * tau / 32))
     @line(center + from * radius, center + to * radius, width, color)
   }
+}
+
+// The letter that's being followed, which shines so that it can be found among the rest.
+pub fn Sketch.shining_letter(edit self, center: Vec2, width: F32) {
+  (corner, ink) = (vec2(0.5, -0.32) * width, rgb(0.25, 0.1, 0.02))
+  @glow(center, width * 2.6, rgb(1.2, 0.8, 0.25))
+  @box(center, vec2(1.16, 0.82) * width, ink, rounding: width * 0.08)
+  @box(center, vec2(1, 0.66) * width, rgb(1.7, 1.4, 0.8))
+  for side in [corner, corner * vec2(-1, 1)] { @line(center + side, center, width * 0.07, ink) }
+  @disc(center, width * 0.13, rgb(0.8, 0.02, 0.01))
 }
 
 pub fn Sketch.draw(self, edit pass: RenderPass, pixel_size: F32) {

@@ -29,6 +29,9 @@ pub fn draw(canvas: HTMLCanvasElement, screen: Vec2, world: World) {
   engine.add_engine(edit behind, paint, travelled, sky)
   engine.add_coachwork(edit in_front, paint, travelled, sky)
   for seen in sightings { seen.add_apparatus(edit in_front) }
+  if world.diary?.place is some(:aboard(train, spot)) and train == express {
+    in_front.shining_letter(stage.center_of(spot), 2.8)
+  }
 
   inside = carriage.sketch(world.railway, world.bustle, sky.seconds, F32(world.fraction))
 

@@ -39,3 +39,13 @@ pub fn hole_center(column: Int) -> Vec2 {
 
 // Where each clerk stands, in the order that they're taken on.
 pub const clerk_xs: [F32; 4] = [-27, -40, -14, -53]
+
+// Where a place in the carriage is shown.
+pub fn center_of(spot: Spot) -> Vec2 {
+  match spot {
+    :bags => vec2(1.5, -9)
+    :pile => vec2(-20.5, table_y - 2)
+    :hole(_) | :bundle(_) =>
+      hole_center(pigeonholes.find(spot) else panic("every hole has a column")) + vec2(0, 1.2)
+  }
+}

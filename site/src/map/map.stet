@@ -10,7 +10,7 @@ import ../world { World }
 import ./land
 import ./lens { Lens }
 import ./lines
-import ./marks { Marks }
+import ./marks { Pointing }
 import ./motes { Motes }
 import ./towns { House }
 
@@ -30,7 +30,7 @@ pub fn MapPainter.draw(
   canvas: HTMLCanvasElement,
   world: World,
   lens: Lens,
-  marks: Marks,
+  pointing: Pointing,
 ) {
   sky = world.sky()
   seconds = world.seconds - replace(edit @drawn_at, world.seconds)
@@ -39,11 +39,11 @@ pub fn MapPainter.draw(
     pass.fill(pixel => land.color_at(pixel.position_2d(), @land, sky, pixel_size))
     towns.draw(edit pass, @houses, world.lit, sky, pixel_size)
     @motes.draw(edit pass, pixel_size)
-    sketch_railway(world, marks, lens).draw(edit pass, pixel_size)
+    sketch_railway(world, pointing, lens).draw(edit pass, pixel_size)
   })
 }
 
-fn sketch_railway(world: World, marks: Marks, lens: Lens) -> Sketch {
+fn sketch_railway(world: World, pointing: Pointing, lens: Lens) -> Sketch {
   var sketch = Sketch()
   chosen = world.bustle.express
   network = world.railway.network
@@ -62,6 +62,10 @@ fn sketch_railway(world: World, marks: Marks, lens: Lens) -> Sketch {
     )
   }
 
-  marks.add_to(edit sketch, chosen, lens)
+  pointing.add_to(edit sketch, chosen, lens)
+  if world.diary is some(diary) {
+    marks.add_letter(edit sketch, diary, world.railway, F32(world.fraction), lens)
+  }
+
   sketch
 }

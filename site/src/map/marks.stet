@@ -1,17 +1,20 @@
 // What the map shows of the person's own doings.
-import shading { Vec2, white }
-import ../art/colors { livery }
+import shading { Vec2, vec2, white }
+import ../art/colors { lamplight, livery }
 import ../art/sketch { Sketch }
+import ../diary { Diary }
 import ../rules/country { Town }
+import ../rules/railway { Railway }
 import ../rules/route { Express }
 import ./lens { Lens, position_of }
+import ./motes
 import ./towns
 import ./track
 
 // `drawing_from` is the end of the route that's being drawn.
-pub data Marks { pointer: Vec2?, drawing_from: Town? }
+pub data Pointing { pointer: Vec2?, drawing_from: Town? }
 
-pub fn Marks.add_to(self, edit sketch: Sketch, chosen: Express, lens: Lens) {
+pub fn Pointing.add_to(self, edit sketch: Sketch, chosen: Express, lens: Lens) {
   pointer = @pointer else return
   if towns.under(pointer, lens) is some(town) {
     sketch.ring(position_of(town), towns.radius_of(town) + 1.5, 0.2, white * 0.5)
@@ -24,4 +27,16 @@ pub fn Marks.add_to(self, edit sketch: Sketch, chosen: Express, lens: Lens) {
       sketch.disc(from.mix(pointer, F32(dot) / F32(dots)), 0.3, livery(chosen) * 1.6)
     }
   }
+}
+
+// The followed letter floats over the place where it is, and its address is ringed.
+pub fn add_letter(edit sketch: Sketch, diary: Diary, railway: Railway, fraction: F32, lens: Lens) {
+  address = diary.envelope.address
+  sketch.ring(position_of(address), towns.radius_of(address) + 2.4, 0.22, lamplight * 1.2)
+
+  here = motes.roost_for(diary.place, railway, fraction).center
+  width = 17 / lens.pixels_per_mile()
+  above = here - vec2(0, width * 1.5)
+  sketch.line(here, above, width * 0.06, lamplight * 2)
+  sketch.shining_letter(above, width)
 }

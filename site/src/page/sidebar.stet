@@ -2,6 +2,7 @@
 import icons { Icon }
 import ../art/colors { livery, to_bytes }
 import ../rules/railway { letter_count }
+import ./letter_card { LetterCorner }
 import ./planning
 import ./report { TrainReport }
 import ./route_editor { RouteEditor }
@@ -12,6 +13,7 @@ pub view Sidebar() {
     <h1>"The Night Mail"</h1>
     <Timepiece/>
     <Tally/>
+    <LetterCorner/>
     <ul class="trains" aria-label="Trains">
       for train in state.report.trains { <li><TrainButton train={train}/></li> }
     </ul>

@@ -5,9 +5,10 @@ import graphics
 import shading { Vec2, vec2 }
 import extra/gestures { Motion }
 import ../cutaway/cutaway
+import ../diary { Diary }
 import ../map/lens { Lens }
 import ../map/map { MapPainter }
-import ../map/marks { Marks }
+import ../map/marks { Pointing }
 import ../world { World }
 import ./planning
 import ./report { Report }
@@ -30,6 +31,10 @@ pub var lens = Lens {}
 pub var pointer: Vec2? = none
 pub var pace = Pace.usual
 pub var report = Report {}
+pub var diary: Diary? = none
+
+// This picks the letter to follow, and is none if no letter should be.
+var luck: Size? = none
 pub var cutaway_size = vec2(1, 1)
 var map_canvas: HTMLCanvasElement? = none
 var cutaway_canvas: HTMLCanvasElement? = none
@@ -41,6 +46,10 @@ pub fn show_cutaway_on(canvas: HTMLCanvasElement) { @cutaway_canvas = canvas }
 pub fn move_lens(motion: Motion) { @lens.follow(motion) }
 
 pub fn point_at(place: Vec2?) { @pointer = place }
+
+pub fn follow_a_letter() { @luck = Random.below(1_000_000_000) }
+
+pub fn stop_following() { @luck = none }
 
 pub fn set_pace(wanted: Pace) { @pace = wanted }
 
@@ -60,7 +69,7 @@ task find_gpu {
 // The world belongs to this task, and outlives any one GPU.
 task play {
   var world = World(1)
-  var painter: MapPainter? = none
+  var painter: MapPainter? = none, followed: Size? = none
   @report = Report.of(world.railway)
   var last_frame = await Window.next_frame(), last_report = 0.0
   loop {
@@ -76,9 +85,10 @@ task play {
 
     world.adopt(planning.current)
     world.watch(planning.chosen)
+    if replace(edit followed, @luck) != @luck { world.follow(@luck) }
     world.advance(seconds * @pace.rate)
     if now - last_report >= report_interval_ms {
-      (@report, last_report) = (Report.of(world.railway), now)
+      (@report, @diary, last_report) = (Report.of(world.railway), world.diary, now)
     }
 
     if painter is none { painter = MapPainter() }
@@ -89,7 +99,10 @@ task play {
 fn draw(world: World, edit map: MapPainter) {
   if @map_canvas is some(canvas) {
     @lens.screen = fit(canvas)
-    map.draw(canvas, world, @lens, Marks { pointer: @pointer, drawing_from: planning.drawing_from })
+    map.draw(canvas, world, @lens, Pointing {
+      pointer: @pointer,
+      drawing_from: planning.drawing_from,
+    })
   }
 
   if @cutaway_canvas is some(canvas) {

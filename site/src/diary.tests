@@ -1,0 +1,47 @@
+import ./rules/plan { Plan }
+
+fn follow(edit diary: Diary, edit railway: Railway, until: Str) {
+  for _ in 0..20_000 {
+    railway.tick()
+    diary.keep(railway)
+    if diary.entries.any(entry => entry.text.starts_with(until)) { return }
+  }
+
+  panic("the diary never said {until}")
+}
+
+// The first letter in the Highlander's first bag that's addressed to this town.
+fn diary_to(address: Town, railway: Railway) -> Diary {
+  luck = railway.mail.at(:hook(:kingsmere, :highlander))
+    .find_where(letter => railway.mail.address_of(letter) == address)
+  Diary.begin(railway, :highlander, luck else panic("there's no such letter"))
+    else panic("there's mail")
+}
+
+test "a diary follows its letter to the door, and then follows the reply" {
+  var railway = Railway(1, letters: 3000)
+  var diary = diary_to(:ryemouth, railway)
+  follow(edit diary, edit railway, "Delivered")
+  expect diary.entries.map(entry => entry.text) == [
+    "Hung on the hook at Kingsmere",
+    "Snatched by the Highlander",
+    "Tipped on the sorting pile",
+    "Sorted for Ryemouth",
+    "Delivered in Ryemouth",
+  ]
+
+  follow(edit diary, edit railway, "Waiting")
+  expect diary.is_reply and diary.envelope == Envelope { sender: :ryemouth, address: :kingsmere }
+}
+
+test "a diary says when its letter misses a drop" {
+  var railway = Railway(1), plan = Plan()
+  plan.staff(:highlander, 1)
+  railway.adopt(plan)
+
+  // The clerk can't get through this bag before Ryemouth, and its first letters are sorted last.
+  var diary = diary_to(:ryemouth, railway)
+  follow(edit diary, edit railway, "Missed")
+  expect diary.entries.last()?.text == "Missed its drop at Ryemouth, and rides on"
+  expect diary.place is :aboard(:highlander, _)
+}
