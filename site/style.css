@@ -13,6 +13,17 @@
   --dim: #93a0bd;
 }
 
+/* The look's own grays are tinted to match the night. */
+main {
+  --background: var(--panel);
+  --card: var(--panel);
+  --popover: #151d33;
+  --muted: #1b243e;
+  --secondary: #1b243e;
+  --accent: #253052;
+  --border: var(--rule);
+}
+
 html, body { margin: 0; height: 100%; background: var(--night); }
 main { height: 100dvh; display: grid; grid-template-columns: 17rem minmax(0, 1fr); grid-template-rows: minmax(0, 1fr) auto; color: var(--cream); }
 canvas { position: absolute; inset: 0; width: 100%; height: 100%; }
@@ -30,7 +41,8 @@ aside {
 }
 aside > * { flex: none; }
 aside p, aside dl, aside ul { margin: 0; }
-h1 { margin: 0; font: italic 1.65rem/1.1 var(--font-heading); color: var(--gold); }
+.masthead { display: flex; align-items: center; }
+h1 { flex: 1; margin: 0; white-space: nowrap; font: italic 1.4rem/1.1 var(--font-heading); color: var(--gold); }
 small { color: var(--dim); }
 
 .timepiece { display: flex; align-items: center; justify-content: space-between; }
@@ -139,6 +151,27 @@ button.toggle:hover, button.remove:hover { color: #fff; }
 .map-card header { display: flex; align-items: center; justify-content: space-between; }
 .town-card { inset: 0.5rem 0.5rem auto auto; }
 .town-card.left { inset: 0.5rem auto auto 0.5rem; }
+.morning {
+  inset: auto auto 0.3rem 50%;
+  translate: -50% 0;
+  display: flex;
+  flex-wrap: wrap;
+  align-items: center;
+  justify-content: center;
+  gap: 0.2rem 0.8rem;
+  width: max-content;
+  max-width: 96%;
+  padding-block: 0.3rem;
+  animation: rise 1s;
+}
+.morning h2 { font-size: 1.3rem; font-style: italic; color: var(--gold); }
+@keyframes rise { from { opacity: 0; translate: -50% 1rem; } }
+
+/* Sheets */
+dialog { background: var(--panel); color: var(--cream); }
+dialog header { display: flex; align-items: center; justify-content: space-between; }
+dialog h2 { font-size: 1.25rem; color: var(--gold); }
+dialog.ledger { width: min(40rem, 94vw); max-width: none; }
 
 /* The cutaway */
 .cutaway { position: relative; height: min(35dvh, 22vw); overflow: hidden; }
@@ -162,4 +195,12 @@ button.toggle:hover, button.remove:hover { color: #fff; }
 .hole-label span { margin-top: 0.3em; font-size: 1.5em; line-height: 1.2; color: var(--cream); }
 .hole-label span:not(:empty) { padding: 0 0.35em; border-radius: 1em; background: #170c05cc; }
 @keyframes relabel { from { box-shadow: 0 0 14px 5px #fff; scale: 1.25; } }
-.caption { margin: 0; position: absolute; top: 0.3rem; left: 0.75rem; font-size: 0.8rem; text-shadow: 0 0 4px #000, 0 1px 2px #000; }
+.caption {
+  position: absolute;
+  inset: 0.2rem auto auto 0.4rem;
+  margin: 0;
+  padding: 0 0.5rem;
+  border-radius: 1rem;
+  font-size: 0.8rem;
+  background: #0c1120b0;
+}

@@ -2,14 +2,17 @@
 import widgets/toasts
 import widgets/tooltips
 import ./page/cutaway_view { CutawayView }
+import ./page/ledger { Ledger }
 import ./page/map_view { MapView }
 import ./page/sidebar { Sidebar }
+import ./page/state
 
 view Page() {
   <main class="dark">
     <Sidebar/>
     <MapView/>
     <CutawayView/>
+    if state.sheet == :ledger { <Ledger/> }
     <toasts.ToastList/>
     <tooltips.Tooltips/>
   </main>

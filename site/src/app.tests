@@ -40,13 +40,31 @@ test "the map shows a dark island in a blue sea, and names its towns" {
   expect tab.texts(css(".town-name")) == Town.all.map(town => Text(town.title))
 }
 
-test "windows light where the post arrives, and nowhere else" {
+test "by morning, windows are lit where the post has come, and the ledger has the count" {
   set_time_limit(15m)
   tab = open_world()
   expect lit_houses(tab, :yarrow) <= 1
-  skip(tab, 150s)
-  expect lit_houses(tab, :yarrow) >= 4
-  expect lit_houses(tab, :dovering) == 0
+  night_sky = stage_color(tab, vec2(45, -27))
+
+  tab.click("Fast forward")
+  skip(tab, 57s)
+  expect lit_houses(tab, :yarrow) >= 4 and lit_houses(tab, :dovering) == 0
+  expect stage_color(tab, vec2(45, -27)).r > night_sky.r + 60
+
+  tab.set_gpu_drawing(false)
+  railway = world_after(228s).railway
+  expect tab.texts(css(".morning p"))[0]
+    == "{railway.mornings[0].with_commas()} of 100,000 letters arrived by six."
+  tab.click("See each town")
+  wait(10s)
+  dovering = tab.texts(css(".ledger tbody tr")).first_where(row => row.contains("Dovering")) else ""
+  expect dovering.contains(railway.expected_at(:dovering).with_commas())
+
+  // The world waited while the ledger was open.
+  tab.click("Close")
+  expect tab.is_visible("Good morning")
+  wait(4s)
+  expect not tab.is_visible("Good morning") and tab.is_visible("Night 2")
 }
 
 test "each route is drawn in its own color, with a lit train on it" {

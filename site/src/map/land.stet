@@ -56,7 +56,7 @@ pub fn color_at(at: Vec2, land: Texture, sky: Sky, pixel_size: F32) -> Rgb {
 
   stream = smoothstep(pixel_size, -pixel_size, abs(river) - 0.12 - smoothstep(9, 0, inland) * 0.25)
   color = lit
-    .mix(sky.horizon * 0.4 + sky.light * 0.16, stream)
+    .mix(sky.zenith * 0.5 + sky.horizon * 0.22 + sky.light * 0.14, stream)
     .mix(sea(at, inland, sky), smoothstep(pixel_size, -pixel_size, inland))
   under_clouds(color, at, sky)
 }

@@ -5,6 +5,7 @@ import extra/gestures
 import ../map/lens { position_of }
 import ../map/towns
 import ../rules/country { Town }
+import ./ledger { MorningNotice }
 import ./planning
 import ./state
 import ./town_card { TownCard }
@@ -76,6 +77,7 @@ pub view MapView() {
     if state.has_gpu == true {
       for town in Town.all { <TownName town={town}/> }
       <Hint/>
+      <MorningNotice/>
       if @inspected is some(town) { <TownCard town={town} on.close={@inspected = none}/> }
     } else if state.has_gpu == false {
       <p class="no-gpu">"The Night Mail needs a browser that has WebGPU."</p>

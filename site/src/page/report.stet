@@ -3,7 +3,7 @@
 import ../cutaway/stage
 import ../rules/country { Town }
 import ../rules/place { Place, Spot }
-import ../rules/railway { Railway, day_ticks, night_ticks }
+import ../rules/railway { Railway, night_ticks }
 import ../rules/route { Express }
 import ../rules/train { Exchange, Train }
 
@@ -11,6 +11,7 @@ pub data Report {
   clock: Text = "",
   night: Int = 1,
   is_night: Bool = true,
+  mornings: List<Int> = [],
   delivered: Int = 0,
   aboard: Int = 0,
   waiting: Int = 0,
@@ -39,6 +40,7 @@ pub fn Report.of(railway: Railway) -> Report {
     clock: clock(railway.time),
     night: railway.mornings.size + Int(railway.is_night()),
     is_night: railway.is_night(),
+    mornings: railway.mornings,
     delivered: Town.all.sum(town => count(railway, :doormat(town))),
     aboard: trains.sum(train => train.aboard),
     waiting: towns.sum(town => town.waiting),
@@ -74,15 +76,15 @@ fn town_report(town: Town, railway: Railway) -> TownReport {
   }
 }
 
-// The night's eight hours and the day's sixteen pass at different rates.
+// The night runs from ten until six. The day goes by too quickly for a clock.
 pub fn clock(time: Int) -> Text {
-  since_dusk =
-    min(time, night_ticks) * 8 * 60 / night_ticks + max(time - night_ticks, 0) * 16 * 60 / day_ticks
-  minutes = (22 * 60 + since_dusk) % (24 * 60)
-  "{(minutes / 60 + 11) % 12 + 1}:{(minutes % 60).zero_pad(2)} {if minutes < 12 * 60 { "am" } else { "pm" }}"
+  if time > night_ticks { return "Morning" }
+  minutes = (22 * 60 + time * 8 * 60 / night_ticks) % (24 * 60)
+  half = if minutes < 12 * 60 { "am" } else { "pm" }
+  "{(minutes / 60 + 11) % 12 + 1}:{(minutes % 60).zero_pad(2)} {half}"
 }
 
 expect clock(0) == "10:00 pm"
 expect clock(night_ticks / 4 + 150) == "12:05 am"
 expect clock(night_ticks) == "6:00 am"
-expect clock(night_ticks + day_ticks / 2) == "2:00 pm"
+expect clock(night_ticks + 1) == "Morning"

@@ -10,7 +10,17 @@ import ./state { Pace }
 
 pub view Sidebar() {
   <aside>
-    <h1>"The Night Mail"</h1>
+    <header class="masthead">
+      <h1>"The Night Mail"</h1>
+      <button
+        class="icon small ghost"
+        aria-label="Ledger"
+        data-tip="The ledger of towns"
+        on.click={state.open(:ledger)}
+      >
+        <Icon name={icons.book_open}/>
+      </button>
+    </header>
     <Timepiece/>
     <Tally/>
     <LetterCorner/>

@@ -20,6 +20,9 @@ pub table Pace | label: Str     | rate: F64 {
   fast         | "Fast forward" | 4.0
 }
 
+// A sheet covers the page, and the world waits while one is open.
+pub type Sheet = ledger
+
 // Figures that changed on every frame would be a blur.
 const report_interval_ms = 120.0
 
@@ -29,12 +32,15 @@ pub var lens = Lens {}
 
 // Where the pointer is on the map, in miles.
 pub var pointer: Vec2? = none
+
 pub var pace = Pace.usual
+pub var sheet: Sheet? = none
 pub var report = Report {}
 pub var diary: Diary? = none
 
 // This picks the letter to follow, and is none if no letter should be.
 var luck: Size? = none
+
 pub var cutaway_size = vec2(1, 1)
 var map_canvas: HTMLCanvasElement? = none
 var cutaway_canvas: HTMLCanvasElement? = none
@@ -52,6 +58,10 @@ pub fn follow_a_letter() { @luck = Random.below(1_000_000_000) }
 pub fn stop_following() { @luck = none }
 
 pub fn set_pace(wanted: Pace) { @pace = wanted }
+
+pub fn open(wanted: Sheet) { @sheet = wanted }
+
+pub fn close() { @sheet = none }
 
 // A browser may take its GPU away, as after a long sleep, and then have none for a while.
 task find_gpu {
@@ -86,7 +96,7 @@ task play {
     world.adopt(planning.current)
     world.watch(planning.chosen)
     if replace(edit followed, @luck) != @luck { world.follow(@luck) }
-    world.advance(seconds * @pace.rate)
+    if @sheet is none { world.advance(seconds * @pace.rate) }
     if now - last_report >= report_interval_ms {
       (@report, @diary, last_report) = (Report.of(world.railway), world.diary, now)
     }
