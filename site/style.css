@@ -129,11 +129,13 @@ button.toggle:hover, button.remove:hover { color: #fff; }
 .town-name.city { font-size: 12px; text-transform: uppercase; letter-spacing: 0.12em; color: #e4e9f5; }
 .hint {
   position: absolute;
-  inset: 0.5rem auto auto 0.75rem;
-  max-width: 15rem;
+  inset: 0.3rem auto auto 0.3rem;
+  max-width: 16.5rem;
   margin: 0;
   font: italic 0.8rem/1.35 var(--font-heading);
-  text-shadow: 0 0 4px #000, 0 1px 2px #000;
+  padding: 0.16.5rem 0.5rem;
+  border-radius: var(--radius);
+  background: #0c1120b0;
   pointer-events: none;
 }
 .map-card {
@@ -171,6 +173,7 @@ button.toggle:hover, button.remove:hover { color: #fff; }
 dialog { background: var(--panel); color: var(--cream); }
 dialog header { display: flex; align-items: center; justify-content: space-between; }
 dialog h2 { font-size: 1.25rem; color: var(--gold); }
+dialog.help { width: min(34rem, 94vw); max-width: none; }
 dialog.ledger { width: min(40rem, 94vw); max-width: none; }
 
 /* The cutaway */
@@ -203,4 +206,16 @@ dialog.ledger { width: min(40rem, 94vw); max-width: none; }
   border-radius: 1rem;
   font-size: 0.8rem;
   background: #0c1120b0;
+}
+
+/* A narrow screen has the pictures first, and scrolls down to the controls. */
+@media (max-width: 760px) {
+  main { height: auto; grid-template-columns: minmax(0, 1fr); grid-template-rows: auto; }
+  aside { grid-row: 3; border-right: none; overflow: visible; }
+  .map { height: 72vw; }
+  .cutaway { height: 46vw; }
+  .hint { max-width: none; font-size: 0.7rem; }
+  .caption { font-size: 0.7rem; }
+  .town-name, .town-name.city { font-size: 8px; letter-spacing: 0; }
+  .trains { grid-template-columns: 1fr 1fr; }
 }

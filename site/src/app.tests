@@ -299,3 +299,30 @@ test "a letter can be followed, on the map and in the carriage" {
   wait(250ms)
   expect tab.is_visible("Follow a letter")
 }
+
+test "the keys choose a train, pause the world and open the help" {
+  set_time_limit(15m)
+  tab = open_world()
+  tab.set_gpu_drawing(false)
+  tab.press("t")
+  expect tab.texts(css(".route h2")) == ["The Westerner"]
+  tab.press("p")
+  wait(5s)
+  expect tab.texts(css("[role=timer]")) == ["10:32 pm"]
+  tab.press("?")
+  expect tab.has_text(css("dialog.help"), "four pigeonholes")
+}
+
+test "the page fits a phone, and the night goes on after the GPU is lost" {
+  set_time_limit(15m)
+  tab = open_world()
+  tab.set_gpu_drawing(false)
+  tab.resize(390, 800)
+  wait(10s)
+  expect not tab.overflows_horizontally(css("html"))
+
+  tab.lose_gpu(missing_for: 1s)
+  skip(tab, 4s)
+  expect tab.texts(css("[role=timer]"))[0].starts_with("10:5")
+  expect stage_color(tab, vec2(-10, -15)).r > 100 and map_color(tab, vec2(118, 63)).g > 30
+}

@@ -20,6 +20,14 @@ pub view Sidebar() {
       >
         <Icon name={icons.book_open}/>
       </button>
+      <button
+        class="icon small ghost"
+        aria-label="How it works"
+        data-tip="How it works"
+        on.click={state.open(:help)}
+      >
+        <Icon name={icons.info}/>
+      </button>
     </header>
     <Timepiece/>
     <Tally/>

@@ -21,7 +21,7 @@ pub table Pace | label: Str     | rate: F64 {
 }
 
 // A sheet covers the page, and the world waits while one is open.
-pub type Sheet = ledger
+pub type Sheet = ledger | help
 
 // Figures that changed on every frame would be a blur.
 const report_interval_ms = 120.0
