@@ -170,7 +170,7 @@ button.toggle:hover, button.remove:hover { color: #fff; }
 @keyframes rise { from { opacity: 0; translate: -50% 1rem; } }
 
 /* Sheets */
-dialog { background: var(--panel); color: var(--cream); }
+dialog { background: var(--popover); color: var(--cream); }
 dialog header { display: flex; align-items: center; justify-content: space-between; }
 dialog h2 { font-size: 1.25rem; color: var(--gold); }
 dialog.help { width: min(34rem, 94vw); max-width: none; }

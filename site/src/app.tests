@@ -80,6 +80,10 @@ test "each route is drawn in its own color, with a lit train on it" {
     expect coach.r + coach.g + coach.b > 480
   }
 
+  // The Night Owl is yellow, and waits in its siding.
+  parked = map_color(tab, track.siding(:night_owl) - vec2(0.5, 0))
+  expect parked.r > parked.b + 25 and parked.g > parked.b + 25
+
   // The Highlander's hook and net stand at Inverloy.
   halt = track.halt(:highlander, :inverloy)
   expect map_color(tab, halt + vec2(-1.4, -3.4)).r > 130

@@ -58,4 +58,5 @@ fn World.tick(edit self) {
   for town, share in towns.shares(@railway) { @lit[town] = mix(@lit[town], share, 0.02) }
 }
 
-pub fn World.sky(self) -> Sky { Sky.at(@railway.time, F32(@seconds)) }
+// The sky's clock starts again every two hours, before an F32 is too coarse for smooth motion.
+pub fn World.sky(self) -> Sky { Sky.at(@railway.time, F32(@seconds.floor_mod(7200.0))) }

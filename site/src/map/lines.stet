@@ -3,27 +3,42 @@ import shading { Rgb, Vec2, black, rgb, vec2, white }
 import ../art/colors { livery }
 import ../art/sketch { Sketch }
 import ../art/sky { Sky }
+import ../rules/network { Network }
 import ../rules/route { Express, Route }
 import ../rules/train { Train }
 import ./track { Leg }
 
-const pieces_per_leg = 18
+const pieces_per_leg = 20
 
 // A train is drawn as an engine and three coaches, each this many ticks behind the last.
 const coach_spacing: F32 = 27
 
 pub fn add_route(edit sketch: Sketch, route: Route, express: Express, is_chosen: Bool) {
   color = livery(express) * (if is_chosen { 0.8 } else { 0.36 })
-  points = points_along(route, express)
-  for k in 1..points.size {
-    sketch.line(points[k - 1], points[k], 0.75, black, alpha: 0.3)
-  }
-
-  for k in 1..points.size {
-    sketch.line(points[k - 1], points[k], if is_chosen { 0.36 } else { 0.27 }, color)
+  for call in 0..route.call_count() {
+    // The way back is the same track, except round the loops at its ends.
+    if route.stops.size < call { continue }
+    add_leg(
+      edit sketch,
+      Leg.ending_at(call, route, express),
+      if is_chosen { 0.34 } else { 0.26 },
+      color,
+    )
   }
 
   for stop in route.stops { sketch.disc(track.halt(express, stop.town), 0.5, color) }
+}
+
+// A leg is a rail, with a sleeper under each of its pieces.
+fn add_leg(edit sketch: Sketch, leg: Leg, width: F32, color: Rgb) {
+  var from = leg.from
+  for piece in 1..=pieces_per_leg {
+    to = leg.at(F32(piece) / F32(pieces_per_leg))
+    (middle, across) = ((from + to) / 2, (to - from).normalize_or_zero().perpendicular() * 0.42)
+    sketch.line(middle - across, middle + across, 0.17, color * 0.7)
+    sketch.line(from, to, width, color)
+    from = to
+  }
 }
 
 // A hook stands to the left of its stop, and a net to the right.
@@ -52,14 +67,19 @@ fn add_strokes(edit sketch: Sketch, origin: Vec2, points: [Vec2], color: Rgb) {
   }
 }
 
-fn points_along(route: Route, express: Express) -> List<Vec2> {
-  var points = List<Vec2>()
-  for call in 0..route.call_count() {
-    leg = Leg.ending_at(call, route, express)
-    for k in 0..=pieces_per_leg { points.push(leg.at(F32(k) / F32(pieces_per_leg))) }
+// The trains that have no route stand in sidings, beside the shed.
+pub fn add_shed(edit sketch: Sketch, network: Network, sky: Sky) {
+  for express in Express.all {
+    (siding, reach) = (track.siding(express), vec2(1.6, 0))
+    sketch.line(siding - reach * 1.5, siding + reach * 1.5, 0.12, sky.light * 0.5)
+    if not network.route(express).is_running() {
+      sketch.line(siding - reach, siding + reach * 0.6, 0.55, livery(express) * 0.5)
+    }
   }
 
-  points
+  door = track.siding(:moonraker) + vec2(3.2, 0.6)
+  sketch.box(door - vec2(0, 2.2), vec2(2.6, 4.6), sky.light * 0.3, shade: 0.6)
+  sketch.gable(door - vec2(0, 4.5), vec2(3.2, 1), sky.light * 0.45)
 }
 
 // `fraction` is the part of a tick that the train has run since its last one.

@@ -44,27 +44,23 @@ pub fn MapPainter.draw(
 }
 
 fn sketch_railway(world: World, pointing: Pointing, lens: Lens) -> Sketch {
+  (network, chosen) = (world.railway.network, world.bustle.express)
+  (sky, fraction) = (world.sky(), F32(world.fraction))
+
   var sketch = Sketch()
-  chosen = world.bustle.express
-  network = world.railway.network
+  lines.add_shed(edit sketch, network, sky)
   for express in Express.all {
     lines.add_route(edit sketch, network.route(express), express, express == chosen)
   }
 
   lines.add_apparatus(edit sketch, network.route(chosen), chosen)
   for train in world.railway.trains {
-    lines.add_train(
-      edit sketch,
-      train,
-      network.route(train.express),
-      F32(world.fraction),
-      world.sky(),
-    )
+    lines.add_train(edit sketch, train, network.route(train.express), fraction, sky)
   }
 
   pointing.add_to(edit sketch, chosen, lens)
   if world.diary is some(diary) {
-    marks.add_letter(edit sketch, diary, world.railway, F32(world.fraction), lens)
+    marks.add_letter(edit sketch, diary, world.railway, fraction, lens)
   }
 
   sketch

@@ -9,6 +9,7 @@ import ../rules/country { Town }
 import ../rules/mail { Mail }
 import ../rules/place { Place, place_count }
 import ../rules/railway { Railway }
+import ../rules/route { Express }
 import ./lens { position_of }
 import ./towns
 import ./track
@@ -31,67 +32,58 @@ pub data Roost {
 
 pub fn roost_for(place: Place, railway: Railway, fraction: F32) -> Roost {
   match place {
-    :office(town) => {
-      inner = towns.radius_of(town) * 1.1 + 0.3
-      area = F32(railway.mail.at(place).size) * room_per_letter
-      Roost {
-        center: position_of(town),
-        inner,
-        outer: 0.6 + sqrt(inner * inner + area * 2 / tau),
-        resting: 0.075,
-        lag: 0.9,
-      }
-    }
-    :doormat(town) => Roost {
-      center: position_of(town),
-      outer: towns.radius_of(town),
-      lag: 1,
-      spray: 2,
-    }
+    :office(town) => round_town(town, railway.mail.at(place).size)
+    :doormat(town) => Roost { center: position_of(town), outer: towns.radius_of(town), spray: 2 }
     :hook(town, express) => Roost {
       center: track.halt(express, town) + vec2(-2, -2),
       outer: 0.7,
       resting: 0.04,
       lag: 0.7,
     }
-    :aboard(express, _) => {
-      route = railway.network.route(express)
-      if not route.is_running() { return Roost { center: shed, outer: 2, resting: 0.05 } }
-      Roost {
-        center: track.behind(railway.train(express), route, 70 - fraction),
-        outer: 0.3,
-        lag: 2.4,
-        spray: 2.6,
-        resting: 0.1,
-      }
-    }
+    :aboard(express, _) => behind_train(express, railway, fraction)
   }
 }
 
-// A train that has no route waits outside Crewdon, with its mail aboard.
-pub const shed = vec2(93, 64)
+fn round_town(town: Town, letters: Int) -> Roost {
+  inner = towns.radius_of(town) * 1.1 + 0.3
+  outer = 0.6 + sqrt(inner * inner + F32(letters) * room_per_letter * 2 / tau)
+  Roost { center: position_of(town), inner, outer, resting: 0.075, lag: 0.9 }
+}
+
+fn behind_train(express: Express, railway: Railway, fraction: F32) -> Roost {
+  route = railway.network.route(express)
+  if not route.is_running() {
+    return Roost { center: track.siding(express), outer: 2, resting: 0.05 }
+  }
+
+  last_coach = track.behind(railway.train(express), route, 70 - fraction)
+  Roost { center: last_coach, outer: 0.3, resting: 0.1, lag: 2.4, spray: 2.6 }
+}
 
 pub data Mote { at: Vec2, color: Rgb, shine: F32 }
 
-pub type Motes { motes: gpu.Buffer<Mote>, colors: gpu.Buffer<Rgb>, is_placed: Bool = false }
+// A letter's place and its address share one of the `words`, since all of them are sent to the GPU
+// for each frame.
+pub type Motes {
+  motes: gpu.Buffer<Mote>,
+  colors: gpu.Buffer<Rgb>,
+  words: List<u32>,
+  is_placed: Bool = false,
+}
 
 pub fn Motes.new(count: Size) -> Motes {
+  unlit = Mote { at: Vec2.zero(), color: moonlit, shine: 0 }
   Motes {
-    motes: gpu.Buffer.filled_by(count, _ => Mote {
-      at: Vec2.zero(),
-      color: shading.black,
-      shine: 0,
-    }),
+    motes: gpu.Buffer.filled_by(count, _ => unlit),
     colors: gpu.Buffer.of(Town.all.map(envelope_color)),
+    words: List.filled(count, 0),
   }
 }
 
-// A letter's place and its address share one word, since all of them are sent for each frame.
-fn whereabouts(mail: Mail) -> List<u32> {
-  List.filled_by(
-    mail.size(),
-    letter => u32(mail.places[letter] * 256 + Int(mail.address_of(letter))),
-  )
+fn pack(edit words: List<u32>, mail: Mail) {
+  for letter, envelope in mail.envelopes {
+    words[letter] = u32(mail.places[letter] * 256 + Int(envelope.address))
+  }
 }
 
 // `seconds` have passed since the last call, and `now` is the time in all.
@@ -99,7 +91,8 @@ pub fn Motes.fly(edit self, railway: Railway, fraction: F32, seconds: F32, now: 
   roosts = gpu.Buffer.of(
     List.filled_by(place_count, number => roost_for(Place.numbered(number), railway, fraction))
   )
-  words = gpu.Buffer.of(whereabouts(railway.mail))
+  pack(edit @words, railway.mail)
+  words = gpu.Buffer.of(@words)
 
   // New motes start where they belong.
   step: F32 = if replace(edit @is_placed, true) { seconds } else { 1000 }

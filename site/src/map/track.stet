@@ -1,6 +1,6 @@
 // The curves that the routes follow across the map.
 import math { tau }
-import shading { Vec2, direction }
+import shading { Vec2, direction, vec2 }
 import ../rules/country { Town }
 import ../rules/route { Express, Route, express_count }
 import ../rules/train { Train }
@@ -13,6 +13,9 @@ const loop_swing: F32 = 19
 pub fn halt(express: Express, town: Town) -> Vec2 {
   position_of(town) + direction(F32(Int(express)) * tau / F32(express_count) * 2.5 + 0.8) * 1.3
 }
+
+// Where a train waits while it has no route. The sidings are south of Crewdon.
+pub fn siding(express: Express) -> Vec2 { vec2(91, 68 + F32(Int(express)) * 0.75) }
 
 fn halt_at(route: Route, express: Express, call: Int) -> Vec2 {
   halt(express, route.stop_at(call).town)
