@@ -2,8 +2,15 @@ import ./place { Place, hole_count, place_count }
 import ./plan { Change, first_routes }
 import ./route { Route }
 
-pub fn run_for(edit railway: Railway, ticks: Int) {
+fn run_for(edit railway: Railway, ticks: Int) {
   for _ in 0..ticks { railway.tick() }
+}
+
+// Runs the trains with the clock stopped, so that no letter is answered.
+fn run_trains(edit railway: Railway, ticks: Int) {
+  for _ in 0..ticks {
+    for edit train in railway.trains { train.tick(edit railway.mail, railway.network) }
+  }
 }
 
 fn count_everywhere(mail: Mail) -> Int {
@@ -41,9 +48,7 @@ test "the morning's count stands all day, and at dusk the letters are answered" 
 
 test "with little to carry, every letter that has a connection arrives" {
   var railway = Railway(2, letters: 3000)
-  for _ in 0..2 * night_ticks {
-    for edit train in railway.trains { train.tick(edit railway.mail, railway.network) }
-  }
+  run_trains(edit railway, 2 * night_ticks)
 
   for letter, Envelope { sender, address } in railway.mail.envelopes {
     has_connection = railway.network.journey(sender, address) is not none
@@ -164,4 +169,50 @@ test "letters that were sorted for a connection stay aboard if it's taken away" 
 
   for _ in 0..4000 { tick_and_check_drops(edit railway) }
   expect railway.mail.at(:aboard(:highlander, :bundle(:later))).size > 50
+}
+
+// The harm that the rules are there to prevent is a letter that could get home, and never does.
+test "after any redrawing, each letter is delivered or has no way to be" (
+  steps: List<(Express, Change)>,
+) {
+  set_time_limit(120s)
+  var railway = Railway(4, letters: 300), plan = Plan()
+  for (express, change) in steps {
+    run_for(edit railway, 150)
+    _ = redraw(edit railway, edit plan, express, change) catch _ {}
+  }
+
+  run_trains(edit railway, 3 * night_ticks)
+  for letter, envelope in railway.mail.envelopes {
+    starts: List<Town> = match railway.mail.place_of(letter) {
+      :doormat(_) => []
+      :office(town) | :hook(town, _) => [town]
+      :aboard(express, _) => nets_on(plan.route(express))
+    }
+
+    expect not starts.any(town => reachable_from(town, plan.routes).has(envelope.address))
+  }
+}
+
+fn nets_on(route: Route) -> List<Town> {
+  route.stops.filter(stop => stop.has_net and route.is_running()).map(stop => stop.town)
+}
+
+test "the spare trains and clerks are enough to light most of every town" {
+  var railway = Railway(1), plan = Plan()
+  for town in [Town.skerrow, :inverloy, :tarn, :coldfell, :millbeck, :crewdon, :wexcombe] {
+    plan.change(:night_owl, :add(town))
+  }
+
+  for town in [Town.eastness, :dovering, :kingsmere, :millbeck] {
+    plan.change(:moonraker, :add(town))
+  }
+
+  plan.staff(:night_owl, 2)
+  plan.staff(:moonraker, 2)
+  plan.staff(:fenman, 3)
+  railway.adopt(plan)
+  run_for(edit railway, night_ticks)
+  expect railway.mornings[0] > 85_000
+  expect Town.all.all(town => railway.arrived(town) * 2 > railway.expected_at(town))
 }
