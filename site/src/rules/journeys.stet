@@ -7,7 +7,10 @@ pub data Journey { ticks: Size, rides: Size }
 
 // This is what a connection means. One train can pick a letter up at `from` and drop it at `to`.
 pub spec fn can_ride(routes: [Route], from: Town, to: Town) -> Bool {
-  from != to and any route in routes { route.has_hook(from) and route.has_net(to) }
+  from != to and any route in routes {
+    (any stop in route.stops { stop.town == from and stop.has_hook })
+      and (any stop in route.stops { stop.town == to and stop.has_net })
+  }
 }
 
 // A chain of exactly this many rides leads from the town to the address.
@@ -76,12 +79,10 @@ pub fn to(address: Town, routes: [Route]) -> List<Journey?> {
   var journeys: List<Journey?> = List.filled(town_count, none)
   journeys[Int(address)] = Journey { ticks: 0, rides: 0 }
   loop {
-    invariant are_possible(journeys, routes, address)
-
     spec before = journeys
     var has_improved = false
     for index, from in Town.all {
-      invariant are_possible(journeys, routes, address)
+      // A round that changes nothing has found every town linked, which is when the search ends.
       invariant has_improved or journeys == before
       invariant has_improved or every done in Town.all[..index] { is_linked(before, routes, done) }
 

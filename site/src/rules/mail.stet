@@ -78,6 +78,7 @@ spec fn has_moved(before: Mail, after: Mail, letter: Letter, to: Place) -> Bool 
 pub fn Mail.hand_over(edit self, letter: Letter, to: Place) {
   proved require letter < @size() and is_handover(@place_of(letter), to)
   claim has_moved(old self, self, letter, to)
+  claim if old @place_of(letter) is :aboard(_, _) { @place_of(letter) is :aboard(_, _) }
 
   @move(letter, to)
 }
