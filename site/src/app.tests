@@ -3,6 +3,7 @@ import shading { direction, vec2 }
 import test_tabs { BrowserTab, TestColor, css, open_tab, wait }
 import ./cutaway/lineside
 import ./cutaway/stage { clerk_xs, door_x, hole_center, table_y }
+import ./map/lens { position_of }
 import ./map/motes
 import ./map/towns
 import ./map/track { Leg }
@@ -47,12 +48,17 @@ test "by morning, windows are lit where the post has come, and the ledger has th
   night_sky = stage_color(tab, vec2(45, -27))
 
   tab.click("Fast forward")
-  skip(tab, 57s)
+  skip(tab, 57500ms)
   expect lit_houses(tab, :yarrow) >= 4 and lit_houses(tab, :dovering) == 0
   expect stage_color(tab, vec2(45, -27)).r > night_sky.r + 60
 
+  // Ravenby is going by behind the engine, and the windows of its top street are lit.
+  expect List
+    .filled_by(18, k => stage_color(tab, vec2(42 + F32(k), -23.2)))
+    .any(color => color.g > 205)
+
   tab.set_gpu_drawing(false)
-  railway = world_after(228s).railway
+  railway = world_after(230s).railway
   expect tab.texts(css(".morning p"))[0]
     == "{railway.mornings[0].with_commas()} of 100,000 letters arrived by six."
   tab.click("See each town")
@@ -90,13 +96,19 @@ test "each route is drawn in its own color, with a lit train on it" {
     and map_color(tab, halt + vec2(1.5, -3.2)).r > 130
 }
 
-test "waiting mail swirls round its town" {
+test "waiting mail swirls round its town, and a train's mail streams behind it" {
   set_time_limit(15m)
   tab = open_world()
   roost = motes.roost_for(:office(:dovering), world_after(0s).railway, 0)
   middle = (roost.inner + roost.outer) / 2
   around = List.filled_by(16, k => roost.center + direction(F32(k) * 0.39) * vec2(1, 0.8) * middle)
   expect around.count(place => map_color(tab, place).b > 90) >= 4
+
+  skip(tab, 4s)
+  railway = world_after(4s).railway
+  wake = track.behind(railway.train(:midlander), first_routes[3], 150)
+  beside = List.filled_by(8, k => wake + direction(F32(k) * 0.785) * 0.9)
+  expect beside.count(place => brightness(map_color(tab, place)) > 330) >= 4
 }
 
 test "the tally accounts for every letter, at the pace that's chosen" {
@@ -149,8 +161,11 @@ test "a bag comes up on its hook, and another is left in the net" {
   expect coming.has_hanging_bag and 15 < coming.ahead < 60
   expect is_canvas_colored(stage_color(tab, vec2(door_x + coming.ahead, -17.2)))
 
-  skip(tab, 1250ms)
-  gone = lineside.sightings(world_after(2750ms).railway, :highlander, 0)[0]
+  skip(tab, 1s)
+  expect is_canvas_colored(stage_color(tab, stage.center_of(:bags) + vec2(0, -0.8)))
+
+  skip(tab, 500ms)
+  gone = lineside.sightings(world_after(3s).railway, :highlander, 0)[0]
   expect gone.has_netted_bag and -80 < gone.ahead < -20
   expect is_canvas_colored(stage_color(tab, vec2(door_x + gone.ahead + 16, -1.4)))
 }
@@ -209,6 +224,13 @@ test "a drag draws a route for a spare train, and its towns light up" {
   tab.click("Fast forward")
   skip(tab, 30s)
   expect lit_houses(tab, :dovering) >= 2 and lit_houses(tab, :eastness) == 0
+
+  // A dotted line runs from the end of the route to the pointer, here out at sea.
+  point_at(tab, position_of(:dovering))
+  tab.pointer_down()
+  point_at(tab, vec2(204, 76))
+  wait(250ms)
+  expect map_color(tab, vec2(204, 76)).g > 130
 }
 
 test "a route is drawn on from its end, and its apparatus and clerks can be changed" {

@@ -18,6 +18,11 @@ const boards = rgb(0.25, 0.16, 0.08)
 const paper = rgb(0.85, 0.8, 0.66)
 const lamp = vec2(2, -25.5)
 
+// A full pigeonhole shows this many envelopes, in three stacks.
+const stack_size = 42
+const stack_spacing: F32 = 3.05
+const envelope_thickness: F32 = 0.45
+
 // The door is open, so the wall stops short of it on each side.
 const door_half_width: F32 = 4.3
 
@@ -32,7 +37,8 @@ pub fn sketch(railway: Railway, bustle: Bustle, seconds: F32, fraction: F32) -> 
   staff = List.filled_by(train.clerks, number => Clerk { number, effort: bustle.effort, seconds })
 
   var inside = Sketch()
-  add_walls(edit inside, seconds)
+  add_walls(edit inside)
+  add_lamp(edit inside, seconds)
   add_rack(edit inside, train, railway.mail)
   add_bags(edit inside, train, railway.mail, fraction)
   add_tosses(edit inside, bustle, fraction)
@@ -42,7 +48,7 @@ pub fn sketch(railway: Railway, bustle: Bustle, seconds: F32, fraction: F32) -> 
   inside
 }
 
-fn add_walls(edit inside: Sketch, seconds: F32) {
+fn add_walls(edit inside: Sketch) {
   (door_left, door_right) = (door_x - door_half_width, door_x + door_half_width)
   inside.panel(carriage_left, ceiling_y, door_left, floor_y, boards)
   inside.panel(door_left - 1, ceiling_y, door_right + 2, -23, boards)
@@ -57,7 +63,9 @@ fn add_walls(edit inside: Sketch, seconds: F32) {
   inside.panel(door_right, -23.6, door_right + 2, floor_y, oak)
   inside.panel(door_left - 0.7, -23.6, door_right + 2, -22.8, oak)
   lineside.add_mesh(edit inside, vec2(door_x - 2, -16), vec2(4.4, 9))
+}
 
+fn add_lamp(edit inside: Sketch, seconds: F32) {
   bulb = lamp + vec2(sin(seconds * 2.3) * 0.5, 0)
   inside.line(vec2(lamp.x, ceiling_y), bulb, 0.2, oak * 0.1)
   inside.disc(bulb, 0.8, rgb(5, 4, 2.6))
@@ -80,10 +88,10 @@ fn add_rack(edit inside: Sketch, train: Train, mail: Mail) {
 // the hole fills, so that a handful shows and thousands still fit.
 fn add_stack(edit inside: Sketch, center: Vec2, mail: Mail, place: Place) {
   letters = mail.at(place)
-  for k in 0..42 {
+  for k in 0..stack_size {
     letter = letters.get(k * k) else return
-    at = center
-      + vec2(F32((k + 1) % 3 - 1) * 3.05 + random(letter) * 0.4 - 0.2, 3 - F32(k / 3) * 0.45)
+    x = F32((k + 1) % 3 - 1) * stack_spacing + random(letter) * 0.4 - 0.2
+    at = center + vec2(x, 3 - F32(k / 3) * envelope_thickness)
     inside.box(at, vec2(2.6, 0.38), envelope_color(mail.address_of(letter)))
   }
 }
@@ -91,9 +99,9 @@ fn add_stack(edit inside: Sketch, center: Vec2, mail: Mail, place: Place) {
 // Mixed mail is tied up in bundles.
 fn add_string(edit inside: Sketch, center: Vec2, letters: Int) {
   if letters < 9 { return }
-  height = min(sqrt(F32(letters)), 42) / 3 * 0.45
+  height = min(sqrt(F32(letters)), F32(stack_size)) / 3 * envelope_thickness
   for column in -1..=1 {
-    foot = center + vec2(F32(column) * 3.05, 3.1)
+    foot = center + vec2(F32(column) * stack_spacing, 3.1)
     inside.line(foot, foot - vec2(0, height), 0.25, rgb(0.3, 0.02, 0.01))
   }
 }

@@ -101,16 +101,11 @@ pub fn draw(
 
 fn House.wakefulness(self, lit: [F32]) -> F32 { smoothstep(@turn, @turn + 0.03, lit[@town]) }
 
-// `at` is measured from the middle of the doorstep.
+// `at` is measured from the middle of the doorstep. Only the church's tall roof comes to a point.
 fn House.color_at(self, at: Vec2, wakefulness: F32, sky: Sky, pixel_size: F32) -> Rgba {
   up_roof = (-at.y - @size.y) / (@size.y * @roof)
-  half_width = @size.x
-    * (if up_roof < 0 {
-      0.5
-    } else {
-      0.58 - up_roof * (if @roof > 1 { 0.58 } else { 0.25 })
-    })
-
+  taper: F32 = if @roof > 1 { 0.58 } else { 0.25 }
+  half_width = @size.x * (if up_roof < 0 { 0.5 } else { 0.58 - up_roof * taper })
   outside = max(abs(at.x) - half_width, max(at.y, -at.y - @size.y * (1 + @roof)))
 
   slates = rgb(0.34, 0.36, 0.42) * sky.light * (0.8 + at.x * 0.5 + @turn * 0.4)

@@ -13,7 +13,7 @@ pub view CutawayView() {
     <canvas
       id="cutaway"
       role="img"
-      aria-label="The {planning.chosen.title} at speed, with clerks sorting letters in its carriage."
+      aria-label="The {planning.chosen.title} from the lineside, with its sorting carriage cut away."
       on.mount={state.show_cutaway_on(element)}
     ></canvas>
     if state.has_gpu == true and state.report.trains.get(Int(planning.chosen)) is some(train) {
