@@ -319,7 +319,11 @@ test "a letter can be followed, on the map and in the carriage" {
   expect tab.texts(css(".letter li span"))[1..] == ["Snatched by the Highlander"]
   expect brightness(stage_color(tab, stage.center_of(:bags) + vec2(0.8, 0.5))) > 640
   train = motes.roost_for(:aboard(:highlander, :bags), world_after(2250ms).railway, 0).center
-  expect brightness(color_at(tab, map, on_map(tab, train) + vec2(5, -22))) > 640
+
+  // On the map it floats above its train. Its paper is pale, and its seal is red.
+  seal = on_map(tab, train) - vec2(0, 25.5)
+  expect brightness(color_at(tab, map, seal + vec2(5, 3))) > 640
+  expect color_at(tab, map, seal).g < color_at(tab, map, seal + vec2(5, 3)).g - 30
 
   tab.click("Stop following")
   wait(250ms)

@@ -92,3 +92,17 @@ test "nothing is snatched without a hook, or dropped without a net" {
   expect run.train.rack.hole_for(:ravenby) is none
   expect run.count(:office(:tarn)) == 10 and run.count(:office(:ravenby)) == 10
 }
+
+test "clerks who have caught up go back to a bundle when a change gives it a hole" {
+  var run = Run([long_line], [(:tarn, :kingsmere, 7)])
+  _ = run.pass(:tarn)
+  run.tick(100)
+  expect run.count(:aboard(:highlander, :bundle(:soon))) == 7
+
+  var sparse = long_line
+  sparse.stops[2].has_net = false
+  run.network = network_of([sparse])
+  run.train.replan(long_line, edit run.mail, run.network)
+  run.tick(10)
+  expect run.train.rack.labels[2] == :kingsmere and run.count(:aboard(:highlander, :hole(2))) == 7
+}
