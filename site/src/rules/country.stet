@@ -39,6 +39,8 @@ pub const town_count = Town.all.size
 const ticks_per_mile = 14.0
 
 pub fn running_time(from: Town, to: Town) -> Int {
+  claim 0 <= result <= 10_000
+
   miles = F64((from.x - to.x).pow(2) + (from.y - to.y).pow(2)).sqrt()
   (miles * ticks_per_mile).to_int_clamped()
 }

@@ -15,9 +15,10 @@ pub fn nets_used(routes: [Route]) -> Int {
 }
 
 // A route isn't too long, and names no town twice.
-fn is_drawable(route: Route) -> Bool {
-  route.stops.size <= most_stops
-    and route.stops.all(stop => route.stops.count(other => other.town == stop.town) == 1)
+pub fn is_drawable(route: Route) -> Bool {
+  route.stops.size <= most_stops and every a, stop in route.stops {
+    every b, other in route.stops { a == b or stop.town != other.town }
+  }
 }
 
 pub fn can_build(routes: [Route]) -> Bool {

@@ -1,7 +1,7 @@
 // What a person decides: the routes, their hooks and nets, and how many clerks each train has.
 import ./country { Town, running_time }
-import ./network { Network, apparatus_stock, can_build, hooks_used, nets_used }
-import ./route { Express, Route, Stop, most_stops }
+import ./network { Network, apparatus_stock, can_build, hooks_used, is_drawable, nets_used }
+import ./route { Express, Route, Stop, express_count, most_stops }
 import ./train { Clerks }
 
 // The Post Office has this many clerks to share among the trains.
@@ -19,6 +19,15 @@ pub const first_routes: List<Route> = [
 
 pub type Plan { pub readonly routes: List<Route>, clerks: List<Clerks> }
   claim can_build(@routes)
+  claim @clerks.size == express_count and @clerks.sum() <= clerk_roster
+
+// The limits as the README gives them, without the helpers and constants that the code uses.
+pub proof fn keeps_to_its_limits(plan: Plan) {
+  claim plan.clerks.sum() <= 14
+  claim plan.routes.sum(route => route.stops.count(stop => stop.has_hook)) <= 42
+  claim plan.routes.sum(route => route.stops.count(stop => stop.has_net)) <= 42
+  claim every route in plan.routes { route.stops.size <= 10 }
+}
 
 pub fn Plan.new() -> Plan { Plan { routes: first_routes, clerks: [3, 2, 2, 2, 1, 1] } }
 
@@ -37,6 +46,8 @@ pub fn Plan.can_deliver_to(self, town: Town) -> Bool {
 }
 
 pub fn Plan.network(self) -> Network {
+  claim result.routes == @routes
+
   Network.of(@routes) else panic("a plan's routes can always be built")
 }
 
@@ -69,12 +80,20 @@ pub fn Plan.express_to_draw(self, town: Town, chosen: Express) -> Express? {
 }
 
 pub fn Plan.staff(edit self, express: Express, clerks: Clerks) {
+  spec wanted = (old @clerks).with_item_at(Int(express), clerks)
+  claim succeeds == (wanted.sum() <= clerk_roster)
+  claim @clerks == if succeeds { wanted } else { old @clerks }
+  claim @routes == old @routes
+
   if clerks - @clerks_on(express) > @spare_clerks() { fail Refusal.out_of_clerks }
   @clerks[Int(express)] = clerks
 }
 
 pub fn Plan.change(edit self, express: Express, change: Change) {
   claim if fails { identical(self, old self) }
+  claim every other: Express { other == express or @route(other) == (old self).route(other) }
+  claim @clerks == old @clerks
+  claim never panics
 
   var routes = @routes
   edit route = routes[Int(express)]
@@ -90,15 +109,15 @@ pub fn Plan.change(edit self, express: Express, change: Change) {
   equip_new_stops(edit routes, express, @route(express))
   if hooks_used(routes) > apparatus_stock { fail Refusal.out_of_hooks }
   if nets_used(routes) > apparatus_stock { fail Refusal.out_of_nets }
-  if not can_build(routes) {
-    panic("each way that a change can go wrong has been refused")
-  }
-
   @routes = routes
 }
 
 // A new stop gets a hook and a net, for as long as the stock lasts.
 fn equip_new_stops(edit routes: List<Route>, express: Express, before: Route) {
+  proved require Int(express) < routes.size and is_drawable(routes[Int(express)])
+  claim routes == (old routes).with_item_at(Int(express), routes[Int(express)])
+  claim is_drawable(routes[Int(express)])
+
   var hooks = hooks_used(routes), nets = nets_used(routes)
   for edit stop in routes[Int(express)].stops {
     if before.find(stop.town) is not none { continue }
@@ -112,6 +131,8 @@ fn toggle(edit is_on: Bool) { is_on = not is_on }
 fn position(route: Route, town: Town) -> Int { route.find(town) else fail Refusal.not_there }
 
 fn lay(edit route: Route, from: Town, to: Town) {
+  claim if is_drawable(old route) { is_drawable(route) }
+
   if route.stops.is_empty() { insert(edit route, 0, from) }
   if not route.ends_at(from) { fail Refusal.not_an_end }
 
@@ -124,6 +145,8 @@ fn lay(edit route: Route, from: Town, to: Town) {
 }
 
 fn insert(edit route: Route, at: Int, town: Town) {
+  claim if is_drawable(old route) { is_drawable(route) }
+
   if route.find(town) is not none { fail Refusal.already_there }
   if route.stops.size == most_stops { fail Refusal.too_long }
   route.stops.insert(at, Stop { town, has_hook: false, has_net: false })

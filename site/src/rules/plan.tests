@@ -54,6 +54,7 @@ test "there are only so many clerks" {
   plan.staff(:highlander, 2)
   plan.staff(:moonraker, 2)
   expect plan.spare_clerks() == 0
+  expect Express.all.map(express => plan.clerks_on(express)) == [2, 2, 2, 2, 4, 2]
 }
 
 test "a stroke carries on a route that ends at its town, or starts one for a spare train" {
