@@ -1,3 +1,5 @@
+import random
+import ./country { running_time }
 import ./route { Stop }
 
 // A network in which the first few expresses have these routes, and the rest have none.
@@ -41,4 +43,96 @@ test "routes can't repeat a town, run too long or use more apparatus than there 
   expect Network.of([Route.through(Town.all[..11]), empty, empty, empty, empty, empty]) is none
   expect Network.of([Route.through([:tarn, :holme, :tarn]), empty, empty, empty, empty, empty])
     is none
+}
+
+test "of two trains between the same towns, the quicker counts, whichever is listed first" {
+  direct = Route.through([:tarn, :ravenby])
+  expect network_of([northward, direct]).journey(:tarn, :ravenby)?.ticks == 308 + 308
+  expect network_of([direct, northward]).journey(:tarn, :ravenby)?.ticks == 308 + 308
+}
+
+// The first twelve towns are few enough that routes among them often cross.
+pub const near_towns: List<Town> = Town.all[..12]
+
+// Six routes of up to seven stops, of which some lack a hook or a net.
+pub fn drawn_routes(seed: Int) -> List<Route> {
+  var rng = random.new(seed), routes = List<Route>()
+  for _ in Express.all {
+    var towns = near_towns, route = Route {}
+    rng.shuffle(edit towns)
+    for town in towns[..rng.below(8)] {
+      route.stops.push(Stop { town, has_hook: rng.below(4) > 0, has_net: rng.below(4) > 0 })
+    }
+
+    routes.push(route)
+  }
+
+  routes
+}
+
+// The least time from each town to each other one, found by trying every town as a junction. A
+// ride costs its own time, and a wait as long as one run of the whole route.
+fn plain_times(routes: [Route]) -> Map<(Town, Town), Int> {
+  var times = Map.of(Town.all, town => ((town, town), 0))
+  for Route { stops } in routes {
+    var mileposts: List<Int> = [0]
+    for at in 1..stops.size {
+      mileposts.push(mileposts[at - 1] + running_time(stops[at - 1].town, stops[at].town))
+    }
+
+    for a, from in stops {
+      for b, to in stops {
+        ticks = mileposts[stops.size - 1] + (mileposts[a] - mileposts[b]).abs()
+        if from.has_hook and to.has_net { keep_least(edit times, from.town, to.town, ticks) }
+      }
+    }
+  }
+
+  for junction in Town.all {
+    for from in Town.all {
+      for to in Town.all {
+        first = times.get((from, junction)) else continue
+        second = times.get((junction, to)) else continue
+        keep_least(edit times, from, to, first + second)
+      }
+    }
+  }
+
+  times
+}
+
+fn keep_least(edit times: Map<(Town, Town), Int>, from: Town, to: Town, ticks: Int) {
+  times[(from, to)] = min(ticks, times.get((from, to)) else ticks)
+}
+
+test "every journey is as quick as a plain search makes it" (seed: Int) {
+  routes = drawn_routes(seed)
+  (network, times) = (network_of(routes), plain_times(routes))
+  for from in Town.all {
+    for to in Town.all {
+      expect network.journey(from, to)?.ticks == times.get((from, to))
+    }
+  }
+}
+
+test "mail leaves a train at the net that gets it home soonest, or the first of equals" (
+  seed: Int,
+  call: u8,
+) {
+  routes = drawn_routes(seed)
+  (route, times) = (routes[0], plain_times(routes))
+  exits = network_of(routes).exits(:highlander, call)
+  for address in Town.all {
+    var best: Exit? = none, ticks = 0
+    for later in Int(call)..Int(call) + 2 * (route.stops.size - 1) {
+      stop = route.stop_at(later)
+      ticks += running_time(route.stop_at(later - 1).town, stop.town)
+      onward = times.get((stop.town, address)) else continue
+      if stop.has_net and ticks + onward < (best?.ticks else Int.max_value()) {
+        best = Exit { town: stop.town, ticks: ticks + onward }
+      }
+    }
+
+    expect exits[Int(address)] == best
+  }
 }

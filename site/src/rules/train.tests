@@ -84,6 +84,17 @@ test "mail waits for a train that's going its way" {
   expect run.pass(:ravenby).snatched == 10
 }
 
+test "mail takes a train that's going the wrong way, if waiting would be no quicker" {
+  // Thornby is 308 ticks from each end, so the run to Elmstead and back equals the usual wait.
+  var even = Run([Route.through([:whitsea, :thornby, :elmstead])], [(:thornby, :whitsea, 10)])
+  expect even.pass(:thornby).snatched == 10
+
+  // Fenwick is a little further off, so the mail waits for the train to come back.
+  var uneven = Run([Route.through([:whitsea, :thornby, :fenwick])], [(:thornby, :whitsea, 10)])
+  expect uneven.pass(:thornby).snatched == 0
+  expect uneven.pass(:thornby).snatched == 10
+}
+
 test "nothing is snatched without a hook, or dropped without a net" {
   var bare = long_line
   bare.stops[1] = Stop { town: :ravenby, has_hook: false, has_net: false }
