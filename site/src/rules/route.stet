@@ -47,6 +47,7 @@ pub fn Route.call_count(self) -> Int { max(0, 2 * (@stops.size - 1)) }
 // Calls are numbered from the first stop, and the numbers wrap round in both directions.
 pub fn Route.stop_at(self, call: Int) -> Stop {
   require @is_running()
+  claim result == @passed_at(call)
 
   wrapped = call.floor_mod(@call_count())
   @stops[if wrapped < @stops.size { wrapped } else { @call_count() - wrapped }]
@@ -73,13 +74,85 @@ pub fn Route.time_between(self, a: Int, b: Int) -> Int {
   ticks
 }
 
+// The stop that a train passes at a call. It's `stop_at`, for proofs, whose numbers have no limit.
+pub spec fn Route.passed_at(self, call: Int) -> Stop? {
+  last = @stops.size - 1
+  if last < 1 { return none }
+  @stops[last - (call.floor_mod(2 * last) - last).abs()]
+}
+
+// The train passes a net in the town at this call.
+pub spec fn Route.has_net_at(self, call: Int, town: Town) -> Bool {
+  @passed_at(call) is some(stop) and stop.has_net and stop.town == town
+}
+
+// The train runs, and has a net in the town.
+pub spec fn Route.serves(self, town: Town) -> Bool {
+  @stops.size >= 2 and any stop in @stops { stop.has_net and stop.town == town }
+}
+
+// The first call, from this one on, at which the train passes a net in the town.
+pub spec fn Route.next_net(self, call: Int, town: Town) -> Int {
+  claim result >= call and every sooner in call..result { not @has_net_at(sooner, town) }
+  claim if @serves(town) { result < call + @call_count() and @has_net_at(result, town) } by {
+    passes_every_net(self, call, town)
+  }
+
+  @find_net(call, call + @call_count(), town)
+}
+
+spec fn Route.find_net(self, call: Int, end: Int, town: Town) -> Int {
+  decreases end - call
+  claim result >= call and every sooner in call..result { not @has_net_at(sooner, town) }
+  claim result >= end or @has_net_at(result, town)
+
+  if call >= end or @has_net_at(call, town) { call } else { @find_net(call + 1, end, town) }
+}
+
+// The list has just the towns that have nets, in the order that the train will come to them.
+pub spec fn Route.is_line_ahead(self, call: Int, towns: [Town]) -> Bool {
+  (every town: Town { towns.has(town) == @serves(town) }) and every later, town in towns {
+    every sooner in 0..later { @next_net(call, towns[sooner]) < @next_net(call, town) }
+  }
+}
+
+// A round trip passes every net, whichever call it begins with.
+proof fn passes_every_net(route: Route, call: Int, town: Town) {
+  claim if route.serves(town) {
+    any at in call..call + route.call_count() { route.has_net_at(at, town) }
+  }
+
+  if route.is_running()
+      and route.stops.find_where(stop => stop.has_net and stop.town == town) is some(position) {
+    count = route.call_count()
+    at = call + (position - call).floor_mod(count)
+    prove at.floor_mod(count) == position
+    prove route.has_net_at(at, town)
+  }
+}
+
 // The towns with nets, in the order that the train will reach them, beginning with this call.
 pub fn Route.drops_from(self, call: Int) -> List<Drop> {
+  claim @is_line_ahead(call, result.map(drop => drop.town))
+
   var drops = List<Drop>(), ticks = 0
   for later in call..call + @call_count() {
+    invariant every drop in drops { @serves(drop.town) and @next_net(call, drop.town) < later }
+    invariant every town: Town {
+      if @serves(town) and @next_net(call, town) < later {
+        any drop in drops { drop.town == town }
+      }
+    }
+
+    invariant every b, drop in drops {
+      every a in 0..b { @next_net(call, drops[a].town) < @next_net(call, drop.town) }
+    }
+
     stop = @stop_at(later)
     ticks += @leg_time(later)
     if stop.has_net and not drops.any(drop => drop.town == stop.town) {
+      prove @has_net_at(later, stop.town) and @serves(stop.town)
+      prove @next_net(call, stop.town) == later
       drops.push(Drop { town: stop.town, ticks })
     }
   }
