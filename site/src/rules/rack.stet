@@ -1,6 +1,7 @@
 // The labels on a carriage's pigeonholes.
 import ./country { Town }
 import ./place { Hole, hole_count }
+import ./route { Route }
 
 // A hole has no label when every stop already has a hole. No stop ever has two.
 pub type Rack { pub readonly labels: List<Town?> } where labels.size == hole_count
@@ -25,6 +26,28 @@ spec fn has_other_hole(rack: Rack, hole: Hole, town: Town) -> Bool {
   any other, label in rack.labels { other != hole and label == town }
 }
 
+// The same rule, said of the line itself and not of a list, for a train that's coming up to `call`.
+pub spec fn has_next_net(rack: Rack, hole: Hole, route: Route, call: Int) -> Bool {
+  rack.labels[hole] is some(next) and route.serves(next) and every town: Town {
+    if route.serves(town) and not rack.labels.has(town) {
+      route.next_net(call, next) < route.next_net(call, town)
+    }
+  }
+}
+
+// Only stops with nets have holes, and if one goes without, every hole belongs to a nearer stop.
+pub spec fn has_nearest_nets(rack: Rack, route: Route, call: Int) -> Bool {
+  every hole in 0..hole_count {
+    if rack.labels[hole] is none {
+      every town: Town {
+        if route.serves(town) { rack.labels.has(town) }
+      }
+    } else {
+      has_next_net(rack, hole, route, call)
+    }
+  }
+}
+
 // Gives a hole to the next stop that lacks one. `ahead` lists the stops, nearest first.
 pub fn Rack.free(edit self, hole: Hole, ahead: [Town]) {
   claim has_next_stop(self, hole, ahead)
@@ -32,4 +55,66 @@ pub fn Rack.free(edit self, hole: Hole, ahead: [Town]) {
 
   @labels[hole] = none
   @labels[hole] = ahead.first_where(town => not @labels.has(town))
+}
+
+// The hole is labeled for one of the first four towns in the list, or they all have other holes.
+pub spec fn has_near_stop(rack: Rack, hole: Hole, ahead: [Town]) -> Bool {
+  if rack.labels[hole] is some(town) {
+    any at in 0..min(hole_count, ahead.size) { ahead[at] == town }
+  } else {
+    every town in ahead { rack.labels.has(town) }
+  }
+}
+
+pub spec fn has_first_stops(rack: Rack, ahead: [Town]) -> Bool {
+  every hole in 0..hole_count { has_near_stop(rack, hole, ahead) }
+}
+
+pub spec fn has_no_repeats(towns: [Town]) -> Bool {
+  every later, town in towns {
+    every sooner in 0..later { towns[sooner] != town }
+  }
+}
+
+pub proof fn first_stops_are_nearest(rack: Rack, ahead: [Town], route: Route, call: Int) {
+  require route.is_line_ahead(call, ahead) and has_first_stops(rack, ahead)
+  claim has_nearest_nets(rack, route, call)
+
+  prove every at in 0..min(hole_count, ahead.size) { rack.labels.has(ahead[at]) } by {
+    prove has_near_stop(rack, 0, ahead) and has_near_stop(rack, 1, ahead)
+    prove has_near_stop(rack, 2, ahead) and has_near_stop(rack, 3, ahead)
+  }
+}
+
+// Passing a stop changes no other town's turn, so only the hole of that stop can need a new label.
+pub proof fn nearest_stay_nearest(
+  before: Rack,
+  after: Rack,
+  ahead: [Town],
+  route: Route,
+  call: Int,
+  freed: Hole?,
+) {
+  require has_nearest_nets(before, route, call) and route.is_line_ahead(call + 1, ahead)
+  require if freed is some(hole) {
+    before.labels[hole] is some(town)
+      and route.has_net_at(call, town)
+      and has_next_stop(after, hole, ahead)
+  } else {
+    every town: Town {
+      not (route.has_net_at(call, town) and before.labels.has(town))
+    }
+  }
+
+  require every hole in 0..hole_count { hole == freed or after.labels[hole] == before.labels[hole] }
+  claim has_nearest_nets(after, route, call + 1)
+  claim if freed is some(hole) { has_next_net(after, hole, route, call + 1) }
+
+  prove every town: Town {
+    if route.serves(town) and not route.has_net_at(call, town) {
+      route.next_net(call + 1, town) == route.next_net(call, town)
+    }
+  }
+
+  if freed is some(hole) { prove has_next_net(after, hole, route, call + 1) }
 }

@@ -4,8 +4,8 @@ import ./country { Town }
 import ./mail { Envelope, Mail }
 import ./network { Network }
 import ./plan { Plan }
-import ./route { Express }
-import ./train { Train }
+import ./route { Express, express_count }
+import ./train { Train, has_run_on }
 
 pub const letter_count = 100_000
 
@@ -24,6 +24,9 @@ pub type Railway {
   expected: List<Int>,
   at_dawn: List<Int>? = none,
 }
+  claim @trains.size == express_count and every at, train in @trains { Int(train.express) == at }
+  // On every train the nearest stops have the holes, by the routes as they are now.
+  claim every train in @trains { train.is_ready(@network) }
 
 // Where each train is when the first night begins.
 const first_calls = [5, 4, 3, 1, 0, 0]
@@ -35,7 +38,10 @@ pub fn Railway.new(seed: Int, letters: Size = letter_count) -> Railway {
   network = plan.network()
   var mail = write_letters(seed, letters)
   var trains = List<Train>()
-  for express in Express.all {
+  for at, express in Express.all {
+    invariant trains.size == at
+      and every done, train in trains { Int(train.express) == done and train.is_ready(network) }
+
     trains.push(
       Train(express, first_calls[Int(express)], plan.clerks_on(express), edit mail, network)
     )
@@ -75,9 +81,10 @@ fn count_by_address(mail: Mail) -> List<Int> {
 
 pub fn Railway.tick(edit self) {
   claim @mail.size() == old @mail.size()
+  claim identical(@network, old @network)
+  claim every at, train in @trains { has_run_on((old @trains)[at], train, @network) }
 
-  for edit train in @trains { train.tick(edit @mail, @network) }
-
+  @run_trains()
   @time += 1
   if @time == night_ticks {
     @at_dawn = Town.all.map(town => @arrived(town))
@@ -87,8 +94,27 @@ pub fn Railway.tick(edit self) {
   }
 }
 
+fn Railway.run_trains(edit self) {
+  claim identical(self, Railway { ..old self, mail: @mail, trains: @trains })
+  claim @mail.size() == old @mail.size()
+  claim every at, train in @trains { has_run_on((old @trains)[at], train, @network) }
+
+  for at, edit train in @trains {
+    invariant identical(@network, old @network) and @trains.size == express_count
+    invariant every done in 0..at {
+      @trains[done].is_ready(@network) and has_run_on((old @trains)[done], @trains[done], @network)
+    }
+
+    invariant every later in at..express_count { identical(@trains[later], (old @trains)[later]) }
+
+    train.tick(edit @mail, @network)
+  }
+}
+
 // Everyone who got a letter answers it. The letters that are still on their way carry on.
 fn Railway.begin_night(edit self) {
+  claim identical((@network, @trains), old (@network, @trains))
+
   for town in Town.all {
     while @mail.at(:doormat(town)).last() is some(letter) { @mail.answer(letter, town) }
   }
@@ -98,6 +124,8 @@ fn Railway.begin_night(edit self) {
 
 // Brings the railway into line with a plan, while its trains run.
 pub fn Railway.adopt(edit self, plan: Plan) {
+  claim @network.routes == plan.routes
+  claim every train in @trains { train.clerks == plan.clerks_on(train.express) }
   claim @mail.envelopes == old @mail.envelopes
 
   for edit train in @trains { train.clerks = plan.clerks_on(train.express) }

@@ -1,6 +1,6 @@
 import ./place { Place, hole_count, place_count }
 import ./plan { Change, first_routes }
-import ./route { Route }
+import ./route { Route, Stop }
 
 fn run_for(edit railway: Railway, ticks: Int) {
   for _ in 0..ticks { railway.tick() }
@@ -8,9 +8,7 @@ fn run_for(edit railway: Railway, ticks: Int) {
 
 // Runs the trains with the clock stopped, so that no letter is answered.
 fn run_trains(edit railway: Railway, ticks: Int) {
-  for _ in 0..ticks {
-    for edit train in railway.trains { train.tick(edit railway.mail, railway.network) }
-  }
+  for _ in 0..ticks { railway.run_trains() }
 }
 
 fn count_everywhere(mail: Mail) -> Int {
@@ -133,11 +131,21 @@ fn tick_and_check_drops(edit railway: Railway) {
   }
 }
 
+// The stops of a round trip, from this call on, written out without the route's own arithmetic.
+fn trip_from(call: Int, route: Route) -> List<Stop> {
+  if route.stops.size < 2 { return [] }
+  trip = route.stops + route.stops[1..route.stops.size - 1].reversed()
+  trip[call % trip.size..] + trip[..call % trip.size]
+}
+
 fn check_holes(railway: Railway) {
   for train in railway.trains {
-    drops = railway.network.route(train.express).drops_from(train.call)
-    nearest = drops[..min(hole_count, drops.size)].map(drop => drop.town)
-    expect Set.of(train.rack.labels.filter_map(label => label)) == Set.of(nearest)
+    var nearest = Set<Town>()
+    for stop in trip_from(train.call, railway.network.route(train.express)) {
+      if stop.has_net and nearest.size < hole_count { nearest.add(stop.town) }
+    }
+
+    expect Set.of(train.rack.labels.filter_map(label => label)) == nearest
     for hole, label in train.rack.labels {
       expect label is not none or railway.mail.at(:aboard(train.express, :hole(hole))).is_empty()
     }

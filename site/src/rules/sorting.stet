@@ -14,6 +14,8 @@ const soon_stops = 2
 pub data Waybill { ahead: List<Town>, exits: List<Exit?> }
 
 pub fn Waybill.from(call: Int, express: Express, network: Network) -> Waybill {
+  claim network.route(express).is_line_ahead(call, result.ahead)
+
   Waybill {
     ahead: network.route(express).drops_from(call).map(drop => drop.town),
     exits: network.exits(express, call),

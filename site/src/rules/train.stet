@@ -1,9 +1,12 @@
 // An express on its route, which exchanges mail at each stop without slowing down.
-import ./country { Town }
+import ./country { Town, running_time }
 import ./mail { Letter, Mail }
 import ./network { Network }
 import ./place { Hole, Place, hole_count }
-import ./rack { Rack, has_next_stop }
+import ./rack {
+  Rack, has_first_stops, has_near_stop, has_nearest_nets, has_next_net, has_next_stop,
+  has_no_repeats,
+}
 import ./route { Express, Route, Stop }
 import ./sorting { Waybill }
 
@@ -32,6 +35,41 @@ pub type Train {
   is_caught_up: Bool = false,
 }
 
+// The clerks' list is the line ahead of the train, and the nearest stops on it have the holes.
+pub spec fn Train.is_ready(self, network: Network) -> Bool {
+  route = network.route(@express)
+  route.is_line_ahead(@call, @waybill.ahead) and has_nearest_nets(@rack, route, @call)
+}
+
+// The stop that the train passes in its next tick, if that brings it to the end of its leg.
+pub spec fn Train.passing(self, network: Network) -> Stop? {
+  route = network.route(@express)
+  (some(from), some(to)) = (route.passed_at(@call - 1), route.passed_at(@call)) else return none
+  if @elapsed + 1 >= running_time(from.town, to.town) { to } else { none }
+}
+
+// The hole is labeled for this stop, which has a net.
+pub spec fn Train.is_emptied(self, hole: Hole, passing: Stop?) -> Bool {
+  passing is some(stop) and stop.has_net and @rack.labels[hole] == stop.town
+}
+
+// What a tick does to a train. The hole of a net that it passes goes to the next stop that lacks
+// one, and the other holes keep their labels.
+pub spec fn has_run_on(before: Train, after: Train, network: Network) -> Bool {
+  (route, passing) = (network.route(before.express), before.passing(network))
+  (after.express, after.clerks) == (before.express, before.clerks)
+    and after.call == before.call + Int(passing is not none)
+    and after.elapsed
+      == (if passing is none { before.elapsed + Int(route.is_running()) } else { 0 })
+    and every hole in 0..hole_count {
+      if before.is_emptied(hole, passing) {
+        has_next_net(after.rack, hole, route, after.call)
+      } else {
+        after.rack.labels[hole] == before.rack.labels[hole]
+      }
+    }
+}
+
 pub fn Train.new(
   express: Express,
   call: Int,
@@ -39,6 +77,8 @@ pub fn Train.new(
   edit mail: Mail,
   network: Network,
 ) -> Train {
+  claim result.is_ready(network) and (result.express, result.clerks) == (express, clerks)
+
   var train = Train {
     express,
     call,
@@ -48,11 +88,16 @@ pub fn Train.new(
   }
 
   train.relabel(edit mail)
+  proof rack.first_stops_are_nearest(train.rack, train.waybill.ahead, network.route(express), call)
   train.hang_next_bag(edit mail, network)
   train
 }
 
 pub fn Train.tick(edit self, edit mail: Mail, network: Network) {
+  proved require @is_ready(network)
+  claim @is_ready(network)
+  claim has_run_on(old self, self, network)
+
   @just_sorted.clear()
   route = network.route(@express)
   if not route.is_running() { return }
@@ -63,6 +108,12 @@ pub fn Train.tick(edit self, edit mail: Mail, network: Network) {
 }
 
 fn Train.sort(edit self, edit mail: Mail) {
+  claim identical(self, Train {
+    ..old self,
+    just_sorted: @just_sorted,
+    is_caught_up: @is_caught_up,
+  })
+
   is_table_clear = mail.at(:aboard(@express, :pile)).is_empty()
   if is_table_clear and not @is_caught_up and @elapsed >= clearing_ticks {
     @is_caught_up = not sorting.refill_pile(edit mail, @express, @waybill)
@@ -74,6 +125,15 @@ fn Train.sort(edit self, edit mail: Mail) {
 }
 
 fn Train.pass(edit self, stop: Stop, edit mail: Mail, network: Network) {
+  proved require @is_ready(network) and network.route(@express).passed_at(@call) == stop
+  claim @is_ready(network)
+  claim (@express, @clerks, @call, @elapsed) == (old @express, old @clerks, old @call + 1, 0)
+  claim every hole in 0..hole_count {
+    if (old self).is_emptied(hole, stop) {
+      has_next_net(@rack, hole, network.route(@express), @call)
+    }
+  }
+
   // The stop's hole goes to the next stop that lacks one, and the other holes keep their labels.
   claim every hole in 0..hole_count {
     if stop.has_net and (old @rack).labels[hole] == stop.town {
@@ -97,7 +157,16 @@ fn Train.pass(edit self, stop: Stop, edit mail: Mail, network: Network) {
 
   (@call, @elapsed, @last_exchange, @is_caught_up) = (@call + 1, 0, exchange, false)
   @waybill = Waybill.from(@call, @express, network)
+  spec before = @rack
   if freed is some(hole) { @rack.free(hole, @waybill.ahead) }
+  proof rack.nearest_stay_nearest(
+    before,
+    @rack,
+    @waybill.ahead,
+    network.route(@express),
+    @call - 1,
+    freed,
+  )
   @hang_next_bag(edit mail, network)
 }
 
@@ -142,6 +211,8 @@ fn Train.hang_next_bag(self, edit mail: Mail, network: Network) {
 // Takes in a change to the network. The train keeps its place if its leg is still on the route, and
 // otherwise starts again. Its mail stays aboard either way, even if it's sent to the shed.
 pub fn Train.replan(edit self, before: Route, edit mail: Mail, network: Network) {
+  claim @is_ready(network) and (@express, @clerks) == (old @express, old @clerks)
+
   var same_leg: Int? = none
   if before.is_running() {
     (from, to) = (before.stop_at(@call - 1).town, before.stop_at(@call).town)
@@ -153,13 +224,21 @@ pub fn Train.replan(edit self, before: Route, edit mail: Mail, network: Network)
   (@call, @is_caught_up) = (same_leg else 1, false)
   @waybill = Waybill.from(@call, @express, network)
   @relabel(edit mail)
+  proof rack.first_stops_are_nearest(@rack, @waybill.ahead, network.route(@express), @call)
   @hang_next_bag(edit mail, network)
 }
 
 // Frees each hole that isn't labeled for one of the nearest stops, and tips it onto the pile.
 fn Train.relabel(edit self, edit mail: Mail) {
+  proved require has_no_repeats(@waybill.ahead)
+  claim identical(self, Train { ..old self, rack: @rack })
+  claim has_first_stops(@rack, @waybill.ahead)
+
   nearest = @waybill.ahead[..min(hole_count, @waybill.ahead.size)]
   for hole in 0..hole_count {
+    invariant identical(self, Train { ..old self, rack: @rack })
+    invariant every done in 0..hole { has_near_stop(@rack, done, @waybill.ahead) }
+
     if @rack.labels[hole] is some(town) and nearest.has(town) { continue }
     mail.hand_over_all(:aboard(@express, :hole(hole)), :aboard(@express, :pile))
     @rack.free(hole, @waybill.ahead)
