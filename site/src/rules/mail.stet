@@ -44,6 +44,9 @@ pub fn Mail.place_of(self, letter: Letter) -> Place { Place.numbered(@places[let
 // The letters in a place, from the bottom of the heap up.
 pub fn Mail.at(self, place: Place) -> [Letter] {
   claim every letter in result { letter < @size() and @place_of(letter) == place }
+  claim if result.is_empty() {
+    every letter in 0..@size() { @place_of(letter) != place }
+  }
 
   @heaps[place.number()]
 }
@@ -73,6 +76,9 @@ pub fn Mail.post(edit self, envelope: Envelope) {
 spec fn has_moved(before: Mail, after: Mail, letter: Letter, to: Place) -> Bool {
   after.envelopes == before.envelopes
     and after.places == before.places.with_item_at(letter, to.number())
+    and every other in 0..after.size() {
+      after.place_of(other) == if other == letter { to } else { before.place_of(other) }
+    }
 }
 
 pub fn Mail.hand_over(edit self, letter: Letter, to: Place) {
@@ -86,8 +92,19 @@ pub fn Mail.hand_over(edit self, letter: Letter, to: Place) {
 pub fn Mail.hand_over_all(edit self, from: Place, to: Place) {
   proved require is_handover(from, to) and from != to
   claim @envelopes == old @envelopes and @at(from).is_empty()
+  claim every letter in 0..@size() {
+    was = (old self).place_of(letter)
+    @place_of(letter) == if was == from { to } else { was }
+  }
 
-  while @at(from).last() is some(letter) { @hand_over(letter, to) }
+  while @at(from).last() is some(letter) {
+    invariant @envelopes == old @envelopes and every other in 0..@size() {
+      was = (old self).place_of(other)
+      @place_of(other) == was or (was == from and @place_of(other) == to)
+    }
+
+    @hand_over(letter, to)
+  }
 }
 
 // This is the only way off a train. Every caller has to prove that the town is the letter's

@@ -25,6 +25,15 @@ pub table is_handover(from: Place, to: Place) -> Bool {
   _                   | _                => false
 }
 
+// A letter here is in the town, and is waiting for a train.
+pub spec fn Place.is_waiting_in(self, town: Town) -> Bool {
+  self is :office(here) | :hook(here, _) and here == town
+}
+
+pub spec fn Place.is_aboard(self, express: Express) -> Bool {
+  self is :aboard(on, _) and on == express
+}
+
 // Places are numbered, so that they can index a list here and on the GPU.
 const spot_count = 2 + hole_count + Bundle.all.size
 const first_hook = 2 * town_count

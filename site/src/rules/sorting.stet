@@ -36,8 +36,18 @@ pub fn spot_for(address: Town, waybill: Waybill, rack: Rack) -> Spot {
   :bundle(if is_soon { :soon } else { :later })
 }
 
+// Letters have only moved about inside this carriage, and none has been taken out of a stop's hole.
+pub spec fn has_only_sorted(before: Mail, after: Mail, express: Express) -> Bool {
+  after.envelopes == before.envelopes and every letter in 0..before.size() {
+    (from, to) = (before.place_of(letter), after.place_of(letter))
+    to == from or (from.is_aboard(express) and to.is_aboard(express) and from is not :aboard(_, :hole(_)))
+  }
+}
+
 // Sorts the top letter of the pile, and returns it.
 pub fn sort_one(edit mail: Mail, express: Express, waybill: Waybill, rack: Rack) -> Letter? {
+  claim has_only_sorted(old mail, mail, express)
+
   letter = try mail.at(:aboard(express, :pile)).last()
   mail.hand_over(letter, :aboard(express, spot_for(mail.address_of(letter), waybill, rack)))
   letter
@@ -45,6 +55,8 @@ pub fn sort_one(edit mail: Mail, express: Express, waybill: Waybill, rack: Rack)
 
 // Tips whatever is most urgent onto the pile. Returns false if there's nothing to do.
 pub fn refill_pile(edit mail: Mail, express: Express, waybill: Waybill) -> Bool {
+  claim has_only_sorted(old mail, mail, express)
+
   var chosen: Spot? = none, soonest = hole_count
   for spot in [Spot.bags, :bundle(:soon), :bundle(:later)] {
     due = drops_until_due(mail, express, spot, waybill)

@@ -2,13 +2,13 @@
 import ./country { Town, running_time }
 import ./mail { Letter, Mail }
 import ./network { Network }
-import ./place { Hole, Place, hole_count }
+import ./place { Hole, Place, Spot, hole_count }
 import ./rack {
   Rack, has_first_stops, has_near_stop, has_nearest_nets, has_next_net, has_next_stop,
   has_no_repeats,
 }
 import ./route { Express, Route, Stop }
-import ./sorting { Waybill }
+import ./sorting { Waybill, has_only_sorted }
 
 pub const bag_capacity = 1600
 const letters_per_clerk = 2
@@ -70,6 +70,75 @@ pub spec fn has_run_on(before: Train, after: Train, network: Network) -> Bool {
     }
 }
 
+// Where a letter on this train's hook in a town is after a tick. It's snatched if the train passes
+// that hook, and not otherwise.
+pub spec fn Train.may_snatch(self, passing: Stop?, town: Town, to: Place) -> Bool {
+  is_snatched = passing is some(stop) and stop.town == town and stop.has_hook
+  to == if is_snatched { Place.aboard(@express, :bags) } else { :hook(town, @express) }
+}
+
+// Where a letter in this carriage may be after a tick. It can only leave into a net that the train
+// passes, in a town that leads to its address. If it's in that town's hole, then it has to.
+pub spec fn Train.may_drop(
+  self,
+  passing: Stop?,
+  spot: Spot,
+  address: Town,
+  to: Place,
+  network: Network,
+) -> Bool {
+  stop = passing else return to.is_aboard(@express)
+  can_leave = stop.has_net and network.leads(stop.town, address)
+  must_leave = can_leave and spot is :hole(hole) and @rack.labels[hole] == stop.town
+  has_left = if stop.town == address {
+    to == :doormat(address)
+  } else {
+    to.is_waiting_in(stop.town)
+  }
+
+  (can_leave and has_left) or (not must_leave and to.is_aboard(@express))
+}
+
+// All that this train may do to the mail in a tick. It leaves other trains' hooks alone.
+pub spec fn Train.may_exchange(
+  self,
+  passing: Stop?,
+  before: Mail,
+  after: Mail,
+  network: Network,
+) -> Bool {
+  after.envelopes == before.envelopes and every letter in 0..before.size() {
+    (from, to) = (before.place_of(letter), after.place_of(letter))
+    (if to != from and to is :hook(_, hung_for) { hung_for == @express }) and match from {
+      :office(town) => to.is_waiting_in(town)
+      :hook(town, express) if express == @express => @may_snatch(passing, town, to)
+      :aboard(express, spot) if express == @express =>
+        @may_drop(passing, spot, before.address_of(letter), to, network)
+      else => to == from
+    }
+  }
+}
+
+// No letter has boarded a train, left one, gone to another town or been delivered.
+pub spec fn has_stayed_put(before: Mail, after: Mail) -> Bool {
+  after.envelopes == before.envelopes and every letter in 0..before.size() {
+    to = after.place_of(letter)
+    match before.place_of(letter) {
+      :office(town) | :hook(town, _) => to.is_waiting_in(town)
+      :aboard(express, _) => to.is_aboard(express)
+      :doormat(town) => to == :doormat(town)
+    }
+  }
+}
+
+// Letters have only gone from post offices to this train's hooks there.
+spec fn has_only_hung(before: Mail, after: Mail, express: Express) -> Bool {
+  after.envelopes == before.envelopes and every letter in 0..before.size() {
+    (from, to) = (before.place_of(letter), after.place_of(letter))
+    to == from or (from is :office(town) and to == :hook(town, express))
+  }
+}
+
 pub fn Train.new(
   express: Express,
   call: Int,
@@ -97,6 +166,7 @@ pub fn Train.tick(edit self, edit mail: Mail, network: Network) {
   proved require @is_ready(network)
   claim @is_ready(network)
   claim has_run_on(old self, self, network)
+  claim (old self).may_exchange((old self).passing(network), old mail, mail, network)
 
   @just_sorted.clear()
   route = network.route(@express)
@@ -114,12 +184,16 @@ fn Train.sort(edit self, edit mail: Mail) {
     is_caught_up: @is_caught_up,
   })
 
+  claim has_only_sorted(old mail, mail, @express)
+
   is_table_clear = mail.at(:aboard(@express, :pile)).is_empty()
   if is_table_clear and not @is_caught_up and @elapsed >= clearing_ticks {
     @is_caught_up = not sorting.refill_pile(edit mail, @express, @waybill)
   }
 
   for _ in 0..@clerks * letters_per_clerk {
+    invariant has_only_sorted(old mail, mail, @express)
+
     @just_sorted.push(sorting.sort_one(edit mail, @express, @waybill, @rack) else return)
   }
 }
@@ -128,6 +202,7 @@ fn Train.pass(edit self, stop: Stop, edit mail: Mail, network: Network) {
   proved require @is_ready(network) and network.route(@express).passed_at(@call) == stop
   claim @is_ready(network)
   claim (@express, @clerks, @call, @elapsed) == (old @express, old @clerks, old @call + 1, 0)
+  claim (old self).may_exchange(stop, old mail, mail, network)
   claim every hole in 0..hole_count {
     if (old self).is_emptied(hole, stop) {
       has_next_net(@rack, hole, network.route(@express), @call)
@@ -174,9 +249,25 @@ fn Train.pass(edit self, stop: Stop, edit mail: Mail, network: Network) {
 // changed since a letter was sorted, so any that would now be stranded goes back on the pile.
 fn drop_bag(edit mail: Mail, express: Express, hole: Hole, town: Town, network: Network) -> Int {
   claim mail.at(:aboard(express, :hole(hole))).is_empty()
+  claim mail.envelopes == old mail.envelopes and every letter in 0..mail.size() {
+    from = (old mail).place_of(letter)
+    mail.place_of(letter)
+      == if from == :aboard(express, :hole(hole)) {
+        after_drop(express, town, mail.address_of(letter), network)
+      } else {
+        from
+      }
+  }
 
   var dropped = 0
   while mail.at(:aboard(express, :hole(hole))).last() is some(letter) {
+    invariant mail.envelopes == old mail.envelopes and every other in 0..mail.size() {
+      (from, to) = ((old mail).place_of(other), mail.place_of(other))
+      to == from
+        or (from == :aboard(express, :hole(hole))
+          and to == after_drop(express, town, mail.address_of(other), network))
+    }
+
     if network.journey(town, mail.address_of(letter)) is none {
       mail.hand_over(letter, :aboard(express, :pile))
     } else {
@@ -188,8 +279,15 @@ fn drop_bag(edit mail: Mail, express: Express, hole: Hole, town: Town, network: 
   dropped
 }
 
+spec fn after_drop(express: Express, town: Town, address: Town, network: Network) -> Place {
+  if not network.leads(town, address) { return :aboard(express, :pile) }
+  if town == address { :doormat(town) } else { :office(town) }
+}
+
 // The postmaster at the next stop bags the letters for which this train is as good as any.
 fn Train.hang_next_bag(self, edit mail: Mail, network: Network) {
+  claim has_only_hung(old mail, mail, @express)
+
   route = network.route(@express)
   if not route.is_running() or not route.stop_at(@call).has_hook { return }
 
@@ -202,6 +300,8 @@ fn Train.hang_next_bag(self, edit mail: Mail, network: Network) {
   })
 
   for depth in reverse 0..mail.at(:office(town)).size {
+    invariant has_only_hung(old mail, mail, @express)
+
     if mail.at(:hook(town, @express)).size >= bag_capacity { return }
     letter = mail.at(:office(town))[depth]
     if is_wanted[Int(mail.address_of(letter))] { mail.hand_over(letter, :hook(town, @express)) }
@@ -212,6 +312,7 @@ fn Train.hang_next_bag(self, edit mail: Mail, network: Network) {
 // otherwise starts again. Its mail stays aboard either way, even if it's sent to the shed.
 pub fn Train.replan(edit self, before: Route, edit mail: Mail, network: Network) {
   claim @is_ready(network) and (@express, @clerks) == (old @express, old @clerks)
+  claim has_stayed_put(old mail, mail)
 
   var same_leg: Int? = none
   if before.is_running() {
@@ -233,11 +334,13 @@ fn Train.relabel(edit self, edit mail: Mail) {
   proved require has_no_repeats(@waybill.ahead)
   claim identical(self, Train { ..old self, rack: @rack })
   claim has_first_stops(@rack, @waybill.ahead)
+  claim has_stayed_put(old mail, mail)
 
   nearest = @waybill.ahead[..min(hole_count, @waybill.ahead.size)]
   for hole in 0..hole_count {
     invariant identical(self, Train { ..old self, rack: @rack })
     invariant every done in 0..hole { has_near_stop(@rack, done, @waybill.ahead) }
+    invariant has_stayed_put(old mail, mail)
 
     if @rack.labels[hole] is some(town) and nearest.has(town) { continue }
     mail.hand_over_all(:aboard(@express, :hole(hole)), :aboard(@express, :pile))
