@@ -1,11 +1,12 @@
 // The whole railway, from dusk to morning and round again.
 import random
 import ./country { Town }
-import ./mail { Envelope, Mail }
+import ./mail { Envelope, Letter, Mail }
 import ./network { Network }
+import ./place { Place }
 import ./plan { Plan }
 import ./route { Express, express_count }
-import ./train { Train, has_run_on }
+import ./train { Train, has_run_on, has_stayed_put }
 
 pub const letter_count = 100_000
 
@@ -27,6 +28,10 @@ pub type Railway {
   claim @trains.size == express_count and every at, train in @trains { Int(train.express) == at }
   // On every train the nearest stops have the holes, by the routes as they are now.
   claim every train in @trains { train.is_ready(@network) }
+  claim 0 <= @time < night_ticks + day_ticks and (@at_dawn is none) == (@time < night_ticks)
+  // Only the passing of time moves mail on or off a train, and only a plan changes the routes.
+  claim every pub method except [tick] { has_stayed_put(old @mail, @mail) }
+  claim every method except [adopt] { identical(@network, old @network) }
 
 // Where each train is when the first night begins.
 const first_calls = [5, 4, 3, 1, 0, 0]
@@ -79,24 +84,66 @@ fn count_by_address(mail: Mail) -> List<Int> {
   counts
 }
 
+// Where the trains may leave a letter after their next tick, by the routes that they're running.
+pub spec fn Railway.may_carry(self, letter: Letter, to: Place) -> Bool {
+  match @mail.place_of(letter) {
+    :doormat(town) => to == :doormat(town)
+    :office(town) => to.is_waiting_in(town)
+    :hook(town, express) => @train(express).may_snatch(@train(express).passing(@network), town, to)
+    :aboard(express, spot) => {
+      train = @train(express)
+      train.may_drop(train.passing(@network), spot, @mail.address_of(letter), to, @network)
+    }
+  }
+}
+
 pub fn Railway.tick(edit self) {
+  spec is_dusk = old @time + 1 == night_ticks + day_ticks
+  claim @time == if is_dusk { 0 } else { old @time + 1 }
   claim @mail.size() == old @mail.size()
-  claim identical(@network, old @network)
+
+  // A letter keeps its envelope, and only the trains move it, until the dusk after it's delivered.
+  // Then it's answered.
+  claim every letter, envelope in old @mail.envelopes {
+    (to, now) = (@mail.place_of(letter), @mail.envelopes[letter])
+    is_carried = now == envelope and (old self).may_carry(letter, to)
+    is_answered = now == reply_to(envelope)
+      and to == :office(envelope.address)
+      and (old self).may_carry(letter, :doormat(envelope.address))
+    if is_dusk { is_answered or (is_carried and to is not :doormat(_)) } else { is_carried }
+  }
+
   claim every at, train in @trains { has_run_on((old @trains)[at], train, @network) }
+
+  // What's counted is what's on the doormats, and the count at six o'clock stands until dusk.
+  claim every town: Town {
+    @arrived(town)
+      == if @time > night_ticks { (old self).arrived(town) } else { @mail.at(:doormat(town)).size }
+  }
+
+  claim @mornings
+    == if @time == night_ticks {
+      old @mornings + [Town.all.map(town => @mail.at(:doormat(town)).size).sum()]
+    } else {
+      old @mornings
+    }
 
   @run_trains()
   @time += 1
   if @time == night_ticks {
-    @at_dawn = Town.all.map(town => @arrived(town))
-    @mornings.push(Town.all.sum(town => @arrived(town)))
+    counts = Town.all.map(town => @mail.at(:doormat(town)).size)
+    @mornings.push(counts.sum())
+    @at_dawn = counts
   } else if @time == night_ticks + day_ticks {
-    @begin_night()
+    answer_all(edit @mail)
+    (@time, @at_dawn, @expected) = (0, none, count_by_address(@mail))
   }
 }
 
 fn Railway.run_trains(edit self) {
   claim identical(self, Railway { ..old self, mail: @mail, trains: @trains })
-  claim @mail.size() == old @mail.size()
+  claim @mail.envelopes == old @mail.envelopes
+  claim every letter in 0..@mail.size() { (old self).may_carry(letter, @mail.place_of(letter)) }
   claim every at, train in @trains { has_run_on((old @trains)[at], train, @network) }
 
   for at, edit train in @trains {
@@ -107,19 +154,58 @@ fn Railway.run_trains(edit self) {
 
     invariant every later in at..express_count { identical(@trains[later], (old @trains)[later]) }
 
+    // A letter waits for its own train's turn, and no later train moves it out of the town or
+    // carriage.
+    invariant @mail.envelopes == old @mail.envelopes and every letter in 0..@mail.size() {
+      (from, to) = ((old @mail).place_of(letter), @mail.place_of(letter))
+      if awaits_turn(from, at) {
+        to == from
+      } else {
+        (old self).may_carry(letter, to) and not awaits_turn(to, at)
+      }
+    }
+
     train.tick(edit @mail, @network)
   }
 }
 
-// Everyone who got a letter answers it. The letters that are still on their way carry on.
-fn Railway.begin_night(edit self) {
-  claim identical((@network, @trains), old (@network, @trains))
+// The place belongs to a train that comes after the first `done` of them.
+spec fn awaits_turn(place: Place, done: Int) -> Bool {
+  place is :hook(_, express) | :aboard(express, _) and Int(express) >= done
+}
 
-  for town in Town.all {
-    while @mail.at(:doormat(town)).last() is some(letter) { @mail.answer(letter, town) }
+spec fn reply_to(envelope: Envelope) -> Envelope {
+  Envelope { sender: envelope.address, address: envelope.sender }
+}
+
+// Nothing has changed, except that some delivered letters have become replies in the same towns.
+// The first `done` towns have none left to answer.
+spec fn has_answered(before: Mail, after: Mail, done: Int) -> Bool {
+  after.size() == before.size() and every letter, envelope in before.envelopes {
+    (from, to) = (before.place_of(letter), after.place_of(letter))
+    if to == from {
+      after.envelopes[letter] == envelope and if from is :doormat(town) { Int(town) >= done }
+    } else {
+      from is :doormat(town)
+        and to == :office(town)
+        and after.envelopes[letter] == reply_to(envelope)
+    }
   }
+}
 
-  (@time, @at_dawn, @expected) = (0, none, count_by_address(@mail))
+// Everyone who got a letter answers it. The letters that are still on their way carry on.
+fn answer_all(edit mail: Mail) {
+  claim has_answered(old mail, mail, Town.all.size)
+
+  for done, town in Town.all {
+    invariant has_answered(old mail, mail, done)
+
+    while mail.at(:doormat(town)).last() is some(letter) {
+      invariant has_answered(old mail, mail, done)
+
+      mail.answer(letter, town)
+    }
+  }
 }
 
 // Brings the railway into line with a plan, while its trains run.
