@@ -1,7 +1,7 @@
 // All of the routes, with the connections that they make.
 import ./country { Town, town_count }
 import ./journeys { Journey, are_right, can_reach, has_journey }
-import ./route { Express, Route, express_count, most_stops }
+import ./route { Drop, Express, Route, express_count, most_stops }
 
 // The Post Office owns this many hooks, and as many nets.
 pub const apparatus_stock = 42
@@ -66,15 +66,44 @@ pub fn Network.journey(self, from: Town, address: Town) -> Journey? {
 // Where a train should drop the mail for an address, and how long that mail will take in all.
 pub data Exit { town: Town, ticks: Int }
 
+// Each address has an exit if any of the train's nets leads there, and the exit is one that does.
+pub spec fn Network.are_exits(self, express: Express, exits: [Exit?]) -> Bool {
+  exits.size == town_count and every address: Town {
+    if exits[Int(address)] is some(exit) {
+      @route(express).serves(exit.town) and @leads(exit.town, address)
+    } else {
+      every town: Town { not (@route(express).serves(town) and @leads(town, address)) }
+    }
+  }
+}
+
 // For each address, the best of the drops that a train has ahead of it, from this call on.
 pub fn Network.exits(self, express: Express, call: Int) -> List<Exit?> {
-  drops = @route(express).drops_from(call)
-  Town.all.map(address => {
-    choices = drops.filter_map(drop => {
-      onward = try @journey(drop.town, address)
-      Exit { town: drop.town, ticks: drop.ticks + onward.ticks }
-    })
+  claim @are_exits(express, result)
 
-    choices.min_by(exit => exit.ticks)
+  drops = @route(express).drops_from(call)
+  prove every town: Town {
+    if @route(express).serves(town) {
+      any drop in drops { drop.town == town }
+    }
+  } by {
+    prove drops.map(drop => drop.town).has(town)
+  }
+
+  Town.all.map(address => @best_exit(drops, address))
+}
+
+fn Network.best_exit(self, drops: [Drop], address: Town) -> Exit? {
+  claim if result is some(exit) {
+    @leads(exit.town, address) and any drop in drops { drop.town == exit.town }
+  } else {
+    every drop in drops { not @leads(drop.town, address) }
+  }
+
+  choices = drops.filter_map(drop => {
+    onward = try @journey(drop.town, address)
+    Exit { town: drop.town, ticks: drop.ticks + onward.ticks }
   })
+
+  choices.min_by(exit => exit.ticks)
 }

@@ -15,6 +15,7 @@ pub data Waybill { ahead: List<Town>, exits: List<Exit?> }
 
 pub fn Waybill.from(call: Int, express: Express, network: Network) -> Waybill {
   claim network.route(express).is_line_ahead(call, result.ahead)
+  claim network.are_exits(express, result.exits)
 
   Waybill {
     ahead: network.route(express).drops_from(call).map(drop => drop.town),
@@ -30,6 +31,12 @@ fn Waybill.drops_before(self, address: Town) -> Int? { @ahead.find(try @exit_for
 
 // The nearest stops have their own holes, and the rest of the mail is left mixed.
 pub fn spot_for(address: Town, waybill: Waybill, rack: Rack) -> Spot {
+  claim if waybill.exits[Int(address)] is some(exit) and rack.labels.has(exit.town) {
+    result is :hole(hole) and rack.labels[hole] == exit.town
+  } else {
+    result is :bundle(_)
+  }
+
   exit = waybill.exit_for(address) else return :bundle(:later)
   if rack.hole_for(exit) is some(hole) { return :hole(hole) }
   is_soon = waybill.drops_before(address) is some(drops) and drops < hole_count + soon_stops
@@ -47,6 +54,10 @@ pub spec fn has_only_sorted(before: Mail, after: Mail, express: Express) -> Bool
 // Sorts the top letter of the pile, and returns it.
 pub fn sort_one(edit mail: Mail, express: Express, waybill: Waybill, rack: Rack) -> Letter? {
   claim has_only_sorted(old mail, mail, express)
+  claim result == (old mail).at(:aboard(express, :pile)).last()
+  claim if result is some(sorted) {
+    mail.place_of(sorted) == :aboard(express, spot_for(mail.address_of(sorted), waybill, rack))
+  }
 
   letter = try mail.at(:aboard(express, :pile)).last()
   mail.hand_over(letter, :aboard(express, spot_for(mail.address_of(letter), waybill, rack)))

@@ -35,10 +35,13 @@ pub type Train {
   is_caught_up: Bool = false,
 }
 
-// The clerks' list is the line ahead of the train, and the nearest stops on it have the holes.
+// The clerks' list is the line ahead of the train, and the nearest stops on it have the holes. They
+// know of an exit for every address that the train's nets lead to.
 pub spec fn Train.is_ready(self, network: Network) -> Bool {
   route = network.route(@express)
-  route.is_line_ahead(@call, @waybill.ahead) and has_nearest_nets(@rack, route, @call)
+  route.is_line_ahead(@call, @waybill.ahead)
+    and has_nearest_nets(@rack, route, @call)
+    and network.are_exits(@express, @waybill.exits)
 }
 
 // The stop that the train passes in its next tick, if that brings it to the end of its leg.
