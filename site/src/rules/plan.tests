@@ -1,6 +1,6 @@
 const northward = Route.through([:ashwick, :crewdon, :ravenby])
 
-fn plan_of(routes: [Route]) -> Plan {
+pub fn plan_of(routes: [Route]) -> Plan {
   Plan { ..Plan(), routes: List.filled_by(Express.all.size, i => routes.get(i) else Route {}) }
 }
 

@@ -1,6 +1,9 @@
+import ./network { drawn_routes }
 import ./place { Place, hole_count, place_count }
-import ./plan { Change, first_routes }
+import ./plan { Change, first_routes, plan_of }
 import ./route { Route, Stop }
+import ./sorting { Waybill }
+import ./train { bag_capacity }
 
 fn run_for(edit railway: Railway, ticks: Int) {
   for _ in 0..ticks { railway.tick() }
@@ -93,6 +96,18 @@ test "drawing a route onward doesn't move its train" {
   expect railway.network.route(:highlander).stop_at(train.call).town == :kingsmere
 }
 
+test "a train whose leg is taken away starts again from its first stop, and its bag is taken in" {
+  var railway = Railway(1, letters: 5000), plan = Plan()
+  run_for(edit railway, 100)
+  expect not railway.mail.at(:hook(:kingsmere, :highlander)).is_empty()
+
+  redraw(edit railway, edit plan, :highlander, :remove(:kingsmere))
+  train = railway.train(:highlander)
+  expect train.elapsed == 0 and train.last_exchange is none
+  expect plan.route(:highlander).stop_at(train.call - 1).town == :glenorrin
+  expect railway.mail.at(:hook(:kingsmere, :highlander)).is_empty()
+}
+
 test "a train works with as many clerks as the plan gives it" {
   var railway = Railway(1, letters: 10), plan = Plan()
   plan.staff(:fenman, 4)
@@ -116,17 +131,30 @@ fn reachable_from(start: Town, routes: [Route]) -> Set<Town> {
   reached
 }
 
-// Runs one tick, and checks that each letter that came off a train can get home from there.
+// Runs one tick. Each letter that boarded or left a train did so at the stop that the train passed,
+// by a hook or a net there, and one that left can get home from that town.
 fn tick_and_check_drops(edit railway: Railway) {
   before = copy railway.mail.places
+  calls = railway.trains.map(train => train.call)
   railway.tick()
-  for letter, number in before {
-    if number == railway.mail.places[letter] or Place.numbered(number) is not :aboard(_, _) {
-      continue
-    }
+  passed = railway.trains.map(train => {
+    call = calls[Int(train.express)]
+    if train.call == call { return none }
+    trip_from(call, railway.network.route(train.express)).first()
+  })
 
-    if railway.mail.place_of(letter) is :office(town) | :doormat(town) | :hook(town, _) {
-      expect reachable_from(town, railway.network.routes).has(railway.mail.address_of(letter))
+  for letter, number in before {
+    if number == railway.mail.places[letter] { continue }
+    match (Place.numbered(number), railway.mail.place_of(letter)) {
+      (:aboard(express, _), :aboard(same, _)) => expect same == express
+      (:aboard(express, _), :office(town) | :doormat(town) | :hook(town, _)) => {
+        expect passed[Int(express)] is some(stop) and stop.town == town and stop.has_net
+        expect reachable_from(town, railway.network.routes).has(railway.mail.address_of(letter))
+      }
+      (from, :aboard(express, _)) => expect passed[Int(express)] is some(stop)
+        and stop.has_hook
+        and from == :hook(stop.town, express)
+      else => {}
     }
   }
 }
@@ -138,8 +166,21 @@ fn trip_from(call: Int, route: Route) -> List<Stop> {
   trip[call % trip.size..] + trip[..call % trip.size]
 }
 
+// A bag hangs only on the hook that its train is coming to, so none can be left out all night.
+fn check_hooks(railway: Railway) {
+  for train in railway.trains {
+    next = trip_from(train.call, railway.network.route(train.express)).first()
+    for town in Town.all {
+      is_next = next is some(stop) and stop.town == town and stop.has_hook
+      expect railway.mail.at(:hook(town, train.express)).size
+        <= if is_next { bag_capacity } else { 0 }
+    }
+  }
+}
+
 fn check_holes(railway: Railway) {
   for train in railway.trains {
+    expect train.waybill == Waybill.from(train.call, train.express, railway.network)
     var nearest = Set<Town>()
     for stop in trip_from(train.call, railway.network.route(train.express)) {
       if stop.has_net and nearest.size < hole_count { nearest.add(stop.town) }
@@ -168,6 +209,31 @@ test "whatever is redrawn, the nearest stops have the holes and no letter is str
   expect count_everywhere(railway.mail) == 400
 }
 
+// Most of the single changes above are refused, or leave the first routes much as they were. Here
+// the routes cross often, lack hooks and nets, and are replaced while their trains are loaded.
+test "on tangled routes, mail is exchanged only in passing, and all that can get home does" (
+  seed: Int,
+) {
+  set_time_limit(120s)
+  var railway = Railway(seed, letters: 1000), routes = drawn_routes(seed), rng = random.new(seed)
+  for _ in 0..4 {
+    railway.adopt(plan_of(routes))
+    expect railway.network.routes == routes
+    for _ in 0..4 {
+      check_holes(railway)
+      check_hooks(railway)
+      for _ in 0..rng.below(400) { tick_and_check_drops(edit railway) }
+    }
+
+    for at, route in drawn_routes(rng.below(1_000_000)) {
+      if rng.below(3) == 0 { routes[at] = route }
+    }
+  }
+
+  run_trains(edit railway, 6 * night_ticks)
+  check_none_left_behind(railway)
+}
+
 test "letters that were sorted for a connection stay aboard if it's taken away" {
   var railway = Railway(1, letters: 5000), plan = Plan()
   run_for(edit railway, 1500)
@@ -191,14 +257,20 @@ test "after any redrawing, each letter is delivered or has no way to be" (
   }
 
   run_trains(edit railway, 3 * night_ticks)
+  expect railway.network.routes == plan.routes
+  check_none_left_behind(railway)
+}
+
+fn check_none_left_behind(railway: Railway) {
+  routes = railway.network.routes
   for letter, envelope in railway.mail.envelopes {
     starts: List<Town> = match railway.mail.place_of(letter) {
       :doormat(_) => []
       :office(town) | :hook(town, _) => [town]
-      :aboard(express, _) => nets_on(plan.route(express))
+      :aboard(express, _) => nets_on(routes[Int(express)])
     }
 
-    expect not starts.any(town => reachable_from(town, plan.routes).has(envelope.address))
+    expect not starts.any(town => reachable_from(town, routes).has(envelope.address))
   }
 }
 
