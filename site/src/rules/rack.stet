@@ -79,11 +79,6 @@ pub spec fn has_no_repeats(towns: [Town]) -> Bool {
 pub proof fn first_stops_are_nearest(rack: Rack, ahead: [Town], route: Route, call: Int) {
   require route.is_line_ahead(call, ahead) and has_first_stops(rack, ahead)
   claim has_nearest_nets(rack, route, call)
-
-  prove every at in 0..min(hole_count, ahead.size) { rack.labels.has(ahead[at]) } by {
-    prove has_near_stop(rack, 0, ahead) and has_near_stop(rack, 1, ahead)
-    prove has_near_stop(rack, 2, ahead) and has_near_stop(rack, 3, ahead)
-  }
 }
 
 // Passing a stop changes no other town's turn, so only the hole of that stop can need a new label.

@@ -148,11 +148,11 @@ fn Railway.run_trains(edit self) {
 
   for at, edit train in @trains {
     invariant identical(@network, old @network) and @trains.size == express_count
+
+    // The trains take their turns in order.
     invariant every done in 0..at {
       @trains[done].is_ready(@network) and has_run_on((old @trains)[done], @trains[done], @network)
     }
-
-    invariant every later in at..express_count { identical(@trains[later], (old @trains)[later]) }
 
     // A letter waits for its own train's turn, and no later train moves it out of the town or
     // carriage.
@@ -198,8 +198,6 @@ fn answer_all(edit mail: Mail) {
   claim has_answered(old mail, mail, Town.all.size)
 
   for done, town in Town.all {
-    invariant has_answered(old mail, mail, done)
-
     while mail.at(:doormat(town)).last() is some(letter) {
       invariant has_answered(old mail, mail, done)
 

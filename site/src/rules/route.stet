@@ -127,7 +127,6 @@ proof fn passes_every_net(route: Route, call: Int, town: Town) {
     count = route.call_count()
     at = call + (position - call).floor_mod(count)
     prove at.floor_mod(count) == position
-    prove route.has_net_at(at, town)
   }
 }
 
@@ -144,6 +143,7 @@ pub fn Route.drops_from(self, call: Int) -> List<Drop> {
       }
     }
 
+    // The drops so far are those that have been passed, and they're in order.
     invariant every b, drop in drops {
       every a in 0..b { @next_net(call, drops[a].town) < @next_net(call, drop.town) }
     }
@@ -151,8 +151,6 @@ pub fn Route.drops_from(self, call: Int) -> List<Drop> {
     stop = @stop_at(later)
     ticks += @leg_time(later)
     if stop.has_net and not drops.any(drop => drop.town == stop.town) {
-      prove @has_net_at(later, stop.town) and @serves(stop.town)
-      prove @next_net(call, stop.town) == later
       drops.push(Drop { town: stop.town, ticks })
     }
   }

@@ -195,8 +195,6 @@ fn Train.sort(edit self, edit mail: Mail) {
   }
 
   for _ in 0..@clerks * letters_per_clerk {
-    invariant has_only_sorted(old mail, mail, @express)
-
     @just_sorted.push(sorting.sort_one(edit mail, @express, @waybill, @rack) else return)
   }
 }
@@ -303,8 +301,6 @@ fn Train.hang_next_bag(self, edit mail: Mail, network: Network) {
   })
 
   for depth in reverse 0..mail.at(:office(town)).size {
-    invariant has_only_hung(old mail, mail, @express)
-
     if mail.at(:hook(town, @express)).size >= bag_capacity { return }
     letter = mail.at(:office(town))[depth]
     if is_wanted[Int(mail.address_of(letter))] { mail.hand_over(letter, :hook(town, @express)) }
