@@ -37,9 +37,19 @@ pub fn Mail.new() -> Mail {
 
 pub fn Mail.size(self) -> Int { @envelopes.size }
 
-pub fn Mail.address_of(self, letter: Letter) -> Town { @envelopes[letter].address }
+pub fn Mail.address_of(self, letter: Letter) -> Town {
+  require letter < @size()
+  claim never panics
 
-pub fn Mail.place_of(self, letter: Letter) -> Place { Place.numbered(@places[letter]) }
+  @envelopes[letter].address
+}
+
+pub fn Mail.place_of(self, letter: Letter) -> Place {
+  require letter < @size()
+  claim never panics
+
+  Place.numbered(@places[letter])
+}
 
 // The letters in a place, from the bottom of the heap up.
 pub fn Mail.at(self, place: Place) -> [Letter] {

@@ -29,6 +29,7 @@ pub type Railway {
   // On every train the nearest stops have the holes, by the routes as they are now.
   claim every train in @trains { train.is_ready(@network) }
   claim 0 <= @time < night_ticks + day_ticks and (@at_dawn is none) == (@time < night_ticks)
+  claim if @at_dawn is some(counts) { counts.size == Town.all.size }
   // Only the passing of time moves mail on or off a train, and only a plan changes the routes.
   claim every pub method except [tick] { has_stayed_put(old @mail, @mail) }
   claim every method except [adopt] { identical(@network, old @network) }
@@ -231,5 +232,7 @@ pub fn Railway.expected_at(self, town: Town) -> Int { @expected[Int(town)] }
 
 // How many of those have come. One that comes after six o'clock is too late to count.
 pub fn Railway.arrived(self, town: Town) -> Int {
+  claim never panics
+
   if @at_dawn is some(counts) { counts[Int(town)] } else { @mail.at(:doormat(town)).size }
 }
