@@ -66,6 +66,7 @@ pub spec fn has_near_stop(rack: Rack, hole: Hole, ahead: [Town]) -> Bool {
   }
 }
 
+// This is what relabeling achieves, in terms of the list that it works from.
 pub spec fn has_first_stops(rack: Rack, ahead: [Town]) -> Bool {
   every hole in 0..hole_count { has_near_stop(rack, hole, ahead) }
 }
@@ -76,6 +77,7 @@ pub spec fn has_no_repeats(towns: [Town]) -> Bool {
   }
 }
 
+// Four different labels among the first four towns leave none of those without a hole.
 pub proof fn first_stops_are_nearest(rack: Rack, ahead: [Town], route: Route, call: Int) {
   require route.is_line_ahead(call, ahead) and has_first_stops(rack, ahead)
   claim has_nearest_nets(rack, route, call)

@@ -6,7 +6,7 @@ import ./network { Network }
 import ./place { Place }
 import ./plan { Plan }
 import ./route { Express, express_count }
-import ./train { Train, has_run_on, has_stayed_put }
+import ./train { Train, has_rejoined, has_run_on, has_stayed_put }
 
 pub const letter_count = 100_000
 
@@ -212,6 +212,18 @@ pub fn Railway.adopt(edit self, plan: Plan) {
   claim @network.routes == plan.routes
   claim every train in @trains { train.clerks == plan.clerks_on(train.express) }
   claim @mail.envelopes == old @mail.envelopes
+
+  // The page adopts its plan on every frame, so the same routes must disturb nothing.
+  spec is_redrawn = plan.routes != old @network.routes
+  claim is_redrawn or identical(@mail, old @mail)
+  claim every at, train in @trains {
+    (was, express) = ((old @trains)[at], train.express)
+    if is_redrawn {
+      has_rejoined(was, train, (old @network).route(express), plan.route(express))
+    } else {
+      (train.call, train.elapsed, train.rack) == (was.call, was.elapsed, was.rack)
+    }
+  }
 
   for edit train in @trains { train.clerks = plan.clerks_on(train.express) }
   if plan.routes == @network.routes { return }

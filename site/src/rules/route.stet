@@ -60,6 +60,12 @@ pub fn Route.leg_time(self, call: Int) -> Int {
 
 // The call that's reached by running from one town straight to another, if the route does that.
 pub fn Route.call_between(self, from: Town, to: Town) -> Int? {
+  claim if result is some(call) {
+    0 <= call < @call_count() and @leg_to(call) == (from, to)
+  } else {
+    every call in 0..@call_count() { @leg_to(call) != (from, to) }
+  }
+
   for call in 0..@call_count() {
     if @stop_at(call - 1).town == from and @stop_at(call).town == to { return call }
   }
@@ -79,6 +85,11 @@ pub spec fn Route.passed_at(self, call: Int) -> Stop? {
   last = @stops.size - 1
   if last < 1 { return none }
   @stops[last - (call.floor_mod(2 * last) - last).abs()]
+}
+
+// The towns at the two ends of the leg that leads to a call.
+pub spec fn Route.leg_to(self, call: Int) -> (Town, Town)? {
+  (try @passed_at(call - 1)?.town, try @passed_at(call)?.town)
 }
 
 // The train passes a net in the town at this call.

@@ -280,6 +280,7 @@ fn drop_bag(edit mail: Mail, express: Express, hole: Hole, town: Town, network: 
   dropped
 }
 
+// Where a letter goes when its hole is emptied at a town.
 spec fn after_drop(express: Express, town: Town, address: Town, network: Network) -> Place {
   if not network.leads(town, address) { return :aboard(express, :pile) }
   if town == address { :doormat(town) } else { :office(town) }
@@ -307,10 +308,21 @@ fn Train.hang_next_bag(self, edit mail: Mail, network: Network) {
   }
 }
 
+// What a redrawing does to a train. Call 1 is reached by the leg that leaves the first stop.
+pub spec fn has_rejoined(before: Train, after: Train, old_route: Route, route: Route) -> Bool {
+  leg = old_route.leg_to(before.call)
+  if leg is not none and any call in 0..route.call_count() { route.leg_to(call) == leg } {
+    route.leg_to(after.call) == leg and after.elapsed == before.elapsed
+  } else {
+    after.call == 1 and after.elapsed == 0
+  }
+}
+
 // Takes in a change to the network. The train keeps its place if its leg is still on the route, and
 // otherwise starts again. Its mail stays aboard either way, even if it's sent to the shed.
 pub fn Train.replan(edit self, before: Route, edit mail: Mail, network: Network) {
   claim @is_ready(network) and (@express, @clerks) == (old @express, old @clerks)
+  claim has_rejoined(old self, self, before, network.route(@express))
   claim has_stayed_put(old mail, mail)
 
   var same_leg: Int? = none
