@@ -47,6 +47,23 @@ test "when the stock runs out, a new stop is bare until apparatus is taken down 
   expect plan.route(:moonraker).has_net(:yarrow)
 }
 
+test "hooks and nets run out separately" {
+  long = Route.through(Town.all[..10])
+  var plan = plan_of([long, long, long, long, Route.through([:tarn, :holme])])
+  plan.change(:night_owl, :switch_hook(:tarn))
+  expect (plan.spare_hooks(), plan.spare_nets()) == (1, 0)
+
+  plan.change(:night_owl, :add(:yarrow))
+  expect plan.route(:night_owl).stops.last() == Stop { town: :yarrow, has_net: false }
+}
+
+test "the post reaches a town only by a net on a route that runs" {
+  var plan = plan_of([northward, Route.through([:tarn])])
+  plan.change(:highlander, :switch_net(:crewdon))
+  plan.change(:highlander, :switch_hook(:ravenby))
+  expect Town.all.filter(town => plan.can_deliver_to(town)) == [:ravenby, :ashwick]
+}
+
 test "there are only so many clerks" {
   var plan = Plan()
   plan.staff(:night_owl, 4)

@@ -47,7 +47,8 @@ pub fn spot_for(address: Town, waybill: Waybill, rack: Rack) -> Spot {
 pub spec fn has_only_sorted(before: Mail, after: Mail, express: Express) -> Bool {
   after.envelopes == before.envelopes and every letter in 0..before.size() {
     (from, to) = (before.place_of(letter), after.place_of(letter))
-    to == from or (from.is_aboard(express) and to.is_aboard(express) and from is not :aboard(_, :hole(_)))
+    to == from
+      or (from.is_aboard(express) and to.is_aboard(express) and from is not :aboard(_, :hole(_)))
   }
 }
 

@@ -117,3 +117,16 @@ test "clerks who have caught up go back to a bundle when a change gives it a hol
   run.tick(10)
   expect run.train.rack.labels[2] == :kingsmere and run.count(:aboard(:highlander, :hole(2))) == 7
 }
+
+test "a letter whose connection has gone is kept out of the net, and isn't counted as dropped" {
+  branch = Route.through([:ravenby, :millbeck])
+  var run = Run([long_line, branch], [(:tarn, :millbeck, 7), (:tarn, :ravenby, 3)])
+  _ = run.pass(:tarn)
+  run.tick(100)
+  expect run.count(:aboard(:highlander, :hole(1))) == 10
+
+  run.network = network_of([long_line])
+  run.train.replan(long_line, edit run.mail, run.network)
+  expect run.pass(:ravenby).dropped == 3
+  expect run.count(:office(:ravenby)) == 0 and run.count(:aboard(:highlander, :pile)) == 7
+}
