@@ -10,6 +10,7 @@ has four pigeonholes for the nearest stops, and two for mixed bundles that are s
 
     stet run     # serves it at http://127.0.0.1:8080, for a browser that has WebGPU
     stet test    # runs the tests, of which the page's need Chromium and take some minutes
+    stet prove   # proves the claims
 
 ## What you can do
 - **Drag from town to town** to draw a route for a spare train, or to carry one on from its end. Drag
@@ -26,28 +27,53 @@ If you take away the leg that a train is on, it starts again from its first stop
 route waits in the shed, and keeps its mail. Nothing is saved when the page is closed.
 
 ## The rules that it keeps
+These are proved of the whole railway, for every tick and every change of plan. The claims to read
+first are on `Railway`, `Railway.tick` and `Railway.adopt`, in rules/railway.stet.
+
 **Every letter is in exactly one bag, pigeonhole, sorting pile or town.** This is proved of the type
-that holds the mail (rules/mail.stet), so it holds whatever the trains do. It's also proved that
-running the railway or changing its routes never alters the number of letters, and that a letter is
-only ever delivered in the town that it's addressed to.
+that holds the mail (rules/mail.stet), so it holds whatever the trains do. It's also proved that:
+- The number of letters never changes, and a letter is only ever delivered in the town that it's
+  addressed to.
+- A letter keeps its address, and stays on its doormat once it's there, until dusk. Then just the
+  delivered letters become replies to their senders, in the same town's post office.
+- The morning's count is what lay on the doormats at six, and it stands until dusk.
 
-**A freed pigeonhole goes to the next stop that lacks one.** It's proved that when a train passes a
-net, that stop's hole goes to the first stop on the clerks' list that has no other hole, that the
-other holes keep their labels, and that no stop ever has two. A stop without a net isn't on the list.
-That the list is in the order of the line is only tested. So is that the nearest stops have the holes
-after a route is redrawn.
+**A freed pigeonhole goes to the next stop that lacks one.** It's proved that:
+- When a train passes a net, that stop's hole goes to the first net that the train will come to
+  that has no other hole. The other holes keep their labels, and no stop ever has two.
+- The nearest nets always have the holes, even just after a redrawing. A stop without a net has none.
 
-**No letter is dropped where it has neither its address nor an onward connection.** There's one way
-off a train, and it's proved that it's only used at the letter's address, or in a town from which a
-chain of hooks and nets leads all the way there. It's also proved that the search for such a chain
-never misses one. That goes by the routes at the time of the drop, so if you then take a connection
-away, its mail waits in the town. That the drop is made at the stop that the train is passing, and
-only into a net, is only tested.
+**No letter is dropped where it has neither its address nor an onward connection.** It's proved that:
+- A letter leaves a train only into a net at the stop that the train is passing. That's its address,
+  or a town from which a chain of hooks and nets leads all the way there. The search for such a
+  chain never misses one.
+- A letter in that stop's hole does leave, if the town leads to its address.
+- A letter boards a train only from that train's hook at the stop that it's passing, and the whole
+  bag is taken. There's no other way from town to town.
 
-These are only tested too: that letters take a quick way, that those which miss their drop ride on
-to another connection, and that each letter with a way home gets there in the end. Nothing is proved
-of the pictures or the page. Its tests open it with a software GPU, look for each kind of thing in the
-pictures, and read back the figures. It hasn't been run on a real GPU.
+A drop goes by the routes at the time, so if you then take a connection away, its mail waits in the
+town.
+
+**The railway runs the plan that it's given.** It's proved that:
+- It then has the plan's routes and clerks, and the change moves no letter on or off a train.
+- A train keeps its place if its leg is still there, and otherwise starts from its first stop. It
+  then takes the stops in turn, out and back, and passes each when the leg's time is up.
+- No plan has more than fourteen clerks, 42 hooks or 42 nets, or a route that has over ten stops or
+  names a town twice. Clerks are refused only if there would be more than fourteen.
+
+### Where the proofs stop
+They don't rule out a panic, except in a change to a plan's routes. These are only tested:
+- **That a letter gets as far as the hook, and then its hole.** It's proved that the clerks know an
+  exit for every address that their nets lead to, and that `sort_one` puts a letter in its exit's
+  hole if there is one. What's bagged, how much a bag holds, and what the clerks take up and when,
+  are tested. So is that a letter which misses its drop rides on to another connection, and, on
+  generated routes that are redrawn under the trains, that each one with a way home gets there.
+- **That letters take a quick way.** Journeys and exits are compared with a plain search.
+- How long a leg takes, what each change does to the route that's being drawn, the writing of the
+  first hundred thousand letters, the counts at each stop, and how many letters a town expects.
+- **The pictures and the page,** including that it hands your plan to the railway. Its tests open it
+  with a software GPU, look for each kind of thing in the pictures, and read back the figures. It
+  hasn't been run on a real GPU.
 
 ## The code
 It's all in site/src.
