@@ -69,8 +69,9 @@ They don't rule out a panic, except in a change to a plan's routes. These are on
   are tested. So is that a letter which misses its drop rides on to another connection, and, on
   generated routes that are redrawn under the trains, that each one with a way home gets there.
 - **That letters take a quick way.** Journeys and exits are compared with a plain search.
-- How long a leg takes, what each change does to the route that's being drawn, the writing of the
-  first hundred thousand letters, the counts at each stop, and how many letters a town expects.
+- **Which changes to a route are accepted, and what each one draws.**
+- How long a leg takes, the writing of the first hundred thousand letters, the counts at each stop,
+  and how many letters a town expects.
 - **The pictures and the page,** including that it hands your plan to the railway. Its tests open it
   with a software GPU, look for each kind of thing in the pictures, and read back the figures. It
   hasn't been run on a real GPU.
