@@ -356,3 +356,16 @@ test "the page fits a phone, and the night goes on after the GPU is lost" {
   expect tab.texts(css("[role=timer]"))[0].starts_with("10:5")
   expect stage_color(tab, vec2(-10, -15)).r > 100 and map_color(tab, vec2(118, 63)).g > 30
 }
+
+test "the night goes on if the GPU is lost and found again while the tab is hidden" {
+  set_time_limit(15m)
+  tab = open_world()
+  tab.hide()
+  wait(1s)
+  tab.lose_gpu(missing_for: 1s)
+  wait(10s)
+  tab.show()
+  skip(tab, 4s)
+  expect tab.texts(css("[role=timer]")) == ["10:40 pm"]
+  expect stage_color(tab, vec2(-10, -15)).r > 100 and map_color(tab, vec2(118, 63)).g > 30
+}
