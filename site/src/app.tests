@@ -369,3 +369,27 @@ test "the night goes on if the GPU is lost and found again while the tab is hidd
   expect tab.texts(css("[role=timer]")) == ["10:40 pm"]
   expect stage_color(tab, vec2(-10, -15)).r > 100 and map_color(tab, vec2(118, 63)).g > 30
 }
+
+// The page may see all of an outage, just its start, just its end or none of it.
+test "the clock runs again after each loss of the GPU, whenever the tab is in view" {
+  set_time_limit(15m)
+  tab = open_world()
+  tab.set_gpu_drawing(false)
+  for sees_start in [true, false] {
+    for sees_end in [true, false] {
+      for outage in [0s, 5s] {
+        if not sees_start { tab.hide() }
+        tab.lose_gpu(missing_for: outage)
+        wait(1s)
+        if sees_end { tab.show() } else { tab.hide() }
+        wait(7s)
+        tab.show()
+        wait(500ms)
+
+        before = tab.texts(css("[role=timer]"))
+        wait(1s)
+        expect tab.texts(css("[role=timer]")) != before and tab.is_visible("Skerrow")
+      }
+    }
+  }
+}
