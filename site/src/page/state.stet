@@ -28,6 +28,10 @@ const report_interval_ms = 120.0
 
 // It's none until the browser has answered.
 pub var has_gpu: Bool? = none
+
+// A hidden tab gets no frames, so a GPU can go and come back between two of them. This shows it.
+var gpus_lost = 0
+
 pub var lens = Lens {}
 
 // Where the pointer is on the map, in miles.
@@ -70,6 +74,7 @@ task find_gpu {
     if @has_gpu == true {
       await gpu.lost()
       @has_gpu = none
+      @gpus_lost += 1
     }
 
     await sleep(2s)
@@ -79,7 +84,7 @@ task find_gpu {
 // The world belongs to this task, and outlives any one GPU.
 task play {
   var world = World(1)
-  var painter: MapPainter? = none, followed: Size? = none
+  var painter: MapPainter? = none, losses_seen = 0, followed: Size? = none
   @report = Report.of(world.railway)
   var last_frame = await Window.next_frame(), last_report = 0.0
   loop {
@@ -88,10 +93,8 @@ task play {
     // A hidden tab gets no frames, so the gap is limited.
     seconds = min(now - last_frame, 250.0) / 1000.0
     last_frame = now
-    if @has_gpu != true {
-      painter = none
-      continue
-    }
+    if replace(edit losses_seen, @gpus_lost) != @gpus_lost { painter = none }
+    if @has_gpu != true { continue }
 
     world.adopt(planning.current)
     world.watch(planning.chosen)
