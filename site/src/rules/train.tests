@@ -130,3 +130,23 @@ test "a letter whose connection has gone is kept out of the net, and isn't count
   expect run.pass(:ravenby).dropped == 3
   expect run.count(:office(:ravenby)) == 0 and run.count(:aboard(:highlander, :pile)) == 7
 }
+
+test "letters that miss their drop aren't put off where no other train calls" {
+  var run = Run([long_line], [(:tarn, :ravenby, 800)], clerks: 1)
+  _ = run.pass(:tarn)
+  expect run.pass(:ravenby).missed == 244
+  expect run.pass(:crewdon).dropped == 0
+  expect run.pass(:ravenby).dropped == 244
+}
+
+test "letters ride on to the next junction if the other train stops calling at theirs" {
+  var run =
+    Run([long_line, Route.through([:ravenby, :millbeck, :crewdon])], [(:tarn, :millbeck, 7)])
+  _ = run.pass(:tarn)
+  run.tick(100)
+
+  run.network = network_of([long_line, Route.through([:millbeck, :crewdon])])
+  run.train.replan(long_line, edit run.mail, run.network)
+  expect run.pass(:ravenby).dropped == 0
+  expect run.pass(:crewdon).dropped == 7
+}
