@@ -118,10 +118,11 @@ pub fn Mail.hand_over_all(edit self, from: Place, to: Place) {
 }
 
 // This is the only way off a train. Every caller has to prove that the town is the letter's
-// address, or has an onward connection to it.
+// address, or has an onward connection to it by other trains.
 pub fn Mail.drop(edit self, letter: Letter, town: Town, network: Network) {
-  proved require letter < @size() and @place_of(letter) is :aboard(_, _)
-  proved require network.leads(town, @address_of(letter))
+  proved require letter < @size()
+  proved require @place_of(letter) is :aboard(express, _)
+    and network.connects(express, town, @address_of(letter))
   spec landing = if old @address_of(letter) == town { Place.doormat(town) } else { :office(town) }
   claim has_moved(old self, self, letter, landing)
 

@@ -22,7 +22,7 @@ test "a letter can be taken from the bottom of a heap" {
 }
 
 test "a dropped letter is delivered at its address, and waits anywhere else" {
-  network = network_of([Route.through([:tarn, :ravenby, :crewdon])])
+  network = network_of([Route.through([:tarn, :ravenby]), Route.through([:ravenby, :crewdon])])
   var mail = snatched_mail()
   mail.drop(0, :ravenby, network)
   mail.drop(1, :ravenby, network)

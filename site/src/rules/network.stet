@@ -45,9 +45,16 @@ pub fn Network.of(take routes: List<Route>) -> Network? {
 
 pub fn Network.route(self, express: Express) -> read Route { @routes[Int(express)] }
 
-// The town is the address itself, or has an onward connection that leads all the way there.
+// The town is the address itself, or a chain of rides leads from it all the way there.
 pub spec fn Network.leads(self, from: Town, address: Town) -> Bool {
   any rides: Int { can_reach(@routes, from, address, rides) }
+}
+
+// The town is the address itself, or has an onward connection for mail from this train: a chain of
+// rides on the other trains. Waiting for the same train to come round again is no connection.
+pub spec fn Network.connects(self, express: Express, town: Town, address: Town) -> Bool {
+  others = @routes.with_item_at(Int(express), Route {})
+  any rides: Int { can_reach(others, town, address, rides) }
 }
 
 pub fn Network.journey(self, from: Town, address: Town) -> Journey? {
@@ -66,11 +73,12 @@ pub fn Network.journey(self, from: Town, address: Town) -> Journey? {
 // Where a train should drop the mail for an address, and how long that mail will take in all.
 pub data Exit { town: Town, ticks: Int }
 
-// Each address has an exit if any of the train's nets leads there, and the exit is one that does.
+// Each address has an exit if any of the train's nets leads there, by whatever trains. The exit is
+// a net at the address, or at an onward connection to it.
 pub spec fn Network.are_exits(self, express: Express, exits: [Exit?]) -> Bool {
   exits.size == town_count and every address: Town {
     if exits[Int(address)] is some(exit) {
-      @route(express).serves(exit.town) and @leads(exit.town, address)
+      @route(express).serves(exit.town) and @connects(express, exit.town, address)
     } else {
       every town: Town { not (@route(express).serves(town) and @leads(town, address)) }
     }

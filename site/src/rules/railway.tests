@@ -132,7 +132,7 @@ fn reachable_from(start: Town, routes: [Route]) -> Set<Town> {
 }
 
 // Runs one tick. Each letter that boarded or left a train did so at the stop that the train passed,
-// by a hook or a net there, and one that left can get home from that town.
+// by a hook or a net there, and one that left can get home from that town by other trains.
 fn tick_and_check_drops(edit railway: Railway) {
   before = copy railway.mail.places
   calls = railway.trains.map(train => train.call)
@@ -149,7 +149,9 @@ fn tick_and_check_drops(edit railway: Railway) {
       (:aboard(express, _), :aboard(same, _)) => expect same == express
       (:aboard(express, _), :office(town) | :doormat(town) | :hook(town, _)) => {
         expect passed[Int(express)] is some(stop) and stop.town == town and stop.has_net
-        expect reachable_from(town, railway.network.routes).has(railway.mail.address_of(letter))
+        var others = copy railway.network.routes
+        others[Int(express)] = Route {}
+        expect reachable_from(town, others).has(railway.mail.address_of(letter))
       }
       (from, :aboard(express, _)) => expect passed[Int(express)] is some(stop)
         and stop.has_hook

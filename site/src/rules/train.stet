@@ -81,7 +81,7 @@ pub spec fn Train.may_snatch(self, passing: Stop?, town: Town, to: Place) -> Boo
 }
 
 // Where a letter in this carriage may be after a tick. It can only leave into a net that the train
-// passes, in a town that leads to its address. If it's in that town's hole, then it has to.
+// passes, at its address or an onward connection. If it's in that town's hole, then it has to.
 pub spec fn Train.may_drop(
   self,
   passing: Stop?,
@@ -91,7 +91,7 @@ pub spec fn Train.may_drop(
   network: Network,
 ) -> Bool {
   stop = passing else return to.is_aboard(@express)
-  can_leave = stop.has_net and network.leads(stop.town, address)
+  can_leave = stop.has_net and network.connects(@express, stop.town, address)
   must_leave = can_leave and spot is :hole(hole) and @rack.labels[hole] == stop.town
   has_left = if stop.town == address {
     to == :doormat(address)
@@ -282,7 +282,7 @@ fn drop_bag(edit mail: Mail, express: Express, hole: Hole, town: Town, network: 
 
 // Where a letter goes when its hole is emptied at a town.
 spec fn after_drop(express: Express, town: Town, address: Town, network: Network) -> Place {
-  if not network.leads(town, address) { return :aboard(express, :pile) }
+  if not network.connects(express, town, address) { return :aboard(express, :pile) }
   if town == address { :doormat(town) } else { :office(town) }
 }
 
