@@ -1,6 +1,6 @@
 // All of the routes, with the connections that they make.
 import ./country { Town, town_count }
-import ./journeys { Journey, are_right, can_reach, has_journey }
+import ./journeys { Journey, Timetable, can_reach }
 import ./route { Drop, Express, Route, express_count, most_stops }
 
 // The Post Office owns this many hooks, and as many nets.
@@ -28,11 +28,16 @@ pub fn can_build(routes: [Route]) -> Bool {
     and nets_used(routes) <= apparatus_stock
 }
 
-// `by_address` is worked out afresh for each new set of routes, so it can't go stale.
-pub type Network { pub readonly routes: List<Route>, by_address: List<List<Journey?>> }
-  claim can_build(@routes)
-  claim @by_address.size == town_count
-  claim every address: Town { are_right(@by_address[Int(address)], @routes, address) }
+// The timetables are worked out afresh for each new set of routes, so they can't go stale. `onward`
+// has one for each express, which leaves that train out.
+pub type Network { pub readonly routes: List<Route>, timetable: Timetable, onward: List<Timetable> }
+  claim can_build(@routes) and @timetable.routes == @routes
+  claim @onward.size == express_count
+  claim every express: Express { @onward[Int(express)].routes == without(express, @routes) }
+
+spec fn without(express: Express, routes: [Route]) -> [Route] {
+  routes.with_item_at(Int(express), Route {})
+}
 
 // There's a route for each express, in order.
 pub fn Network.of(take routes: List<Route>) -> Network? {
@@ -40,34 +45,75 @@ pub fn Network.of(take routes: List<Route>) -> Network? {
   claim if result is some(network) { network.routes == old routes }
 
   if not can_build(routes) { return none }
-  Network { routes, by_address: Town.all.map(address => journeys.to(address, routes)) }
+  onward = Express.all.map(express => {
+    var others = copy routes
+    others[Int(express)] = Route {}
+    Timetable.of(others)
+  })
+
+  Network { routes, timetable: Timetable.of(routes), onward }
 }
 
 pub fn Network.route(self, express: Express) -> read Route { @routes[Int(express)] }
 
 // The town is the address itself, or a chain of rides leads from it all the way there.
 pub spec fn Network.leads(self, from: Town, address: Town) -> Bool {
-  any rides: Int { can_reach(@routes, from, address, rides) }
+  journeys.leads(@routes, from, address)
 }
 
 // The town is the address itself, or has an onward connection for mail from this train: a chain of
 // rides on the other trains. Waiting for the same train to come round again is no connection.
 pub spec fn Network.connects(self, express: Express, town: Town, address: Town) -> Bool {
-  others = @routes.with_item_at(Int(express), Route {})
-  any rides: Int { can_reach(others, town, address, rides) }
+  journeys.leads(without(express, @routes), town, address)
 }
 
 pub fn Network.journey(self, from: Town, address: Town) -> Journey? {
   claim (result is not none) == @leads(from, address)
 
-  known = @by_address[Int(address)]
-  prove every rides: Int {
-    if can_reach(@routes, from, address, rides) { has_journey(known, from) }
-  } by {
-    journeys.none_missed(known, @routes, address, rides)
+  @timetable.journey(from, address)
+}
+
+// The rest of the way for a letter that this train drops in the town.
+pub fn Network.connection(self, express: Express, town: Town, address: Town) -> Journey? {
+  claim (result is not none) == @connects(express, town, address)
+
+  @onward[Int(express)].journey(town, address)
+}
+
+// Staying aboard loses nothing. If a chain of rides uses this train, then the net where the chain
+// leaves it for the last time has a connection.
+proof fn last_net_connects(network: Network, express: Express, address: Town, rides: Int) {
+  require every net: Town {
+    not (network.route(express).serves(net) and network.connects(express, net, address))
   }
 
-  known[Int(from)]
+  claim every from: Town {
+    if can_reach(network.routes, from, address, rides) {
+      can_reach(without(express, network.routes), from, address, rides)
+    }
+  }
+
+  if rides > 0 { last_net_connects(network, express, address, rides - 1) }
+}
+
+proof fn some_net_connects(network: Network, express: Express, town: Town, address: Town) {
+  claim if network.route(express).serves(town) and network.leads(town, address) {
+    any net: Town {
+      network.route(express).serves(net) and network.connects(express, net, address)
+    }
+  }
+
+  if not any net: Town {
+    network.route(express).serves(net) and network.connects(express, net, address)
+  } {
+    prove every rides: Int {
+      if can_reach(network.routes, town, address, rides) {
+        network.connects(express, town, address)
+      }
+    } by {
+      last_net_connects(network, express, address, rides)
+    }
+  }
 }
 
 // Where a train should drop the mail for an address, and how long that mail will take in all.
@@ -98,18 +144,30 @@ pub fn Network.exits(self, express: Express, call: Int) -> List<Exit?> {
     prove drops.map(drop => drop.town).has(town)
   }
 
-  Town.all.map(address => @best_exit(drops, address))
+  prove every address: Town {
+    every town: Town {
+      if @route(express).serves(town) and @leads(town, address) {
+        any net: Town {
+          @route(express).serves(net) and @connects(express, net, address)
+        }
+      }
+    }
+  } by {
+    some_net_connects(self, express, town, address)
+  }
+
+  Town.all.map(address => @best_exit(express, drops, address))
 }
 
-fn Network.best_exit(self, drops: [Drop], address: Town) -> Exit? {
+fn Network.best_exit(self, express: Express, drops: [Drop], address: Town) -> Exit? {
   claim if result is some(exit) {
-    @leads(exit.town, address) and any drop in drops { drop.town == exit.town }
+    @connects(express, exit.town, address) and any drop in drops { drop.town == exit.town }
   } else {
-    every drop in drops { not @leads(drop.town, address) }
+    every drop in drops { not @connects(express, drop.town, address) }
   }
 
   choices = drops.filter_map(drop => {
-    onward = try @journey(drop.town, address)
+    onward = try @connection(express, drop.town, address)
     Exit { town: drop.town, ticks: drop.ticks + onward.ticks }
   })
 

@@ -115,12 +115,12 @@ test "every journey is as quick as a plain search makes it" (seed: Int) {
   }
 }
 
-test "mail leaves a train at the net that gets it home soonest, or the first of equals" (
+test "mail leaves a train where the other trains get it home soonest, or at the first of equals" (
   seed: Int,
   call: u8,
 ) {
   routes = drawn_routes(seed)
-  (route, times) = (routes[0], plain_times(routes))
+  (route, times) = (routes[0], plain_times(routes[1..]))
   exits = network_of(routes).exits(:highlander, call)
   for address in Town.all {
     var best: Exit? = none, ticks = 0

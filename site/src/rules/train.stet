@@ -247,7 +247,7 @@ fn Train.pass(edit self, stop: Stop, edit mail: Mail, network: Network) {
 }
 
 // Empties a hole into the town's net, and returns how many letters went. The routes may have
-// changed since a letter was sorted, so any that would now be stranded goes back on the pile.
+// changed since a letter was sorted, so any whose connection has gone goes back on the pile.
 fn drop_bag(edit mail: Mail, express: Express, hole: Hole, town: Town, network: Network) -> Int {
   claim mail.at(:aboard(express, :hole(hole))).is_empty()
   claim mail.envelopes == old mail.envelopes and every letter in 0..mail.size() {
@@ -269,7 +269,7 @@ fn drop_bag(edit mail: Mail, express: Express, hole: Hole, town: Town, network: 
           and to == after_drop(express, town, mail.address_of(other), network))
     }
 
-    if network.journey(town, mail.address_of(letter)) is none {
+    if network.connection(express, town, mail.address_of(letter)) is none {
       mail.hand_over(letter, :aboard(express, :pile))
     } else {
       mail.drop(letter, town, network)
