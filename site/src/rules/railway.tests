@@ -298,3 +298,36 @@ test "the spare trains and clerks are enough to light most of every town" {
   expect railway.mornings[0] > 85_000
   expect Town.all.all(town => railway.arrived(town) * 2 > railway.expected_at(town))
 }
+
+// Runs whole nights, with their replies. Returns how many of the first hundred thousand letters
+// have a way home, and still haven't come.
+fn count_overdue(plan: Plan, nights: Int) -> Int {
+  var railway = Railway(1)
+  railway.adopt(plan)
+  reachable = Town.all.map(town => reachable_from(town, plan.routes))
+  var overdue = List<Letter>()
+  for letter, envelope in railway.mail.envelopes {
+    if reachable[Int(envelope.sender)].has(envelope.address) { overdue.push(letter) }
+  }
+
+  written = copy railway.mail.envelopes
+  for _ in 0..nights {
+    if overdue.is_empty() { break }
+    run_for(edit railway, night_ticks + day_ticks)
+    overdue.retain(letter => railway.mail.envelopes[letter] == written[letter])
+  }
+
+  overdue.size
+}
+
+test "a letter that a full bag leaves behind isn't buried under the replies" {
+  set_time_limit(120s)
+  expect count_overdue(Plan(), 3) == 0
+}
+
+test "a letter in a bundle gets its turn, though the clerks never catch up" {
+  set_time_limit(120s)
+  var plan = Plan()
+  for express in Express.all { plan.staff(express, 1) }
+  expect count_overdue(plan, 8) == 0
+}
