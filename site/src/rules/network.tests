@@ -55,10 +55,10 @@ test "of two trains between the same towns, the quicker counts, whichever is lis
 pub const near_towns: List<Town> = Town.all[..12]
 
 // Six routes of up to seven stops, of which some lack a hook or a net.
-pub fn drawn_routes(seed: Int) -> List<Route> {
+pub fn drawn_routes(seed: Int, among: [Town] = near_towns) -> List<Route> {
   var rng = random.new(seed), routes = List<Route>()
   for _ in Express.all {
-    var towns = near_towns, route = Route {}
+    var towns: List<Town> = among, route = Route {}
     rng.shuffle(edit towns)
     for town in towns[..rng.below(8)] {
       route.stops.push(Stop { town, has_hook: rng.below(4) > 0, has_net: rng.below(4) > 0 })

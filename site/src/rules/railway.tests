@@ -331,3 +331,13 @@ test "a letter in a bundle gets its turn, though the clerks never catch up" {
   for express in Express.all { plan.staff(express, 1) }
   expect count_overdue(plan, 8) == 0
 }
+
+// These towns include the largest, so bags are full and the clerks fall behind.
+test "on busy routes, however they're staffed, newer mail never keeps a letter from home" {
+  set_time_limit(5m)
+  seed = each(0..40)
+  var plan = plan_of(drawn_routes(seed, among: Town.all[11..23])[..2 + seed % 5])
+  var rng = random.new(seed)
+  for express in Express.all { plan.staff(express, 1 + rng.below(2)) }
+  expect count_overdue(plan, 8) == 0
+}
