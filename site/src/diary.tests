@@ -31,7 +31,8 @@ test "a diary follows its letter to the door, and then follows the reply" {
   ]
 
   follow(edit diary, edit railway, "Waiting")
-  expect diary.is_reply and diary.envelope == Envelope { sender: :ryemouth, address: :kingsmere }
+  expect diary.is_reply
+    and diary.envelope == Envelope { sender: :ryemouth, address: :kingsmere, postmark: 1 }
 }
 
 test "a diary says when its letter misses a drop" {

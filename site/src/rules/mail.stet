@@ -7,7 +7,8 @@ import ./place { Place, PlaceNumber, is_handover, place_count }
 // A letter is known by its number.
 pub type Letter = Size
 
-pub data Envelope { sender: Town, address: Town }
+// `postmark` is the number of nights that had ended when the letter was written.
+pub data Envelope { sender: Town, address: Town, postmark: Size = 0 }
 
 // `heaps` lists the letters in each place. For each letter, `places` says which heap it's in, and
 // `depths` how far up that heap it lies.
@@ -44,6 +45,13 @@ pub fn Mail.address_of(self, letter: Letter) -> Town {
   @envelopes[letter].address
 }
 
+pub fn Mail.postmark_of(self, letter: Letter) -> Size {
+  require letter < @size()
+  claim never panics
+
+  @envelopes[letter].postmark
+}
+
 pub fn Mail.place_of(self, letter: Letter) -> Place {
   require letter < @size()
   claim never panics
@@ -59,6 +67,16 @@ pub fn Mail.at(self, place: Place) -> [Letter] {
   }
 
   @heaps[place.number()]
+}
+
+// The same letters in order of postmark, and from the top of the heap down where that's the same.
+pub fn Mail.oldest_first(self, place: Place) -> List<Letter> {
+  claim every letter in result { letter < @size() and @place_of(letter) == place }
+  claim every i, a in result {
+    every j, b in result { i == j or a != b }
+  }
+
+  @at(place).reversed().sorted_by(letter => @postmark_of(letter))
 }
 
 // The first rule of the world, said without the bookkeeping.
@@ -130,14 +148,14 @@ pub fn Mail.drop(edit self, letter: Letter, town: Town, network: Network) {
 }
 
 // A letter that has been delivered becomes its own reply, so there are always as many letters.
-pub fn Mail.answer(edit self, letter: Letter, town: Town) {
+pub fn Mail.answer(edit self, letter: Letter, town: Town, postmark: Size) {
   proved require letter < @size() and @place_of(letter) == :doormat(town)
-  spec reply = Envelope { sender: town, address: old @envelopes[letter].sender }
+  spec reply = Envelope { sender: town, address: old @envelopes[letter].sender, postmark }
   claim @envelopes == (old @envelopes).with_item_at(letter, reply)
   claim @places == (old @places).with_item_at(letter, Place.office(town).number())
 
   @move(letter, :office(town))
-  @envelopes[letter] = Envelope { sender: town, address: @envelopes[letter].sender }
+  @envelopes[letter] = Envelope { sender: town, address: @envelopes[letter].sender, postmark }
 }
 
 // The top letter of the old heap fills the gap, so a move takes the same time from any depth.

@@ -29,7 +29,7 @@ test "a dropped letter is delivered at its address, and waits anywhere else" {
   expect mail.place_of(0) == :doormat(:ravenby)
   expect mail.place_of(1) == :office(:ravenby)
 
-  mail.answer(0, :ravenby)
-  expect mail.envelopes[0] == Envelope { sender: :ravenby, address: :tarn }
+  mail.answer(0, :ravenby, 1)
+  expect mail.envelopes[0] == Envelope { sender: :ravenby, address: :tarn, postmark: 1 }
   expect mail.at(:office(:ravenby)) == [1, 0]
 }

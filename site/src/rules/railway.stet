@@ -62,7 +62,7 @@ fn write_letters(seed: Int, count: Size) -> Mail {
 
   pairs = Town.all.flat_map(sender => Town.all.map(address => Envelope { sender, address }))
   var running_totals = List<Int>(), total = 0
-  for Envelope { sender, address } in pairs {
+  for Envelope { sender, address, .. } in pairs {
     if sender != address {
       total += sender.size * address.size * 100_000 / (country.running_time(sender, address) + 400)
     }
@@ -108,7 +108,7 @@ pub fn Railway.tick(edit self) {
   claim every letter, envelope in old @mail.envelopes {
     (to, now) = (@mail.place_of(letter), @mail.envelopes[letter])
     is_carried = now == envelope and (old self).may_carry(letter, to)
-    is_answered = now == reply_to(envelope)
+    is_answered = now == reply_to(envelope, @mornings.size)
       and to == :office(envelope.address)
       and (old self).may_carry(letter, :doormat(envelope.address))
     if is_dusk { is_answered or (is_carried and to is not :doormat(_)) } else { is_carried }
@@ -136,7 +136,7 @@ pub fn Railway.tick(edit self) {
     @mornings.push(counts.sum())
     @at_dawn = counts
   } else if @time == night_ticks + day_ticks {
-    answer_all(edit @mail)
+    answer_all(edit @mail, @mornings.size)
     (@time, @at_dawn, @expected) = (0, none, count_by_address(@mail))
   }
 }
@@ -175,13 +175,13 @@ spec fn awaits_turn(place: Place, done: Int) -> Bool {
   place is :hook(_, express) | :aboard(express, _) and Int(express) >= done
 }
 
-spec fn reply_to(envelope: Envelope) -> Envelope {
-  Envelope { sender: envelope.address, address: envelope.sender }
+spec fn reply_to(envelope: Envelope, postmark: Size) -> Envelope {
+  Envelope { sender: envelope.address, address: envelope.sender, postmark }
 }
 
 // Nothing has changed, except that some delivered letters have become replies in the same towns.
 // The first `done` towns have none left to answer.
-spec fn has_answered(before: Mail, after: Mail, done: Int) -> Bool {
+spec fn has_answered(before: Mail, after: Mail, postmark: Size, done: Int) -> Bool {
   after.size() == before.size() and every letter, envelope in before.envelopes {
     (from, to) = (before.place_of(letter), after.place_of(letter))
     if to == from {
@@ -189,20 +189,20 @@ spec fn has_answered(before: Mail, after: Mail, done: Int) -> Bool {
     } else {
       from is :doormat(town)
         and to == :office(town)
-        and after.envelopes[letter] == reply_to(envelope)
+        and after.envelopes[letter] == reply_to(envelope, postmark)
     }
   }
 }
 
 // Everyone who got a letter answers it. The letters that are still on their way carry on.
-fn answer_all(edit mail: Mail) {
-  claim has_answered(old mail, mail, Town.all.size)
+fn answer_all(edit mail: Mail, postmark: Size) {
+  claim has_answered(old mail, mail, postmark, Town.all.size)
 
   for done, town in Town.all {
     while mail.at(:doormat(town)).last() is some(letter) {
-      invariant has_answered(old mail, mail, done)
+      invariant has_answered(old mail, mail, postmark, done)
 
-      mail.answer(letter, town)
+      mail.answer(letter, town, postmark)
     }
   }
 }

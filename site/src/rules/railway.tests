@@ -43,7 +43,8 @@ test "the morning's count stands all day, and at dusk the letters are answered" 
   sender = railway.mail.envelopes[letter].sender
   railway.tick()
   expect railway.is_night() and Town.all.all(town => railway.arrived(town) == 0)
-  expect railway.mail.envelopes[letter] == Envelope { sender: :yarrow, address: sender }
+  expect railway.mail.envelopes[letter]
+    == Envelope { sender: :yarrow, address: sender, postmark: 1 }
   expect railway.expected_at(sender) == railway.mail.envelopes.count(e => e.address == sender)
 }
 
@@ -51,7 +52,7 @@ test "with little to carry, every letter that has a connection arrives" {
   var railway = Railway(2, letters: 3000)
   run_trains(edit railway, 2 * night_ticks)
 
-  for letter, Envelope { sender, address } in railway.mail.envelopes {
+  for letter, Envelope { sender, address, .. } in railway.mail.envelopes {
     has_connection = railway.network.journey(sender, address) is not none
     expect railway.mail.place_of(letter)
       == if has_connection { Place.doormat(address) } else { :office(sender) }

@@ -69,23 +69,32 @@ pub fn sort_one(edit mail: Mail, express: Express, waybill: Waybill, rack: Rack)
 pub fn refill_pile(edit mail: Mail, express: Express, waybill: Waybill) -> Bool {
   claim has_only_sorted(old mail, mail, express)
 
-  var chosen: Spot? = none, soonest = hole_count
-  for spot in [Spot.bags, :bundle(:soon), :bundle(:later)] {
-    due = drops_until_due(mail, express, spot, waybill)
-    if due < soonest { (chosen, soonest) = (spot, due) }
-  }
-
-  mail.hand_over_all(:aboard(express, chosen else return false), :aboard(express, :pile))
+  choices = [Spot.bags, :bundle(:soon), :bundle(:later)].filter_map(
+    spot => (spot, try urgency(mail, express, spot, waybill))
+  )
+  (chosen, _) = choices.min_by(choice => choice.1) else return false
+  mail.hand_over_all(:aboard(express, chosen), :aboard(express, :pile))
   true
 }
 
+// The least is the most urgent. Older mail comes first, or busy clerks would never get back to it.
+data Urgency { postmark: Size, drops_before: Int }
+Urgency is Ordered
+
 // A bundle isn't worth untying until something in it has a hole, but a bag is always worth opening.
-fn drops_until_due(mail: Mail, express: Express, spot: Spot, waybill: Waybill) -> Int {
-  letters = mail.at(:aboard(express, spot))
-  var due = if spot == :bags and not letters.is_empty() { hole_count - 1 } else { hole_count }
-  by_address = Town.all.map(address => waybill.drops_before(address) else hole_count)
-  for letter in letters { due = min(due, by_address[Int(mail.address_of(letter))]) }
-  due
+fn urgency(mail: Mail, express: Express, spot: Spot, waybill: Waybill) -> Urgency? {
+  by_address = Town.all.map(address => {
+    drops = waybill.drops_before(address) else hole_count
+    if spot == :bags { min(drops, hole_count - 1) } else { drops }
+  })
+
+  mail.at(:aboard(express, spot))
+    .map(letter => Urgency {
+      postmark: mail.postmark_of(letter),
+      drops_before: by_address[Int(mail.address_of(letter))],
+    })
+    .filter(due => due.drops_before < hole_count)
+    .min()
 }
 
 // How many letters should leave the train at this town, but haven't reached its hole.

@@ -286,7 +286,8 @@ spec fn after_drop(express: Express, town: Town, address: Town, network: Network
   if town == address { :doormat(town) } else { :office(town) }
 }
 
-// The postmaster at the next stop bags the letters for which this train is as good as any.
+// The postmaster at the next stop bags the letters for which this train is as good as any. The
+// oldest go first, or each night's replies would bury those that a full bag had left behind.
 fn Train.hang_next_bag(self, edit mail: Mail, network: Network) {
   claim has_only_hung(old mail, mail, @express)
 
@@ -301,9 +302,12 @@ fn Train.hang_next_bag(self, edit mail: Mail, network: Network) {
     exit.ticks <= best.ticks
   })
 
-  for depth in reverse 0..mail.at(:office(town)).size {
+  queue = mail.oldest_first(:office(town))
+  for turn, letter in queue {
+    invariant has_only_hung(old mail, mail, @express)
+    invariant every later in turn..queue.size { mail.place_of(queue[later]) == :office(town) }
+
     if mail.at(:hook(town, @express)).size >= bag_capacity { return }
-    letter = mail.at(:office(town))[depth]
     if is_wanted[Int(mail.address_of(letter))] { mail.hand_over(letter, :hook(town, @express)) }
   }
 }

@@ -150,3 +150,14 @@ test "letters ride on to the next junction if the other train stops calling at t
   expect run.pass(:ravenby).dropped == 0
   expect run.pass(:crewdon).dropped == 7
 }
+
+test "a full bag leaves the newest letters behind, wherever they lie in the heap" {
+  var mail = Mail()
+  for number in 0..2 * bag_capacity {
+    mail.post(Envelope { sender: :tarn, address: :crewdon, postmark: number % 2 })
+  }
+
+  _ = Train(:highlander, 0, 1, edit mail, network_of([long_line]))
+  expect mail.at(:hook(:tarn, :highlander)).map(letter => mail.postmark_of(letter))
+    == List.filled(bag_capacity, 0)
+}
