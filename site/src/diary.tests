@@ -1,4 +1,6 @@
+import ./rules/country { running_time }
 import ./rules/plan { Plan }
+import ./rules/railway { day_ticks, night_ticks }
 
 fn follow(edit diary: Diary, edit railway: Railway, until: Str) {
   for _ in 0..20_000 {
@@ -45,4 +47,22 @@ test "a diary says when its letter misses a drop" {
   follow(edit diary, edit railway, "Missed")
   expect diary.entries.last()?.text == "Missed its drop at Ryemouth, and rides on"
   expect diary.place is :aboard(:highlander, _)
+}
+
+// Follows a letter by a new train from Ravenby, which reaches Tarn this many ticks after dusk.
+fn diary_due_at(lateness: Int) -> (Diary, Railway) {
+  var railway = Railway(1, letters: 3000), plan = Plan()
+  for _ in 0..night_ticks + day_ticks + lateness - 2 * running_time(:tarn, :ravenby) {
+    railway.tick()
+  }
+
+  plan.change(:night_owl, :lay(:tarn, :ravenby))
+  railway.adopt(plan)
+  (Diary.begin(railway, :night_owl, 0) else panic("there's mail"), railway)
+}
+
+test "a diary follows the reply to a letter that's delivered on the stroke of dusk" {
+  var (diary, railway) = diary_due_at(0)
+  follow(edit diary, edit railway, "Waiting in Tarn")
+  expect diary.is_reply and diary.envelope.address == :ravenby
 }
