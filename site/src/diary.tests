@@ -66,3 +66,16 @@ test "a diary follows the reply to a letter that's delivered on the stroke of du
   follow(edit diary, edit railway, "Waiting in Tarn")
   expect diary.is_reply and diary.envelope.address == :ravenby
 }
+
+test "a diary always has its letter's own envelope, whenever that's delivered" {
+  var (diary, railway) = diary_due_at(each(-400, -2, -1, 0, 1, 2, 400))
+  first = copy diary.envelope
+  for _ in 0..2 * (night_ticks + day_ticks) {
+    railway.tick()
+    diary.keep(railway)
+    expect diary.envelope == railway.mail.envelopes[diary.letter]
+    expect diary.is_reply == (diary.envelope != first)
+  }
+
+  expect diary.is_reply
+}
