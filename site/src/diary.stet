@@ -62,7 +62,7 @@ pub fn Diary.subject(self) -> Text {
 // Call this after each of the railway's ticks.
 pub fn Diary.keep(edit self, railway: Railway) {
   now = railway.mail.place_of(@letter)
-  if @place is :doormat(_) and now != @place {
+  if railway.mail.envelopes[@letter] != @envelope {
     (@envelope, @is_reply, @entries) = (railway.mail.envelopes[@letter], true, [])
   }
 
