@@ -1,5 +1,7 @@
 // The sidebar works without a GPU, so these tests are quick.
+import random
 import test_tabs { BrowserTab, css, open_tab, wait }
+import ../rules/route { Express }
 
 with test_tabs
 
@@ -16,4 +18,49 @@ test "a route is still there after a reload" {
   tab.click("Skip Glenorrin for the Highlander")
   tab.reload()
   expect stops(tab) == ["Inverloy", "Ravenby", "Millbeck", "Elmstead", "Kingsmere", "Ryemouth"]
+}
+
+// All that the sidebar says of the plan, train by train.
+fn plan_shown(tab: BrowserTab) -> List<Text> {
+  var shown = List<Text>()
+  for express in Express.all {
+    tab.click(express.title)
+    shown.append(tab.texts(css(".staffing span")))
+    for town in stops(tab) {
+      for part in ["Hook", "Net"] {
+        label = "{part} at {town} for the {express.title}"
+        shown.push("{label}: {tab.attribute(label, "aria-pressed") else "missing"}")
+      }
+    }
+  }
+
+  shown
+}
+
+// Presses one of the buttons that change the plan.
+fn tinker(tab: BrowserTab, seed: Int) {
+  var rng = random.new(seed)
+  title = Express.all[rng.below(Express.all.size)].title
+  tab.click(title)
+  var buttons: List<Text> = ["One clerk more", "One clerk fewer", "Send to the shed"]
+  for town in stops(tab) {
+    for verb in ["Hook at", "Net at", "Skip"] { buttons.push("{verb} {town} for the {title}") }
+  }
+
+  button = buttons[rng.below(buttons.size)]
+  if not tab.is_disabled(button) { tab.click(button) }
+}
+
+test "whatever has been changed or undone, a reload shows the same plan" {
+  set_time_limit(5m)
+  (tab, seed) = (open_page(), each(0..4))
+  for step in 0..12 {
+    tinker(tab, seed * 100 + step)
+    if step % 4 == seed and not tab.is_disabled("Undo") { tab.click("Undo") }
+  }
+
+  before = plan_shown(tab)
+  tab.reload()
+  wait(100ms)
+  expect plan_shown(tab) == before
 }
