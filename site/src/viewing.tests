@@ -4,6 +4,7 @@ import test_tabs { BrowserTab, TestColor, css, open_blank_tab, wait }
 import ./cutaway/stage
 import ./map/lens { Lens, position_of }
 import ./rules/country { Town }
+import ./rules/plan { Plan }
 import ./world { World }
 
 pub const map = "#map"
@@ -22,7 +23,7 @@ pub fn open_world() -> BrowserTab {
 
 // The page's world, this long after `open_world`.
 pub fn world_after(time: Duration) -> World {
-  var world = World(1)
+  var world = World(1, Plan())
   world.advance(1.0 + F64(time.ms()) / 1000.0)
   world
 }

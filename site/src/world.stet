@@ -24,8 +24,9 @@ pub type World {
   pub readonly diary: Diary? = none,
 }
 
-pub fn World.new(seed: Int) -> World {
+pub fn World.new(seed: Int, plan: Plan) -> World {
   var railway = Railway(seed)
+  railway.adopt(plan)
   for _ in 0..opening_ticks { railway.tick() }
   World { lit: towns.shares(railway), bustle: Bustle(:highlander, railway), railway }
 }

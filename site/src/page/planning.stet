@@ -1,4 +1,5 @@
-// The plan that the person is working on. The railway adopts it on the next frame.
+// The plan that the person is working on. It's saved, and the railway adopts it on the next frame.
+import storage
 import extra/undo
 import widgets/toasts
 import ../rules/country { Town }
@@ -6,7 +7,8 @@ import ../rules/plan { Change, Plan }
 import ../rules/route { Express }
 import ../rules/train { Clerks }
 
-pub var current = Plan()
+live saved = storage.slot("plan", Plan(), on.outside_change: forget_steps())
+pub live current = @saved.value
 var history = undo.History<Plan>.new()
 pub live can_undo = @history.can_undo()
 
@@ -20,6 +22,25 @@ data Stroke { end: Town, before: Plan }
 var stroke: Stroke? = none
 pub live drawing_from = @stroke?.end
 
+// Another tab has changed the plan, and undoing a step of ours would erase its work.
+fn forget_steps() {
+  @stroke = none
+  @history.clear()
+}
+
+// Saves the plan, as one step to undo.
+fn step_to(plan: Plan) {
+  if plan != @current { @history.record(@current) }
+  @saved.set(plan)
+}
+
+// The plan as it would be after this change.
+fn changed(express: Express, wanted: Change) -> Plan {
+  var plan = copy @current
+  plan.change(express, wanted)
+  plan
+}
+
 pub fn choose(express: Express) {
   end_stroke()
   @chosen = express
@@ -27,7 +48,7 @@ pub fn choose(express: Express) {
 
 pub fn change(express: Express, wanted: Change) {
   end_stroke()
-  _ = @history.change(edit @current, it => it.change(express, wanted)) catch refusal {
+  _ = step_to(changed(express, wanted)) catch refusal {
     toasts.show(refusal.reason, kind: :warning)
     return
   }
@@ -37,15 +58,24 @@ pub fn change(express: Express, wanted: Change) {
 
 pub fn staff(clerks: Clerks) {
   end_stroke()
-  express = @chosen
-  _ = @history.change(edit @current, it => it.staff(express, clerks)) catch refusal {
+  var plan = copy @current
+  _ = plan.staff(@chosen, clerks) catch refusal {
     toasts.show(refusal.reason, kind: :warning)
+    return
   }
+
+  step_to(plan)
+}
+
+pub fn start_over() {
+  end_stroke()
+  step_to(Plan())
 }
 
 pub fn undo_change() {
   end_stroke()
-  @history.undo(edit @current)
+  var plan = copy @current
+  if @history.undo(edit plan) { @saved.set(plan) }
 }
 
 pub fn begin_stroke(town: Town) {
@@ -63,7 +93,7 @@ pub fn begin_stroke(town: Town) {
 pub fn draw_to(town: Town) {
   end = @stroke?.end else return
   if town == end { return }
-  _ = @current.change(@chosen, :lay(end, town)) catch refusal {
+  _ = @saved.set(changed(@chosen, :lay(end, town))) catch refusal {
     // Sweeping over a town that the route already has is no mistake.
     if refusal != :already_there {
       toasts.show(refusal.reason, kind: :warning)
@@ -82,7 +112,7 @@ pub fn end_stroke() {
 
   // A route that has been rubbed out as far as its first town is gone altogether.
   if not @current.route(@chosen).is_running() {
-    _ = @current.change(@chosen, :clear) catch _ {}
+    _ = @saved.set(changed(@chosen, :clear)) catch _ {}
   }
 
   if finished.before != @current { @history.record(finished.before) }

@@ -64,3 +64,52 @@ test "whatever has been changed or undone, a reload shows the same plan" {
   wait(100ms)
   expect plan_shown(tab) == before
 }
+
+test "the night opens on the saved routes, so a train in the shed has no mail" {
+  tab = open_page()
+  tab.click("Send to the shed")
+  tab.reload()
+  wait(100ms)
+  expect tab.texts(css(".trains small"))[0] == "In the shed, with no route"
+  expect tab.texts(css(".trains li:first-child .number")).all(number => number.is_empty())
+  expect tab.texts(css(".trains li:nth-child(2) .number")).any(number => not number.is_empty())
+}
+
+test "the first routes can be brought back, and that can be undone" {
+  tab = open_page()
+  expect tab.is_disabled("Back to the first routes")
+  tab.click("Send to the shed")
+  tab.click("Back to the first routes")
+  expect stops(tab).size == 7
+  tab.click("Undo")
+  expect stops(tab).is_empty()
+}
+
+test "two tabs share the plan, and neither undoes the other's work" {
+  (first, second) = (open_page(), open_page())
+  first.click("Skip Glenorrin for the Highlander")
+  second.click("Skip Ryemouth for the Highlander")
+  wait(100ms)
+  expect stops(first)
+    == stops(second)
+    == ["Inverloy", "Ravenby", "Millbeck", "Elmstead", "Kingsmere"]
+  expect first.is_disabled("Undo") and not second.is_disabled("Undo")
+}
+
+test "a saved plan that's damaged or breaks a limit gives way to the first routes" {
+  tab = open_page()
+  tab.click("Skip Glenorrin for the Highlander")
+  text = tab.stored(:local, "plan") else panic("the plan is saved")
+  (good, bad) = each(("[3,2,2,2,1,1]", "[4,4,4,4,4,4]"), ("ravenby", "inverloy"), ("routes", "\""))
+  tab.store(:local, "plan", text.replace(good, bad))
+  tab.reload()
+  expect stops(tab)[0] == "Glenorrin"
+}
+
+test "the plan can still be changed when it can't be saved" {
+  tab = open_page()
+  tab.set_storage_full(true)
+  tab.click("Skip Glenorrin for the Highlander")
+  tab.click("Skip Inverloy for the Highlander")
+  expect stops(tab)[0] == "Ravenby"
+}

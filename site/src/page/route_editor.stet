@@ -1,5 +1,6 @@
 // The chosen train's stops and clerks, with the controls that change them.
 import icons { Icon }
+import ../rules/plan { Plan }
 import ../rules/route { Express, Stop }
 import ../rules/train { Clerks }
 import ./planning
@@ -43,6 +44,9 @@ pub view RouteEditor() {
       "{planning.current.spare_nets().with_noun("net", "nets")}, "
       {planning.current.spare_clerks().with_noun("clerk", "clerks")}
     </small>
+    <button class="small ghost" disabled={planning.current == Plan()} on.click={planning.start_over()}>
+      "Back to the first routes"
+    </button>
   </section>
 }
 

@@ -83,7 +83,7 @@ task find_gpu {
 
 // The world belongs to this task, and outlives any one GPU.
 task play {
-  var world = World(1)
+  var world = World(1, planning.current)
   var painter: MapPainter? = none, losses_seen = 0, followed: Size? = none
   @report = Report.of(world.railway)
   var last_frame = await Window.next_frame(), last_report = 0.0

@@ -1,4 +1,5 @@
 // The country's towns, and how long an express takes between them.
+import json { Json }
 
 // A town lies `x` miles east and `y` miles south of the map's corner. Its `size` says how much mail
 // it sends and receives, compared with the others.
@@ -32,6 +33,8 @@ pub table Town | title: Str  | x: Int | y: Int | size: Int {
   trewin       | "Trewin"    | 32     | 76     | 2
   penhallow    | "Penhallow" | 12     | 87     | 3
 }
+
+pub Town is Json
 
 pub const town_count = Town.all.size
 

@@ -1,4 +1,5 @@
 // What a person decides: the routes, their hooks and nets, and how many clerks each train has.
+import json { Json }
 import ./country { Town, running_time }
 import ./network { Network, apparatus_stock, can_build, hooks_used, is_drawable, nets_used }
 import ./route { Express, Route, Stop, express_count, most_stops }
@@ -20,6 +21,9 @@ pub const first_routes: List<Route> = [
 pub type Plan { pub readonly routes: List<Route>, clerks: List<Clerks> }
   claim can_build(@routes)
   claim @clerks.size == express_count and @clerks.sum() <= clerk_roster
+
+// A saved plan that breaks those claims can't be read.
+pub Plan is Json
 
 // The limits as the README gives them, without the helpers and constants that the code uses.
 pub proof fn keeps_to_its_limits(plan: Plan) {

@@ -1,4 +1,5 @@
 // A mail route. Its train runs out to the last stop, swings round a loop and runs back, all night.
+import json { Json }
 import ./country { Town, running_time }
 
 pub const most_stops = 10
@@ -17,11 +18,13 @@ pub const express_count = Express.all.size
 
 // The train snatches a bag from the hook, and drops one into the net.
 pub data Stop { town: Town, has_hook: Bool = true, has_net: Bool = true }
+pub Stop is Json
 
 // A town where the train can drop mail, and how many ticks away it is.
 pub data Drop { town: Town, ticks: Int }
 
 pub data Route { stops: List<Stop> = [] }
+pub Route is Json
 
 pub fn Route.through(towns: [Town]) -> Route { Route { stops: towns.map(town => Stop { town }) } }
 
