@@ -113,3 +113,12 @@ test "the plan can still be changed when it can't be saved" {
   tab.click("Skip Inverloy for the Highlander")
   expect stops(tab)[0] == "Ravenby"
 }
+
+test "a change that's undone by mistake can be brought back" {
+  tab = open_page()
+  tab.click("Skip Glenorrin for the Highlander")
+  tab.press("control+z")
+  expect stops(tab)[0] == "Glenorrin"
+  tab.press("control+shift+z")
+  expect stops(tab)[0] == "Inverloy"
+}
