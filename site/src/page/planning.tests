@@ -122,3 +122,15 @@ test "a change that's undone by mistake can be brought back" {
   tab.press("control+shift+z")
   expect stops(tab)[0] == "Inverloy"
 }
+
+test "whatever has been changed, undoing it all and redoing it all loses nothing" {
+  set_time_limit(5m)
+  (tab, seed) = (open_page(), each(0..3))
+  first = plan_shown(tab)
+  for step in 0..12 { tinker(tab, seed * 100 + step) }
+  last = plan_shown(tab)
+  while not tab.is_disabled("Undo") { tab.click("Undo") }
+  expect plan_shown(tab) == first and first != last
+  while not tab.is_disabled("Redo") { tab.click("Redo") }
+  expect plan_shown(tab) == last
+}
