@@ -6,7 +6,7 @@ import ../rules/route { Express }
 import ./planning
 import ./state
 
-type Action = pause | follow | undo | ledger | help | next_train
+type Action = pause | follow | undo | redo | ledger | help | next_train
 
 const commands: List<Command<Action>> = [
   Command { id: :pause, label: "Pause or play", keys: "p" },
@@ -14,6 +14,7 @@ const commands: List<Command<Action>> = [
   Command { id: :follow, label: "Follow a letter", keys: "f" },
   Command { id: :ledger, label: "Open the ledger", keys: "l" },
   Command { id: :undo, label: "Undo", keys: "mod+z" },
+  Command { id: :redo, label: "Redo", keys: "mod+shift+z" },
   Command { id: :help, label: "Show this sheet", keys: "?" },
 ]
 
@@ -27,6 +28,7 @@ pub fn press(key: KeyEvent) {
     :follow => state.follow_a_letter()
     :ledger => state.open(:ledger)
     :undo => planning.undo_change()
+    :redo => planning.redo_change()
     :help => state.open(:help)
   }
 }

@@ -11,6 +11,7 @@ live saved = storage.slot("plan", Plan(), on.outside_change: forget_steps())
 pub live current = @saved.value
 var history = undo.History<Plan>.new()
 pub live can_undo = @history.can_undo()
+pub live can_redo = @history.can_redo()
 
 // The train that the cutaway shows, and whose route is being worked on.
 pub var chosen = Express.highlander
@@ -76,6 +77,12 @@ pub fn undo_change() {
   end_stroke()
   var plan = copy @current
   if @history.undo(edit plan) { @saved.set(plan) }
+}
+
+pub fn redo_change() {
+  end_stroke()
+  var plan = copy @current
+  if @history.redo(edit plan) { @saved.set(plan) }
 }
 
 pub fn begin_stroke(town: Town) {

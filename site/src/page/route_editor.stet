@@ -22,6 +22,15 @@ pub view RouteEditor() {
       </button>
       <button
         class="icon small ghost"
+        aria-label="Redo"
+        data-tip="Redo"
+        disabled={not planning.can_redo}
+        on.click={planning.redo_change()}
+      >
+        <Icon name={icons.redo_2}/>
+      </button>
+      <button
+        class="icon small ghost"
         aria-label="Send to the shed"
         data-tip="Rub out the route, and send the train to the shed"
         disabled={@route.stops.is_empty()}
