@@ -393,3 +393,33 @@ test "the clock runs again after each loss of the GPU, whenever the tab is in vi
     }
   }
 }
+
+test "the keyboard can zoom the map, move it and draw a route in any order" {
+  set_time_limit(15m)
+  tab = open_world()
+  tab.set_gpu_drawing(false)
+
+  // This route doubles back, so adding each town by its shortest detour wouldn't draw it.
+  tab.press_in("Night Owl", "enter")
+  for (town, button) in [
+    ("Skerrow", "Send the Night Owl here"),
+    ("Whitsea", "Send the Night Owl here"),
+    ("Tarn", "Run on from Whitsea"),
+    ("Coldfell", "Run on from Skerrow"),
+  ] {
+    tab.press_in(css(".town-name", text: town), "enter")
+    tab.press_in(button, "enter")
+  }
+
+  expect stops(tab) == ["Tarn", "Whitsea", "Skerrow", "Coldfell"]
+
+  name = css(".town-name", text: "Elmstead")
+  before = tab.bounding_box(name).x
+  tab.press_in(css(".map [tabindex='0']"), "+")
+  zoomed = tab.bounding_box(name).x
+  expect zoomed > before + 10.0
+  tab.press("right")
+  expect tab.bounding_box(name).x < zoomed - 20.0
+  tab.press("0")
+  expect tab.bounding_box(name).x == before
+}
