@@ -115,6 +115,7 @@ button.toggle:hover, button.remove:hover { color: #fff; }
 .map { position: relative; overflow: clip; }
 .map canvas { touch-action: none; cursor: grab; }
 .map canvas.on-town { cursor: crosshair; }
+.map canvas:focus-visible { outline: 2px solid var(--gold); outline-offset: -2px; }
 .no-gpu { position: absolute; inset: 40% 1rem auto; text-align: center; }
 .town-name {
   position: absolute;
@@ -151,7 +152,7 @@ button.toggle:hover, button.remove:hover { color: #fff; }
 }
 .map-card p { margin: 0; }
 .map-card header { display: flex; align-items: center; justify-content: space-between; }
-.town-card { inset: 0.5rem 0.5rem auto auto; }
+.town-card { inset: 0.5rem 0.5rem auto auto; max-height: calc(100% - 1rem); overflow-y: auto; }
 .town-card.left { inset: 0.5rem auto auto 0.5rem; }
 .morning {
   inset: auto auto 0.3rem 50%;

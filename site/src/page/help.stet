@@ -51,7 +51,8 @@ pub view Help() {
     </p>
     <p>
       "Drag from town to town to draw a route, and tap a town to place its hooks and nets. Mail "
-      "changes trains where one has a net and another has a hook. Scroll or pinch to look closer."
+      "changes trains where one has a net and another has a hook. Scroll or pinch to look closer, "
+      "or tab to the map and press +, -, 0 or an arrow."
     </p>
     <shortcuts.Sheet commands={commands}/>
   </dialog.Dialog>

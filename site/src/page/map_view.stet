@@ -54,6 +54,12 @@ fn let_go() {
   planning.end_stroke()
 }
 
+fn steer(event: KeyEvent) {
+  screen = state.lens.screen
+  state.move_lens(gestures.key(event, F64(screen.x), F64(screen.y)) else return)
+  event.prevent_default()
+}
+
 pub view MapView() {
   live is_on_town = state.pointer.map(place => towns.under(place, state.lens) is not none) == true
 
@@ -63,6 +69,8 @@ pub view MapView() {
       class.on-town={@is_on_town}
       role="img"
       aria-label="An island by moonlight, where mail trains run between the towns."
+      tabindex="0"
+      on.keydown={steer(event)}
       on.mount={state.show_map_on(element)}
       on.pointerdown={press(event)}
       on.pointermove={drag(event)}

@@ -54,7 +54,7 @@ pub fn change(express: Express, wanted: Change) {
     return
   }
 
-  if wanted is :add(town) { warn_if_bare(express, town) }
+  if wanted is :add(town) | :lay(_, town) { warn_if_bare(express, town) }
 }
 
 pub fn staff(clerks: Clerks) {

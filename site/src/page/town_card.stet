@@ -37,8 +37,22 @@ pub view TownCard(town: Town, on.close) {
       <button class="small" on.click={planning.change(planning.chosen, :add(town))}>
         "Send the {planning.chosen.title} here"
       </button>
+      <RunOn town={town}/>
     }
   </section>
+}
+
+// Carries the chosen route on to the town from either of its ends, as a drag does.
+view RunOn(town: Town) {
+  live route = planning.current.route(planning.chosen)
+
+  for stop in @route.stops key stop.town {
+    if @route.is_running() and @route.ends_at(stop.town) {
+      <button class="small ghost" on.click={planning.change(planning.chosen, :lay(stop.town, town))}>
+        "Run on from {stop.town.title}"
+      </button>
+    }
+  }
 }
 
 view Service(express: Express, stop: Stop) {
