@@ -134,7 +134,7 @@ button.toggle:hover, button.remove:hover { color: #fff; }
   max-width: 16.5rem;
   margin: 0;
   font: italic 0.8rem/1.35 var(--font-heading);
-  padding: 0.16.5rem 0.5rem;
+  padding: 0.15rem 0.5rem;
   border-radius: var(--radius);
   background: #0c1120b0;
   pointer-events: none;
