@@ -53,7 +53,11 @@ pub view RouteEditor() {
       "{planning.current.spare_nets().with_noun("net", "nets")}, "
       {planning.current.spare_clerks().with_noun("clerk", "clerks")}
     </small>
-    <button class="small ghost" disabled={planning.current == Plan()} on.click={planning.start_over()}>
+    <button
+      class="small ghost"
+      disabled={planning.current == Plan()}
+      on.click={planning.start_over()}
+    >
       "Back to the first routes"
     </button>
   </section>

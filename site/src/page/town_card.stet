@@ -48,7 +48,10 @@ view RunOn(town: Town) {
 
   for stop in @route.stops key stop.town {
     if @route.is_running() and @route.ends_at(stop.town) {
-      <button class="small ghost" on.click={planning.change(planning.chosen, :lay(stop.town, town))}>
+      <button
+        class="small ghost"
+        on.click={planning.change(planning.chosen, :lay(stop.town, town))}
+      >
         "Run on from {stop.town.title}"
       </button>
     }

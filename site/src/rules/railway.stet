@@ -209,6 +209,9 @@ fn answer_all(edit mail: Mail, postmark: Size) {
 
 // Brings the railway into line with a plan, while its trains run.
 pub fn Railway.adopt(edit self, plan: Plan) {
+  // The clock and the mornings' counts are as they were.
+  claim (@time, @mornings, @at_dawn, @expected)
+    == (old @time, old @mornings, old @at_dawn, old @expected)
   claim @network.routes == plan.routes
   claim every train in @trains { train.clerks == plan.clerks_on(train.express) }
   claim @mail.envelopes == old @mail.envelopes
