@@ -16,15 +16,21 @@ has four pigeonholes for the nearest stops, and two for mixed bundles that are s
 - **Drag from town to town** to draw a route for a spare train, or to carry one on from its end. Drag
   back to rub it out. Six towns start with no train at all.
 - **Tap a town** to put up or take down its hooks and nets. Mail changes trains where one has a net
-  and another has a hook. There are 42 of each, and a route can have ten stops.
-- **Choose a train** to ride in it, and share fourteen clerks among the six.
+  and another has a hook. There are 42 of each, and a route can have ten stops. The town's card can
+  also add it to the chosen route, so a keyboard can draw whatever a drag can.
+- **Choose a train** to ride in it, and share fourteen clerks among the six, one to four each.
 - **Follow a letter** from its hook to its doormat, or read the ledger of towns.
 - Pause, slow or hurry the night, and scroll or pinch to look closer. `?` lists the keys.
 
-The first routes deliver about 64,000 letters by morning, and a fuller plan over 85,000.
+The first routes deliver about 64,000 letters by morning, and a fuller plan over 85,000. Older mail
+goes first, both into the bags and onto the sorting table.
 
 If you take away the leg that a train is on, it starts again from its first stop. A train with no
-route waits in the shed, and keeps its mail. Nothing is saved when the page is closed.
+route waits in the shed, and keeps its mail.
+
+Your plan is kept in the browser, and is the same in every tab. A change can be undone and redone,
+until the page is closed or another tab changes the plan. Each visit starts again from the first
+night, so the letters and the mornings' counts aren't kept.
 
 ## The rules that it keeps
 These are proved of the whole railway, for every tick and every change of plan. The claims to read
@@ -45,9 +51,9 @@ that holds the mail (rules/mail.stet), so it holds whatever the trains do. It's 
 
 **No letter is dropped where it has neither its address nor an onward connection.** It's proved that:
 - A letter leaves a train only into a net at the stop that the train is passing. That's its address,
-  or a town from which a chain of hooks and nets leads all the way there. The search for such a
-  chain never misses one.
-- A letter in that stop's hole does leave, if the town leads to its address.
+  or a town from which the other trains' hooks and nets lead all the way there. Waiting for the same
+  train to come round again isn't a connection. The search for one never misses it.
+- A letter in that stop's hole does leave, if the town is its address or has such a connection.
 - A letter boards a train only from that train's hook at the stop that it's passing, and the whole
   bag is taken. There's no other way from town to town.
 
@@ -68,13 +74,23 @@ They don't rule out a panic, except in a change to a plan's routes. These are on
   hole if there is one. What's bagged, how much a bag holds, and what the clerks take up and when,
   are tested. So is that a letter which misses its drop rides on to another connection, and, on
   generated routes that are redrawn under the trains, that each one with a way home gets there.
+- **That newer mail never buries a letter.** On generated routes with full bags and few clerks, each
+  of the first hundred thousand that has a way home gets there within eight nights.
 - **That letters take a quick way.** Journeys and exits are compared with a plain search.
 - **Which changes to a route are accepted, and what each one draws.**
 - How long a leg takes, the writing of the first hundred thousand letters, the counts at each stop,
   and how many letters a town expects.
-- **The pictures and the page,** including that it hands your plan to the railway. Its tests open it
-  with a software GPU, look for each kind of thing in the pictures, and read back the figures. It
-  hasn't been run on a real GPU.
+- **The pictures and the page,** including that it saves your plan and hands it to the railway. Its
+  tests open it with a software GPU, look for each kind of thing in the pictures, and read back the
+  figures. It hasn't been run on a real GPU.
+
+## Questions for the owner
+- A train whose leg is taken away jumps to its first stop with its mail, and Undo doesn't put it
+  back. Should it finish the leg first?
+- A train in the shed keeps its mail. Should it unload, though it passes no net?
+- A letter that comes after six is answered at dusk, but no morning counts it. Should the next one?
+- A town's name is only a button, so a drag or a scroll that starts on it does nothing. Should it act
+  as the town does?
 
 ## The code
 It's all in site/src.
