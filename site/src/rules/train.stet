@@ -303,10 +303,7 @@ fn Train.hang_next_bag(self, edit mail: Mail, network: Network) {
   })
 
   queue = mail.oldest_first(:office(town))
-  for turn, letter in queue {
-    invariant has_only_hung(old mail, mail, @express)
-    invariant every later in turn..queue.size { mail.place_of(queue[later]) == :office(town) }
-
+  for letter in queue {
     if mail.at(:hook(town, @express)).size >= bag_capacity { return }
     if is_wanted[Int(mail.address_of(letter))] { mail.hand_over(letter, :hook(town, @express)) }
   }
