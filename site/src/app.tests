@@ -11,7 +11,7 @@ import ./rules/country { Town }
 import ./rules/place { Place }
 import ./rules/plan { first_routes }
 import ./viewing {
-  color_at, draw_through, map, on_map, point_at, map_color, open_world, skip, stage_color,
+  color_at, draw_through, map, on_map, point_at, map_color, open_world, skip, stage_color, stops,
   world_after,
 }
 
@@ -209,8 +209,6 @@ test "clerks stand at a heaped table, and letters fly from their hands" {
   tosses = world_after(3s).bustle.tosses
   expect tosses[30..60].count(toss => brightness(stage_color(tab, toss.flight(0).0)) > 400) >= 20
 }
-
-fn stops(tab: BrowserTab) -> List<Text> { tab.texts(css(".route .stops li > span")) }
 
 test "a drag draws a route for a spare train, and its towns light up" {
   set_time_limit(15m)

@@ -10,14 +10,26 @@ import ./world { World }
 pub const map = "#map"
 const cutaway = "#cutaway"
 
-pub fn open_world() -> BrowserTab {
+fn open_window(width: Int, height: Int) -> BrowserTab {
   tab = open_blank_tab()
   tab.add_gpu()
-  tab.resize(1200, 720)
+  tab.resize(width, height)
   tab.set_frame_rate(4)
   tab.set_gpu_drawing(false)
   tab.visit("/")
+  tab
+}
+
+pub fn open_world() -> BrowserTab {
+  tab = open_window(1200, 720)
   skip(tab, 1s)
+  tab
+}
+
+// It's quicker than `open_world`, for a test that reads no pictures.
+pub fn open_undrawn(width: Int, height: Int) -> BrowserTab {
+  tab = open_window(width, height)
+  wait(1s)
   tab
 }
 
@@ -64,6 +76,9 @@ pub fn draw_through(tab: BrowserTab, towns: [Town]) {
 
   tab.pointer_up()
 }
+
+// The chosen route, as the sidebar lists it.
+pub fn stops(tab: BrowserTab) -> List<Text> { tab.texts(css(".route .stops li > span")) }
 
 pub fn map_color(tab: BrowserTab, place: Vec2) -> TestColor {
   color_at(tab, map, on_map(tab, place))

@@ -2,6 +2,7 @@
 import random
 import test_tabs { BrowserTab, css, open_tab, wait }
 import ../rules/route { Express }
+import ../viewing { stops }
 
 with test_tabs
 
@@ -10,8 +11,6 @@ fn open_page() -> BrowserTab {
   wait(100ms)
   tab
 }
-
-fn stops(tab: BrowserTab) -> List<Text> { tab.texts(css(".route .stops li > span")) }
 
 test "a route is still there after a reload" {
   tab = open_page()
