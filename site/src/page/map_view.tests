@@ -1,4 +1,5 @@
 // These work the map by mouse and by finger. They read no pictures, so the GPU draws nothing.
+import random
 import test_tabs { BrowserTab, css, wait }
 import ../map/lens { position_of }
 import ../rules/country { Town }
@@ -13,9 +14,12 @@ data Aim { target: Text, x: F64, y: F64 }
 
 fn name_of(town: Town) -> Text { css(".town-name", text: town.title) }
 
-fn at_name(tab: BrowserTab, town: Town) -> Aim {
+// `across` and `down` run from 0 to 1 over the name. A test's tab measures a city's name in
+// capitals, but points at it in small letters, which are narrower.
+fn at_name(tab: BrowserTab, town: Town, across: F64 = 0.5, down: F64 = 0.5) -> Aim {
   box = tab.bounding_box(name_of(town))
-  Aim { target: name_of(town), x: box.width / 2.0, y: box.height / 2.0 }
+  width = if town.size >= 7 { box.width * 0.7 } else { box.width }
+  Aim { target: name_of(town), x: 1.0 + (width - 2.0) * across, y: 1.0 + (box.height - 2.0) * down }
 }
 
 fn at_houses(tab: BrowserTab, town: Town) -> Aim {
@@ -73,4 +77,86 @@ test "a click, a tap or Enter on a name opens its town's card" {
   expect open_cards(tab) == ["Skerrow"]
   tab.press_in(name_of(:millbeck), "enter")
   expect open_cards(tab) == ["Millbeck"] and tab.is_disabled("Undo")
+}
+
+// A desktop and a phone, whose names have different sizes.
+const windows = [(1440, 900), (390, 800)]
+
+// Every town is in one of these, next to its neighbors, so a stroke crosses no others on its way.
+const chains: List<List<Town>> = [
+  [:skerrow, :glenorrin, :inverloy, :tarn],
+  [:coldfell, :whitsea, :holme, :yarrow],
+  [:eastness, :dovering, :ryemouth, :dunwold],
+  [:fenwick, :thornby, :millbeck, :ravenby],
+  [:kingsmere, :elmstead, :oakhurst, :lydport],
+  [:kilbrack, :carrick, :crewdon, :ashwick],
+  [:wexcombe, :saltley, :trewin, :penhallow],
+]
+
+test "a stroke can begin, pass and end anywhere on a name, as it can on the houses" {
+  set_time_limit(10m)
+  ((width, height), hand) = (each(windows), each(Hand.all))
+  tab = open_undrawn(width, height)
+  tab.click("Night Owl")
+  var rng = random.new(width + Int(hand))
+  for turn, towns in chains {
+    var path = towns.map(town => at_name(tab, town, across: rng.float(), down: rng.float()))
+    if towns.get(turn) is some(town) { path[turn] = at_houses(tab, town) }
+    trace_out(tab, hand, path)
+    expect stops(tab) == towns.map(town => Text(town.title)) and open_cards(tab).is_empty()
+    tab.press("control+z")
+    expect tab.is_disabled("Undo")
+  }
+}
+
+// How far apart two names are, which grows as the map is zoomed.
+fn spread(tab: BrowserTab) -> F64 {
+  tab.bounding_box(name_of(:eastness)).x - tab.bounding_box(name_of(:skerrow)).x
+}
+
+test "a scroll or a pinch on a name zooms the map, and does nothing else" {
+  set_time_limit(10m)
+  (width, height) = each(windows)
+  tab = open_undrawn(width, height)
+  whole = spread(tab)
+  for town in [Town.tarn, :millbeck, :dovering] {
+    tab.scroll_by(name_of(town), 0.0, -200.0)
+    expect spread(tab) > whole * 1.2
+    tab.press_in(css(map), "0")
+
+    // One finger stays on the name, and the other doubles its distance from it.
+    Aim { target, x, y } = at_name(tab, town)
+    tab.finger_down(target, x - 8.0, y)
+    tab.finger_down(target, x + 8.0, y, finger: 2)
+    tab.finger_move(target, x + 24.0, y, finger: 2)
+    tab.finger_up(finger: 2)
+    tab.finger_up()
+    expect spread(tab) > whole * 1.8
+    tab.press_in(css(map), "0")
+    expect open_cards(tab).is_empty() and tab.is_disabled("Undo")
+  }
+}
+
+test "a drag opens no card, even one so short that the browser takes it for a click" {
+  set_time_limit(10m)
+  tab = open_undrawn(1440, 900)
+  for hand in Hand.all {
+    for aim in [at_name(tab, :skerrow), at_name(tab, :millbeck), at_houses(tab, :tarn)] {
+      trace_out(tab, hand, [aim, Aim { ..aim, x: aim.x + 12.0 }])
+      expect open_cards(tab).is_empty()
+    }
+  }
+}
+
+// On a phone, a card may open under the finger, which mustn't then press one of its buttons.
+test "a tap on any name or houses opens that town's card, and leaves the plan alone" {
+  set_time_limit(10m)
+  tab = open_undrawn(390, 800)
+  for town in Town.all {
+    for aim in [at_name(tab, town), at_houses(tab, town)] {
+      trace_out(tab, :finger, [aim])
+      expect open_cards(tab) == [town.title] and tab.is_disabled("Undo")
+      tab.press_in("Close {town.title}", "enter")
+    }
+  }
 }
