@@ -22,6 +22,10 @@ has four pigeonholes for the nearest stops, and two for mixed bundles that are s
 - **Follow a letter** from its hook to its doormat, or read the ledger of towns.
 - Pause, slow or hurry the night, and scroll or pinch to look closer. `?` lists the keys.
 
+A town's name acts as the town does, for a mouse and for fingers. A stroke can begin on it, pass
+through it or end on it, and a scroll or a pinch on it zooms the map. A click or a tap opens the
+town's card, and a drag doesn't. A keyboard can reach and press the names too.
+
 The first routes deliver about 64,000 letters by morning, and a fuller plan over 85,000. Older mail
 goes first, both into the bags and onto the sorting table.
 
@@ -89,8 +93,6 @@ They don't rule out a panic, except in a change to a plan's routes. These are on
   back. Should it finish the leg first?
 - A train in the shed keeps its mail. Should it unload, though it passes no net?
 - A letter that comes after six is answered at dusk, but no morning counts it. Should the next one?
-- A town's name is only a button, so a drag or a scroll that starts on it does nothing. Should it act
-  as the town does?
 
 ## The code
 It's all in site/src.

@@ -113,8 +113,8 @@ button.toggle:hover, button.remove:hover { color: #fff; }
 
 /* The map */
 .map { position: relative; overflow: clip; }
-.map canvas { touch-action: none; cursor: grab; }
-.map canvas.on-town { cursor: crosshair; }
+.ground { position: absolute; inset: 0; touch-action: none; cursor: grab; }
+.ground.on-town { cursor: crosshair; }
 .map canvas:focus-visible { outline: 2px solid var(--gold); outline-offset: -2px; }
 .no-gpu { position: absolute; inset: 40% 1rem auto; text-align: center; }
 .town-name {
@@ -125,6 +125,7 @@ button.toggle:hover, button.remove:hover { color: #fff; }
   color: #b9c4dc;
   text-shadow: 0 0 3px #000, 0 1px 2px #000;
   white-space: nowrap;
+  cursor: inherit;
 }
 .town-name:hover { color: #fff; }
 .town-name.city { font-size: 12px; text-transform: uppercase; letter-spacing: 0.12em; color: #e4e9f5; }

@@ -1,5 +1,6 @@
 // The map's canvas, with the towns' names over it.
 import browser
+import page
 import shading { vec2 }
 import extra/gestures
 import ../map/lens { position_of }
@@ -18,9 +19,19 @@ var pressed: Town? = none
 // The town whose card is open.
 var inspected: Town? = none
 
-// Notes where the pointer is, and returns the town that it's on.
+// The town whose name is under the pointer. Where two overlap, the later one is on top.
+fn named_at(event: PointerEvent) -> Town? {
+  Town.all.last_where(town => {
+    box = page.rect("#name-{town.name}") else return false
+    0.0 <= event.client_x - box.x <= box.width and 0.0 <= event.client_y - box.y <= box.height
+  })
+}
+
+// Notes where the pointer is, and returns the town that it's on. A name stands for its town's
+// middle.
 fn locate(event: PointerEvent) -> Town? {
-  place = state.lens.to_miles(vec2(F32(event.x), F32(event.y)))
+  place =
+    named_at(event).map(position_of) else state.lens.to_miles(vec2(F32(event.x), F32(event.y)))
   state.point_at(place)
   towns.under(place, state.lens)
 }
@@ -64,14 +75,10 @@ pub view MapView() {
   live is_on_town = state.pointer.map(place => towns.under(place, state.lens) is not none) == true
 
   <section class="map" aria-label="Map">
-    <canvas
-      id="map"
+    // The names are inside this, so that a gesture is the same over them as over the canvas.
+    <div
+      class="ground"
       class.on-town={@is_on_town}
-      role="img"
-      aria-label="An island by moonlight, where mail trains run between the towns."
-      tabindex="0"
-      on.keydown={steer(event)}
-      on.mount={state.show_map_on(element)}
       on.pointerdown={press(event)}
       on.pointermove={drag(event)}
       on.pointerup={lift(event)}
@@ -79,11 +86,25 @@ pub view MapView() {
         @pointers.cancel(event)
         let_go()
       }
+      // `lift` has dealt with a finger. The browser's own click would come after a short drag too,
+      // or land on the card that has just opened.
+      on.touchend.prevent={}
       on.pointerleave={state.point_at(none)}
       on.wheel.prevent={state.move_lens(gestures.wheel(event, always_zooms: true))}
-    ></canvas>
+    >
+      <canvas
+        id="map"
+        role="img"
+        aria-label="An island by moonlight, where mail trains run between the towns."
+        tabindex="0"
+        on.keydown={steer(event)}
+        on.mount={state.show_map_on(element)}
+      ></canvas>
+      if state.has_gpu == true {
+        for town in Town.all { <TownName town={town}/> }
+      }
+    </div>
     if state.has_gpu == true {
-      for town in Town.all { <TownName town={town}/> }
       <Hint/>
       <MorningNotice/>
       if @inspected is some(town) { <TownCard town={town} on.close={@inspected = none}/> }
@@ -97,6 +118,7 @@ view TownName(town: Town) {
   live at = state.lens.to_pixels(position_of(town) + vec2(0, towns.radius_of(town) * 0.88 + 1.2))
 
   <button
+    id="name-{town.name}"
     class="town-name plain"
     class.city={town.size >= 7}
     style.left="{@at.x}px"
