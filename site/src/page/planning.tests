@@ -1,8 +1,8 @@
-// The sidebar works without a GPU, so these tests are quick.
+// The sidebar works without a GPU, so most of these tests are quick.
 import random
 import test_tabs { BrowserTab, css, open_tab, wait }
 import ../rules/route { Express }
-import ../viewing { stops }
+import ../viewing { open_undrawn, stops }
 
 with test_tabs
 
@@ -132,4 +132,32 @@ test "whatever has been changed, undoing it all and redoing it all loses nothing
   expect plan_shown(tab) == first and first != last
   while not tab.is_disabled("Redo") { tab.click("Redo") }
   expect plan_shown(tab) == last
+}
+
+// What the Highlander's row says, once the railway has had time to adopt the plan.
+fn highlander_row(tab: BrowserTab) -> List<Text> {
+  wait(500ms)
+  tab.texts(css(".trains li:first-child :is(.number, small)"))
+}
+
+test "a skipped stop, Undo and Redo each leave the train near where it was, with its mail" {
+  set_time_limit(5m)
+  tab = open_undrawn(1440, 900)
+  tab.click("Pause")
+  expect highlander_row(tab) == ["2,910", "Next: Kingsmere"]
+  tab.click("Skip Kingsmere for the Highlander")
+  expect highlander_row(tab) == ["2,910", "Next: Elmstead"]
+  tab.click("Undo")
+  expect highlander_row(tab) == ["2,910", "Next: Kingsmere"]
+  tab.click("Redo")
+  expect highlander_row(tab) == ["2,910", "Next: Elmstead"]
+}
+
+// The night begins with the Highlander leaving Elmstead for Kingsmere, and opens 900 ticks later.
+// That's time to reach Ryemouth, in 654, and not to come back.
+test "on a saved plan that lacks its first leg, a train starts on the most similar one" {
+  tab = open_page()
+  tab.click("Skip Kingsmere for the Highlander")
+  tab.reload()
+  expect highlander_row(tab)[1] == "Next: Elmstead"
 }

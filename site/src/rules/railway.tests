@@ -1,5 +1,5 @@
 import ./network { drawn_routes }
-import ./place { Place, hole_count, place_count }
+import ./place { Place, Spot, hole_count, place_count }
 import ./plan { Change, first_routes, plan_of }
 import ./route { Route, Stop }
 import ./sorting { Waybill }
@@ -97,16 +97,65 @@ test "drawing a route onward doesn't move its train" {
   expect railway.network.route(:highlander).stop_at(train.call).town == :kingsmere
 }
 
-test "a train whose leg is taken away starts again from its first stop, and its bag is taken in" {
-  var railway = Railway(1, letters: 5000), plan = Plan()
-  run_for(edit railway, 100)
-  expect not railway.mail.at(:hook(:kingsmere, :highlander)).is_empty()
+// The towns at the ends of a train's leg, and how many ticks along it the train is.
+fn whereabouts(railway: Railway, express: Express = :highlander) -> (Town, Town, Int) {
+  train = railway.train(express)
+  trip = trip_from(train.call - 1, railway.network.route(express))
+  (trip[0].town, trip[1].town, train.elapsed)
+}
+
+// The first night on the first routes, when the Highlander is a hundred ticks along this leg.
+fn running_between(from: Town, to: Town) -> Railway {
+  var railway = Railway(1)
+  while whereabouts(railway) != (from, to, 100) { railway.tick() }
+  railway
+}
+
+fn letters_aboard(railway: Railway) -> Set<Letter> {
+  Set.of(Spot.all().flat_map(spot => railway.mail.at(:aboard(:highlander, spot))))
+}
+
+test "a train stays near if the stop ahead is skipped or put back, and its bag is taken in" {
+  var railway = running_between(:ryemouth, :kingsmere), plan = Plan()
+  aboard = letters_aboard(railway)
+  expect aboard.size == 2910 and not railway.mail.at(:hook(:kingsmere, :highlander)).is_empty()
 
   redraw(edit railway, edit plan, :highlander, :remove(:kingsmere))
-  train = railway.train(:highlander)
-  expect train.elapsed == 0 and train.last_exchange is none
-  expect plan.route(:highlander).stop_at(train.call - 1).town == :glenorrin
+  expect whereabouts(railway) == (:ryemouth, :elmstead, 0) and letters_aboard(railway) == aboard
+  expect railway.train(:highlander).last_exchange is none
   expect railway.mail.at(:hook(:kingsmere, :highlander)).is_empty()
+
+  railway.adopt(Plan())
+  expect whereabouts(railway) == (:ryemouth, :kingsmere, 0) and letters_aboard(railway) == aboard
+}
+
+test "a train exchanges no mail at the stop that it's moved to" {
+  var railway = running_between(:ryemouth, :kingsmere), plan = Plan()
+  aboard = letters_aboard(railway)
+  redraw(edit railway, edit plan, :highlander, :remove(:ryemouth))
+  expect whereabouts(railway) == (:elmstead, :kingsmere, 0)
+
+  run_for(edit railway, 100)
+  expect whereabouts(railway) == (:elmstead, :kingsmere, 100) and letters_aboard(railway) == aboard
+}
+
+test "a train makes for a town that's fitted into its leg" {
+  var railway = running_between(:elmstead, :millbeck), plan = Plan()
+  redraw(edit railway, edit plan, :highlander, :add(:oakhurst))
+  expect whereabouts(railway) == (:elmstead, :oakhurst, 0)
+}
+
+test "a train stays just where it is when a stop elsewhere is skipped" {
+  var railway = running_between(:ryemouth, :kingsmere), plan = Plan()
+  redraw(edit railway, edit plan, :highlander, :remove(:glenorrin))
+  expect whereabouts(railway) == (:ryemouth, :kingsmere, 100)
+}
+
+test "a train that leaves the shed starts from its first stop" {
+  var railway = running_between(:ryemouth, :kingsmere), plan = Plan()
+  redraw(edit railway, edit plan, :highlander, :clear)
+  railway.adopt(Plan())
+  expect whereabouts(railway) == (:glenorrin, :inverloy, 0)
 }
 
 test "a train works with as many clerks as the plan gives it" {
