@@ -158,6 +158,35 @@ test "a train that leaves the shed starts from its first stop" {
   expect whereabouts(railway) == (:glenorrin, :inverloy, 0)
 }
 
+// Thornby is 308 ticks from both Whitsea and Elmstead, so the two legs out of Fenwick are equals.
+test "of two equally similar legs, a train takes the first of its round trip, even a bare one" {
+  (first, last) = each((Town.whitsea, Town.elmstead), (Town.elmstead, Town.whitsea))
+  var railway = Railway(1, letters: 10), route = Route.through([first, :fenwick, last])
+  route.stops[2] = Stop { town: last, has_hook: false, has_net: false }
+  railway.adopt(plan_of([]))
+  railway.adopt(plan_of([Route.through([:fenwick, :thornby])]))
+  railway.adopt(plan_of([route]))
+  expect whereabouts(railway) == (:fenwick, last, 0)
+}
+
+// The harm that the rule is there to prevent is a small change that makes a great leap.
+test "wherever a train is, skipping a stop moves it no further than two of its legs would" {
+  express = each(Express.all[..4])
+  route = first_routes[Int(express)]
+  longest = List.filled_by(route.call_count(), call => route.leg_time(call)).max() else 0
+  var railway = Railway(1, letters: 10)
+  for _ in 0..route.call_count() {
+    (from, _, _) = whereabouts(railway, express: express)
+    for stop in route.stops {
+      var changed = copy railway, plan = Plan()
+      redraw(edit changed, edit plan, express, :remove(stop.town))
+      expect country.running_time(from, whereabouts(changed, express: express).0) <= 2 * longest
+    }
+
+    run_for(edit railway, route.leg_time(railway.train(express).call))
+  }
+}
+
 test "a train works with as many clerks as the plan gives it" {
   var railway = Railway(1, letters: 10), plan = Plan()
   plan.staff(:fenman, 4)

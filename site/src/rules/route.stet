@@ -95,6 +95,21 @@ pub spec fn Route.leg_to(self, call: Int) -> (Town, Town)? {
   (try @passed_at(call - 1)?.town, try @passed_at(call)?.town)
 }
 
+// The running time between the starts of two legs, plus that between their ends. One is the leg that
+// leads to `call`.
+spec fn Route.gap_to(self, call: Int, other: (Town, Town)) -> Int {
+  (start, end) = @leg_to(call) else return 0
+  running_time(start, other.0) + running_time(end, other.1)
+}
+
+// No leg is more like the lost one than the leg that leads to `call`, and of equals it's the first.
+// A round trip from the first stop begins with call 1.
+pub spec fn Route.is_most_similar(self, call: Int, lost: (Town, Town)) -> Bool {
+  1 <= call <= @call_count()
+    and (every sooner in 1..call { @gap_to(call, lost) < @gap_to(sooner, lost) })
+    and every later in call..=@call_count() { @gap_to(call, lost) <= @gap_to(later, lost) }
+}
+
 // The train passes a net in the town at this call.
 pub spec fn Route.has_net_at(self, call: Int, town: Town) -> Bool {
   @passed_at(call) is some(stop) and stop.has_net and stop.town == town

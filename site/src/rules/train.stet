@@ -314,6 +314,8 @@ pub spec fn has_rejoined(before: Train, after: Train, old_route: Route, route: R
   leg = old_route.leg_to(before.call)
   if leg is not none and any call in 0..route.call_count() { route.leg_to(call) == leg } {
     route.leg_to(after.call) == leg and after.elapsed == before.elapsed
+  } else if leg is some(lost) and route.is_running() {
+    route.is_most_similar(after.call, lost) and after.elapsed == 0
   } else {
     after.call == 1 and after.elapsed == 0
   }
