@@ -29,8 +29,14 @@ town's card, and a drag doesn't. A keyboard can reach and press the names too.
 The first routes deliver about 64,000 letters by morning, and a fuller plan over 85,000. Older mail
 goes first, both into the bags and onto the sorting table.
 
-If you take away the leg that a train is on, it starts again from its first stop. A train with no
-route waits in the shed, and keeps its mail.
+If a change takes away the leg that a train is on, the train goes to the start of the most similar
+leg on its new route, and exchanges no mail at that stop. Every leg of the round trip counts, in each
+direction, with or without hooks and nets. The most similar has the least sum of two running times:
+from its start to the lost leg's start, and from its end to the lost leg's end. Of equals, it's the
+first on a round trip from the first stop. Undo, Redo and opening on a saved plan are changes like
+any other.
+
+A train with no route waits in the shed, and keeps its mail.
 
 Your plan is kept in the browser, and is the same in every tab. A change can be undone and redone,
 until the page is closed or another tab changes the plan. Each visit starts again from the first
@@ -66,8 +72,9 @@ town.
 
 **The railway runs the plan that it's given.** It's proved that:
 - It then has the plan's routes and clerks, and the change moves no letter on or off a train.
-- A train keeps its place if its leg is still there, and otherwise starts from its first stop. It
-  then takes the stops in turn, out and back, and passes each when the leg's time is up.
+- A train keeps its place if its leg is still there, and otherwise starts on the most similar leg.
+  One that leaves the shed starts from its first stop. It then takes the stops in turn, out and
+  back, and passes each when the leg's time is up.
 - No plan has more than fourteen clerks, 42 hooks or 42 nets, or a route that has over ten stops or
   names a town twice. Clerks are refused only if there would be more than fourteen.
 
@@ -82,15 +89,14 @@ They don't rule out a panic, except in a change to a plan's routes. These are on
   of the first hundred thousand that has a way home gets there within eight nights.
 - **That letters take a quick way.** Journeys and exits are compared with a plain search.
 - **Which changes to a route are accepted, and what each one draws.**
-- How long a leg takes, the writing of the first hundred thousand letters, the counts at each stop,
-  and how many letters a town expects.
+- The running time between two towns, which says how long a leg takes and how similar two legs are.
+- The writing of the first hundred thousand letters, the counts at each stop, and how many letters a
+  town expects.
 - **The pictures and the page,** including that it saves your plan and hands it to the railway. Its
   tests open it with a software GPU, look for each kind of thing in the pictures, and read back the
   figures. It hasn't been run on a real GPU.
 
 ## Questions for the owner
-- A train whose leg is taken away jumps to its first stop with its mail, and Undo doesn't put it
-  back. Should it finish the leg first?
 - A train in the shed keeps its mail. Should it unload, though it passes no net?
 - A letter that comes after six is answered at dusk, but no morning counts it. Should the next one?
 

@@ -244,7 +244,7 @@ fn tick_and_check_drops(edit railway: Railway) {
 fn trip_from(call: Int, route: Route) -> List<Stop> {
   if route.stops.size < 2 { return [] }
   trip = route.stops + route.stops[1..route.stops.size - 1].reversed()
-  trip[call % trip.size..] + trip[..call % trip.size]
+  trip[call.floor_mod(trip.size)..] + trip[..call.floor_mod(trip.size)]
 }
 
 // A bag hangs only on the hook that its train is coming to, so none can be left out all night.

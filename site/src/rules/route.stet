@@ -76,6 +76,24 @@ pub fn Route.call_between(self, from: Town, to: Town) -> Int? {
   none
 }
 
+// The call that's reached by the leg most like a run from one town to another.
+pub fn Route.most_similar_call(self, from: Town, to: Town) -> Int {
+  require @is_running()
+  claim @is_most_similar(result, (from, to))
+
+  gaps = List.filled_by(@call_count(), leg => {
+    running_time(@stop_at(leg).town, from) + running_time(@stop_at(leg + 1).town, to)
+  })
+
+  prove every call in 1..=@call_count() { gaps[call - 1] == @gap_to(call, (from, to)) }
+  var best = 0
+  for leg, gap in gaps {
+    if gap < gaps[best] { best = leg }
+  }
+
+  best + 1
+}
+
 // How long it takes between the stops at two positions in the list.
 pub fn Route.time_between(self, a: Int, b: Int) -> Int {
   var ticks = 0
@@ -95,8 +113,8 @@ pub spec fn Route.leg_to(self, call: Int) -> (Town, Town)? {
   (try @passed_at(call - 1)?.town, try @passed_at(call)?.town)
 }
 
-// The running time between the starts of two legs, plus that between their ends. One is the leg that
-// leads to `call`.
+// The running time between the starts of two legs, plus that between their ends. One is the leg
+// that leads to `call`.
 spec fn Route.gap_to(self, call: Int, other: (Town, Town)) -> Int {
   (start, end) = @leg_to(call) else return 0
   running_time(start, other.0) + running_time(end, other.1)

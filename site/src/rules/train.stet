@@ -322,24 +322,27 @@ pub spec fn has_rejoined(before: Train, after: Train, old_route: Route, route: R
 }
 
 // Takes in a change to the network. The train keeps its place if its leg is still on the route, and
-// otherwise starts again. Its mail stays aboard either way, even if it's sent to the shed.
+// otherwise starts on the most similar one. From the shed, it starts at its first stop. Its mail
+// always stays aboard, even if it's sent to the shed.
 pub fn Train.replan(edit self, before: Route, edit mail: Mail, network: Network) {
   claim @is_ready(network) and (@express, @clerks) == (old @express, old @clerks)
   claim has_rejoined(old self, self, before, network.route(@express))
   claim has_stayed_put(old mail, mail)
 
-  var same_leg: Int? = none
+  route = network.route(@express)
+  var same_leg: Int? = none, restart = 1
   if before.is_running() {
     (from, to) = (before.stop_at(@call - 1).town, before.stop_at(@call).town)
     mail.hand_over_all(:hook(to, @express), :office(to))
-    same_leg = network.route(@express).call_between(from, to)
+    same_leg = route.call_between(from, to)
+    if route.is_running() { restart = route.most_similar_call(from, to) }
   }
 
   if same_leg is none { (@elapsed, @last_exchange) = (0, none) }
-  (@call, @is_caught_up) = (same_leg else 1, false)
+  (@call, @is_caught_up) = (same_leg else restart, false)
   @waybill = Waybill.from(@call, @express, network)
   @relabel(edit mail)
-  proof rack.first_stops_are_nearest(@rack, @waybill.ahead, network.route(@express), @call)
+  proof rack.first_stops_are_nearest(@rack, @waybill.ahead, route, @call)
   @hang_next_bag(edit mail, network)
 }
 
