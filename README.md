@@ -27,7 +27,8 @@ through it or end on it, and a scroll or a pinch on it zooms the map. A click or
 town's card, and a drag doesn't. A keyboard can reach and press the names too.
 
 The first routes deliver about 64,000 letters by morning, and a fuller plan over 85,000. Older mail
-goes first, both into the bags and onto the sorting table.
+goes first, both into the bags and onto the sorting table. A letter that comes after six is late: no
+morning counts it, and it's answered at dusk.
 
 If a change takes away the leg that a train is on, the train goes to the start of the most similar
 leg on its new route, and exchanges no mail at that stop. Every leg of the round trip counts, in each
@@ -36,7 +37,9 @@ from its start to the lost leg's start, and from its end to the lost leg's end. 
 first on a round trip from the first stop. Undo, Redo and opening on a saved plan are changes like
 any other.
 
-A train with no route waits in the shed, and keeps its mail.
+A train with no route waits in the shed, and keeps its mail, since it's often sent there just to have
+its route drawn afresh. While it has any, its row says how many letters are stuck in the shed, in the
+color of a missed drop.
 
 Your plan is kept in the browser, and is the same in every tab. A change can be undone and redone,
 until the page is closed or another tab changes the plan. Each visit starts again from the first
@@ -95,10 +98,6 @@ They don't rule out a panic, except in a change to a plan's routes. These are on
 - **The pictures and the page,** including that it saves your plan and hands it to the railway. Its
   tests open it with a software GPU, look for each kind of thing in the pictures, and read back the
   figures. It hasn't been run on a real GPU.
-
-## Questions for the owner
-- A train in the shed keeps its mail. Should it unload, though it passes no net?
-- A letter that comes after six is answered at dusk, but no morning counts it. Should the next one?
 
 ## The code
 It's all in site/src.
