@@ -256,7 +256,8 @@ test "a route is drawn on from its end, and its apparatus and clerks can be chan
   tab.set_gpu_drawing(false)
   tab.click("Send to the shed")
   wait(500ms)
-  expect tab.texts(css(".trains small"))[0] == "In the shed, with no route"
+  expect tab.texts(css(".trains small"))[0]
+    == "2,910 letters are stuck in the shed. Give it a route."
   draw_through(tab, Town.all[..11])
   expect stops(tab).size == 10 and tab.is_visible("A route can't have more than ten stops.")
 }

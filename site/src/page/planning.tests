@@ -161,3 +161,20 @@ test "on a saved plan that lacks its first leg, a train starts on the most simil
   tab.reload()
   expect highlander_row(tab)[1] == "Next: Elmstead"
 }
+
+test "a train in the shed says that its letters are stuck, until it has a route again" {
+  set_time_limit(5m)
+  tab = open_undrawn(1440, 900)
+  tab.click("Pause")
+  tab.click("Send to the shed")
+  warning = "2,910 letters are stuck in the shed. Give it a route."
+  expect highlander_row(tab) == ["2,910", warning]
+  expect tab.texts(css(".trains li:first-child .missed")) == [warning]
+  expect tab.texts(css(".trains small"))[5] == "In the shed, with no route"
+  tab.click("Undo")
+  expect highlander_row(tab) == ["2,910", "Next: Inverloy"]
+
+  // One stop isn't a route.
+  for town in stops(tab)[1..] { tab.click("Skip {town} for the Highlander") }
+  expect highlander_row(tab) == ["2,910", warning]
+}

@@ -83,6 +83,13 @@ view Tally() {
   </div>
 }
 
+fn stuck_warning(letters: Int) -> Text {
+  "{letters.with_noun("letter is", "letters are")} stuck in the shed. Give it a route."
+}
+
+expect stuck_warning(1) == "1 letter is stuck in the shed. Give it a route."
+expect stuck_warning(8141) == "8,141 letters are stuck in the shed. Give it a route."
+
 view TrainButton(train: TrainReport) {
   live tint = to_bytes(livery(train.express))
   live missed = train.last_exchange?.missed else 0
@@ -102,6 +109,8 @@ view TrainButton(train: TrainReport) {
       <small class="missed">"{@missed.with_commas()} missed their drop"</small>
     } else if train.next_stop is some(town) {
       <small>"Next: {town.title}"</small>
+    } else if train.aboard > 0 {
+      <small class="missed">{stuck_warning(train.aboard)}</small>
     } else {
       <small>"In the shed, with no route"</small>
     }
