@@ -26,7 +26,7 @@ test "the first routes deliver most of a hundred thousand letters by morning" {
 
   railway.tick()
   expect not railway.is_night()
-  expect railway.mornings.size == 1 and 55_000 < railway.mornings[0] < 75_000
+  expect railway.mornings == [64_513]
   expect count_everywhere(railway.mail) == 100_000
 
   // No route goes to Skerrow.
