@@ -35,7 +35,7 @@ leg on its new route, and exchanges no mail at that stop. Every leg of the round
 direction, with or without hooks and nets. The most similar has the least sum of two running times:
 from its start to the lost leg's start, and from its end to the lost leg's end. Of equals, it's the
 first on a round trip from the first stop. Undo, Redo and opening on a saved plan are changes like
-any other.
+any other. The railway takes up the plan once a frame, so changes between two frames count as one.
 
 A train with no route waits in the shed, and keeps its mail, since it's often sent there just to have
 its route drawn afresh. While it has any, its row says how many letters are stuck in the shed, in the
@@ -96,8 +96,9 @@ They don't rule out a panic, except in a change to a plan's routes. These are on
 - The writing of the first hundred thousand letters, the counts at each stop, and how many letters a
   town expects.
 - **The pictures and the page,** including that it saves your plan and hands it to the railway. Its
-  tests open it with a software GPU, look for each kind of thing in the pictures, and read back the
-  figures. It hasn't been run on a real GPU.
+  tests open it with a software GPU, look for each kind of thing in the pictures, read back the
+  figures and the shed's warning, and work the map by mouse and by finger. It hasn't been run on a
+  real GPU or touch screen.
 
 ## The code
 It's all in site/src.
