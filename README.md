@@ -45,6 +45,35 @@ Your plan is kept in the browser, and is the same in every tab. A change can be 
 until the page is closed or another tab changes the plan. Each visit starts again from the first
 night, so the letters and the mornings' counts aren't kept.
 
+## Why the mail isn't home
+Each letter always has one standing, the first of these that fits:
+1. **Delivered**, even if late.
+2. **No way.** No chain of hooks and nets leads from the town where it's waiting to its address. For a
+   letter aboard, none of its train's nets is at its address or leads there. In the shed, nothing has
+   a way.
+3. **Left behind.** A train snatched a full bag while the letter was in that post office, and the
+   postmaster bags its address for that train. It stays so until it boards a train.
+4. **Missed its drop.** It wasn't sorted in time for its stop, as the train's row counts it. It stays
+   so until it leaves that train.
+5. **On its way.**
+
+A change of plan alters "No way" at once, even while paused. Neither a change nor dusk clears "Left
+behind" or "Missed its drop", which show again when a way returns. A reply starts afresh.
+
+- **The hint** counts the letters with no way, or failing those the ones left behind, and names the
+  town or train that has most.
+- **A town's card** lists the five addresses for which most mail waits there, hooks included, and
+  counts the letters for the town, anywhere, that have no way. It promises how many letters would
+  gain a way if the chosen train were sent there, unless that's none or the stop would be refused.
+- **The map** draws a thread from the open card's town to each listed address. It's thicker for more
+  letters, and has the color of a missed drop where there's no way.
+- **The ledger** has the five totals now, the troubles of each town and train, and the totals at six
+  for every morning of the visit. Nothing later changes those, and the morning's notice has them too.
+- **The carriage's caption** says how many letters the last snatch left behind, even those left
+  before, and **a followed letter** shows its standing.
+
+Equals go alphabetically, and one letter reads in the singular.
+
 ## The rules that it keeps
 These are proved of the whole railway, for every tick and every change of plan. The claims to read
 first are on `Railway`, `Railway.tick` and `Railway.adopt`, in rules/railway.stet.
