@@ -182,7 +182,8 @@ test "the pigeonholes are labeled for the nearest stops, and fill with their tow
   // Kingsmere goes by, and its hole is given to Inverloy.
   skip(tab, 5s)
   expect tab.texts(labels) == ["Far mix", "Near mix", "Inverloy", "Ravenby", "Elmstead", "Millbeck"]
-  expect tab.texts(css(".caption")) == ["Kingsmere: dropped 811, snatched 1,600."]
+  expect tab.texts(css(".caption"))
+    == ["Kingsmere: dropped 811, snatched 1,600, left 2,154 behind."]
 
   mail = world_after(5s).railway.mail
   counts = stage.pigeonholes.map(spot => mail.at(:aboard(:highlander, spot)).size)

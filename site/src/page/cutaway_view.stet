@@ -53,14 +53,23 @@ view Caption(exchange: Exchange) {
     <b>"{exchange.stop.town.title}: "</b>
     if exchange.stop.has_net { "dropped {exchange.dropped.with_commas()}" } else { "no net" }
     if exchange.stop.has_hook {
-      ", snatched {exchange.snatched.with_commas()}."
+      ", snatched {exchange.snatched.with_commas()}"
     } else {
-      ", no hook."
+      ", no hook"
     }
-    if exchange.missed > 0 {
-      <span class="missed">
-        " {exchange.missed.with_commas()} weren't sorted in time, and ride on."
-      </span>
+    if exchange.left_behind > 0 {
+      ", left {exchange.left_behind.with_commas()} behind."
+    } else {
+      "."
     }
+    if exchange.missed > 0 { <span class="missed">" {riding_on(exchange.missed)}"</span> }
   </p>
 }
+
+fn riding_on(missed: Int) -> Text {
+  if missed == 1 { return "1 wasn't sorted in time, and rides on." }
+  "{missed.with_commas()} weren't sorted in time, and ride on."
+}
+
+expect riding_on(1) == "1 wasn't sorted in time, and rides on."
+expect riding_on(1795) == "1,795 weren't sorted in time, and ride on."

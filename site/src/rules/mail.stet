@@ -11,14 +11,17 @@ pub type Letter = Size
 pub data Envelope { sender: Town, address: Town, postmark: Size = 0 }
 
 // `heaps` lists the letters in each place. For each letter, `places` says which heap it's in, and
-// `depths` how far up that heap it lies.
+// `depths` how far up that heap it lies. `delays` says whether it has been held up by the town or
+// train that has it: left behind by a full bag, or carried past its drop.
 pub type Mail {
   pub readonly envelopes: List<Envelope>,
   pub readonly places: List<PlaceNumber>,
+  pub readonly delays: List<Bool>,
   depths: List<Size>,
   heaps: List<List<Letter>>,
 }
   claim @heaps.size == place_count and @places.size == @envelopes.size == @depths.size
+  claim @delays.size == @envelopes.size
   // Every letter is in the heap where it's said to be.
   claim every letter, number in @places { @heaps[number].get(@depths[letter]) == letter }
   // A heap holds nothing else, so no letter is in two heaps, or in one heap twice.
@@ -29,11 +32,15 @@ pub type Mail {
   claim every letter, number in @places {
     if Place.numbered(number) is :doormat(town) { @envelopes[letter].address == town }
   }
+  // A delivered letter has no delay to pass on to its reply.
+  claim every letter, number in @places {
+    if Place.numbered(number) is :doormat(_) { not @delays[letter] }
+  }
 
 pub fn Mail.new() -> Mail {
   claim result.size() == 0
 
-  Mail { envelopes: [], places: [], depths: [], heaps: List.filled(place_count, []) }
+  Mail { envelopes: [], places: [], delays: [], depths: [], heaps: List.filled(place_count, []) }
 }
 
 pub fn Mail.size(self) -> Int { @envelopes.size }
@@ -97,12 +104,31 @@ pub fn Mail.post(edit self, envelope: Envelope) {
   @depths.push(@heaps[office].size)
   @heaps[office].push(@envelopes.size)
   @places.push(office)
+  @delays.push(false)
   @envelopes.push(envelope)
 }
 
-// The letter is now in this place, and nothing else has changed.
+// Delays each letter in the place whose address is one of those chosen, and returns how many there
+// are, counting any that had been delayed before.
+pub fn Mail.delay(edit self, place: Place, is_chosen: [Bool]) -> Int {
+  proved require place is not :doormat(_)
+  claim identical(self, Mail { ..old self, delays: @delays })
+  claim every letter, was_delayed in old @delays {
+    @delays[letter]
+      == (was_delayed or (@place_of(letter) == place and is_chosen[Int(@address_of(letter))]))
+  }
+
+  chosen = @at(place).filter(letter => is_chosen[Int(@address_of(letter))])
+  for letter in chosen { @delays[letter] = true }
+  chosen.size
+}
+
+// The letter is now in this place, and its delay is over if it has changed hands. Nothing else has
+// changed.
 spec fn has_moved(before: Mail, after: Mail, letter: Letter, to: Place) -> Bool {
+  is_delayed = before.delays[letter] and to.holder() == before.place_of(letter).holder()
   after.envelopes == before.envelopes
+    and after.delays == before.delays.with_item_at(letter, is_delayed)
     and after.places == before.places.with_item_at(letter, to.number())
     and every other in 0..after.size() {
       after.place_of(other) == if other == letter { to } else { before.place_of(other) }
@@ -164,6 +190,7 @@ fn Mail.move(edit self, letter: Letter, to: Place) {
   proved require if to is :doormat(town) { @address_of(letter) == town }
   claim has_moved(old self, self, letter, to)
 
+  if to.holder() != @place_of(letter).holder() { @delays[letter] = false }
   (from, depth) = (@places[letter], @depths[letter])
   _ = @heaps[from].swap_remove(depth)
   if @heaps[from].get(depth) is some(filler) { @depths[filler] = depth }

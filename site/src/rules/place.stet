@@ -16,6 +16,16 @@ pub type Spot = bags | pile | hole(Hole) | bundle(Bundle)
 // bag that hangs by the track for one train.
 pub type Place = office(Town) | doormat(Town) | hook(Town, Express) | aboard(Express, Spot)
 
+// Who has a letter: the person that it's for, a town where it's waiting, or a train.
+pub type Holder = addressee | town(Town) | train(Express)
+
+pub table Place.holder(self) -> Holder {
+  :doormat(_)         => :addressee
+  :office(town)       => :town(town)
+  :hook(town, _)      => :town(town)
+  :aboard(express, _) => :train(express)
+}
+
 // The moves that need no net. A letter can't leave a train by one, or get from town to town.
 pub table is_handover(from: Place, to: Place) -> Bool {
   :office(town)       | :hook(same, _)   => town == same

@@ -97,10 +97,16 @@ fn urgency(mail: Mail, express: Express, spot: Spot, waybill: Waybill) -> Urgenc
     .min()
 }
 
-// How many letters should leave the train at this town, but haven't reached its hole.
-pub fn count_unsorted(mail: Mail, express: Express, town: Town, waybill: Waybill) -> Int {
-  [Spot.bags, :pile, :bundle(:soon), :bundle(:later)].sum(spot => {
-    mail.at(:aboard(express, spot))
-      .count(letter => waybill.exit_for(mail.address_of(letter)) == town)
-  })
+// Delays the letters that should leave the train at this town, but haven't reached its hole.
+// Returns how many there are.
+pub fn delay_unsorted(edit mail: Mail, express: Express, town: Town, waybill: Waybill) -> Int {
+  claim (mail.envelopes, mail.places) == (old mail.envelopes, old mail.places)
+
+  is_due = Town.all.map(address => waybill.exit_for(address) == town)
+  var unsorted = 0
+  for spot in [Spot.bags, :pile, :bundle(:soon), :bundle(:later)] {
+    unsorted += mail.delay(:aboard(express, spot), is_due)
+  }
+
+  unsorted
 }

@@ -41,6 +41,8 @@ test "a bag is always opened, but a bundle stays tied until something in it has 
 }
 
 test "a letter misses its drop if it's anywhere in the carriage but its hole" {
-  mail = carriage_with(Spot.all().flat_map(spot => [(spot, Town.ravenby), (spot, Town.crewdon)]))
-  expect count_unsorted(mail, :highlander, :ravenby, leaving_tarn()) == 4
+  var mail =
+    carriage_with(Spot.all().flat_map(spot => [(spot, Town.ravenby), (spot, Town.crewdon)]))
+  expect delay_unsorted(edit mail, :highlander, :ravenby, leaving_tarn()) == 4
+  expect mail.delays == Spot.all().flat_map(spot => [spot is not :hole(_), false])
 }

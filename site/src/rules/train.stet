@@ -19,7 +19,14 @@ const clearing_ticks = 30
 pub type Clerks = Int where 1 <= it <= 4
 
 // What happened at a stop. `missed` counts the letters that weren't sorted in time, and rode on.
-pub data Exchange { stop: Stop, snatched: Int = 0, dropped: Int = 0, missed: Int = 0 }
+// `left_behind` counts those that a full bag had no room for.
+pub data Exchange {
+  stop: Stop,
+  snatched: Int = 0,
+  dropped: Int = 0,
+  missed: Int = 0,
+  left_behind: Int = 0,
+}
 
 // The train is `elapsed` ticks along the leg that ends at `call`. `just_sorted` has the letters
 // that were sorted in the last tick.
@@ -222,13 +229,17 @@ fn Train.pass(edit self, stop: Stop, edit mail: Mail, network: Network) {
   var exchange = Exchange { stop }
   freed = if stop.has_net { @rack.hole_for(stop.town) } else { none }
   if freed is some(hole) {
-    exchange.missed = sorting.count_unsorted(mail, @express, stop.town, @waybill)
+    exchange.missed = sorting.delay_unsorted(edit mail, @express, stop.town, @waybill)
     exchange.dropped = drop_bag(edit mail, @express, hole, stop.town, network)
   }
 
   if stop.has_hook {
     exchange.snatched = mail.at(:hook(stop.town, @express)).size
     mail.hand_over_all(:hook(stop.town, @express), :aboard(@express, :bags))
+  }
+
+  if exchange.snatched == bag_capacity {
+    exchange.left_behind = mail.delay(:office(stop.town), @wanted_from(stop.town, network))
   }
 
   (@call, @elapsed, @last_exchange, @is_caught_up) = (@call + 1, 0, exchange, false)
@@ -286,8 +297,19 @@ spec fn after_drop(express: Express, town: Town, address: Town, network: Network
   if town == address { :doormat(town) } else { :office(town) }
 }
 
-// The postmaster at the next stop bags the letters for which this train is as good as any. The
-// oldest go first, or each night's replies would bury those that a full bag had left behind.
+// For each address, whether the postmaster at the train's next stop bags it for this train. He does
+// if the train is as good as any.
+fn Train.wanted_from(self, town: Town, network: Network) -> List<Bool> {
+  exits = network.exits(@express, @call + 1)
+  Town.all.map(address => {
+    exit = exits[Int(address)] else return false
+    best = network.journey(town, address) else return false
+    exit.ticks <= best.ticks
+  })
+}
+
+// The oldest letters go first, or each night's replies would bury those that a full bag had left
+// behind.
 fn Train.hang_next_bag(self, edit mail: Mail, network: Network) {
   claim has_only_hung(old mail, mail, @express)
 
@@ -295,13 +317,7 @@ fn Train.hang_next_bag(self, edit mail: Mail, network: Network) {
   if not route.is_running() or not route.stop_at(@call).has_hook { return }
 
   town = route.stop_at(@call).town
-  exits = network.exits(@express, @call + 1)
-  is_wanted = Town.all.map(address => {
-    exit = exits[Int(address)] else return false
-    best = network.journey(town, address) else return false
-    exit.ticks <= best.ticks
-  })
-
+  is_wanted = @wanted_from(town, network)
   queue = mail.oldest_first(:office(town))
   for letter in queue {
     if mail.at(:hook(town, @express)).size >= bag_capacity { return }

@@ -161,3 +161,44 @@ test "a full bag leaves the newest letters behind, wherever they lie in the heap
   expect mail.at(:hook(:tarn, :highlander)).map(letter => mail.postmark_of(letter))
     == List.filled(bag_capacity, 0)
 }
+
+fn Run.count_delayed(self, place: Place) -> Int {
+  @mail.at(place).count(letter => @mail.delays[letter])
+}
+
+test "a full bag leaves behind just the mail that's bagged for its train, until that boards" {
+  posted = [
+    (Town.ravenby, Town.crewdon, 2 * bag_capacity + 5),
+    (:ravenby, :tarn, 7),
+    (:ravenby, :skerrow, 9),
+  ]
+  var run = Run([long_line], posted)
+  expect run.pass(:ravenby).left_behind == bag_capacity + 5
+  expect run.count_delayed(:office(:ravenby)) == bag_capacity + 5
+
+  // A letter on the hook is still left behind. On the way back Tarn's mail is bagged too, and a
+  // letter that's left again is counted again.
+  _ = run.pass(:dovering)
+  _ = run.pass(:crewdon)
+  expect run.count_delayed(:hook(:ravenby, :highlander)) == bag_capacity - 7
+  expect run.pass(:ravenby).left_behind == 5 + 7
+  expect run.count_delayed(:aboard(:highlander, :bags)) == 0
+}
+
+test "mail that comes in after the bag is hung is left behind only if that bag is full" {
+  (hung, left) = each((bag_capacity - 1, 0), (bag_capacity, 3))
+  var run = Run([long_line], [(:tarn, :crewdon, hung)])
+  for _ in 0..3 { run.mail.post(Envelope { sender: :tarn, address: :crewdon }) }
+  expect run.pass(:tarn).left_behind == run.count_delayed(:office(:tarn)) == left
+}
+
+test "a letter that misses its drop is delayed until it leaves the train, even once it's sorted" {
+  branch = Route.through([:ravenby, :millbeck, :crewdon])
+  var run = Run([long_line, branch], [(:tarn, :millbeck, 800)], clerks: 1)
+  _ = run.pass(:tarn)
+  expect run.pass(:ravenby).missed == 244
+  run.tick(300)
+  expect run.count_delayed(:aboard(:highlander, :hole(2))) == 244
+  _ = run.pass(:crewdon)
+  expect not run.mail.delays.has(true)
+}
