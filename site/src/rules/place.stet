@@ -96,3 +96,23 @@ table Spot.numbered(number: Int) -> Spot {
 pub proof fn numbers_are_all_used(number: PlaceNumber) {
   claim Place.numbered(number).number() == number
 }
+
+// Holders are numbered too.
+pub const holder_count = 1 + town_count + express_count
+
+pub type HolderNumber = Int where 0 <= it < holder_count
+
+pub fn Holder.number(self) -> HolderNumber {
+  match self {
+    :addressee => 0
+    :town(town) => 1 + Int(town)
+    :train(express) => 1 + town_count + Int(express)
+  }
+}
+
+pub fn Holder.numbered(number: HolderNumber) -> Holder {
+  if number == 0 { return :addressee }
+  if number <= town_count { :town(Town.all[number - 1]) } else { :train(Express.all[number - 1 - town_count]) }
+}
+
+pub fn Holder.all() -> List<Holder> { List.filled_by(holder_count, number => Holder.numbered(number)) }

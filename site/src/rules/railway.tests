@@ -195,7 +195,7 @@ test "a train works with as many clerks as the plan gives it" {
 }
 
 // Finds the towns that mail can reach by spreading out from one, without the network's own table.
-fn reachable_from(start: Town, routes: [Route]) -> Set<Town> {
+pub fn reachable_from(start: Town, routes: [Route]) -> Set<Town> {
   var reached = Set.of([start])
   for _ in 0..routes.size {
     for route in routes {
@@ -355,7 +355,7 @@ fn check_none_left_behind(railway: Railway) {
   }
 }
 
-fn nets_on(route: Route) -> List<Town> {
+pub fn nets_on(route: Route) -> List<Town> {
   route.stops.filter(stop => stop.has_net and route.is_running()).map(stop => stop.town)
 }
 

@@ -1,0 +1,63 @@
+// How many letters there are in each lot. A census is far smaller than the mail, and knows nothing
+// of the routes, so it can be asked about routes that are only being thought of.
+import ./country { Town, town_count }
+import ./mail { Mail }
+import ./network { Network }
+import ./place { Holder, holder_count }
+import ./standing { Lot, Standing, Totals }
+
+const lots_per_holder = 2 * town_count
+const lot_count = holder_count * lots_per_holder
+
+type LotNumber = Int where 0 <= it < lot_count
+
+fn number_of(lot: Lot) -> LotNumber {
+  lot.holder.number() * lots_per_holder + Int(lot.address) * 2 + Int(lot.is_delayed)
+}
+
+fn lot_numbered(number: LotNumber) -> Lot {
+  Lot {
+    holder: Holder.numbered(number / lots_per_holder),
+    address: Town.all[number % lots_per_holder / 2],
+    is_delayed: number % 2 == 1,
+  }
+}
+
+pub type Census { counts: List<Int> } where counts.size == lot_count
+
+pub fn Census.of(mail: Mail) -> Census {
+  var counts = List.filled(lot_count, 0)
+  for letter in 0..mail.size() { counts[number_of(Lot.of(mail, letter))] += 1 }
+  Census { counts }
+}
+
+pub fn Census.total(self, standing: Standing, network: Network) -> Int {
+  var total = 0
+  for number, letters in @counts {
+    if lot_numbered(number).standing(network) == standing { total += letters }
+  }
+
+  total
+}
+
+pub fn Census.totals(self, network: Network) -> Totals {
+  Totals { counts: Standing.all.map(standing => @total(standing, network)) }
+}
+
+// How many of the letters that a town or a train has for one address have this standing.
+fn Census.count(self, holder: Holder, address: Town, standing: Standing, network: Network) -> Int {
+  [false, true].sum(is_delayed => {
+    lot = Lot { holder, address, is_delayed }
+    if lot.standing(network) == standing { @counts[number_of(lot)] } else { 0 }
+  })
+}
+
+// How many of the letters in a town or aboard a train have this standing.
+pub fn Census.held_by(self, holder: Holder, standing: Standing, network: Network) -> Int {
+  Town.all.sum(address => @count(holder, address, standing, network))
+}
+
+// How many of the letters for a town have this standing, wherever they are.
+pub fn Census.addressed_to(self, address: Town, standing: Standing, network: Network) -> Int {
+  Holder.all().sum(holder => @count(holder, address, standing, network))
+}

@@ -1,0 +1,86 @@
+// The ticket's cases all begin at 10:32 on the first night.
+import ./plan { Change, Plan }
+import ./railway { Railway, night_ticks }
+import ./route { Express }
+
+// A railway that follows a plan, as the page's does.
+type Evening { railway: Railway, plan: Plan }
+
+fn Evening.new() -> Evening {
+  var evening = Evening { railway: Railway(1), plan: Plan() }
+  evening.run_until(960)
+  evening
+}
+
+fn Evening.run_until(edit self, time: Int) {
+  while @railway.time != time { @railway.tick() }
+}
+
+fn Evening.change(edit self, express: Express, change: Change) {
+  @plan.change(express, change)
+  @railway.adopt(@plan)
+}
+
+fn Evening.census(self) -> Census { Census.of(@railway.mail) }
+
+fn Evening.totals(self) -> List<Int> { @census().totals(@railway.network).counts }
+
+fn Evening.held_by(self, holder: Holder, standing: Standing) -> Int {
+  @census().held_by(holder, standing, @railway.network)
+}
+
+fn Evening.no_way_to(self, address: Town) -> Int {
+  @census().addressed_to(address, :no_way, @railway.network)
+}
+
+const first_totals: List<Int> = [642, 27_594, 10_030, 64, 61_670]
+
+test "on the first routes, some mail is stranded, some left behind and some carried on" {
+  evening = Evening()
+  expect evening.totals() == first_totals
+  expect evening.held_by(:town(:crewdon), :no_way) == 1156
+  expect evening.held_by(:town(:crewdon), :left_behind) == 3926
+  expect Express.all.map(express => evening.held_by(:train(express), :missed_drop))
+    == [0, 0, 30, 34, 0, 0]
+  expect evening.no_way_to(:kingsmere) == 1737
+}
+
+test "nothing has a way in the shed, and delays show again when a way returns" {
+  var evening = Evening()
+  evening.change(:highlander, :clear)
+  expect evening.totals() == [642, 54_796, 7027, 64, 37_471]
+  expect evening.held_by(:train(:highlander), :no_way) == 2910
+
+  // One stop is no route.
+  evening.change(:highlander, :add(:kingsmere))
+  expect evening.totals() == [642, 54_796, 7027, 64, 37_471]
+
+  evening.change(:fenman, :clear)
+  expect evening.held_by(:train(:fenman), :missed_drop) == 0
+  evening.railway.adopt(Plan())
+  expect evening.totals() == first_totals
+}
+
+test "a net gives no way to a letter that has no hook" {
+  var evening = Evening()
+  evening.change(:night_owl, :lay(:skerrow, :tarn))
+  expect evening.totals()[1] == 27_537
+  evening.change(:night_owl, :switch_hook(:skerrow))
+  evening.change(:night_owl, :switch_hook(:tarn))
+  expect evening.totals()[1] == 27_594 and evening.no_way_to(:tarn) == 1755
+}
+
+test "the totals through the first night, and the letters that dusk finds still left behind" {
+  var evening = Evening()
+  evening.run_until(night_ticks / 2)
+  expect evening.totals() == [38_972, 27_594, 15_675, 2734, 15_025]
+  expect evening.held_by(:train(:westerner), :missed_drop) == 1795
+
+  evening.run_until(night_ticks)
+  expect evening.totals() == [64_513, 27_594, 4585, 0, 3308]
+  expect evening.held_by(:town(:kingsmere), :left_behind) == 2820
+  expect evening.held_by(:town(:millbeck), :left_behind) == 1765
+
+  evening.run_until(0)
+  expect evening.totals() == [0, 27_594, 3353, 0, 69_053]
+}
