@@ -169,6 +169,9 @@ button.toggle:hover, button.remove:hover { color: #fff; }
   animation: rise 1s;
 }
 .morning h2 { font-size: 1.3rem; font-style: italic; color: var(--gold); }
+.totals { display: flex; flex-wrap: wrap; justify-content: space-between; gap: 0.2rem 0.7rem; margin: 0; }
+.totals dt { font-size: 0.75rem; color: var(--dim); white-space: nowrap; }
+.totals dd { margin: 0; font-variant-numeric: tabular-nums; }
 @keyframes rise { from { opacity: 0; translate: -50% 1rem; } }
 
 /* Sheets */

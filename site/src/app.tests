@@ -60,7 +60,8 @@ test "by morning, windows are lit where the post has come, and the ledger has th
   tab.set_gpu_drawing(false)
   railway = world_after(230s).railway
   expect tab.texts(css(".morning p"))[0]
-    == "{railway.mornings[0].with_commas()} of 100,000 letters arrived by six."
+    == "{railway.mornings[0].of(:delivered).with_commas()} of 100,000 letters arrived by six."
+  expect tab.texts(css(".morning dd")) == ["64,513", "27,594", "4,585", "0", "3,308"]
   tab.click("See each town")
   wait(10s)
   dovering = tab.texts(css(".ledger tbody tr")).first_where(row => row.contains("Dovering")) else ""

@@ -4,18 +4,29 @@ import icons { Icon }
 import extra/data_table
 import widgets/dialog
 import ../rules/railway { letter_count }
+import ../rules/standing { Standing, Totals }
 import ./report { TownReport }
 import ./state
 
 pub view MorningNotice() {
-  if not state.report.is_night and state.report.mornings.last() is some(arrived) {
+  if not state.report.is_night and state.report.mornings.last() is some(totals) {
+    arrived = state.report.mornings.map(morning => morning.of(:delivered))
     <section class="map-card morning" role="status">
       <h2>"Good morning"</h2>
-      <p>"{arrived.with_commas()} of {letter_count.with_commas()} letters arrived by six."</p>
-      <p class="muted">{verdict(state.report.mornings)}</p>
+      <p>"{totals.of(:delivered).with_commas()} of {letter_count.with_commas()} letters arrived by six."</p>
+      <p class="muted">{verdict(arrived)}</p>
       <button class="small" on.click={state.open(:ledger)}>"See each town"</button>
+      <TotalsList totals={totals}/>
     </section>
   }
+}
+
+view TotalsList(totals: Totals) {
+  <dl class="totals">
+    for standing in Standing.all {
+      <div><dt>{standing.title}</dt><dd>{totals.of(standing).with_commas()}</dd></div>
+    }
+  </dl>
 }
 
 fn verdict(mornings: [Int]) -> Text {
@@ -66,7 +77,7 @@ pub view Ledger() {
     </header>
     if not state.report.mornings.is_empty() {
       <p class="mornings">
-        "Arrived by morning: {state.report.mornings.map(count => count.with_commas()).join("; ")}"
+        "Arrived by morning: {state.report.mornings.map(totals => totals.of(:delivered).with_commas()).join("; ")}"
       </p>
     }
     <data_table.Table table={@table} label="Towns" cards={false} style.max-height="60vh">

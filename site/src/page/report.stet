@@ -5,13 +5,14 @@ import ../rules/country { Town }
 import ../rules/place { Place, Spot }
 import ../rules/railway { Railway, night_ticks }
 import ../rules/route { Express }
+import ../rules/standing { Totals }
 import ../rules/train { Exchange, Train }
 
 pub data Report {
   clock: Text = "",
   night: Int = 1,
   is_night: Bool = true,
-  mornings: List<Int> = [],
+  mornings: List<Totals> = [],
   delivered: Int = 0,
   aboard: Int = 0,
   waiting: Int = 0,

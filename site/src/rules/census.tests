@@ -84,3 +84,21 @@ test "the totals through the first night, and the letters that dusk finds still 
   evening.run_until(0)
   expect evening.totals() == [0, 27_594, 3353, 0, 69_053]
 }
+
+fn Evening.mornings(self) -> List<List<Int>> { @railway.mornings.map(totals => totals.counts) }
+
+test "each morning's totals are kept, whatever comes after six" {
+  var evening = Evening()
+  evening.run_until(night_ticks)
+  first: List<Int> = [64_513, 27_594, 4585, 0, 3308]
+  expect evening.mornings() == [first]
+
+  var changed = copy evening
+  changed.change(:highlander, :clear)
+  changed.run_until(0)
+  expect changed.mornings() == [first] and changed.totals()[1] > 27_594
+
+  evening.run_until(0)
+  evening.run_until(night_ticks)
+  expect evening.mornings() == [first, [63_967, 27_594, 6394, 0, 2045]]
+}

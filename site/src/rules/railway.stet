@@ -1,11 +1,13 @@
 // The whole railway, from dusk to morning and round again.
 import random
+import ./census { Census }
 import ./country { Town }
 import ./mail { Envelope, Letter, Mail }
 import ./network { Network }
 import ./place { Place }
 import ./plan { Plan }
 import ./route { Express, express_count }
+import ./standing { Totals }
 import ./train { Train, has_rejoined, has_run_on, has_stayed_put }
 
 pub const letter_count = 100_000
@@ -14,14 +16,14 @@ pub const letter_count = 100_000
 pub const night_ticks = 14_400
 pub const day_ticks = 900
 
-// `time` counts the ticks since dusk. `mornings` has the number of letters that arrived on each
-// night that has ended, and `at_dawn` has the latest of those by town, until the next dusk.
+// `time` counts the ticks since dusk. `mornings` has the totals at six for each night that has
+// ended, and `at_dawn` has the number that each town had by then, until the next dusk.
 pub type Railway {
   pub readonly mail: Mail,
   pub readonly network: Network,
   pub readonly trains: List<Train>,
   pub readonly time: Int = 0,
-  pub readonly mornings: List<Int> = [],
+  pub readonly mornings: List<Totals> = [],
   expected: List<Int>,
   at_dawn: List<Int>? = none,
 }
@@ -124,17 +126,20 @@ pub fn Railway.tick(edit self) {
 
   claim @mornings
     == if @time == night_ticks {
-      old @mornings + [Town.all.map(town => @mail.at(:doormat(town)).size).sum()]
+      old @mornings + [Census.of(@mail).totals(@network)]
     } else {
       old @mornings
     }
 
+  claim if @time == night_ticks {
+    @mornings.last()?.of(:delivered) == Town.all.map(town => @mail.at(:doormat(town)).size).sum()
+  }
+
   @run_trains()
   @time += 1
   if @time == night_ticks {
-    counts = Town.all.map(town => @mail.at(:doormat(town)).size)
-    @mornings.push(counts.sum())
-    @at_dawn = counts
+    @mornings.push(Census.of(@mail).totals(@network))
+    @at_dawn = Town.all.map(town => @mail.at(:doormat(town)).size)
   } else if @time == night_ticks + day_ticks {
     answer_all(edit @mail, @mornings.size)
     (@time, @at_dawn, @expected) = (0, none, count_by_address(@mail))

@@ -26,7 +26,7 @@ test "the first routes deliver most of a hundred thousand letters by morning" {
 
   railway.tick()
   expect not railway.is_night()
-  expect railway.mornings == [64_513]
+  expect railway.mornings.map(totals => totals.of(:delivered)) == [64_513]
   expect count_everywhere(railway.mail) == 100_000
 
   // No route goes to Skerrow.
@@ -36,8 +36,9 @@ test "the first routes deliver most of a hundred thousand letters by morning" {
 test "the morning's count stands all day, and at dusk the letters are answered" {
   var railway = Railway(1)
   run_for(edit railway, night_ticks + day_ticks - 1)
-  expect Town.all.sum(town => railway.arrived(town)) == railway.mornings[0]
-  expect Town.all.sum(town => railway.mail.at(:doormat(town)).size) > railway.mornings[0]
+  expect Town.all.sum(town => railway.arrived(town)) == railway.mornings[0].of(:delivered)
+  expect Town.all.sum(town => railway.mail.at(:doormat(town)).size)
+    > railway.mornings[0].of(:delivered)
 
   letter = railway.mail.at(:doormat(:yarrow))[0]
   sender = railway.mail.envelopes[letter].sender
@@ -374,7 +375,7 @@ test "the spare trains and clerks are enough to light most of every town" {
   plan.staff(:fenman, 3)
   railway.adopt(plan)
   run_for(edit railway, night_ticks)
-  expect railway.mornings[0] > 85_000
+  expect railway.mornings[0].of(:delivered) > 85_000
   expect Town.all.all(town => railway.arrived(town) * 2 > railway.expected_at(town))
 }
 
