@@ -286,8 +286,7 @@ test "a tap on a town opens its card, from which a train can be sent there" {
   set_time_limit(15m)
   tab = open_world()
   tab.set_gpu_drawing(false)
-  expect tab.texts(css(".hint"))
-    == ["No post can reach 6 towns. Drag from town to town to draw a route."]
+  expect tab.has_text(css(".hint"), "27,594 letters have no way home")
   draw_through(tab, [:skerrow])
 
   mail = world_after(0s).railway.mail
@@ -301,7 +300,8 @@ test "a tap on a town opens its card, from which a train can be sent there" {
 
   tab.click("Send the Highlander here")
   expect stops(tab)[0] == "Skerrow" and tab.texts(css(".town-card li > span")) == ["Highlander"]
-  expect tab.has_text(css(".hint"), "reach 5 towns") and tab.count(css(".town-card p")) == 2
+  expect tab.has_text(css(".hint"), "25,042 letters have no way home")
+    and tab.count(css(".town-card p")) == 2
 
   tab.click(css(".town-name", text: "Kingsmere"))
   expect tab.texts(css(".town-card li > span")) == ["Highlander", "Westerner", "Fenman"]

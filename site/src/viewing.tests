@@ -88,3 +88,15 @@ pub fn map_color(tab: BrowserTab, place: Vec2) -> TestColor {
 pub fn stage_color(tab: BrowserTab, place: Vec2) -> TestColor {
   color_at(tab, cutaway, stage.to_pixels(place, size_of(tab, cutaway)))
 }
+
+// The first routes, paused at 10:32 on the first night.
+pub fn open_paused(width: Int = 1440, height: Int = 900) -> BrowserTab {
+  tab = open_undrawn(width, height)
+  tab.click("Pause")
+  wait(250ms)
+  tab
+}
+
+pub fn open_card(tab: BrowserTab, town: Town) {
+  tab.press_in(css(".town-name", text: town.title), "enter")
+}

@@ -13,7 +13,9 @@ pub view MorningNotice() {
     arrived = state.report.mornings.map(morning => morning.of(:delivered))
     <section class="map-card morning" role="status">
       <h2>"Good morning"</h2>
-      <p>"{totals.of(:delivered).with_commas()} of {letter_count.with_commas()} letters arrived by six."</p>
+      <p>
+        "{totals.of(:delivered).with_commas()} of {letter_count.with_commas()} letters arrived by six."
+      </p>
       <p class="muted">{verdict(arrived)}</p>
       <button class="small" on.click={state.open(:ledger)}>"See each town"</button>
       <TotalsList totals={totals}/>

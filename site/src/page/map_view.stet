@@ -6,6 +6,7 @@ import extra/gestures
 import ../map/lens { position_of }
 import ../map/towns
 import ../rules/country { Town }
+import ./hint { Hint }
 import ./ledger { MorningNotice }
 import ./planning
 import ./state
@@ -127,18 +128,4 @@ view TownName(town: Town) {
   >
     {town.title}
   </button>
-}
-
-view Hint() {
-  live dark_towns = Town.all.count(town => not planning.current.can_deliver_to(town))
-
-  <p class="hint">
-    if planning.drawing_from is not none {
-      "Drag on to the next town, or back to rub one out."
-    } else if @dark_towns > 0 {
-      "No post can reach {@dark_towns.with_noun("town", "towns")}. Drag from town to town to draw a route."
-    } else {
-      "Every town has a net. How many windows can you light by six?"
-    }
-  </p>
 }

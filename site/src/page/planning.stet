@@ -9,6 +9,10 @@ import ../rules/train { Clerks }
 
 live saved = storage.slot("plan", Plan(), on.outside_change: forget_steps())
 pub live current = @saved.value
+
+// The standings that the page shows go by this, so they don't wait for the railway to catch up.
+pub live network = @current.network()
+
 var history = undo.History<Plan>.new()
 pub live can_undo = @history.can_undo()
 pub live can_redo = @history.can_redo()

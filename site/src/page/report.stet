@@ -1,7 +1,9 @@
 // The figures that the page shows. They're copied out of the railway a few times a second, so that
 // the views needn't watch a hundred thousand letters.
 import ../cutaway/stage
+import ../rules/census { Census }
 import ../rules/country { Town }
+import ../rules/mail { Mail }
 import ../rules/place { Place, Spot }
 import ../rules/railway { Railway, night_ticks }
 import ../rules/route { Express }
@@ -13,6 +15,7 @@ pub data Report {
   night: Int = 1,
   is_night: Bool = true,
   mornings: List<Totals> = [],
+  census: Census = Census.of(Mail()),
   delivered: Int = 0,
   aboard: Int = 0,
   waiting: Int = 0,
@@ -42,6 +45,7 @@ pub fn Report.of(railway: Railway) -> Report {
     night: railway.mornings.size + Int(railway.is_night()),
     is_night: railway.is_night(),
     mornings: railway.mornings,
+    census: Census.of(railway.mail),
     delivered: Town.all.sum(town => count(railway, :doormat(town))),
     aboard: trains.sum(train => train.aboard),
     waiting: towns.sum(town => town.waiting),

@@ -1,9 +1,15 @@
-// The ticket's cases all begin at 10:32 on the first night.
 import ./plan { Change, Plan }
 import ./railway { Railway, night_ticks }
 import ./route { Express }
 
-// A railway that follows a plan, as the page's does.
+// A census with this many letters in each of these lots.
+pub fn census_of(lots: [(Lot, Int)]) -> Census {
+  var counts = List.filled(lot_count, 0)
+  for (lot, letters) in lots { counts[number_of(lot)] += letters }
+  Census { counts }
+}
+
+// A railway that follows a plan, as the page's does. It begins at 10:32 on the first night.
 type Evening { railway: Railway, plan: Plan }
 
 fn Evening.new() -> Evening {

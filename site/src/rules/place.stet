@@ -112,7 +112,13 @@ pub fn Holder.number(self) -> HolderNumber {
 
 pub fn Holder.numbered(number: HolderNumber) -> Holder {
   if number == 0 { return :addressee }
-  if number <= town_count { :town(Town.all[number - 1]) } else { :train(Express.all[number - 1 - town_count]) }
+  if number <= town_count {
+    :town(Town.all[number - 1])
+  } else {
+    :train(Express.all[number - 1 - town_count])
+  }
 }
 
-pub fn Holder.all() -> List<Holder> { List.filled_by(holder_count, number => Holder.numbered(number)) }
+pub fn Holder.all() -> List<Holder> {
+  List.filled_by(holder_count, number => Holder.numbered(number))
+}
