@@ -78,6 +78,7 @@ small { color: var(--dim); }
 .trains .number { color: var(--cream); }
 .trains small { grid-column: 1 / -1; font-size: 0.75rem; }
 .missed { color: #ff9d7a; }
+.left-behind { color: var(--gold); }
 
 .letter {
   display: grid;
@@ -155,6 +156,8 @@ button.toggle:hover, button.remove:hover { color: #fff; }
 .map-card header { display: flex; align-items: center; justify-content: space-between; }
 .town-card { inset: 0.5rem 0.5rem auto auto; max-height: calc(100% - 1rem); overflow-y: auto; }
 .town-card.left { inset: 0.5rem auto auto 0.5rem; }
+.backlogs { margin: 0; padding: 0 0 0 0.5rem; border-left: 2px dashed var(--rule); list-style: none; line-height: 1.35; }
+.backlogs li { margin: 0; }
 .morning {
   inset: auto auto 0.3rem 50%;
   translate: -50% 0;

@@ -294,6 +294,7 @@ test "a tap on a town opens its card, from which a train can be sent there" {
   posted = mail.envelopes.count(envelope => envelope.sender == :skerrow)
   expect tab.texts(css(".town-card p")) == [
     "0 of its {expected.with_commas()} letters have come.",
+    "{expected.with_commas()} letters for Skerrow have no way.",
     "{posted.with_commas()} are waiting here for a train.",
     "No train has a net here, so its windows stay dark.",
   ]
@@ -301,7 +302,7 @@ test "a tap on a town opens its card, from which a train can be sent there" {
   tab.click("Send the Highlander here")
   expect stops(tab)[0] == "Skerrow" and tab.texts(css(".town-card li > span")) == ["Highlander"]
   expect tab.has_text(css(".hint"), "25,042 letters have no way home")
-    and tab.count(css(".town-card p")) == 2
+    and tab.count(css(".town-card p")) == 3
 
   tab.click(css(".town-name", text: "Kingsmere"))
   expect tab.texts(css(".town-card li > span")) == ["Highlander", "Westerner", "Fenman"]

@@ -17,9 +17,6 @@ var pointers = gestures.Pointers.new()
 // The town under a press that hasn't yet turned out to be a tap or a stroke.
 var pressed: Town? = none
 
-// The town whose card is open.
-var inspected: Town? = none
-
 // The town whose name is under the pointer. Where two overlap, the later one is on top.
 fn named_at(event: PointerEvent) -> Town? {
   Town.all.last_where(town => {
@@ -57,7 +54,7 @@ fn drag(event: PointerEvent) {
 }
 
 fn lift(event: PointerEvent) {
-  if @pointers.lift(event) { @inspected = @pressed }
+  if @pointers.lift(event) { state.inspect(@pressed) }
   let_go()
 }
 
@@ -108,7 +105,7 @@ pub view MapView() {
     if state.has_gpu == true {
       <Hint/>
       <MorningNotice/>
-      if @inspected is some(town) { <TownCard town={town} on.close={@inspected = none}/> }
+      if state.inspected is some(town) { <TownCard town={town} on.close={state.inspect(none)}/> }
     } else if state.has_gpu == false {
       <p class="no-gpu">"The Night Mail needs a browser that has WebGPU."</p>
     }
@@ -124,7 +121,7 @@ view TownName(town: Town) {
     class.city={town.size >= 7}
     style.left="{@at.x}px"
     style.top="{@at.y}px"
-    on.click={@inspected = town}
+    on.click={state.inspect(town)}
   >
     {town.title}
   </button>

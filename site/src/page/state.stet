@@ -9,6 +9,8 @@ import ../diary { Diary }
 import ../map/lens { Lens }
 import ../map/map { MapPainter }
 import ../map/marks { Pointing }
+import ../rules/census { Backlog }
+import ../rules/country { Town }
 import ../world { World }
 import ./planning
 import ./report { Report }
@@ -42,6 +44,11 @@ pub var sheet: Sheet? = none
 pub var report = Report {}
 pub var diary: Diary? = none
 
+// The town whose card is open, and the addresses that the card lists.
+pub var inspected: Town? = none
+pub live backlogs: List<Backlog> =
+  if @inspected is some(town) { @report.census.backlogs(town, planning.network) } else { [] }
+
 // This picks the letter to follow, and is none if no letter should be.
 var luck: Size? = none
 
@@ -56,6 +63,8 @@ pub fn show_cutaway_on(canvas: HTMLCanvasElement) { @cutaway_canvas = canvas }
 pub fn move_lens(motion: Motion) { @lens.follow(motion) }
 
 pub fn point_at(place: Vec2?) { @pointer = place }
+
+pub fn inspect(town: Town?) { @inspected = town }
 
 pub fn follow_a_letter() { @luck = Random.below(1_000_000_000) }
 

@@ -1,6 +1,7 @@
 // A card about one town: how its mail is doing, and which trains serve it.
 import icons { Icon }
 import ../art/colors { livery, to_bytes }
+import ../rules/census { Backlog }
 import ../rules/country { Town }
 import ../rules/route { Express, Stop }
 import ./planning
@@ -20,7 +21,13 @@ pub view TownCard(town: Town, on.close) {
       <p>
         "{figures.arrived.with_commas()} of its {figures.expected.with_commas()} letters have come."
       </p>
-      <p>"{figures.waiting.with_commas()} are waiting here for a train."</p>
+      <p>{no_way_to(town, state.report.census.addressed_to(town, :no_way, planning.network))}</p>
+      <p>"{figures.waiting.with_noun("is", "are")} waiting here for a train."</p>
+    }
+    if not state.backlogs.is_empty() {
+      <ol class="backlogs" aria-label="The addresses for which most mail waits here">
+        for backlog in state.backlogs { <BacklogRow backlog={backlog}/> }
+      </ol>
     }
     if not planning.current.can_deliver_to(town) {
       <p class="missed">"No train has a net here, so its windows stay dark."</p>
@@ -40,6 +47,29 @@ pub view TownCard(town: Town, on.close) {
       <RunOn town={town}/>
     }
   </section>
+}
+
+fn no_way_to(town: Town, letters: Int) -> Text {
+  match letters {
+    0 => "Every letter for {town.title} has a way."
+    1 => "1 letter for {town.title} has no way."
+    else => "{letters.with_commas()} letters for {town.title} have no way."
+  }
+}
+
+expect no_way_to(:tarn, 0) == "Every letter for Tarn has a way."
+expect no_way_to(:tarn, 1) == "1 letter for Tarn has no way."
+
+// The letters for one address either all have a way from here, or all lack one.
+view BacklogRow(backlog: Backlog) {
+  <li>
+    "{backlog.address.title} {backlog.letters.with_commas()}"
+    if backlog.no_way > 0 {
+      <small class="missed">" ({backlog.no_way.with_commas()} with no way)"</small>
+    } else if backlog.left_behind > 0 {
+      <small class="left-behind">" ({backlog.left_behind.with_commas()} left behind)"</small>
+    }
+  </li>
 }
 
 // Carries the chosen route on to the town from either of its ends, as a drag does.

@@ -61,3 +61,23 @@ pub fn Census.held_by(self, holder: Holder, standing: Standing, network: Network
 pub fn Census.addressed_to(self, address: Town, standing: Standing, network: Network) -> Int {
   Holder.all().sum(holder => @count(holder, address, standing, network))
 }
+
+const listed_addresses = 5
+
+// The mail that's waiting in one town for one address.
+pub data Backlog { key address: Town, letters: Int, no_way: Int, left_behind: Int }
+
+// The addresses for which most mail waits in a town. Equals go alphabetically.
+pub fn Census.backlogs(self, town: Town, network: Network) -> List<Backlog> {
+  var backlogs = Town.all
+    .map(address => Backlog {
+      address,
+      letters: Standing.all.sum(standing => @count(:town(town), address, standing, network)),
+      no_way: @count(:town(town), address, :no_way, network),
+      left_behind: @count(:town(town), address, :left_behind, network),
+    })
+    .filter(backlog => backlog.letters > 0)
+    .sorted_by(backlog => (-backlog.letters, backlog.address.title))
+  backlogs.truncate(listed_addresses)
+  backlogs
+}

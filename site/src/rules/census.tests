@@ -1,6 +1,7 @@
+import ./network { network_of }
 import ./plan { Change, Plan }
 import ./railway { Railway, night_ticks }
-import ./route { Express }
+import ./route { Express, Route }
 
 // A census with this many letters in each of these lots.
 pub fn census_of(lots: [(Lot, Int)]) -> Census {
@@ -107,4 +108,32 @@ test "each morning's totals are kept, whatever comes after six" {
   evening.run_until(0)
   evening.run_until(night_ticks)
   expect evening.mornings() == [first, [63_967, 27_594, 6394, 0, 2045]]
+}
+
+fn waiting_in_tarn(address: Town, is_delayed: Bool = false) -> Lot {
+  Lot { holder: :town(:tarn), address, is_delayed }
+}
+
+test "a town's five largest backlogs come most first, and equals alphabetically" {
+  network = network_of([Route.through([:tarn, :ravenby])])
+  census = census_of([
+    (waiting_in_tarn(:skerrow), 2),
+    (waiting_in_tarn(:holme, is_delayed: true), 2),
+    (waiting_in_tarn(:ashwick), 2),
+    (waiting_in_tarn(:ravenby), 2),
+    (waiting_in_tarn(:ravenby, is_delayed: true), 1),
+    (waiting_in_tarn(:yarrow), 9),
+    (waiting_in_tarn(:carrick), 1),
+    (Lot { ..waiting_in_tarn(:carrick), holder: :town(:holme) }, 50),
+  ])
+
+  expect census.backlogs(:tarn, network) == [
+    Backlog { address: :yarrow, letters: 9, no_way: 9, left_behind: 0 },
+    Backlog { address: :ravenby, letters: 3, no_way: 0, left_behind: 1 },
+    Backlog { address: :ashwick, letters: 2, no_way: 2, left_behind: 0 },
+    Backlog { address: :holme, letters: 2, no_way: 2, left_behind: 0 },
+    Backlog { address: :skerrow, letters: 2, no_way: 2, left_behind: 0 },
+  ]
+  expect census.backlogs(:holme, network).map(backlog => backlog.address) == [:carrick]
+  expect census.backlogs(:ravenby, network).is_empty()
 }
