@@ -158,6 +158,7 @@ button.toggle:hover, button.remove:hover { color: #fff; }
 .town-card.left { inset: 0.5rem auto auto 0.5rem; }
 .backlogs { margin: 0; padding: 0 0 0 0.5rem; border-left: 2px dashed var(--rule); list-style: none; line-height: 1.35; }
 .backlogs li { margin: 0; }
+.promise { color: #9fe3b8; }
 .morning {
   inset: auto auto 0.3rem 50%;
   translate: -50% 0;

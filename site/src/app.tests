@@ -297,6 +297,7 @@ test "a tap on a town opens its card, from which a train can be sent there" {
     "{expected.with_commas()} letters for Skerrow have no way.",
     "{posted.with_commas()} are waiting here for a train.",
     "No train has a net here, so its windows stay dark.",
+    "A stop here would give 2,552 letters a way home.",
   ]
 
   tab.click("Send the Highlander here")

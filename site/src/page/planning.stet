@@ -3,6 +3,7 @@ import storage
 import extra/undo
 import widgets/toasts
 import ../rules/country { Town }
+import ../rules/network { Network }
 import ../rules/plan { Change, Plan }
 import ../rules/route { Express }
 import ../rules/train { Clerks }
@@ -44,6 +45,13 @@ fn changed(express: Express, wanted: Change) -> Plan {
   var plan = copy @current
   plan.change(express, wanted)
   plan
+}
+
+// The network that sending the chosen train to this town would make, if it would have a new stop.
+pub fn network_with_stop(town: Town) -> Network? {
+  // A change ends the stroke first, and that rubs out a route that has only one stop.
+  if @stroke is not none and not @current.route(@chosen).is_running() { return none }
+  @current.network_with_stop(@chosen, town)
 }
 
 pub fn choose(express: Express) {

@@ -41,6 +41,7 @@ pub view TownCard(town: Town, on.close) {
       }
     </ul>
     if planning.current.route(planning.chosen).find(town) is none {
+      <Promise town={town}/>
       <button class="small" on.click={planning.change(planning.chosen, :add(town))}>
         "Send the {planning.chosen.title} here"
       </button>
@@ -70,6 +71,17 @@ view BacklogRow(backlog: Backlog) {
       <small class="left-behind">" ({backlog.left_behind.with_commas()} left behind)"</small>
     }
   </li>
+}
+
+view Promise(town: Town) {
+  live proposed = planning.network_with_stop(town)
+
+  if @proposed is some(network)
+      and state.report.census.promise(planning.network, network) is some(letters) {
+    <p class="promise">
+      "A stop here would give {letters.with_noun("letter", "letters")} a way home."
+    </p>
+  }
 }
 
 // Carries the chosen route on to the town from either of its ends, as a drag does.

@@ -62,6 +62,12 @@ pub fn Census.addressed_to(self, address: Town, standing: Standing, network: Net
   Holder.all().sum(holder => @count(holder, address, standing, network))
 }
 
+// How many letters would gain a way home on other routes, if any would.
+pub fn Census.promise(self, now: Network, proposed: Network) -> Int? {
+  gain = @total(:no_way, now) - @total(:no_way, proposed)
+  if gain > 0 { gain } else { none }
+}
+
 const listed_addresses = 5
 
 // The mail that's waiting in one town for one address.

@@ -1,5 +1,6 @@
-import ./network { network_of }
-import ./plan { Change, Plan }
+import random
+import ./network { drawn_routes, network_of }
+import ./plan { Change, Plan, plan_of }
 import ./railway { Railway, night_ticks }
 import ./route { Express, Route }
 
@@ -136,4 +137,58 @@ test "a town's five largest backlogs come most first, and equals alphabetically"
   ]
   expect census.backlogs(:holme, network).map(backlog => backlog.address) == [:carrick]
   expect census.backlogs(:ravenby, network).is_empty()
+}
+
+fn Evening.promise(self, express: Express, town: Town) -> Int? {
+  @census().promise(@railway.network, try @plan.network_with_stop(express, town))
+}
+
+test "a promise reckons with the hooks and nets in stock, and isn't made for a refused stop" {
+  var evening = Evening(), long = Route.through(Town.all[10..20])
+  evening.plan =
+    plan_of([long, long, long, Route.through(Town.all[10..19]), Route.through(Town.all[10..13])])
+  evening.railway.adopt(evening.plan)
+  expect evening.promise(:midlander, :crewdon) is none
+
+  // There's one hook to spare, and then a net too.
+  evening.change(:night_owl, :switch_hook(:holme))
+  by_hook = evening.promise(:midlander, :crewdon) else 0
+  evening.change(:night_owl, :switch_net(:holme))
+  expect 0 < by_hook < (evening.promise(:midlander, :crewdon) else 0)
+
+  // One route is full, and the other has the town already.
+  expect evening.promise(:highlander, :crewdon) is none
+    and evening.promise(:midlander, :holme) is none
+}
+
+fn Evening.are_stranded(self) -> List<Bool> {
+  mail = @railway.mail
+  List.filled_by(mail.size(), letter => Lot.of(mail, letter).standing(@railway.network) == :no_way)
+}
+
+test "on tangled routes, a stop gives a way to as many letters as promised, and takes none away" (
+  seed: Int,
+) {
+  set_time_limit(120s)
+  var evening = Evening { railway: Railway(seed, letters: 2000), plan: Plan() }
+  var rng = random.new(seed)
+  evening.run_until(960)
+  evening.plan = plan_of(drawn_routes(seed, among: Town.all[..20]))
+  evening.railway.adopt(evening.plan)
+
+  // That's enough to fill routes and use up the stock.
+  for _ in 0..50 {
+    evening.run_until(evening.railway.time + rng.below(100))
+    (express, town) = (Express.all[rng.below(6)], Town.all[rng.below(town_count)])
+    (promised, before) = (evening.promise(express, town), evening.are_stranded())
+    _ = evening.change(express, :add(town)) catch _ {}
+
+    var gained = 0
+    for letter, is_stranded in evening.are_stranded() {
+      expect before[letter] or not is_stranded
+      gained += Int(before[letter] and not is_stranded)
+    }
+
+    expect promised == if gained > 0 { some(gained) } else { none }
+  }
 }

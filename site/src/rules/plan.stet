@@ -116,6 +116,13 @@ pub fn Plan.change(edit self, express: Express, change: Change) {
   @routes = routes
 }
 
+// The network as it would be if the train were sent to the town, or none if that would be refused.
+pub fn Plan.network_with_stop(self, express: Express, town: Town) -> Network? {
+  var plan = copy self
+  _ = plan.change(express, :add(town)) catch _ { return none }
+  plan.network()
+}
+
 // A new stop gets a hook and a net, for as long as the stock lasts.
 fn equip_new_stops(edit routes: List<Route>, express: Express, before: Route) {
   proved require Int(express) < routes.size and is_drawable(routes[Int(express)])
