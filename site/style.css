@@ -156,6 +156,9 @@ button.toggle:hover, button.remove:hover { color: #fff; }
 .map-card header { display: flex; align-items: center; justify-content: space-between; }
 .town-card { inset: 0.5rem 0.5rem auto auto; max-height: calc(100% - 1rem); overflow-y: auto; }
 .town-card.left { inset: 0.5rem auto auto 0.5rem; }
+@media (min-width: 761px) {
+  .map:has(.town-card.left) .hint { inset: 0.3rem 0.3rem auto auto; }
+}
 .backlogs { margin: 0; padding: 0 0 0 0.5rem; border-left: 2px dashed var(--rule); list-style: none; line-height: 1.35; }
 .backlogs li { margin: 0; }
 .promise { color: #9fe3b8; }
@@ -221,7 +224,10 @@ dialog.ledger { width: min(40rem, 94vw); max-width: none; }
 @media (max-width: 760px) {
   main { height: auto; grid-template-columns: minmax(0, 1fr); grid-template-rows: auto; }
   aside { grid-row: 3; border-right: none; overflow: visible; }
-  .map { height: 72vw; }
+  /* A town's card goes below the map, where it hides none of its threads. */
+  .ground { position: relative; height: 72vw; }
+  .town-card, .town-card.left { position: static; width: auto; max-height: none; border-radius: 0; }
+  .morning { inset: 72vw auto auto 50%; transform: translateY(-100%); }
   .cutaway { height: 46vw; }
   .hint { max-width: none; font-size: 0.7rem; }
   .caption { font-size: 0.7rem; }

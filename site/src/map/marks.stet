@@ -3,18 +3,25 @@ import shading { Vec2, vec2, white }
 import ../art/colors { lamplight, livery }
 import ../art/sketch { Sketch }
 import ../diary { Diary }
+import ../rules/census { Backlog }
 import ../rules/country { Town }
 import ../rules/railway { Railway }
 import ../rules/route { Express }
 import ./lens { Lens, position_of }
 import ./motes
+import ./threads
 import ./towns
 import ./track
 
-// `drawing_from` is the end of the route that's being drawn.
-pub data Pointing { pointer: Vec2?, drawing_from: Town? }
+// `drawing_from` is the end of the route that's being drawn. `inspected` is the town whose card is
+// open, and `backlogs` are what that lists.
+pub data Pointing { pointer: Vec2?, drawing_from: Town?, inspected: Town?, backlogs: List<Backlog> }
 
 pub fn Pointing.add_to(self, edit sketch: Sketch, chosen: Express, lens: Lens) {
+  if @inspected is some(town) {
+    for backlog in @backlogs { threads.add_thread(edit sketch, town, backlog, lens) }
+  }
+
   pointer = @pointer else return
   if towns.under(pointer, lens) is some(town) {
     sketch.ring(position_of(town), towns.radius_of(town) + 1.5, 0.2, white * 0.5)

@@ -46,8 +46,12 @@ pub var diary: Diary? = none
 
 // The town whose card is open, and the addresses that the card lists.
 pub var inspected: Town? = none
-pub live backlogs: List<Backlog> =
-  if @inspected is some(town) { @report.census.backlogs(town, planning.network) } else { [] }
+
+pub live backlogs: List<Backlog> = if @inspected is some(town) {
+  @report.census.backlogs(town, planning.network)
+} else {
+  []
+}
 
 // This picks the letter to follow, and is none if no letter should be.
 var luck: Size? = none
@@ -124,6 +128,8 @@ fn draw(world: World, edit map: MapPainter) {
     map.draw(canvas, world, @lens, Pointing {
       pointer: @pointer,
       drawing_from: planning.drawing_from,
+      inspected: @inspected,
+      backlogs: @backlogs,
     })
   }
 

@@ -9,8 +9,9 @@ import ./route_editor { StopControls }
 import ./state
 
 pub view TownCard(town: Town, on.close) {
-  // The card keeps to the other side of the map, so that it doesn't cover its town.
-  <section class="map-card town-card" class.left={town.x > 140} aria-label={town.title}>
+  // The card keeps to the other side of the map, so that it doesn't cover its town. Kingsmere
+  // counts as eastern, since its threads lead that way.
+  <section class="map-card town-card" class.left={town.x > 130} aria-label={town.title}>
     <header>
       <h2>{town.title}</h2>
       <button class="remove plain" aria-label="Close {town.title}" on.click={on.close()}>
