@@ -186,7 +186,15 @@ dialog { background: var(--popover); color: var(--cream); }
 dialog header { display: flex; align-items: center; justify-content: space-between; }
 dialog h2 { font-size: 1.25rem; color: var(--gold); }
 dialog.help { width: min(34rem, 94vw); max-width: none; }
-dialog.ledger { width: min(40rem, 94vw); max-width: none; }
+dialog.ledger { width: min(46rem, 94vw); max-width: none; }
+.ledger .totals dd { font: 1.2rem var(--font-heading); }
+.ledger section { margin-top: 1rem; }
+.ledger h3 { margin: 0; font: 1.05rem/1.3 var(--font-heading); }
+
+/* A data table's own widths would push the last columns out of view. */
+.ledger table { table-layout: auto !important; min-width: 0 !important; }
+.ledger :is(th, td) { height: auto; padding-block: 0.25rem; }
+.ledger th, .ledger th * { white-space: normal; }
 
 /* The cutaway */
 .cutaway { position: relative; height: min(35dvh, 22vw); overflow: hidden; }
@@ -225,11 +233,21 @@ dialog.ledger { width: min(40rem, 94vw); max-width: none; }
   main { height: auto; grid-template-columns: minmax(0, 1fr); grid-template-rows: auto; }
   aside { grid-row: 3; border-right: none; overflow: visible; }
   /* A town's card goes below the map, where it hides none of its threads. */
-  .ground { position: relative; height: 72vw; }
+  .map { overflow: visible; }
+  .ground { position: relative; height: 72vw; overflow: clip; }
   .town-card, .town-card.left { position: static; width: auto; max-height: none; border-radius: 0; }
-  .morning { inset: 72vw auto auto 50%; transform: translateY(-100%); }
+  /* The morning's notice would hide half of the map, so it lies over the foot of the cutaway. */
+  .morning { bottom: -45vw; z-index: 1; padding-inline: 0.3rem; column-gap: 0.4rem; font-size: 0.72rem; }
+  dialog.ledger { width: 98vw; padding-inline: 0.5rem; }
+  .totals { column-gap: 0.3rem; }
+  .totals dt { font-size: 0.72rem; }
+  .ledger .totals dd { font-size: 1rem; }
+  .ledger table, .ledger th, .ledger th * { font-size: 0.72rem; }
+  .ledger :is(th, td) { padding-inline: 0.15rem; }
+  .ledger th { vertical-align: bottom; }
+  .ledger th button { flex-direction: column-reverse; gap: 0; height: auto; margin: 0; padding: 0; text-align: inherit; }
   .cutaway { height: 46vw; }
-  .hint { max-width: none; font-size: 0.7rem; }
+  .hint { max-width: calc(100% - 0.6rem); font-size: 0.7rem; }
   .caption { font-size: 0.7rem; }
   .town-name, .town-name.city { font-size: 8px; letter-spacing: 0; }
   .trains { grid-template-columns: 1fr 1fr; }

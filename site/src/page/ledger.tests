@@ -1,0 +1,109 @@
+import test_tabs { BrowserTab, css, wait }
+import ../viewing { open_card, open_paused }
+
+with test_tabs
+
+// Opens the ledger, reads all that matches, and closes it again.
+fn read_ledger(tab: BrowserTab, selector: Str) -> List<Text> {
+  tab.click("Ledger")
+  wait(250ms)
+  texts = tab.texts(css(".ledger {selector}"))
+  tab.click("Close")
+  texts
+}
+
+fn totals(tab: BrowserTab) -> List<Text> { read_ledger(tab, ".totals dd") }
+
+// The last two figures in a town's or a train's row.
+fn troubles(tab: BrowserTab, table: Str, name: Str) -> List<Text> {
+  cells = read_ledger(tab, "{table} tbody :is(tr > :first-child, tr > :nth-last-child(-n + 2))")
+  row = cells.find(name) else panic("the ledger has no row for {name}")
+  cells[row + 1..row + 3]
+}
+
+const first_totals: List<Text> = ["642", "27,594", "10,030", "64", "61,670"]
+
+test "the ledger has the five totals, and the troubles of each town and train" {
+  set_time_limit(5m)
+  tab = open_paused()
+  expect read_ledger(tab, ".totals dt")
+    == ["Delivered", "No way", "Left behind", "Missed its drop", "On its way"]
+  expect totals(tab) == first_totals
+  expect read_ledger(tab, ".by-town thead th")[5..] == ["No way", "Left behind"]
+  expect troubles(tab, ".by-town", "Crewdon") == ["1,156", "3,926"]
+  expect read_ledger(tab, ".by-train thead th") == ["Train", "No way", "Missed its drop"]
+  expect troubles(tab, ".by-train", "Fenman") == ["0", "30"]
+  expect troubles(tab, ".by-train", "Midlander") == ["0", "34"]
+  expect read_ledger(tab, ".by-morning").is_empty()
+
+  // Equals go alphabetically, whichever way a column is sorted.
+  tab.click("Ledger")
+  for _ in 0..2 {
+    tab.click(css(".by-train th:nth-child(2) button"))
+    expect tab.texts(css(".by-train tbody tr > :first-child"))[..3]
+      == ["Fenman", "Highlander", "Midlander"]
+  }
+}
+
+test "the ledger follows a train to the shed and back, while the night is paused" {
+  set_time_limit(5m)
+  tab = open_paused()
+  tab.click("Send to the shed")
+  shed_totals: List<Text> = ["642", "54,796", "7,027", "64", "37,471"]
+  expect totals(tab) == shed_totals and troubles(tab, ".by-train", "Highlander") == ["2,910", "0"]
+
+  open_card(tab, :kingsmere)
+  tab.click("Send the Highlander here")
+  expect totals(tab) == shed_totals
+  for _ in 0..2 { tab.click("Undo") }
+  expect totals(tab) == first_totals
+}
+
+fn hurry(tab: BrowserTab, time: Duration) {
+  tab.click("Fast forward")
+  wait(time)
+  tab.click("Pause")
+}
+
+const first_morning: List<Text> = ["64,513", "27,594", "4,585", "0", "3,308"]
+
+test "the notice and the ledger keep each morning's totals, and fit a phone" {
+  set_time_limit(15m)
+  tab = open_paused(width: 360, height: 740)
+  hurry(tab, 26s)
+  expect totals(tab) == ["38,972", "27,594", "15,675", "2,734", "15,025"]
+  expect troubles(tab, ".by-train", "Westerner") == ["0", "1,795"]
+
+  hurry(tab, 30s)
+  expect totals(tab) == first_morning
+  expect troubles(tab, ".by-town", "Kingsmere")[1] == "2,820"
+  expect troubles(tab, ".by-town", "Millbeck")[1] == "1,765"
+  expect not tab.bounding_box(css(".morning")).overlaps(tab.bounding_box(css("#map")))
+
+  // The second night begins with the letters that the first left behind.
+  hurry(tab, 3750ms)
+  expect totals(tab) == ["0", "27,594", "3,353", "0", "69,053"]
+
+  hurry(tab, 60s)
+  second_morning: List<Text> = ["63,967", "27,594", "6,394", "0", "2,045"]
+  expect tab.texts(css(".morning dd")) == second_morning
+  expect read_ledger(tab, ".by-morning tbody tr > *")
+    == [Text("1")] + first_morning + [Text("2")] + second_morning
+
+  tab.click("See each town")
+  for table in tab.bounding_boxes(css(".ledger table")) {
+    expect 0.0 <= table.x and table.x + table.width <= 360.0
+  }
+
+  expect not tab.overflows_horizontally(css("html"))
+}
+
+test "a change of plan in the morning alters neither the notice nor that morning's line" {
+  set_time_limit(15m)
+  tab = open_paused()
+  hurry(tab, 56s)
+  tab.click("Send to the shed")
+  hurry(tab, 1s)
+  expect totals(tab)[1] != first_morning[1] and tab.texts(css(".morning dd")) == first_morning
+  expect read_ledger(tab, ".by-morning tbody tr > *")[1..] == first_morning
+}
