@@ -11,8 +11,8 @@ import ./rules/country { Town }
 import ./rules/place { Place }
 import ./rules/plan { first_routes }
 import ./viewing {
-  color_at, draw_through, map, on_map, point_at, map_color, open_world, skip, stage_color, stops,
-  world_after,
+  color_at, draw_through, map, on_map, point_at, map_color, open_paused, open_world, skip,
+  stage_color, stops, world_after,
 }
 
 with test_tabs
@@ -331,6 +331,30 @@ test "a letter can be followed, on the map and in the carriage" {
   tab.click("Stop following")
   wait(250ms)
   expect tab.is_visible("Follow a letter")
+}
+
+test "a followed letter shows its standing, which a change of plan alters at once" {
+  set_time_limit(15m)
+  tab = open_paused()
+  tab.click("Follow a letter")
+  wait(250ms)
+
+  // It's on the hook now, but there was no room for it when the Highlander first came by.
+  standing = css(".letter .standing b")
+  expect tab.texts(standing) == ["Left behind"]
+
+  for express in ["Highlander", "Westerner", "Fenman"] {
+    tab.click(express)
+    tab.click("Hook at Kingsmere for the {express}")
+  }
+
+  expect tab.texts(standing) == ["No way"]
+  for _ in 0..3 { tab.click("Undo") }
+  expect tab.texts(standing) == ["Left behind"]
+
+  tab.click("Play")
+  wait(2500ms)
+  expect tab.texts(standing) == ["On its way"]
 }
 
 test "the keys choose a train, pause the world and open the help" {

@@ -4,6 +4,7 @@ import ./rules/mail { Envelope, Letter }
 import ./rules/place { Place }
 import ./rules/railway { Railway }
 import ./rules/route { Express }
+import ./rules/standing { Lot }
 
 const subjects: List<Text> = [
   "A proposal of marriage",
@@ -32,6 +33,7 @@ pub data Diary {
   letter: Letter,
   envelope: Envelope,
   place: Place,
+  lot: Lot,
   exit: Town? = none,
   is_reply: Bool = false,
   entries: List<Entry> = [],
@@ -50,7 +52,13 @@ pub fn Diary.begin(railway: Railway, express: Express, luck: Size) -> Diary? {
 
   if letters.is_empty() { return none }
   letter = letters[luck % letters.size]
-  var diary = Diary { letter, envelope: mail.envelopes[letter], place: mail.place_of(letter) }
+  var diary = Diary {
+    letter,
+    envelope: mail.envelopes[letter],
+    place: mail.place_of(letter),
+    lot: Lot.of(mail, letter),
+  }
+
   diary.write(railway, describe(diary.place, railway))
   diary
 }
@@ -67,7 +75,7 @@ pub fn Diary.keep(edit self, railway: Railway) {
   }
 
   if now != @place { @write(railway, describe(now, railway)) }
-  @place = now
+  (@place, @lot) = (now, Lot.of(railway.mail, @letter))
 
   planned = @exit.take()
   :aboard(express, _) = now else return

@@ -47,6 +47,15 @@ test "a diary says when its letter misses a drop" {
   follow(edit diary, edit railway, "Missed")
   expect diary.entries.last()?.text == "Missed its drop at Ryemouth, and rides on"
   expect diary.place is :aboard(:highlander, _)
+  expect diary.lot.standing(railway.network) == :missed_drop
+
+  // One clerk would take more than a night to get back to it.
+  plan.staff(:highlander, 4)
+  railway.adopt(plan)
+  follow(edit diary, edit railway, "Delivered")
+  expect diary.lot.standing(railway.network) == :delivered
+  follow(edit diary, edit railway, "Waiting")
+  expect diary.is_reply and diary.lot.standing(railway.network) == :on_its_way
 }
 
 // Follows a letter by a new train from Ravenby, which reaches Tarn this many ticks after dusk.

@@ -16,6 +16,8 @@ pub view LetterCorner() {
 }
 
 view LetterCard(diary: Diary) {
+  live standing = diary.lot.standing(planning.network)
+
   <section class="letter" aria-label="The letter that you're following">
     <header>
       <h2>"{diary.envelope.sender.title} to {diary.envelope.address.title}"</h2>
@@ -24,6 +26,14 @@ view LetterCard(diary: Diary) {
       </button>
     </header>
     <p><i>{diary.subject()}</i></p>
+    <p
+      class="standing"
+      role="status"
+      class.missed={@standing is :no_way | :missed_drop}
+      class.left-behind={@standing == :left_behind}
+    >
+      "Standing: " <b>{@standing.title}</b>
+    </p>
     <ol>
       for index, entry in diary.entries key index {
         <li><small>{clock(entry.time)}</small><span>{entry.text}</span></li>
