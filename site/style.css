@@ -62,6 +62,7 @@ small { color: var(--dim); }
 .trains { display: grid; gap: 2px; padding: 0; list-style: none; }
 .trains li { margin: 0; }
 .trains button {
+  position: relative;
   display: grid;
   grid-template-columns: 1fr auto;
   gap: 0;

@@ -178,3 +178,21 @@ test "a train in the shed says that its letters are stuck, until it has a route 
   for town in stops(tab)[1..] { tab.click("Skip {town} for the Highlander") }
   expect highlander_row(tab) == ["2,910", warning]
 }
+
+// The description that a screen reader gives after a train's name.
+fn heard(tab: BrowserTab, train: Str) -> List<Text> {
+  wait(500ms)
+  ids = tab.attribute(train, "aria-describedby") else ""
+  ids.words().list().flat_map(id => tab.texts(css("#{id}")))
+}
+
+test "a screen reader hears each train's load and status" {
+  set_time_limit(5m)
+  tab = open_undrawn(1440, 900)
+  tab.click("Pause")
+  expect heard(tab, "Highlander") == ["2,910 letters aboard.", "Next: Kingsmere"]
+  expect heard(tab, "Fenman") == ["3,123 letters aboard.", "30 missed their drop"]
+  expect heard(tab, "Night Owl") == ["0 letters aboard.", "In the shed, with no route"]
+  tab.click("Send to the shed")
+  expect heard(tab, "Highlander")[1] == "2,910 letters are stuck in the shed. Give it a route."
+}

@@ -90,13 +90,21 @@ fn stuck_warning(letters: Int) -> Text {
 expect stuck_warning(1) == "1 letter is stuck in the shed. Give it a route."
 expect stuck_warning(8141) == "8,141 letters are stuck in the shed. Give it a route."
 
+fn missed_warning(letters: Int) -> Text { "{letters.with_noun("missed its", "missed their")} drop" }
+
+expect missed_warning(1) == "1 missed its drop"
+expect missed_warning(1795) == "1,795 missed their drop"
+
 view TrainButton(train: TrainReport) {
   live tint = to_bytes(livery(train.express))
   live missed = train.last_exchange?.missed else 0
+  live status: HtmlName = "status-{train.express.name}"
 
+  // The label hides what's in the button from a screen reader, so that's given as its description.
   <button
     class="plain"
     aria-label={train.express.title}
+    aria-describedby="load-{train.express.name} status-{train.express.name}"
     aria-pressed={planning.chosen == train.express}
     style.color="rgb({@tint.0} {@tint.1} {@tint.2})"
     on.click={planning.choose(train.express)}
@@ -105,14 +113,17 @@ view TrainButton(train: TrainReport) {
     <span class="number">
       if train.aboard > 0 { {train.aboard.with_commas()} }
     </span>
+    <span id="load-{train.express.name}" class="sr-only">
+      "{train.aboard.with_noun("letter", "letters")} aboard."
+    </span>
     if @missed > 0 {
-      <small class="missed">"{@missed.with_commas()} missed their drop"</small>
+      <small id={@status} class="missed">{missed_warning(@missed)}</small>
     } else if train.next_stop is some(town) {
-      <small>"Next: {town.title}"</small>
+      <small id={@status}>"Next: {town.title}"</small>
     } else if train.aboard > 0 {
-      <small class="missed">{stuck_warning(train.aboard)}</small>
+      <small id={@status} class="missed">{stuck_warning(train.aboard)}</small>
     } else {
-      <small>"In the shed, with no route"</small>
+      <small id={@status}>"In the shed, with no route"</small>
     }
   </button>
 }
