@@ -187,10 +187,13 @@ dialog { background: var(--popover); color: var(--cream); }
 dialog header { display: flex; align-items: center; justify-content: space-between; }
 dialog h2 { font-size: 1.25rem; color: var(--gold); }
 dialog.help { width: min(34rem, 94vw); max-width: none; }
+.standings { display: grid; grid-template-columns: auto 1fr; gap: 0.3rem 0.8rem; }
+.standings dt { color: var(--gold); }
+.standings dd { margin: 0; }
 dialog.ledger { width: min(46rem, 94vw); max-width: none; }
 .ledger .totals dd { font: 1.2rem var(--font-heading); }
 .ledger section { margin-top: 1rem; }
-.ledger h3 { margin: 0; font: 1.05rem/1.3 var(--font-heading); }
+dialog h3 { margin: 0; font: 1.05rem/1.3 var(--font-heading); }
 
 /* A data table's own widths would push the last columns out of view. */
 .ledger table { table-layout: auto !important; min-width: 0 !important; }

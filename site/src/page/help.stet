@@ -3,6 +3,7 @@ import icons { Icon }
 import widgets/dialog
 import widgets/shortcuts { Command }
 import ../rules/route { Express }
+import ../rules/standing { Standing }
 import ./planning
 import ./state
 
@@ -54,6 +55,39 @@ pub view Help() {
       "changes trains where one has a net and another has a hook. Scroll or pinch to look closer, "
       "or tab to the map and press +, -, 0 or an arrow."
     </p>
+    <Standings/>
     <shortcuts.Sheet commands={commands}/>
   </dialog.Dialog>
+}
+
+table meaning_of(standing: Standing) -> Str {
+  :delivered   => "It has come, even if late."
+  :no_way      => "No chain of hooks and nets leads to its address, from its town or its train. It needs a route."
+  :left_behind => "A full bag had no room for it, and it hasn't boarded since. It needs another train."
+  :missed_drop => "It wasn't sorted in time for its stop, and is still aboard. It needs more clerks."
+  :on_its_way  => "None of those."
+}
+
+view Standings() {
+  <h3>"Why the mail isn't home"</h3>
+  <p>
+    "Each letter has one standing, the first of these that fits. Follow a letter to see its own."
+  </p>
+  <dl class="standings">
+    for standing in Standing.all {
+      <dt>{standing.title}</dt>
+      <dd>{meaning_of(standing)}</dd>
+    }
+  </dl>
+  <p>
+    "The hint on the map counts the letters with no way, or else those left behind, and says where "
+    "most are. The carriage's caption says how many the last snatch left behind. The ledger has the "
+    "totals now and at six each morning, and the figures for each town and train."
+  </p>
+  <p>
+    "A town's card lists the addresses for which most mail waits there, and counts the letters for "
+    "the town that have no way. It also promises how many would gain a way if the chosen train "
+    "stopped there. A stitched thread points to each listed address. It isn't track: it's thicker "
+    "for more letters, and " <span class="missed">"orange"</span> " where they have no way."
+  </p>
 }
