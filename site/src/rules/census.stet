@@ -3,7 +3,7 @@
 import ./country { Town, town_count }
 import ./mail { Mail }
 import ./network { Network }
-import ./place { Holder, holder_count }
+import ./place { Holder, HolderNumber, Place, holder_count, place_count }
 import ./standing { Lot, Standing, Totals }
 
 const lots_per_holder = 2 * town_count
@@ -11,9 +11,11 @@ const lot_count = holder_count * lots_per_holder
 
 type LotNumber = Int where 0 <= it < lot_count
 
-fn number_of(lot: Lot) -> LotNumber {
-  lot.holder.number() * lots_per_holder + Int(lot.address) * 2 + Int(lot.is_delayed)
+fn lot_number(holder: HolderNumber, address: Town, is_delayed: Bool) -> LotNumber {
+  holder * lots_per_holder + Int(address) * 2 + Int(is_delayed)
 }
+
+fn number_of(lot: Lot) -> LotNumber { lot_number(lot.holder.number(), lot.address, lot.is_delayed) }
 
 fn lot_numbered(number: LotNumber) -> Lot {
   Lot {
@@ -26,8 +28,13 @@ fn lot_numbered(number: LotNumber) -> Lot {
 pub type Census { counts: List<Int> } where counts.size == lot_count
 
 pub fn Census.of(mail: Mail) -> Census {
+  // The page takes a census several times a second, so this builds no Place or Lot for a letter.
+  holders = List.filled_by(place_count, number => Place.numbered(number).holder().number())
   var counts = List.filled(lot_count, 0)
-  for letter in 0..mail.size() { counts[number_of(Lot.of(mail, letter))] += 1 }
+  for letter, envelope in mail.envelopes {
+    counts[lot_number(holders[mail.places[letter]], envelope.address, mail.delays[letter])] += 1
+  }
+
   Census { counts }
 }
 
