@@ -28,6 +28,7 @@ pub type Mail {
   claim every number, heap in @heaps {
     every depth, letter in heap { @places.get(letter) == number and @depths[letter] == depth }
   }
+  claim every number, heap in @heaps { heap.size == @places.count_of(number) }
   // Nobody gets another town's mail.
   claim every letter, number in @places {
     if Place.numbered(number) is :doormat(town) { @envelopes[letter].address == town }
@@ -69,6 +70,7 @@ pub fn Mail.place_of(self, letter: Letter) -> Place {
 // The letters in a place, from the bottom of the heap up.
 pub fn Mail.at(self, place: Place) -> [Letter] {
   claim every letter in result { letter < @size() and @place_of(letter) == place }
+  claim result.size == @places.count_of(place.number())
   claim if result.is_empty() {
     every letter in 0..@size() { @place_of(letter) != place }
   }
@@ -146,12 +148,14 @@ pub fn Mail.hand_over(edit self, letter: Letter, to: Place) {
 pub fn Mail.hand_over_all(edit self, from: Place, to: Place) {
   proved require is_handover(from, to) and from != to
   claim @envelopes == old @envelopes and @at(from).is_empty()
+  claim if from.holder() == to.holder() { @delays == old @delays }
   claim every letter in 0..@size() {
     was = (old self).place_of(letter)
     @place_of(letter) == if was == from { to } else { was }
   }
 
   while @at(from).last() is some(letter) {
+    invariant if from.holder() == to.holder() { @delays == old @delays }
     invariant @envelopes == old @envelopes and every other in 0..@size() {
       was = (old self).place_of(other)
       @place_of(other) == was or (was == from and @place_of(other) == to)
@@ -179,6 +183,7 @@ pub fn Mail.answer(edit self, letter: Letter, town: Town, postmark: Size) {
   spec reply = Envelope { sender: town, address: old @envelopes[letter].sender, postmark }
   claim @envelopes == (old @envelopes).with_item_at(letter, reply)
   claim @places == (old @places).with_item_at(letter, Place.office(town).number())
+  claim @delays == old @delays and not @delays[letter]
 
   @move(letter, :office(town))
   @envelopes[letter] = Envelope { sender: town, address: @envelopes[letter].sender, postmark }

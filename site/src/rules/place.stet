@@ -103,6 +103,8 @@ pub const holder_count = 1 + town_count + express_count
 pub type HolderNumber = Int where 0 <= it < holder_count
 
 pub fn Holder.number(self) -> HolderNumber {
+  claim Holder.numbered(result) == self
+
   match self {
     :addressee => 0
     :town(town) => 1 + Int(town)

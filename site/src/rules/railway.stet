@@ -7,7 +7,7 @@ import ./network { Network }
 import ./place { Place }
 import ./plan { Plan }
 import ./route { Express, express_count }
-import ./standing { Totals }
+import ./standing { Totals, count_having, lots_of }
 import ./train { Train, has_rejoined, has_run_on, has_stayed_put }
 
 pub const letter_count = 100_000
@@ -138,6 +138,8 @@ pub fn Railway.tick(edit self) {
   @run_trains()
   @time += 1
   if @time == night_ticks {
+    proof census.totals_are_exact(@mail, @network)
+    proof standing.delivered_are_on_doormats(@mail, @network)
     @mornings.push(Census.of(@mail).totals(@network))
     @at_dawn = Town.all.map(town => @mail.at(:doormat(town)).size)
   } else if @time == night_ticks + day_ticks {
@@ -220,6 +222,20 @@ pub fn Railway.adopt(edit self, plan: Plan) {
   claim @network.routes == plan.routes
   claim every train in @trains { train.clerks == plan.clerks_on(train.express) }
   claim @mail.envelopes == old @mail.envelopes
+
+  // No letter changes hands or loses its delay, so a promise that was made of these routes is kept.
+  claim lots_of(@mail) == lots_of(old @mail)
+  claim every proposed: Network {
+    if proposed.routes == plan.routes
+        and Census.of(old @mail).promise(old @network, proposed) is some(promised) {
+      count_having(:no_way, lots_of(@mail), @network)
+        == count_having(:no_way, lots_of(old @mail), old @network) - promised
+    }
+  } by {
+    if proposed.routes == plan.routes {
+      census.promise_is_exact(old @mail, old @network, proposed, @network)
+    }
+  }
 
   // The page adopts its plan on every frame, so the same routes must disturb nothing.
   spec is_redrawn = plan.routes != old @network.routes

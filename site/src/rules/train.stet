@@ -129,24 +129,29 @@ pub spec fn Train.may_exchange(
   }
 }
 
-// No letter has boarded a train, left one, gone to another town or been delivered.
+// No letter has boarded a train, left one, gone to another town or been delivered, and no delay
+// has begun or ended.
 pub spec fn has_stayed_put(before: Mail, after: Mail) -> Bool {
-  after.envelopes == before.envelopes and every letter in 0..before.size() {
-    to = after.place_of(letter)
-    match before.place_of(letter) {
-      :office(town) | :hook(town, _) => to.is_waiting_in(town)
-      :aboard(express, _) => to.is_aboard(express)
-      :doormat(town) => to == :doormat(town)
+  after.envelopes == before.envelopes
+    and after.delays == before.delays
+    and every letter in 0..before.size() {
+      to = after.place_of(letter)
+      match before.place_of(letter) {
+        :office(town) | :hook(town, _) => to.is_waiting_in(town)
+        :aboard(express, _) => to.is_aboard(express)
+        :doormat(town) => to == :doormat(town)
+      }
     }
-  }
 }
 
 // Letters have only gone from post offices to this train's hooks there.
 spec fn has_only_hung(before: Mail, after: Mail, express: Express) -> Bool {
-  after.envelopes == before.envelopes and every letter in 0..before.size() {
-    (from, to) = (before.place_of(letter), after.place_of(letter))
-    to == from or (from is :office(town) and to == :hook(town, express))
-  }
+  after.envelopes == before.envelopes
+    and after.delays == before.delays
+    and every letter in 0..before.size() {
+      (from, to) = (before.place_of(letter), after.place_of(letter))
+      to == from or (from is :office(town) and to == :hook(town, express))
+    }
 }
 
 pub fn Train.new(
