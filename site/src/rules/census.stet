@@ -129,13 +129,6 @@ proof fn shares_add_up(standing: Standing, lots: [Lot], network: Network) {
       number => share_of(number, count_in_lot(number, lots), standing, network),
       number => share_of(number, count_in_lot(number, rest), standing, network),
     )
-  } else {
-    sum_bounds(
-      range_list(0, lot_count),
-      number => share_of(number, count_in_lot(number, lots), standing, network),
-      0,
-      0,
-    )
   }
 }
 
@@ -174,6 +167,7 @@ pub proof fn promise_is_exact(mail: Mail, now: Network, proposed: Network, then:
     fall <= 0
   }
 
+  // Both of the census's totals are exact, and a way depends on nothing but the routes.
   total_is_exact(:no_way, mail, now)
   total_is_exact(:no_way, mail, proposed)
   count_same(

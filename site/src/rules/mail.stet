@@ -155,7 +155,6 @@ pub fn Mail.hand_over_all(edit self, from: Place, to: Place) {
   }
 
   while @at(from).last() is some(letter) {
-    invariant if from.holder() == to.holder() { @delays == old @delays }
     invariant @envelopes == old @envelopes and every other in 0..@size() {
       was = (old self).place_of(other)
       @place_of(other) == was or (was == from and @place_of(other) == to)

@@ -376,9 +376,7 @@ fn Train.relabel(edit self, edit mail: Mail) {
 
   nearest = @waybill.ahead[..min(hole_count, @waybill.ahead.size)]
   for hole in 0..hole_count {
-    invariant identical(self, Train { ..old self, rack: @rack })
     invariant every done in 0..hole { has_near_stop(@rack, done, @waybill.ahead) }
-    invariant has_stayed_put(old mail, mail)
 
     if @rack.labels[hole] is some(town) and nearest.has(town) { continue }
     mail.hand_over_all(:aboard(@express, :hole(hole)), :aboard(@express, :pile))
