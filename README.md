@@ -19,7 +19,7 @@ has four pigeonholes for the nearest stops, and two for mixed bundles that are s
   and another has a hook. There are 42 of each, and a route can have ten stops. The town's card can
   also add it to the chosen route, so a keyboard can draw whatever a drag can.
 - **Choose a train** to ride in it, and share fourteen clerks among the six, one to four each.
-- **Follow a letter** from its hook to its doormat, or read the ledger of towns.
+- **Follow a letter** from its hook to its doormat, or read the ledger.
 - Pause, slow or hurry the night, and scroll or pinch to look closer. `?` lists the keys.
 
 A town's name acts as the town does, for a mouse and for fingers. A stroke can begin on it, pass
@@ -72,7 +72,10 @@ behind" or "Missed its drop", which show again when a way returns. A reply start
 - **The carriage's caption** says how many letters the last snatch left behind, even those left
   before, and **a followed letter** shows its standing.
 
-Equals go alphabetically, and one letter reads in the singular.
+Equals go alphabetically, a train by its name without "the", and one letter reads in the singular.
+A thread is a row of stitches with an arrowhead, which no track has. On a phone, the card is below
+the map and the morning's notice is over the carriage, so that neither hides the map. A screen reader
+hears a train's load and status after its name, and hears the hint change while the night is paused.
 
 ## The rules that it keeps
 These are proved of the whole railway, for every tick and every change of plan. The claims to read
@@ -110,6 +113,17 @@ town.
 - No plan has more than fourteen clerks, 42 hooks or 42 nets, or a route that has over ten stops or
   names a town twice. Clerks are refused only if there would be more than fourteen.
 
+**The standings tell the truth.** The claims are in rules/standing.stet and rules/census.stet, and on
+`Railway.adopt`. It's proved that:
+- Every letter has exactly one standing. Each of the five totals is what counting the letters one by
+  one would give, and they add up to the number of letters.
+- A letter has "No way" exactly when no chain of hooks and nets leads to its address, from the town
+  where it's waiting or from any net of its running train.
+- If the census promises that some routes would give so many letters a way, then taking up those
+  routes lowers "No way" by exactly that number.
+- A change of plan never makes or clears a letter's record of being left behind or missing its drop.
+- Each morning's totals are those at six, and nothing later changes them.
+
 ### Where the proofs stop
 They don't rule out a panic, except in a change to a plan's routes. These are only tested:
 - **That a letter gets as far as the hook, and then its hole.** It's proved that the clerks know an
@@ -120,6 +134,11 @@ They don't rule out a panic, except in a change to a plan's routes. These are on
 - **That newer mail never buries a letter.** On generated routes with full bags and few clerks, each
   of the first hundred thousand that has a way home gets there within eight nights.
 - **That letters take a quick way.** Journeys and exits are compared with a plain search.
+- **Which letters are left behind or miss their drop,** that dusk clears neither, and the figures for
+  each town, train and address. They're compared with a plain model, on busy routes that are redrawn
+  under the trains. The order of a card's list, and the hint's choice, are tested by examples.
+- **That a card's promise is about the stop that its button makes,** with the apparatus in stock, and
+  that a new stop never takes a way from any letter.
 - **Which changes to a route are accepted, and what each one draws.**
 - The running time between two towns, which says how long a leg takes and how similar two legs are.
 - The writing of the first hundred thousand letters, the counts at each stop, and how many letters a
@@ -127,14 +146,14 @@ They don't rule out a panic, except in a change to a plan's routes. These are on
 - **The pictures and the page,** including that it saves your plan and hands it to the railway. Its
   tests open it with a software GPU, look for each kind of thing in the pictures, read back the
   figures and the shed's warning, and work the map by mouse and by finger. It hasn't been run on a
-  real GPU or touch screen.
+  real GPU, touch screen or screen reader.
 
 ## The code
 It's all in site/src.
 
 | | |
 |-|-|
-| rules/ | The railway, in whole numbers, with no drawing. Start with railway.stet and train.stet |
+| rules/ | The railway, in whole numbers, with no drawing. Start with railway.stet and train.stet. standing.stet and census.stet say why mail isn't home |
 | world.stet, diary.stet | The railway as it's watched, and the story of one letter |
 | map/, cutaway/ | The two pictures. art/ has the sky, the shapes and the glow that they share |
 | page/ | The controls and the labels, and the loop that runs it all, in state.stet |
