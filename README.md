@@ -19,6 +19,7 @@ has four pigeonholes for the nearest stops, and two for mixed bundles that are s
   and another has a hook. There are 42 of each, and a route can have ten stops. The town's card can
   also add it to the chosen route, so a keyboard can draw whatever a drag can.
 - **Choose a train** to ride in it, and share fourteen clerks among the six, one to four each.
+- **Unload a train** at its next net, by the button below its stops.
 - **Follow a letter** from its hook to its doormat, or read the ledger.
 - Pause, slow or hurry the night, and scroll or pinch to look closer. `?` lists the keys.
 
@@ -44,6 +45,26 @@ color of a missed drop.
 Your plan is kept in the browser, and is the same in every tab. A change can be undone and redone,
 until the page is closed or another tab changes the plan. Each visit starts again from the first
 night, so the letters and the mornings' counts aren't kept.
+
+## Unloading
+**A question for the owner:** should unloading put off mail that has no onward connection there? The
+ticket has a train put off its mail, but the spec says that no letter is dropped where it has neither
+its address nor an onward connection. The spec's rule is kept, so such letters stay aboard, and the
+caption counts them. That includes mail that only this same train could carry on from there.
+
+"Unload at Millbeck" names the next net that the chosen train will pass. A press gives the order, and
+another withdraws it. While it stands, the train's status is "Unloading at Millbeck", in place of any
+other, and the train works as usual. As it passes that net:
+- It puts off its mail, sorted or not. The town's own letters are delivered, and those that other
+  trains can carry on go into the post office. Nothing misses its drop there.
+- It snatches no bag. The letters on its hook go back into the post office, with the standings that
+  they had.
+- The caption says how many were unloaded, and the order is spent.
+
+Each train has its own order, which can be given while paused, and outlasts dusk. It isn't part of
+the plan, so it's not saved, undone or shared between tabs. After a change of plan it applies to
+whichever net is now next. A train in the shed, or with no nets, loses its order and can't be given
+one.
 
 ## Why the mail isn't home
 Each letter always has one standing, the first of these that fits:
