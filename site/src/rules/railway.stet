@@ -259,6 +259,11 @@ pub fn Railway.adopt(edit self, plan: Plan) {
   }
 }
 
+// Gives or withdraws a train's order to unload at its next net.
+pub fn Railway.set_order(edit self, express: Express, is_given: Bool) {
+  @trains[Int(express)].set_order(is_given)
+}
+
 pub fn Railway.is_night(self) -> Bool { @time < night_ticks }
 
 pub fn Railway.train(self, express: Express) -> read Train { @trains[Int(express)] }

@@ -421,3 +421,112 @@ test "on busy routes, however they're staffed, newer mail never keeps a letter f
   for express in Express.all { plan.staff(express, 1 + rng.below(2)) }
   expect count_overdue(plan, 8) == 0
 }
+
+fn orders(railway: Railway) -> List<Bool> { railway.trains.map(train => train.has_order) }
+
+test "each train has its own order, but one in the shed can't be given any" {
+  var railway = Railway(1, letters: 10)
+  for express in [Express.westerner, :fenman, :moonraker] { railway.set_order(express, true) }
+  railway.set_order(:westerner, false)
+  expect orders(railway) == [false, false, true, false, false, false]
+}
+
+test "an order outlasts dusk" {
+  var railway = Railway(1, letters: 1000)
+  run_for(edit railway, night_ticks + day_ticks - 1)
+  railway.set_order(:highlander, true)
+  railway.tick()
+  expect railway.time == 0 and railway.train(:highlander).has_order
+  while railway.train(:highlander).elapsed > 0 { railway.tick() }
+  expect railway.train(:highlander).last_exchange?.has_unloaded == true
+}
+
+test "an order goes to whichever net is next, and is lost with the last one or in the shed" {
+  var railway = running_between(:ryemouth, :kingsmere), plan = Plan()
+  railway.set_order(:highlander, true)
+  redraw(edit railway, edit plan, :highlander, :remove(:kingsmere))
+  expect railway.train(:highlander).next_net() == :elmstead and orders(railway)[0]
+
+  // The only net that's left is behind the train.
+  for stop in first_routes[0].stops[..5] {
+    redraw(edit railway, edit plan, :highlander, :switch_net(stop.town))
+  }
+
+  expect railway.train(:highlander).next_net() == :ryemouth and orders(railway)[0]
+  redraw(edit railway, edit plan, :highlander, each(Change.switch_net(:ryemouth), Change.clear))
+  expect railway.train(:highlander).next_net() is none and not orders(railway)[0]
+  railway.adopt(Plan())
+  expect not orders(railway)[0]
+}
+
+test "until a train unloads, the mail moves just as it would with no order" {
+  express = each(Express.all[..4])
+  var plain = Railway(1), plan = Plan()
+  run_for(edit plain, 2000)
+
+  // This makes the train pass a stop or two with its order standing.
+  for _ in 0..2 {
+    town = plain.train(express).next_net() else panic("it has nets")
+    redraw(edit plain, edit plan, express, :switch_net(town))
+  }
+
+  var ordered = copy plain
+  ordered.set_order(express, true)
+  while ordered.train(express).has_order {
+    expect ordered.mail == plain.mail
+    ordered.tick()
+    plain.tick()
+  }
+
+  expect ordered.mail != plain.mail
+}
+
+// The model of the orders is written from the rule's own words, and several trains have them at
+// once.
+test "on tangled routes, each order unloads its train once, and strands no letter" (seed: Int) {
+  set_time_limit(120s)
+  var railway = Railway(seed, letters: 1000), routes = drawn_routes(seed), rng = random.new(seed)
+  var standing_orders = List.filled(express_count, false)
+  for _ in 0..12 {
+    redrawn = rng.below(express_count)
+    routes[redrawn] = drawn_routes(rng.below(1_000_000))[redrawn]
+    railway.adopt(plan_of(routes))
+    for at, express in Express.all {
+      if rng.below(2) == 0 {
+        standing_orders[at] = rng.below(4) > 0
+        railway.set_order(express, standing_orders[at])
+      }
+
+      if nets_on(routes[at]).is_empty() { standing_orders[at] = false }
+    }
+
+    for _ in 0..rng.below(500) { tick_and_check_orders(edit railway, edit standing_orders) }
+    check_holes(railway)
+    check_hooks(railway)
+  }
+
+  run_trains(edit railway, 6 * night_ticks)
+  check_none_left_behind(railway)
+}
+
+fn tick_and_check_orders(edit railway: Railway, edit standing_orders: List<Bool>) {
+  calls = railway.trains.map(train => train.call)
+  tick_and_check_drops(edit railway)
+  for at, train in railway.trains {
+    if train.call == calls[at] { continue }
+    stop = trip_from(calls[at], railway.network.routes[at])[0]
+    is_due = standing_orders[at] and stop.has_net
+    expect train.last_exchange?.has_unloaded == is_due
+    if not is_due { continue }
+
+    standing_orders[at] = false
+    var others = copy railway.network.routes
+    others[at] = Route {}
+    onward = reachable_from(stop.town, others)
+    kept = Spot.all().flat_map(spot => railway.mail.at(:aboard(train.express, spot)))
+    expect train.last_exchange?.kept == kept.size
+    expect not kept.any(letter => onward.has(railway.mail.address_of(letter)))
+  }
+
+  expect orders(railway) == standing_orders
+}

@@ -5,7 +5,7 @@ import ./mail { Envelope }
 import ./network { drawn_routes }
 import ./plan { Plan, plan_of }
 import ./railway { Railway, day_ticks, letter_count, nets_on, night_ticks, reachable_from }
-import ./route { Stop }
+import ./route { Express, Stop }
 import ./train { Train, bag_capacity }
 
 type Model { is_left: List<Bool>, has_missed: List<Bool> }
@@ -32,7 +32,9 @@ fn next_passed(train: Train, network: Network) -> Stop? {
 }
 
 fn Model.pass(edit self, train: Train, stop: Stop, before: Mail, after: Mail, network: Network) {
-  is_full = before.at(:hook(stop.town, train.express)).size == bag_capacity
+  // A train that unloads snatches no bag, and nothing misses its drop.
+  is_unloading = train.has_order and stop.has_net
+  is_full = not is_unloading and before.at(:hook(stop.town, train.express)).size == bag_capacity
   exits = network.exits(train.express, train.call + 1)
   for letter, Envelope { address, .. } in after.envelopes {
     place = after.place_of(letter)
@@ -47,7 +49,7 @@ fn Model.pass(edit self, train: Train, stop: Stop, before: Mail, after: Mail, ne
     was_aboard = before.place_of(letter) is :aboard(express, _) and express == train.express
     is_unsorted = place is :aboard(_, spot) and spot is not :hole(_)
     if was_aboard and is_unsorted and train.waybill.exit_for(address) == stop.town {
-      @has_missed[letter] = true
+      if not is_unloading { @has_missed[letter] = true }
     }
   }
 }
@@ -97,9 +99,9 @@ fn Model.check(self, railway: Railway) {
 // These towns include the largest, so bags are full and the clerks fall behind.
 pub fn busy_plan(seed: Int) -> Plan { plan_of(drawn_routes(seed, among: Town.all[11..23])) }
 
-test "through redrawings and dusk, every letter has the standing that a plain model gives it" {
+test "through redrawings, orders and dusk, every letter has the standing that a plain model gives it" {
   set_time_limit(5m)
-  seed = each(0..6)
+  (seed, gives_orders) = (each(0..6), each(false, true))
   var railway = Railway(seed), rng = random.new(seed), has_seen = Set<Standing>()
   var model = Model {
     is_left: List.filled(letter_count, false),
@@ -108,6 +110,7 @@ test "through redrawings and dusk, every letter has the standing that a plain mo
 
   for _ in 0..6 {
     for _ in 0..(night_ticks + day_ticks) / 5 {
+      if gives_orders and rng.below(300) == 0 { railway.set_order(Express.all[rng.below(6)], true) }
       model.foresee(railway)
       railway.tick()
     }

@@ -19,17 +19,20 @@ const clearing_ticks = 30
 pub type Clerks = Int where 1 <= it <= 4
 
 // What happened at a stop. `missed` counts the letters that weren't sorted in time, and rode on.
-// `left_behind` counts those that a full bag had no room for.
+// `left_behind` counts those that a full bag had no room for. If the train unloaded, `kept` counts
+// those that had no connection there.
 pub data Exchange {
   stop: Stop,
   snatched: Int = 0,
   dropped: Int = 0,
   missed: Int = 0,
   left_behind: Int = 0,
+  has_unloaded: Bool = false,
+  kept: Int = 0,
 }
 
 // The train is `elapsed` ticks along the leg that ends at `call`. `just_sorted` has the letters
-// that were sorted in the last tick.
+// that were sorted in the last tick. `has_order` says that it's to unload at its next net.
 pub type Train {
   pub readonly express: Express,
   pub readonly call: Int,
@@ -38,6 +41,7 @@ pub type Train {
   pub readonly waybill: Waybill,
   pub readonly just_sorted: List<Letter> = [],
   pub readonly last_exchange: Exchange? = none,
+  pub readonly has_order: Bool = false,
   pub clerks: Clerks,
   is_caught_up: Bool = false,
 }
@@ -177,6 +181,14 @@ pub fn Train.new(
   train
 }
 
+// The town of the next net that the train will pass. It's none in the shed, or with no nets.
+pub fn Train.next_net(self) -> Town? { @waybill.ahead.first() }
+
+// Gives or withdraws the order to unload. A train with no net to unload at can't have one.
+pub fn Train.set_order(edit self, is_given: Bool) {
+  @has_order = is_given and @next_net() is not none
+}
+
 pub fn Train.tick(edit self, edit mail: Mail, network: Network) {
   proved require @is_ready(network)
   claim @is_ready(network)
@@ -231,8 +243,32 @@ fn Train.pass(edit self, stop: Stop, edit mail: Mail, network: Network) {
     }
   }
 
-  var exchange = Exchange { stop }
   freed = if stop.has_net { @rack.hole_for(stop.town) } else { none }
+  exchange = if @has_order and stop.has_net {
+    @unload(stop, freed, edit mail, network)
+  } else {
+    @swap_bags(stop, freed, edit mail, network)
+  }
+
+  if exchange.has_unloaded { @has_order = false }
+  (@call, @elapsed, @last_exchange, @is_caught_up) = (@call + 1, 0, exchange, false)
+  @waybill = Waybill.from(@call, @express, network)
+  spec before = @rack
+  if freed is some(hole) { @rack.free(hole, @waybill.ahead) }
+  proof rack.nearest_stay_nearest(
+    before,
+    @rack,
+    @waybill.ahead,
+    network.route(@express),
+    @call - 1,
+    freed,
+  )
+  @hang_next_bag(edit mail, network)
+}
+
+// The usual work at a stop. `freed` is the stop's own hole, if it has a net.
+fn Train.swap_bags(self, stop: Stop, freed: Hole?, edit mail: Mail, network: Network) -> Exchange {
+  var exchange = Exchange { stop }
   if freed is some(hole) {
     exchange.missed = sorting.delay_unsorted(edit mail, @express, stop.town, @waybill)
     exchange.dropped = drop_bag(edit mail, @express, hole, stop.town, network)
@@ -247,19 +283,30 @@ fn Train.pass(edit self, stop: Stop, edit mail: Mail, network: Network) {
     exchange.left_behind = mail.delay(:office(stop.town), @wanted_from(stop.town, network))
   }
 
-  (@call, @elapsed, @last_exchange, @is_caught_up) = (@call + 1, 0, exchange, false)
-  @waybill = Waybill.from(@call, @express, network)
-  spec before = @rack
-  if freed is some(hole) { @rack.free(hole, @waybill.ahead) }
-  proof rack.nearest_stay_nearest(
-    before,
-    @rack,
-    @waybill.ahead,
-    network.route(@express),
-    @call - 1,
-    freed,
-  )
-  @hang_next_bag(edit mail, network)
+  exchange
+}
+
+// Puts off the train's mail, sorted or not, and takes none on. Even an order can't drop a letter
+// where it has neither its address nor an onward connection, so those ride on.
+fn Train.unload(self, stop: Stop, freed: Hole?, edit mail: Mail, network: Network) -> Exchange {
+  var dropped = 0, kept = 0
+  for letter in 0..mail.size() {
+    if mail.place_of(letter).holder() != :train(@express) { continue }
+    if network.connection(@express, stop.town, mail.address_of(letter)) is none {
+      kept += 1
+    } else {
+      mail.drop(letter, stop.town, network)
+      dropped += 1
+    }
+  }
+
+  // The stop's hole is about to get another label.
+  if freed is some(hole) {
+    mail.hand_over_all(:aboard(@express, :hole(hole)), :aboard(@express, :pile))
+  }
+
+  mail.hand_over_all(:hook(stop.town, @express), :office(stop.town))
+  Exchange { stop, has_unloaded: true, dropped, kept }
 }
 
 // Empties a hole into the town's net, and returns how many letters went. The routes may have
@@ -344,7 +391,7 @@ pub spec fn has_rejoined(before: Train, after: Train, old_route: Route, route: R
 
 // Takes in a change to the network. The train keeps its place if its leg is still on the route, and
 // otherwise starts on the most similar one. From the shed, it starts at its first stop. Its mail
-// always stays aboard, even if it's sent to the shed.
+// always stays aboard, even if it's sent to the shed. It keeps its order while it has a net.
 pub fn Train.replan(edit self, before: Route, edit mail: Mail, network: Network) {
   claim @is_ready(network) and (@express, @clerks) == (old @express, old @clerks)
   claim has_rejoined(old self, self, before, network.route(@express))
@@ -362,6 +409,7 @@ pub fn Train.replan(edit self, before: Route, edit mail: Mail, network: Network)
   if same_leg is none { (@elapsed, @last_exchange) = (0, none) }
   (@call, @is_caught_up) = (same_leg else restart, false)
   @waybill = Waybill.from(@call, @express, network)
+  @set_order(@has_order)
   @relabel(edit mail)
   proof rack.first_stops_are_nearest(@rack, @waybill.ahead, route, @call)
   @hang_next_bag(edit mail, network)

@@ -202,3 +202,79 @@ test "a letter that misses its drop is delayed until it leaves the train, even o
   _ = run.pass(:crewdon)
   expect not run.mail.delays.has(true)
 }
+
+fn Run.unload(edit self, town: Town) -> Exchange {
+  expect @train.next_net() == town
+  @train.set_order(true)
+  @pass(town)
+}
+
+fn Run.count_aboard(self) -> Int { Spot.all().sum(spot => @count(:aboard(:highlander, spot))) }
+
+// From Crewdon, this runs to the towns at the far end of the long line.
+const far_branch = Route.through([:crewdon, :lydport, :ryemouth, :dovering])
+
+test "a train unloads its holes, bundles, pile and bags, and nothing misses its drop" {
+  var posted: List<(Town, Town, Int)> = [(:ravenby, :crewdon, 7)]
+  for _ in 0..400 {
+    for town in [Town.crewdon, :lydport, :ryemouth, :dovering] { posted.push((:tarn, town, 1)) }
+  }
+
+  var run = Run([long_line, far_branch], posted, clerks: 1)
+  _ = run.pass(:ravenby)
+  run.tick(long_line.leg_time(2) - 1)
+  expect [Spot.bags, :pile, :bundle(:soon), :hole(2), :hole(0)].all(
+    spot => run.count(:aboard(:highlander, spot)) > 0
+  )
+
+  expect run.unload(:crewdon)
+    == Exchange { stop: long_line.stops[2], has_unloaded: true, dropped: 1607 }
+  expect run.count(:doormat(:crewdon)) == 407 and run.count(:office(:crewdon)) == 1200
+  expect run.count_aboard() == 0 and not run.mail.delays.has(true)
+}
+
+test "a train that unloads keeps the mail that no other train could carry on, and delivers it" {
+  posted = [(Town.tarn, Town.ravenby, 3), (:tarn, :millbeck, 5), (:tarn, :dovering, 7)]
+  var run = Run([long_line, Route.through([:ravenby, :millbeck])], posted)
+  _ = run.pass(:tarn)
+  expect run.unload(:ravenby)
+    == Exchange { stop: long_line.stops[1], has_unloaded: true, dropped: 8, kept: 7 }
+  expect run.count(:aboard(:highlander, :bundle(:later))) == 7 and not run.mail.delays.has(true)
+  expect not run.train.has_order and run.pass(:dovering).dropped == 7
+}
+
+test "a letter that's kept aboard isn't left in the hole that gets a new label" {
+  var run = Run([long_line, Route.through([:ravenby, :millbeck])], [(:tarn, :millbeck, 7)])
+  _ = run.pass(:tarn)
+  run.tick(100)
+  run.network = network_of([long_line])
+  run.train.replan(long_line, edit run.mail, run.network)
+  expect run.unload(:ravenby).kept == run.count(:aboard(:highlander, :pile)) == 7
+}
+
+test "a letter that missed its drop is still delayed if it's kept aboard" {
+  var run = Run([long_line], [(:tarn, :ravenby, 800)], clerks: 1)
+  expect run.pass(:ravenby).missed == 244
+  expect run.unload(:crewdon).kept == run.mail.delays.count(is_delayed => is_delayed) == 244
+}
+
+test "a train that unloads snatches no bag, and leaves nothing behind that wasn't already" {
+  var run = Run([long_line], [(:tarn, :ravenby, bag_capacity + 5)])
+  expect run.unload(:tarn) == Exchange { stop: long_line.stops[0], has_unloaded: true }
+  expect run.count(:office(:tarn)) == bag_capacity + 5 and not run.mail.delays.has(true)
+
+  expect run.pass(:tarn).left_behind == 5
+  _ = run.pass(:dovering)
+  _ = run.pass(:ravenby)
+  expect run.count_delayed(:hook(:tarn, :highlander)) == 5
+  _ = run.unload(:tarn)
+  expect run.count_delayed(:office(:tarn)) == 5
+}
+
+test "an order waits for a net, which needs no hook, and is then spent" {
+  var route = long_line
+  (route.stops[0].has_net, route.stops[1].has_hook) = (false, false)
+  var run = Run([route], [(:tarn, :ravenby, bag_capacity), (:crewdon, :ashwick, 9)], clerks: 1)
+  expect run.unload(:ravenby).dropped == bag_capacity
+  expect not run.train.has_order and run.pass(:crewdon).snatched == 9
+}
