@@ -79,7 +79,7 @@ small { color: var(--dim); }
 .trains .number { color: var(--cream); }
 .trains small { grid-column: 1 / -1; font-size: 0.75rem; }
 .missed { color: #ff9d7a; }
-.left-behind { color: var(--gold); }
+.left-behind, .unloading { color: var(--gold); }
 
 .letter {
   display: grid;
@@ -110,6 +110,7 @@ button.toggle {
   color: var(--dim);
 }
 button.toggle[aria-pressed=true] { border: 1px solid #8a6d3a; color: var(--gold); background: #f3c2711a; }
+button.unload[aria-pressed=true] { border-color: var(--gold); color: var(--night); background: var(--gold); }
 button.remove { display: grid; padding: 0.25rem; color: var(--dim); }
 button.toggle:hover, button.remove:hover { color: #fff; }
 

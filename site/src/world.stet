@@ -33,6 +33,13 @@ pub fn World.new(seed: Int, plan: Plan) -> World {
 
 pub fn World.adopt(edit self, plan: Plan) { @railway.adopt(plan) }
 
+// Whether each train has an order to unload.
+pub fn World.orders(self) -> List<Bool> { @railway.trains.map(train => train.has_order) }
+
+pub fn World.set_orders(edit self, orders: [Bool]) {
+  for at, express in Express.all { @railway.set_order(express, orders[at]) }
+}
+
 // Chooses the train that the cutaway shows.
 pub fn World.watch(edit self, express: Express) {
   if express != @bustle.express { @bustle = Bustle(express, @railway) }

@@ -51,11 +51,15 @@ view HoleLabel(column: Int, hole: HoleReport) {
 view Caption(exchange: Exchange) {
   <p class="caption">
     <b>"{exchange.stop.town.title}: "</b>
-    if exchange.stop.has_net { "dropped {exchange.dropped.with_commas()}" } else { "no net" }
-    if exchange.stop.has_hook {
-      ", snatched {exchange.snatched.with_commas()}"
+    if exchange.has_unloaded {
+      "unloaded {exchange.dropped.with_commas()}"
     } else {
-      ", no hook"
+      if exchange.stop.has_net { "dropped {exchange.dropped.with_commas()}" } else { "no net" }
+      if exchange.stop.has_hook {
+        ", snatched {exchange.snatched.with_commas()}"
+      } else {
+        ", no hook"
+      }
     }
     if exchange.left_behind > 0 {
       ", left {exchange.left_behind.with_commas()} behind."
@@ -63,6 +67,7 @@ view Caption(exchange: Exchange) {
       "."
     }
     if exchange.missed > 0 { <span class="missed">" {riding_on(exchange.missed)}"</span> }
+    if exchange.kept > 0 { <span class="missed">" {kept_aboard(exchange.kept)}"</span> }
   </p>
 }
 
@@ -73,3 +78,11 @@ fn riding_on(missed: Int) -> Text {
 
 expect riding_on(1) == "1 wasn't sorted in time, and rides on."
 expect riding_on(1795) == "1,795 weren't sorted in time, and ride on."
+
+fn kept_aboard(letters: Int) -> Text {
+  if letters == 1 { return "1 had no connection there, and rides on." }
+  "{letters.with_commas()} had no connection there, and ride on."
+}
+
+expect kept_aboard(1) == "1 had no connection there, and rides on."
+expect kept_aboard(1795) == "1,795 had no connection there, and ride on."

@@ -15,7 +15,7 @@ fn read_ledger(tab: BrowserTab, selector: Str) -> List<Text> {
 fn totals(tab: BrowserTab) -> List<Text> { read_ledger(tab, ".totals dd") }
 
 // The last two figures in a town's or a train's row.
-fn troubles(tab: BrowserTab, table: Str, name: Str) -> List<Text> {
+pub fn troubles(tab: BrowserTab, table: Str, name: Str) -> List<Text> {
   cells = read_ledger(tab, "{table} tbody :is(tr > :first-child, tr > :nth-last-child(-n + 2))")
   row = cells.find(name) else panic("the ledger has no row for {name}")
   cells[row + 1..row + 3]

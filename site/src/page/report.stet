@@ -27,6 +27,7 @@ pub data TrainReport {
   key express: Express,
   aboard: Int,
   next_stop: Town?,
+  next_net: Town?,
   last_exchange: Exchange?,
   pigeonholes: List<HoleReport>,
 }
@@ -62,6 +63,7 @@ fn train_report(train: Train, railway: Railway) -> TrainReport {
     express: train.express,
     aboard: Spot.all().sum(spot => count(railway, :aboard(train.express, spot))),
     next_stop: if route.is_running() { route.stop_at(train.call).town } else { none },
+    next_net: train.next_net(),
     last_exchange: train.last_exchange,
     pigeonholes: stage.pigeonholes.map(spot => HoleReport {
       spot,

@@ -1,9 +1,10 @@
-// The chosen train's stops and clerks, with the controls that change them.
+// The chosen train's stops, order and clerks, with the controls that change them.
 import icons { Icon }
 import ../rules/plan { Plan }
 import ../rules/route { Express, Stop }
 import ../rules/train { Clerks }
 import ./planning
+import ./state
 
 pub view RouteEditor() {
   live route = planning.current.route(planning.chosen)
@@ -47,6 +48,7 @@ pub view RouteEditor() {
         <li><span>{stop.town.title}</span><StopControls express={planning.chosen} stop={stop}/></li>
       }
     </ol>
+    <UnloadButton/>
     <Staffing/>
     <small class="stock">
       "To spare: {planning.current.spare_hooks().with_noun("hook", "hooks")}, "
@@ -91,6 +93,19 @@ pub view StopControls(express: Express, stop: Stop) {
     on.click={planning.change(express, :remove(stop.town))}
   >
     <Icon name={icons.x}/>
+  </button>
+}
+
+view UnloadButton() {
+  live next_net = state.report.trains.get(Int(planning.chosen))?.next_net
+
+  <button
+    class="unload small"
+    aria-pressed={state.has_order(planning.chosen)}
+    disabled={@next_net is none}
+    on.click={state.switch_order(planning.chosen)}
+  >
+    if @next_net is some(town) { "Unload at {town.title}" } else { "Unload" }
   </button>
 }
 

@@ -116,7 +116,9 @@ view TrainButton(train: TrainReport) {
     <span id="load-{train.express.name}" class="sr-only">
       "{train.aboard.with_noun("letter", "letters")} aboard."
     </span>
-    if @missed > 0 {
+    if state.has_order(train.express) and train.next_net is some(town) {
+      <small id={@status} class="unloading">"Unloading at {town.title}"</small>
+    } else if @missed > 0 {
       <small id={@status} class="missed">{missed_warning(@missed)}</small>
     } else if train.next_stop is some(town) {
       <small id={@status}>"Next: {town.title}"</small>

@@ -11,6 +11,7 @@ import ../map/map { MapPainter }
 import ../map/marks { Pointing }
 import ../rules/census { Backlog }
 import ../rules/country { Town }
+import ../rules/route { Express, express_count }
 import ../world { World }
 import ./planning
 import ./report { Report }
@@ -56,6 +57,10 @@ pub live backlogs: List<Backlog> = if @inspected is some(town) {
 // This picks the letter to follow, and is none if no letter should be.
 var luck: Size? = none
 
+// Whether each train has an order to unload. Each frame hands these to the railway, and takes back
+// those that still stand, so a press shows at once and a spent order is never given again.
+var orders = List.filled(express_count, false)
+
 pub var cutaway_size = vec2(1, 1)
 var map_canvas: HTMLCanvasElement? = none
 var cutaway_canvas: HTMLCanvasElement? = none
@@ -73,6 +78,10 @@ pub fn inspect(town: Town?) { @inspected = town }
 pub fn follow_a_letter() { @luck = Random.below(1_000_000_000) }
 
 pub fn stop_following() { @luck = none }
+
+pub fn has_order(express: Express) -> Bool { @orders[Int(express)] }
+
+pub fn switch_order(express: Express) { @orders[Int(express)] = not has_order(express) }
 
 pub fn set_pace(wanted: Pace) { @pace = wanted }
 
@@ -110,11 +119,15 @@ task play {
     if @has_gpu != true { continue }
 
     world.adopt(planning.current)
+    world.set_orders(@orders)
     world.watch(planning.chosen)
     if replace(edit followed, @luck) != @luck { world.follow(@luck) }
     if @sheet is none { world.advance(seconds * @pace.rate) }
-    if now - last_report >= report_interval_ms {
+
+    // When an order ends, the figures change with it, so the button never names a net that's gone.
+    if now - last_report >= report_interval_ms or world.orders() != @orders {
       (@report, @diary, last_report) = (Report.of(world.railway), world.diary, now)
+      @orders = world.orders()
     }
 
     if painter is none { painter = MapPainter() }

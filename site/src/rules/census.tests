@@ -192,3 +192,21 @@ test "on tangled routes, a stop gives a way to as many letters as promised, and 
     expect promised == if gained > 0 { some(gained) } else { none }
   }
 }
+
+test "a relief train's 2,014 letters are delivered or go into the post office, and none is delayed" {
+  var evening = Evening()
+  evening.change(:night_owl, :lay(:crewdon, :millbeck))
+  evening.change(:night_owl, :lay(:millbeck, :kingsmere))
+  evening.run_until(2100)
+  expect evening.held_by(:train(:night_owl), :missed_drop) == 414
+  evening.railway.set_order(:night_owl, true)
+
+  evening.run_until(2574)
+  before = copy evening.railway.mail
+  evening.run_until(2575)
+  mail = evening.railway.mail
+  unloaded = place.Spot.all().flat_map(spot => before.at(:aboard(:night_owl, spot)))
+  expect unloaded.size == 2014 and not unloaded.any(letter => mail.delays[letter])
+  expect unloaded.count(letter => mail.place_of(letter) == :doormat(:millbeck)) == 248
+  expect unloaded.count(letter => mail.place_of(letter) == :office(:millbeck)) == 1766
+}
