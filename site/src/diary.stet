@@ -80,7 +80,11 @@ pub fn Diary.keep(edit self, railway: Railway) {
   planned = @exit.take()
   :aboard(express, _) = now else return
   train = railway.train(express)
-  if train.elapsed == 0 and planned is some(town) and train.last_exchange?.stop.town == town {
+  if train.elapsed == 0
+      and planned is some(town)
+      and train.last_exchange is some(last)
+      and last.stop.town == town
+      and not last.has_unloaded {
     @write(railway, "Missed its drop at {town.title}, and rides on")
   }
 

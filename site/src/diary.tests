@@ -88,3 +88,23 @@ test "a diary always has its letter's own envelope, whenever that's delivered" {
 
   expect diary.is_reply
 }
+
+test "a letter that's kept aboard by a train that unloads hasn't missed its drop" {
+  var railway = Railway(1, letters: 3000), plan = Plan()
+  var diary = diary_to(:carrick, railway)
+  follow(edit diary, edit railway, "Sorted for Millbeck")
+  while railway.train(:highlander).next_net() != :millbeck
+      or railway.train(:highlander).elapsed + 1 < running_time(:elmstead, :millbeck) {
+    railway.tick()
+    diary.keep(railway)
+  }
+
+  // Its connection is taken away at the last moment.
+  plan.change(:midlander, :clear)
+  railway.adopt(plan)
+  railway.set_order(:highlander, true)
+  railway.tick()
+  diary.keep(railway)
+  expect railway.train(:highlander).last_exchange?.has_unloaded == true
+  expect diary.entries.last()?.text == "Tipped on the sorting pile"
+}
