@@ -368,6 +368,7 @@ test "the keys choose a train, pause the world and open the help" {
   expect tab.texts(css("[role=timer]")) == ["10:32 pm"]
   tab.press("?")
   expect tab.has_text(css("dialog.help"), "four pigeonholes")
+  expect tab.has_text(css("dialog.help"), "The Unload button")
   expect tab.texts(css(".help .standings dt"))
     == ["Delivered", "No way", "Left behind", "Missed its drop", "On its way"]
   expect ["hint", "caption", "ledger", "promises", "thread"].all(

@@ -55,9 +55,24 @@ pub view Help() {
       "changes trains where one has a net and another has a hook. Scroll or pinch to look closer, "
       "or tab to the map and press +, -, 0 or an arrow."
     </p>
+    <Unloading/>
     <Standings/>
     <shortcuts.Sheet commands={commands}/>
   </dialog.Dialog>
+}
+
+view Unloading() {
+  <h3>"Unloading a train"</h3>
+  <p>
+    "The Unload button, below the chosen train's stops, orders it to put off its mail at its next "
+    "net, sorted or not. Press it again to withdraw the order. The town's own letters are delivered, "
+    "and others go into its post office, but those that no other train could carry on stay aboard. "
+    "The train snatches no bag there, and then runs on as usual."
+  </p>
+  <p>
+    "If you change the route, the order goes to whichever net is now next. A train in the shed, or "
+    "with no nets, loses it. An order isn't saved or undone."
+  </p>
 }
 
 table meaning_of(standing: Standing) -> Str {
