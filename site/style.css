@@ -246,6 +246,11 @@ dialog h3 { margin: 0; font: 1.05rem/1.3 var(--font-heading); }
   dialog.ledger { width: 98vw; padding-inline: 0.5rem; }
   .totals { column-gap: 0.3rem; }
   .totals dt { font-size: 0.72rem; }
+  /* There's little room between the notice's labels, so each has a cell, ruled off from the next. */
+  .morning .totals { flex: 100%; flex-wrap: nowrap; gap: 0; }
+  .morning .totals div { flex: auto; display: grid; justify-items: center; }
+  .morning .totals div + div { border-left: 1px solid var(--dim); }
+  .morning .totals dt { font-size: min(0.72rem, 3vw); }
   .ledger .totals dd { font-size: 1rem; }
   .ledger table, .ledger th, .ledger th * { font-size: 0.72rem; }
   .ledger :is(th, td) { padding-inline: 0.15rem; }

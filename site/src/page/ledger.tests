@@ -80,6 +80,12 @@ test "the notice and the ledger keep each morning's totals, and fit a phone" {
   expect troubles(tab, ".by-town", "Millbeck")[1] == "1,765"
   expect not tab.bounding_box(css(".morning")).overlaps(tab.bounding_box(css("#map")))
 
+  // The labels are much further apart than their words, whose spaces are three pixels wide.
+  labels = tab.bounding_boxes(css(".morning dt"))
+  for at in 1..5 {
+    expect labels[at].x - (labels[at - 1].x + labels[at - 1].width) > 9.0
+  }
+
   // The second night begins with the letters that the first left behind.
   hurry(tab, 3750ms)
   expect totals(tab) == ["0", "27,594", "3,353", "0", "69,053"]
