@@ -56,6 +56,13 @@ pub fn Network.of(take routes: List<Route>) -> Network? {
 
 pub fn Network.route(self, express: Express) -> read Route { @routes[Int(express)] }
 
+pub proof fn Network.legs_join_two_towns(self, express: Express, call: Int) {
+  spec route = @route(express)
+  claim if route.passed_at(call) is some(stop) { route.passed_at(call + 1)?.town != stop.town }
+
+  prove is_drawable(route)
+}
+
 // The town is the address itself, or a chain of rides leads from it all the way there.
 pub spec fn Network.leads(self, from: Town, address: Town) -> Bool {
   journeys.leads(@routes, from, address)

@@ -8,7 +8,7 @@ import ./place { Place }
 import ./plan { Plan }
 import ./route { Express, express_count }
 import ./standing { Totals, count_having, lots_of }
-import ./train { Train, has_rejoined, has_run_on, has_stayed_put }
+import ./train { Train, has_only_order, has_rejoined, has_run_on, has_stayed_put }
 
 pub const letter_count = 100_000
 
@@ -41,6 +41,7 @@ const first_calls = [5, 4, 3, 1, 0, 0]
 
 pub fn Railway.new(seed: Int, letters: Size = letter_count) -> Railway {
   claim result.mail.size() == letters
+  claim every train in result.trains { not train.has_order }
 
   plan = Plan()
   network = plan.network()
@@ -49,6 +50,7 @@ pub fn Railway.new(seed: Int, letters: Size = letter_count) -> Railway {
   for at, express in Express.all {
     invariant trains.size == at
       and every done, train in trains { Int(train.express) == done and train.is_ready(network) }
+    invariant every train in trains { not train.has_order }
 
     trains.push(
       Train(express, first_calls[Int(express)], plan.clerks_on(express), edit mail, network)
@@ -223,6 +225,11 @@ pub fn Railway.adopt(edit self, plan: Plan) {
   claim every train in @trains { train.clerks == plan.clerks_on(train.express) }
   claim @mail.envelopes == old @mail.envelopes
 
+  // A train keeps its order if it still has a net, and no change gives it one.
+  claim every at, train in @trains {
+    train.has_order == ((old @trains)[at].has_order and plan.route(train.express).serves_any())
+  }
+
   // No letter changes hands or loses its delay, so a promise that was made of these routes is kept.
   claim lots_of(@mail) == lots_of(old @mail)
   claim every proposed: Network {
@@ -261,6 +268,13 @@ pub fn Railway.adopt(edit self, plan: Plan) {
 
 // Gives or withdraws a train's order to unload at its next net.
 pub fn Railway.set_order(edit self, express: Express, is_given: Bool) {
+  claim identical(self, Railway { ..old self, trains: @trains })
+  claim every at, train in @trains {
+    was = (old @trains)[at]
+    is_taken = is_given and @network.route(express).serves_any()
+    has_only_order(was, train, if train.express == express { is_taken } else { was.has_order })
+  }
+
   @trains[Int(express)].set_order(is_given)
 }
 

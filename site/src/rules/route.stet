@@ -138,6 +138,11 @@ pub spec fn Route.serves(self, town: Town) -> Bool {
   @stops.size >= 2 and any stop in @stops { stop.has_net and stop.town == town }
 }
 
+// The train runs, and has a net somewhere.
+pub spec fn Route.serves_any(self) -> Bool {
+  any town: Town { @serves(town) }
+}
+
 // The first call, from this one on, at which the train passes a net in the town.
 pub spec fn Route.next_net(self, call: Int, town: Town) -> Int {
   claim result >= call and every sooner in call..result { not @has_net_at(sooner, town) }

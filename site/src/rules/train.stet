@@ -47,12 +47,13 @@ pub type Train {
 }
 
 // The clerks' list is the line ahead of the train, and the nearest stops on it have the holes. They
-// know of an exit for every address that the train's nets lead to.
+// know of an exit for every address that the train's nets lead to. It has no order without a net.
 pub spec fn Train.is_ready(self, network: Network) -> Bool {
   route = network.route(@express)
   route.is_line_ahead(@call, @waybill.ahead)
     and has_nearest_nets(@rack, route, @call)
     and network.are_exits(@express, @waybill.exits)
+    and if @has_order { route.serves_any() }
 }
 
 // The stop that the train passes in its next tick, if that brings it to the end of its leg.
@@ -67,14 +68,21 @@ pub spec fn Train.is_emptied(self, hole: Hole, passing: Stop?) -> Bool {
   passing is some(stop) and stop.has_net and @rack.labels[hole] == stop.town
 }
 
+// The train has an order, and this stop has a net.
+pub spec fn Train.unloads_at(self, passing: Stop?) -> Bool {
+  @has_order and passing is some(stop) and stop.has_net
+}
+
 // What a tick does to a train. The hole of a net that it passes goes to the next stop that lacks
-// one, and the other holes keep their labels.
+// one, and the other holes keep their labels. An order stands until that net, and is spent there.
 pub spec fn has_run_on(before: Train, after: Train, network: Network) -> Bool {
   (route, passing) = (network.route(before.express), before.passing(network))
   (after.express, after.clerks) == (before.express, before.clerks)
     and after.call == before.call + Int(passing is not none)
     and after.elapsed
       == (if passing is none { before.elapsed + Int(route.is_running()) } else { 0 })
+    and after.has_order == (before.has_order and not before.unloads_at(passing))
+    and (passing is none or after.last_exchange?.has_unloaded == before.unloads_at(passing))
     and every hole in 0..hole_count {
       if before.is_emptied(hole, passing) {
         has_next_net(after.rack, hole, route, after.call)
@@ -85,14 +93,19 @@ pub spec fn has_run_on(before: Train, after: Train, network: Network) -> Bool {
 }
 
 // Where a letter on this train's hook in a town is after a tick. It's snatched if the train passes
-// that hook, and not otherwise.
+// that hook, and not otherwise. If the train unloads there, it's taken down and stays in the town.
 pub spec fn Train.may_snatch(self, passing: Stop?, town: Town, to: Place) -> Bool {
+  if @unloads_at(passing) and passing?.town == town {
+    return to.is_waiting_in(town) and to != :hook(town, @express)
+  }
+
   is_snatched = passing is some(stop) and stop.town == town and stop.has_hook
   to == if is_snatched { Place.aboard(@express, :bags) } else { :hook(town, @express) }
 }
 
 // Where a letter in this carriage may be after a tick. It can only leave into a net that the train
-// passes, at its address or an onward connection. If it's in that town's hole, then it has to.
+// passes, at its address or an onward connection. It has to if it's in that town's hole, or if the
+// train unloads there.
 pub spec fn Train.may_drop(
   self,
   passing: Stop?,
@@ -103,7 +116,8 @@ pub spec fn Train.may_drop(
 ) -> Bool {
   stop = passing else return to.is_aboard(@express)
   can_leave = stop.has_net and network.connects(@express, stop.town, address)
-  must_leave = can_leave and spot is :hole(hole) and @rack.labels[hole] == stop.town
+  is_sorted = spot is :hole(hole) and @rack.labels[hole] == stop.town
+  must_leave = can_leave and (is_sorted or @unloads_at(stop))
   has_left = if stop.town == address {
     to == :doormat(address)
   } else {
@@ -148,13 +162,22 @@ pub spec fn has_stayed_put(before: Mail, after: Mail) -> Bool {
     }
 }
 
-// Letters have only gone from post offices to this train's hooks there.
-spec fn has_only_hung(before: Mail, after: Mail, express: Express) -> Bool {
+// No letter has been delayed, and a delay has ended only for a letter that has changed hands.
+spec fn has_delayed_none(before: Mail, after: Mail) -> Bool {
+  after.size() == before.size() and every letter in 0..before.size() {
+    after.delays[letter]
+      == (before.delays[letter]
+        and after.place_of(letter).holder() == before.place_of(letter).holder())
+  }
+}
+
+// Letters have only gone from this stop's post office to the train's hook there.
+spec fn has_only_hung(before: Mail, after: Mail, express: Express, stop: Stop?) -> Bool {
   after.envelopes == before.envelopes
     and after.delays == before.delays
     and every letter in 0..before.size() {
       (from, to) = (before.place_of(letter), after.place_of(letter))
-      to == from or (from is :office(town) and to == :hook(town, express))
+      to == from or (from is :office(town) and stop?.town == town and to == :hook(town, express))
     }
 }
 
@@ -166,6 +189,7 @@ pub fn Train.new(
   network: Network,
 ) -> Train {
   claim result.is_ready(network) and (result.express, result.clerks) == (express, clerks)
+  claim not result.has_order
 
   var train = Train {
     express,
@@ -184,8 +208,48 @@ pub fn Train.new(
 // The town of the next net that the train will pass. It's none in the shed, or with no nets.
 pub fn Train.next_net(self) -> Town? { @waybill.ahead.first() }
 
+// The net that's named is the one where an order would be carried out, since none comes sooner.
+pub proof fn next_net_comes_first(train: Train, network: Network) {
+  require train.is_ready(network)
+
+  spec route = network.route(train.express)
+  claim (train.next_net() is not none) == route.serves_any()
+  claim if train.next_net() is some(town) {
+    route.has_net_at(route.next_net(train.call, town), town)
+      and every sooner in train.call..route.next_net(train.call, town) {
+        every other: Town { not route.has_net_at(sooner, other) }
+      }
+  }
+
+  if train.next_net() is some(town) {
+    prove every other: Town {
+      if route.serves(other) {
+        route.next_net(train.call, town) <= route.next_net(train.call, other)
+      }
+    } by {
+      if train.waybill.ahead.find(other) is some(at) { prove train.waybill.ahead[at] == other }
+    }
+
+    prove every sooner in train.call..route.next_net(train.call, town) {
+      every other: Town { not route.has_net_at(sooner, other) }
+    } by {
+      if route.has_net_at(sooner, other) {
+        prove route.serves(other)
+        prove route.next_net(train.call, other) <= sooner
+      }
+    }
+  }
+}
+
+// The train has this order, and nothing else about it has changed.
+pub spec fn has_only_order(before: Train, after: Train, has_order: Bool) -> Bool {
+  identical(after, Train { ..before, has_order })
+}
+
 // Gives or withdraws the order to unload. A train with no net to unload at can't have one.
 pub fn Train.set_order(edit self, is_given: Bool) {
+  claim has_only_order(old self, self, is_given and @next_net() is not none)
+
   @has_order = is_given and @next_net() is not none
 }
 
@@ -228,6 +292,21 @@ fn Train.pass(edit self, stop: Stop, edit mail: Mail, network: Network) {
   claim @is_ready(network)
   claim (@express, @clerks, @call, @elapsed) == (old @express, old @clerks, old @call + 1, 0)
   claim (old self).may_exchange(stop, old mail, mail, network)
+
+  spec is_unloading = (old self).unloads_at(stop)
+  claim @has_order == (old @has_order and not is_unloading)
+  claim @last_exchange?.has_unloaded == is_unloading
+  claim if is_unloading { has_delayed_none(old mail, mail) }
+
+  // A train is never emptied unasked. All but the stop's own hole is left just as it was.
+  claim is_unloading or every letter in 0..mail.size() {
+    from = (old mail).place_of(letter)
+    if from is :aboard(_, spot)
+        and not (spot is :hole(hole) and (old self).is_emptied(hole, stop)) {
+      mail.place_of(letter) == from
+    }
+  }
+
   claim every hole in 0..hole_count {
     if (old self).is_emptied(hole, stop) {
       has_next_net(@rack, hole, network.route(@express), @call)
@@ -263,11 +342,27 @@ fn Train.pass(edit self, stop: Stop, edit mail: Mail, network: Network) {
     @call - 1,
     freed,
   )
+
+  // The next bag is hung in another town, so a letter that was taken down here stays down.
+  proof network.legs_join_two_towns(@express, @call - 1)
   @hang_next_bag(edit mail, network)
 }
 
 // The usual work at a stop. `freed` is the stop's own hole, if it has a net.
 fn Train.swap_bags(self, stop: Stop, freed: Hole?, edit mail: Mail, network: Network) -> Exchange {
+  claim not result.has_unloaded
+  claim mail.envelopes == old mail.envelopes and every letter in 0..mail.size() {
+    from = (old mail).place_of(letter)
+    mail.place_of(letter)
+      == if freed is some(hole) and from == :aboard(@express, :hole(hole)) {
+        after_drop(@express, stop.town, mail.address_of(letter), network)
+      } else if stop.has_hook and from == :hook(stop.town, @express) {
+        :aboard(@express, :bags)
+      } else {
+        from
+      }
+  }
+
   var exchange = Exchange { stop }
   if freed is some(hole) {
     exchange.missed = sorting.delay_unsorted(edit mail, @express, stop.town, @waybill)
@@ -289,8 +384,33 @@ fn Train.swap_bags(self, stop: Stop, freed: Hole?, edit mail: Mail, network: Net
 // Puts off the train's mail, sorted or not, and takes none on. Even an order can't drop a letter
 // where it has neither its address nor an onward connection, so those ride on.
 fn Train.unload(self, stop: Stop, freed: Hole?, edit mail: Mail, network: Network) -> Exchange {
+  claim result.has_unloaded and has_delayed_none(old mail, mail)
+  claim mail.envelopes == old mail.envelopes and every letter in 0..mail.size() {
+    (from, address) = ((old mail).place_of(letter), mail.address_of(letter))
+    is_emptied = freed is some(hole) and from == :aboard(@express, :hole(hole))
+    is_put_off = from.is_aboard(@express) and network.connects(@express, stop.town, address)
+    mail.place_of(letter)
+      == if is_emptied or is_put_off {
+        after_drop(@express, stop.town, address, network)
+      } else if from == :hook(stop.town, @express) {
+        :office(stop.town)
+      } else {
+        from
+      }
+  }
+
   var dropped = 0, kept = 0
   for letter in 0..mail.size() {
+    invariant mail.envelopes == old mail.envelopes and has_delayed_none(old mail, mail)
+    invariant every other in 0..mail.size() {
+      (from, address) = ((old mail).place_of(other), mail.address_of(other))
+      is_put_off = other < letter
+        and from.is_aboard(@express)
+        and network.connects(@express, stop.town, address)
+      mail.place_of(other)
+        == if is_put_off { after_drop(@express, stop.town, address, network) } else { from }
+    }
+
     if mail.place_of(letter).holder() != :train(@express) { continue }
     if network.connection(@express, stop.town, mail.address_of(letter)) is none {
       kept += 1
@@ -363,7 +483,7 @@ fn Train.wanted_from(self, town: Town, network: Network) -> List<Bool> {
 // The oldest letters go first, or each night's replies would bury those that a full bag had left
 // behind.
 fn Train.hang_next_bag(self, edit mail: Mail, network: Network) {
-  claim has_only_hung(old mail, mail, @express)
+  claim has_only_hung(old mail, mail, @express, network.route(@express).passed_at(@call))
 
   route = network.route(@express)
   if not route.is_running() or not route.stop_at(@call).has_hook { return }
@@ -395,6 +515,7 @@ pub spec fn has_rejoined(before: Train, after: Train, old_route: Route, route: R
 pub fn Train.replan(edit self, before: Route, edit mail: Mail, network: Network) {
   claim @is_ready(network) and (@express, @clerks) == (old @express, old @clerks)
   claim has_rejoined(old self, self, before, network.route(@express))
+  claim @has_order == (old @has_order and network.route(@express).serves_any())
   claim has_stayed_put(old mail, mail)
 
   route = network.route(@express)
@@ -409,6 +530,7 @@ pub fn Train.replan(edit self, before: Route, edit mail: Mail, network: Network)
   if same_leg is none { (@elapsed, @last_exchange) = (0, none) }
   (@call, @is_caught_up) = (same_leg else restart, false)
   @waybill = Waybill.from(@call, @express, network)
+  prove if @next_net() is some(town) { route.serves(town) }
   @set_order(@has_order)
   @relabel(edit mail)
   proof rack.first_stops_are_nearest(@rack, @waybill.ahead, route, @call)
