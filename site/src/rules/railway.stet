@@ -50,7 +50,6 @@ pub fn Railway.new(seed: Int, letters: Size = letter_count) -> Railway {
   for at, express in Express.all {
     invariant trains.size == at
       and every done, train in trains { Int(train.express) == done and train.is_ready(network) }
-    invariant every train in trains { not train.has_order }
 
     trains.push(
       Train(express, first_calls[Int(express)], plan.clerks_on(express), edit mail, network)

@@ -226,17 +226,12 @@ pub proof fn next_net_comes_first(train: Train, network: Network) {
       if route.serves(other) {
         route.next_net(train.call, town) <= route.next_net(train.call, other)
       }
-    } by {
-      if train.waybill.ahead.find(other) is some(at) { prove train.waybill.ahead[at] == other }
     }
 
     prove every sooner in train.call..route.next_net(train.call, town) {
       every other: Town { not route.has_net_at(sooner, other) }
     } by {
-      if route.has_net_at(sooner, other) {
-        prove route.serves(other)
-        prove route.next_net(train.call, other) <= sooner
-      }
+      if route.has_net_at(sooner, other) { prove route.serves(other) }
     }
   }
 }
