@@ -120,11 +120,22 @@ that holds the mail (rules/mail.stet), so it holds whatever the trains do. It's 
   or a town from which the other trains' hooks and nets lead all the way there. Waiting for the same
   train to come round again isn't a connection. The search for one never misses it.
 - A letter in that stop's hole does leave, if the town is its address or has such a connection.
+  If the train unloads there, so does every such letter aboard, and no other.
 - A letter boards a train only from that train's hook at the stop that it's passing, and the whole
   bag is taken. There's no other way from town to town.
 
 A drop goes by the routes at the time, so if you then take a connection away, its mail waits in the
 town.
+
+**A train unloads only when it's ordered to, and once for each order.** It's proved that:
+- No train starts with an order, and neither a tick nor a change of plan gives it one. Giving or
+  withdrawing an order changes nothing else, on that train or any other.
+- An order stands until the train passes a net, where it unloads and the order is spent. A change of
+  plan takes it away just when it leaves the train in the shed or with no nets. The train's "next
+  net" is the first that it will pass.
+- As a train passes a stop without unloading, only that stop's own hole is emptied.
+- As it unloads, the letters on its hook are taken down and stay in the town. No letter is left
+  behind or misses its drop, and one that stays in the town or on the train keeps its record of that.
 
 **The railway runs the plan that it's given.** It's proved that:
 - It then has the plan's routes and clerks, and the change moves no letter on or off a train.
@@ -154,6 +165,8 @@ They don't rule out a panic, except in a change to a plan's routes. These are on
   generated routes that are redrawn under the trains, that each one with a way home gets there.
 - **That newer mail never buries a letter.** On generated routes with full bags and few clerks, each
   of the first hundred thousand that has a way home gets there within eight nights.
+- **That a standing order doesn't alter how the mail moves.** A railway that has one is compared with
+  one that hasn't, tick by tick, until the train unloads.
 - **That letters take a quick way.** Journeys and exits are compared with a plain search.
 - **Which letters are left behind or miss their drop,** that dusk clears neither, and the figures for
   each town, train and address. They're compared with a plain model, on busy routes that are redrawn
@@ -164,10 +177,10 @@ They don't rule out a panic, except in a change to a plan's routes. These are on
 - The running time between two towns, which says how long a leg takes and how similar two legs are.
 - The writing of the first hundred thousand letters, the counts at each stop, and how many letters a
   town expects.
-- **The pictures and the page,** including that it saves your plan and hands it to the railway. Its
-  tests open it with a software GPU, look for each kind of thing in the pictures, read back the
-  figures and the shed's warning, and work the map by mouse and by finger. It hasn't been run on a
-  real GPU, touch screen or screen reader.
+- **The pictures and the page,** including that it saves your plan, and hands it and your orders to
+  the railway. Its tests open it with a software GPU, look for each kind of thing in the pictures,
+  read back the figures and the shed's warning, and work the map by mouse and by finger. It hasn't
+  been run on a real GPU, touch screen or screen reader.
 
 ## The code
 It's all in site/src.
