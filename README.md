@@ -99,8 +99,9 @@ the map and the morning's notice is over the carriage, so that neither hides the
 hears a train's load and status after its name, and hears the hint change while the night is paused.
 
 ## The rules that it keeps
-These are proved of the whole railway, for every tick and every change of plan. The claims to read
-first are on `Railway`, `Railway.tick` and `Railway.adopt`, in rules/railway.stet.
+Each rule lists what's proved of it, for every tick and every change of plan. The proofs are about
+the railway, and not about the page that shows it. The claims to read first are on `Railway`,
+`Railway.tick` and `Railway.adopt`, in rules/railway.stet.
 
 **Every letter is in exactly one bag, pigeonhole, sorting pile or town.** This is proved of the type
 that holds the mail (rules/mail.stet), so it holds whatever the trains do. It's also proved that:
@@ -121,8 +122,8 @@ that holds the mail (rules/mail.stet), so it holds whatever the trains do. It's 
   train to come round again isn't a connection. The search for one never misses it.
 - A letter in that stop's hole does leave, if the town is its address or has such a connection.
   If the train unloads there, so does every such letter aboard, and no other.
-- A letter boards a train only from that train's hook at the stop that it's passing, and the whole
-  bag is taken. There's no other way from town to town.
+- A letter boards a train only from that train's hook at the stop that it's passing. The whole bag
+  is taken, unless the train unloads there. There's no other way from town to town.
 
 A drop goes by the routes at the time, so if you then take a connection away, its mail waits in the
 town.
@@ -134,8 +135,9 @@ town.
   plan takes it away just when it leaves the train in the shed or with no nets. The train's "next
   net" is the first that it will pass.
 - As a train passes a stop without unloading, only that stop's own hole is emptied.
-- As it unloads, the letters on its hook are taken down and stay in the town. No letter is left
-  behind or misses its drop, and one that stays in the town or on the train keeps its record of that.
+- As it unloads, the letters on its hook are taken down and stay in the town. No letter is newly
+  marked as left behind or as missing its drop. One that stays in the town or aboard keeps any mark
+  that it had.
 
 **The railway runs the plan that it's given.** It's proved that:
 - It then has the plan's routes and clerks, and the change moves no letter on or off a train.
@@ -145,42 +147,47 @@ town.
 - No plan has more than fourteen clerks, 42 hooks or 42 nets, or a route that has over ten stops or
   names a town twice. Clerks are refused only if there would be more than fourteen.
 
-**The standings tell the truth.** The claims are in rules/standing.stet and rules/census.stet, and on
+**The standings tell the truth.** That's proved of "Delivered" and "No way", but not of how the other
+three divide the rest. The claims are in rules/standing.stet and rules/census.stet, and on
 `Railway.adopt`. It's proved that:
 - Every letter has exactly one standing. Each of the five totals is what counting the letters one by
   one would give, and they add up to the number of letters.
 - A letter has "No way" exactly when no chain of hooks and nets leads to its address, from the town
   where it's waiting or from any net of its running train.
-- If the census promises that some routes would give so many letters a way, then taking up those
-  routes lowers "No way" by exactly that number.
-- A change of plan never makes or clears a letter's record of being left behind or missing its drop.
+- If new routes are promised to give so many letters a way, then changing to them at that moment
+  lowers "No way" by exactly that number.
+- A change of plan never marks a letter as left behind or as missing its drop, or clears such a mark.
 - Each morning's totals are those at six, and nothing later changes them.
 
 ### Where the proofs stop
-They don't rule out a panic, except in a change to a plan's routes. These are only tested:
-- **That a letter gets as far as the hook, and then its hole.** It's proved that the clerks know an
-  exit for every address that their nets lead to, and that `sort_one` puts a letter in its exit's
-  hole if there is one. What's bagged, how much a bag holds, and what the clerks take up and when,
-  are tested. So is that a letter which misses its drop rides on to another connection, and, on
+Editing a route is proved never to panic, but running the trains and moving them onto new routes
+aren't. These are only tested:
+- **That a letter gets as far as the hook, and then its hole.** It's proved that the clerks know a
+  stop for every address that their nets lead to, and that a letter they sort goes in that stop's
+  hole if it has one. What's bagged, how much a bag holds, and what the clerks take up and when, are
+  tested. So is that a letter which misses its drop rides on to another connection, and, on
   generated routes that are redrawn under the trains, that each one with a way home gets there.
 - **That newer mail never buries a letter.** On generated routes with full bags and few clerks, each
-  of the first hundred thousand that has a way home gets there within eight nights.
+  of the first hundred thousand that has a way home gets there within eight nights. Those routes have
+  up to seven stops, and longer ones can take more nights.
 - **That a standing order doesn't alter how the mail moves.** A railway that has one is compared with
   one that hasn't, tick by tick, until the train unloads.
-- **That letters take a quick way.** Journeys and exits are compared with a plain search.
+- **That letters take a quick way.** Journeys and drops are compared with a plain search.
 - **Which letters are left behind or miss their drop,** that dusk clears neither, and the figures for
   each town, train and address. They're compared with a plain model, on busy routes that are redrawn
-  under the trains. The order of a card's list, and the hint's choice, are tested by examples.
+  under the trains. The order of a card's list, and the hint's choice, are tested by examples. One
+  case is known to be wrong: after a redrawing, a letter that's already in a hole can ride past its
+  own town without being counted (see REVIEWS.md).
 - **That a card's promise is about the stop that its button makes,** with the apparatus in stock, and
   that a new stop never takes a way from any letter.
 - **Which changes to a route are accepted, and what each one draws.**
 - The running time between two towns, which says how long a leg takes and how similar two legs are.
 - The writing of the first hundred thousand letters, the counts at each stop, and how many letters a
   town expects.
-- **The pictures and the page,** including that it saves your plan, and hands it and your orders to
-  the railway. Its tests open it with a software GPU, look for each kind of thing in the pictures,
-  read back the figures and the shed's warning, and work the map by mouse and by finger. It hasn't
-  been run on a real GPU, touch screen or screen reader.
+- **The pictures and the page,** including that it saves your plan, hands it to the railway, and
+  turns one press of Unload into just one order. Its tests open it with a software GPU, look for each
+  kind of thing in the pictures, read back the figures and the shed's warning, and work the map by
+  mouse and by finger. It hasn't been run on a real GPU, touch screen or screen reader.
 
 ## The code
 It's all in site/src.
