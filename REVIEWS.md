@@ -53,3 +53,56 @@ README.md names each of these gaps, and I tried them.
 - **Mail can take more than the eight nights that are tested.** With four ten-stop routes through
   Kingsmere and one clerk on each, 495 letters that had a way home took 13 nights. In the other 23
   such plans that I tried, all came within eight.
+
+## 2027-01-09, a second review, at 651e12e
+I looked where the first didn't, and don't repeat its findings. On the rules alone, I ran 9,600
+edited plans for many nights each, and then searched for plans that keep mail from home longest. In
+Chromium with a software GPU, I tried unbroken drags by mouse and finger, rubbing out whole routes,
+routes of one stop, and a tap on every town and name at nine window sizes. I also tried sorting the
+ledger, going Back after another tab had changed the plan, tiny and huge windows, and 500 random
+steps, some with keys pressed during a drag. No letter was lost, and nothing panicked.
+
+### Bugs
+**1. Letters that miss their drop can go round one loop night after night, and not get home.**
+- Input: on the first routes, paused at 10:32, leave the clerks alone and make these changes, adding
+  each stop by "Send the … here" on its town's card.
+  - Highlander: take down the net at Kingsmere.
+  - Fenman: skip Dunwold, and add Millbeck.
+  - Midlander: skip Millbeck, and add Whitsea.
+  - Night Owl: add Whitsea, and then Millbeck.
+
+  Fast forward to the third night, and ride the Fenman. Just after Oakhurst, on its way to Crewdon,
+  press F. Try again on each round until the letter misses its drop and the caption says that 244
+  weren't sorted in time. Then keep following it.
+- Right: the letter gets home. SPEC.md says that letters which miss their drop "ride on to another
+  connection". README.md says that newer mail never buries a letter, and that "waiting for the same
+  train to come round again isn't a connection".
+- Seen: the letter misses Crewdon, and is put off at Millbeck, where it had boarded. No other train
+  takes it. The Fenman snatches it again, and it misses Crewdon again. On the page, "Elmstead to
+  Crewdon" did that 71 times from night 4 to night 29, when I stopped, and its standing in Millbeck
+  was "On its way". Meanwhile the Fenman dropped hundreds or thousands of letters at Crewdon each
+  time that I looked. In a test of the railway, 244 of the first night's letters for Crewdon still
+  hadn't come after 1,000 nights, though all have a way.
+- It's worse than the 13 nights above, and needs neither one-clerk trains nor ten stops. The first
+  review's bug 3 plays a part: in a scratch copy that sorts the oldest first, this plan cleared in
+  two nights. But of 6,000 random plans, four still took over twelve nights there, against 26 as
+  committed, and I didn't trace those four.
+
+**2. A train with one stop is shown as having no route, but a drag treats it as having one.**
+- Input: on the first routes, paused at 10:32, skip every stop of the Highlander but Kingsmere. Its
+  row says "2,910 letters are stuck in the shed. Give it a route." With it still chosen, drag from
+  Skerrow to Kilbrack. Choose it again, and drag from Tarn to Coldfell. Choose it once more, and drag
+  from Wexcombe to Ashwick.
+- Right: the chosen train gets the route, as it does if Kingsmere is skipped too. README.md says that
+  a drag draws a route for a spare train. At the least, the page shouldn't contradict itself.
+- Seen: the first two routes go to the Night Owl and the Moonraker. The third is refused with "Every
+  train has a route. Draw on from the end of one, or send a train to the shed.", while the
+  Highlander's row still says that it's in the shed and asks for a route.
+- A shorter input: choose the Night Owl, press "Send the Night Owl here" on Tarn's card, and drag
+  from Coldfell to Tarn. The Moonraker gets the route, and the Night Owl is still "In the shed, with
+  no route".
+
+### For the owner to decide
+- **Should a letter be put off for a connection that it's then never bagged for?** The proved rule
+  asks only that other trains could carry it on. In bug 1 they could, so the drop is allowed, but the
+  letter waits for the train that it has just left.
