@@ -530,3 +530,30 @@ fn tick_and_check_orders(edit railway: Railway, edit standing_orders: List<Bool>
 
   expect orders(railway) == standing_orders
 }
+
+test "a bag's old letters are sorted before its replies" {
+  set_time_limit(120s)
+  (clerks, old_sorted, replies_sorted) = each((1, 690, 0), (2, 787, 593))
+  var railway = Railway(1), plan = Plan()
+  run_for(edit railway, night_ticks + day_ticks)
+  expect railway.mornings[0].of(:delivered) == 64_513
+  plan.staff(:midlander, clerks)
+  railway.adopt(plan)
+
+  // It snatches a bag at Millbeck at 10:21, and passes Thornby at 10:33.
+  run_for(edit railway, 637)
+  bag = Set.of(railway.mail.at(:hook(:millbeck, :midlander)))
+  expect railway.mail.at(:hook(:millbeck, :midlander))
+      .count(letter => railway.mail.postmark_of(letter) == 0)
+    == 787
+
+  var by_postmark = [0, 0]
+  while railway.train(:midlander).last_exchange?.stop.town != :thornby {
+    railway.tick()
+    for letter in railway.train(:midlander).just_sorted {
+      if bag.has(letter) { by_postmark[railway.mail.postmark_of(letter)] += 1 }
+    }
+  }
+
+  expect railway.time == 1013 and by_postmark == [old_sorted, replies_sorted]
+}
