@@ -55,9 +55,14 @@ pub spec fn has_only_sorted(before: Mail, after: Mail, express: Express) -> Bool
 // Sorts the top letter of the pile, and returns it.
 pub fn sort_one(edit mail: Mail, express: Express, waybill: Waybill, rack: Rack) -> Letter? {
   claim has_only_sorted(old mail, mail, express)
-  claim result == (old mail).at(:aboard(express, :pile)).last()
+
+  spec pile = (old mail).at(:aboard(express, :pile))
+  claim (result is none) == pile.is_empty()
   claim if result is some(sorted) {
-    mail.place_of(sorted) == :aboard(express, spot_for(mail.address_of(sorted), waybill, rack))
+    (old mail).place_of(sorted) == :aboard(express, :pile)
+      and (every other in pile { mail.postmark_of(sorted) <= mail.postmark_of(other) })
+      and mail.place_of(sorted)
+        == :aboard(express, spot_for(mail.address_of(sorted), waybill, rack))
   }
 
   letter = try mail.at(:aboard(express, :pile)).last()
