@@ -28,8 +28,9 @@ through it or end on it, and a scroll or a pinch on it zooms the map. A click or
 town's card, and a drag doesn't. A keyboard can reach and press the names too.
 
 The first routes deliver about 64,000 letters by morning, and a fuller plan over 85,000. Older mail
-goes first, both into the bags and onto the sorting table. A letter that comes after six is late: no
-morning counts it, and it's answered at dusk.
+goes first, both into the bags and onto the sorting table, and of the letters on the table the oldest
+is sorted first. A letter that comes after six is late: no morning counts it, and it's answered at
+dusk.
 
 If a change takes away the leg that a train is on, the train goes to the start of the most similar
 leg on its new route, and exchanges no mail at that stop. Every leg of the round trip counts, in each

@@ -12,13 +12,15 @@ pub data Envelope { sender: Town, address: Town, postmark: Size = 0 }
 
 // `heaps` lists the letters in each place. For each letter, `places` says which heap it's in, and
 // `depths` how far up that heap it lies. `delays` says whether it has been held up by the town or
-// train that has it: left behind by a full bag, or carried past its drop.
+// train that has it: left behind by a full bag, or carried past its drop. `is_in_order` says which
+// heaps are known to have their oldest letters on top.
 pub type Mail {
   pub readonly envelopes: List<Envelope>,
   pub readonly places: List<PlaceNumber>,
   pub readonly delays: List<Bool>,
   depths: List<Size>,
   heaps: List<List<Letter>>,
+  is_in_order: List<Bool> = List.filled(place_count, false),
 }
   claim @heaps.size == place_count and @places.size == @envelopes.size == @depths.size
   claim @delays.size == @envelopes.size
@@ -37,6 +39,15 @@ pub type Mail {
   claim every letter, number in @places {
     if Place.numbered(number) is :doormat(_) { not @delays[letter] }
   }
+  claim @is_in_order.size == place_count and every number, heap in @heaps {
+    if @is_in_order[number] { has_oldest_on_top(heap, @envelopes) }
+  }
+
+spec fn has_oldest_on_top(heap: [Letter], envelopes: [Envelope]) -> Bool {
+  every depth, upper in heap {
+    every lower in 0..depth { envelopes[upper].postmark <= envelopes[heap[lower]].postmark }
+  }
+}
 
 pub fn Mail.new() -> Mail {
   claim result.size() == 0
@@ -88,6 +99,41 @@ pub fn Mail.oldest_first(self, place: Place) -> List<Letter> {
   @at(place).reversed().sorted_by(letter => @postmark_of(letter))
 }
 
+// The oldest letter in a place, or the topmost of equals. It leaves the heap in order, so that
+// taking one letter after another needs no search.
+pub fn Mail.oldest(edit self, place: Place) -> Letter? {
+  claim (@envelopes, @places, @delays) == (old @envelopes, old @places, old @delays)
+  claim (result is none) == (old self).at(place).is_empty()
+  claim if result is some(letter) {
+    letter < @size() and @place_of(letter) == place and every other in 0..@size() {
+      if @place_of(other) == place { @postmark_of(letter) <= @postmark_of(other) }
+    }
+  }
+
+  if not @is_in_order[place.number()] { @put_in_order(place.number()) }
+  @at(place).last()
+}
+
+fn Mail.put_in_order(edit self, number: PlaceNumber) {
+  claim (@envelopes, @places, @delays) == (old @envelopes, old @places, old @delays)
+  claim @is_in_order[number]
+
+  heap = @heaps[number].sorted_by(letter => -@envelopes[letter].postmark)
+  prove every i, a in heap {
+    every j, b in heap { i == j or a != b }
+  }
+
+  for depth, letter in heap {
+    invariant identical(self, Mail { ..old self, depths: @depths }) and @depths.size == @size()
+    invariant every done in 0..depth { @depths[heap[done]] == done }
+    invariant every other, at in @places { at == number or @depths[other] == (old @depths)[other] }
+
+    @depths[letter] = depth
+  }
+
+  (@heaps[number], @is_in_order[number]) = (heap, true)
+}
+
 // The first rule of the world, said without the bookkeeping.
 pub proof fn is_in_exactly_one_place(mail: Mail, letter: Letter, place: Place) {
   require letter < mail.size()
@@ -105,6 +151,7 @@ pub fn Mail.post(edit self, envelope: Envelope) {
   office = Place.office(envelope.sender).number()
   @depths.push(@heaps[office].size)
   @heaps[office].push(@envelopes.size)
+  @is_in_order[office] = false
   @places.push(office)
   @delays.push(false)
   @envelopes.push(envelope)
@@ -197,10 +244,13 @@ fn Mail.move(edit self, letter: Letter, to: Place) {
   if to.holder() != @place_of(letter).holder() { @delays[letter] = false }
   (from, depth) = (@places[letter], @depths[letter])
   _ = @heaps[from].swap_remove(depth)
-  if @heaps[from].get(depth) is some(filler) { @depths[filler] = depth }
+  if @heaps[from].get(depth) is some(filler) {
+    (@depths[filler], @is_in_order[from]) = (depth, false)
+  }
 
   number = to.number()
   @depths[letter] = @heaps[number].size
   @heaps[number].push(letter)
+  @is_in_order[number] = false
   @places[letter] = number
 }

@@ -33,3 +33,18 @@ test "a dropped letter is delivered at its address, and waits anywhere else" {
   expect mail.envelopes[0] == Envelope { sender: :ravenby, address: :tarn, postmark: 1 }
   expect mail.at(:office(:ravenby)) == [1, 0]
 }
+
+test "the oldest letter is found again after its heap has been added to or taken from" {
+  var mail = Mail()
+  for postmark in [1, 2, 3, 1] {
+    mail.post(Envelope { sender: :tarn, address: :holme, postmark })
+  }
+
+  expect mail.oldest(:office(:tarn)) == 3 and mail.oldest(:office(:holme)) is none
+
+  // The top letter fills the gap that the newest leaves at the bottom.
+  for letter in [2, 0] { mail.hand_over(letter, :hook(:tarn, :highlander)) }
+  expect mail.oldest(:office(:tarn)) == 3
+  mail.hand_over(2, :office(:tarn))
+  expect mail.oldest(:office(:tarn)) == 3
+}

@@ -52,7 +52,7 @@ pub spec fn has_only_sorted(before: Mail, after: Mail, express: Express) -> Bool
   }
 }
 
-// Sorts the top letter of the pile, and returns it.
+// Sorts the oldest letter on the pile, and returns it.
 pub fn sort_one(edit mail: Mail, express: Express, waybill: Waybill, rack: Rack) -> Letter? {
   claim has_only_sorted(old mail, mail, express)
 
@@ -65,7 +65,7 @@ pub fn sort_one(edit mail: Mail, express: Express, waybill: Waybill, rack: Rack)
         == :aboard(express, spot_for(mail.address_of(sorted), waybill, rack))
   }
 
-  letter = try mail.at(:aboard(express, :pile)).last()
+  letter = try mail.oldest(:aboard(express, :pile))
   mail.hand_over(letter, :aboard(express, spot_for(mail.address_of(letter), waybill, rack)))
   letter
 }
