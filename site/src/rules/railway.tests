@@ -343,8 +343,13 @@ test "after any redrawing, each letter is delivered or has no way to be" (
   check_none_left_behind(railway)
 }
 
-fn check_none_left_behind(railway: Railway) {
+fn check_none_left_behind(railway: Railway) { expect letters_with_a_way(railway).is_empty() }
+
+// The letters that aren't home, and could get there.
+fn letters_with_a_way(railway: Railway) -> List<Letter> {
   routes = railway.network.routes
+  reachable = Town.all.map(town => reachable_from(town, routes))
+  var letters = List<Letter>()
   for letter, envelope in railway.mail.envelopes {
     starts: List<Town> = match railway.mail.place_of(letter) {
       :doormat(_) => []
@@ -352,8 +357,10 @@ fn check_none_left_behind(railway: Railway) {
       :aboard(express, _) => nets_on(routes[Int(express)])
     }
 
-    expect not starts.any(town => reachable_from(town, routes).has(envelope.address))
+    if starts.any(town => reachable[Int(town)].has(envelope.address)) { letters.push(letter) }
   }
+
+  letters
 }
 
 pub fn nets_on(route: Route) -> List<Town> {
@@ -384,20 +391,24 @@ test "the spare trains and clerks are enough to light most of every town" {
 fn count_overdue(plan: Plan, nights: Int) -> Int {
   var railway = Railway(1)
   railway.adopt(plan)
-  reachable = Town.all.map(town => reachable_from(town, plan.routes))
-  var overdue = List<Letter>()
-  for letter, envelope in railway.mail.envelopes {
-    if reachable[Int(envelope.sender)].has(envelope.address) { overdue.push(letter) }
-  }
+  count_undelivered(edit railway, nights * (night_ticks + day_ticks))
+}
 
+// Leaves the plan alone for up to this long. Returns how many of the letters that now have a way
+// home still haven't come.
+fn count_undelivered(edit railway: Railway, ticks: Int) -> Int {
+  var waiting = letters_with_a_way(railway)
   written = copy railway.mail.envelopes
-  for _ in 0..nights {
-    if overdue.is_empty() { break }
-    run_for(edit railway, night_ticks + day_ticks)
-    overdue.retain(letter => railway.mail.envelopes[letter] == written[letter])
+  for done in 0..ticks by night_ticks {
+    if waiting.is_empty() { break }
+    run_for(edit railway, min(night_ticks, ticks - done))
+    waiting.retain(letter => {
+      railway.mail.envelopes[letter] == written[letter]
+        and railway.mail.place_of(letter) is not :doormat(_)
+    })
   }
 
-  overdue.size
+  waiting.size
 }
 
 test "a letter that a full bag leaves behind isn't buried under the replies" {
@@ -407,9 +418,7 @@ test "a letter that a full bag leaves behind isn't buried under the replies" {
 
 test "a letter in a bundle gets its turn, though the clerks never catch up" {
   set_time_limit(120s)
-  var plan = Plan()
-  for express in Express.all { plan.staff(express, 1) }
-  expect count_overdue(plan, 8) == 0
+  expect count_overdue(with_lone_clerks(Plan()), 8) == 0
 }
 
 // These towns include the largest, so bags are full and the clerks fall behind.
@@ -420,6 +429,59 @@ test "on busy routes, however they're staffed, newer mail never keeps a letter f
   var rng = random.new(seed)
   for express in Express.all { plan.staff(express, 1 + rng.below(2)) }
   expect count_overdue(plan, 8) == 0
+}
+
+// The page opens at 10:32 on the first night.
+const opening_time = 960
+
+test "letters that miss their drop, and are put off where they boarded, get home" {
+  set_time_limit(120s)
+  var railway = Railway(1), plan = Plan()
+  run_for(edit railway, opening_time)
+  for (express, change) in [
+    (Express.highlander, Change.switch_net(:kingsmere)),
+    (:fenman, :remove(:dunwold)),
+    (:fenman, :add(:millbeck)),
+    (:midlander, :remove(:millbeck)),
+    (:midlander, :add(:whitsea)),
+    (:night_owl, :add(:whitsea)),
+    (:night_owl, :add(:millbeck)),
+  ] {
+    redraw(edit railway, edit plan, express, change)
+  }
+
+  eighth_morning = 7 * (night_ticks + day_ticks) + night_ticks
+  expect count_undelivered(edit railway, eighth_morning - opening_time) == 0
+}
+
+fn with_lone_clerks(take plan: Plan) -> Plan {
+  for express in Express.all { plan.staff(express, 1) }
+  plan
+}
+
+// The first routes with a clerk to each train, this long after the page opens. The trains are
+// heavily laden, so other routes leave them with much mail that has no way.
+fn overworked_for(ticks: Int) -> Railway {
+  var railway = Railway(1)
+  run_for(edit railway, opening_time)
+  railway.adopt(with_lone_clerks(Plan()))
+  run_for(edit railway, ticks)
+  railway
+}
+
+test "letters get home though they share a bundle with older mail that has no way" {
+  set_time_limit(120s)
+  var routes = [
+    Route.through([:kingsmere, :elmstead, :millbeck, :crewdon, :inverloy, :dovering, :fenwick]),
+    Route.through([:kingsmere, :elmstead, :inverloy]),
+  ]
+  for at in [2, 4, 5] { routes[0].stops[at].has_hook = false }
+  routes[1].stops[0].has_net = false
+
+  var railway = overworked_for(2334)
+  railway.adopt(with_lone_clerks(plan_of(routes)))
+  run_for(edit railway, night_ticks + day_ticks)
+  expect count_undelivered(edit railway, 8 * (night_ticks + day_ticks)) == 0
 }
 
 fn orders(railway: Railway) -> List<Bool> { railway.trains.map(train => train.has_order) }
