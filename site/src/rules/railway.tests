@@ -484,6 +484,71 @@ test "letters get home though they share a bundle with older mail that has no wa
   expect count_undelivered(edit railway, 8 * (night_ticks + day_ticks)) == 0
 }
 
+// The first routes after twenty changes, which leave them as busy as ever.
+fn tinkered_plan(seed: Int) -> Plan {
+  var plan = Plan(), rng = random.new(seed)
+  for _ in 0..20 { tinker(edit plan, edit rng) }
+  plan
+}
+
+// Adds a stop to a route, skips one, or switches a hook or a net, unless that's refused.
+pub fn tinker(edit plan: Plan, edit rng: random.Rng) {
+  express = Express.all[rng.below(express_count)]
+  stops = copy plan.route(express).stops
+  var changes = List.filled(3, Change.add(Town.all[rng.below(Town.all.size)]))
+  if not stops.is_empty() {
+    town = stops[rng.below(stops.size)].town
+    changes.extend([Change.remove(town), :switch_hook(town), :switch_net(town)])
+  }
+
+  _ = plan.change(express, changes[rng.below(changes.size)]) catch _ {}
+}
+
+// The oldest letter aboard that has a way, and of equals the one with the lowest number.
+fn eldest_aboard(railway: Railway, train: Train) -> Letter? {
+  mail = railway.mail
+  Spot.all()
+    .flat_map(spot => mail.at(:aboard(train.express, spot)))
+    .filter(letter => train.waybill.exit_for(mail.address_of(letter)) is not none)
+    .min_by(letter => (mail.postmark_of(letter), letter))
+}
+
+// If this tick brings the train to its eldest letter's stop, and that was written before the night
+// in which the leg began, it's that letter.
+fn eldest_due(railway: Railway, train: Train) -> Letter? {
+  route = railway.network.route(train.express)
+  if not route.is_running() or train.elapsed + 1 < route.leg_time(train.call) { return none }
+  if not railway.is_night() or train.elapsed > railway.time { return none }
+  letter = try eldest_aboard(railway, train)
+  exit = train.waybill.exit_for(railway.mail.address_of(letter))
+  is_old = railway.mail.postmark_of(letter) < railway.mornings.size
+  if is_old and exit == route.stop_at(train.call).town { letter } else { none }
+}
+
+// No test can wait for ever, and a loop that never ends is rare. But a letter can go round one only
+// by missing drops, so none can if each in its turn is sure to make them.
+test "whatever else a train carries, its eldest letter makes its drop, and all get home" {
+  set_time_limit(5m)
+  var drops = 0
+  for seed in 0..12 {
+    var railway = overworked_for(2000 + seed * 1000)
+    railway.adopt(with_lone_clerks(tinkered_plan(seed)))
+
+    // The clerks have first to get through whatever the change has left on their hands.
+    run_for(edit railway, 2 * (night_ticks + day_ticks) - railway.time)
+    for _ in 0..night_ticks {
+      due = railway.trains.filter_map(train => eldest_due(railway, train))
+      railway.tick()
+      expect not due.any(letter => railway.mail.place_of(letter) is :aboard(_, _))
+      drops += due.size
+    }
+
+    expect count_undelivered(edit railway, 8 * (night_ticks + day_ticks)) == 0
+  }
+
+  expect drops > 100
+}
+
 fn orders(railway: Railway) -> List<Bool> { railway.trains.map(train => train.has_order) }
 
 test "each train has its own order, but one in the shed can't be given any" {
