@@ -32,6 +32,11 @@ goes first, both into the bags and onto the sorting table, and of the letters on
 is sorted first. A letter that comes after six is late: no morning counts it, and it's answered at
 dusk.
 
+A letter that was written on an earlier night is overdue. After each stop, the clerks take every
+overdue letter whose stop has a hole out of the bags and bundles, and lay it on the table, even if
+they haven't finished there. One whose stop has no hole stays in its bundle. Overdue letters of the
+same night are sorted in a fixed order.
+
 If a change takes away the leg that a train is on, the train goes to the start of the most similar
 leg on its new route, and exchanges no mail at that stop. Every leg of the round trip counts, in each
 direction, with or without hooks and nets. The most similar has the least sum of two running times:
@@ -129,6 +134,14 @@ that holds the mail (rules/mail.stet), so it holds whatever the trains do. It's 
 A drop goes by the routes at the time, so if you then take a connection away, its mail waits in the
 town.
 
+**On a plan that's left alone, every letter with a way gets home in the end,** however much newer mail
+there is. Long routes may take more than eight nights. The reason is that a letter which makes its
+drop is nearer home than when it boarded, and that the eldest letter with a way on each train makes
+its drop once it's overdue. So they get home in turn. That whole argument is only tested. It's proved
+that:
+- Each letter that a clerk sorts is the oldest on the table, and of overdue equals the first in their
+  fixed order.
+
 **A train unloads only when it's ordered to, and once for each order.** It's proved that:
 - No train starts with an order, and neither a tick nor a change of plan gives it one. Giving or
   withdrawing an order changes nothing else, on that train or any other.
@@ -170,7 +183,8 @@ aren't. These are only tested:
   generated routes that are redrawn under the trains, that each one with a way home gets there.
 - **That newer mail never buries a letter.** On generated routes with full bags and few clerks, each
   of the first hundred thousand that has a way home gets there within eight nights. Those routes have
-  up to seven stops, and longer ones can take more nights.
+  up to seven stops. On others, which overloaded trains take up, each train's eldest letter makes
+  every drop in the third night, and all the mail gets home.
 - **That a standing order doesn't alter how the mail moves.** A railway that has one is compared with
   one that hasn't, tick by tick, until the train unloads.
 - **That letters take a quick way.** Journeys and drops are compared with a plain search.

@@ -12,12 +12,14 @@ pub data Envelope { sender: Town, address: Town, postmark: Size = 0 }
 
 // `heaps` lists the letters in each place. For each letter, `places` says which heap it's in, and
 // `depths` how far up that heap it lies. `delays` says whether it has been held up by the town or
-// train that has it: left behind by a full bag, or carried past its drop. `is_in_order` says which
-// heaps are known to have their oldest letters on top.
+// train that has it: left behind by a full bag, or carried past its drop. `tonight` is the postmark
+// of the latest letters. `is_in_order` says which heaps are known to have their oldest letters on
+// top.
 pub type Mail {
   pub readonly envelopes: List<Envelope>,
   pub readonly places: List<PlaceNumber>,
   pub readonly delays: List<Bool>,
+  pub readonly tonight: Size = 0,
   depths: List<Size>,
   heaps: List<List<Letter>>,
   is_in_order: List<Bool> = List.filled(place_count, false),
@@ -40,12 +42,21 @@ pub type Mail {
     if Place.numbered(number) is :doormat(_) { not @delays[letter] }
   }
   claim @is_in_order.size == place_count and every number, heap in @heaps {
-    if @is_in_order[number] { has_oldest_on_top(heap, @envelopes) }
+    if @is_in_order[number] { has_oldest_on_top(heap, @envelopes, @tonight) }
   }
 
-spec fn has_oldest_on_top(heap: [Letter], envelopes: [Envelope]) -> Bool {
+// The greatest is the oldest. Tonight's letters are all equals, but overdue ones go by number as
+// well, or those of one night could take turns at making each other miss their drops.
+fn seniority(letter: Letter, envelopes: [Envelope], tonight: Size) -> (Int, Int) {
+  postmark = envelopes[letter].postmark
+  (-postmark, if postmark < tonight { -letter } else { 0 })
+}
+
+spec fn has_oldest_on_top(heap: [Letter], envelopes: [Envelope], tonight: Size) -> Bool {
   every depth, upper in heap {
-    every lower in 0..depth { envelopes[upper].postmark <= envelopes[heap[lower]].postmark }
+    every lower in 0..depth {
+      seniority(heap[lower], envelopes, tonight) <= seniority(upper, envelopes, tonight)
+    }
   }
 }
 
@@ -70,6 +81,9 @@ pub fn Mail.postmark_of(self, letter: Letter) -> Size {
 
   @envelopes[letter].postmark
 }
+
+// It was written on an earlier night.
+pub fn Mail.is_overdue(self, letter: Letter) -> Bool { @postmark_of(letter) < @tonight }
 
 pub fn Mail.place_of(self, letter: Letter) -> Place {
   require letter < @size()
@@ -99,14 +113,27 @@ pub fn Mail.oldest_first(self, place: Place) -> List<Letter> {
   @at(place).reversed().sorted_by(letter => @postmark_of(letter))
 }
 
+// Nothing has changed but the order within the heaps.
+spec fn has_only_shuffled(before: Mail, after: Mail) -> Bool {
+  (after.envelopes, after.places, after.delays, after.tonight)
+    == (before.envelopes, before.places, before.delays, before.tonight)
+}
+
+// The letter is no newer than the other. If they're overdue from one night, its number is no
+// higher.
+pub spec fn Mail.goes_before(self, letter: Letter, other: Letter) -> Bool {
+  @postmark_of(letter) <= @postmark_of(other)
+    and if @postmark_of(letter) == @postmark_of(other) < @tonight { letter <= other }
+}
+
 // The oldest letter in a place, or the topmost of equals. It leaves the heap in order, so that
 // taking one letter after another needs no search.
 pub fn Mail.oldest(edit self, place: Place) -> Letter? {
-  claim (@envelopes, @places, @delays) == (old @envelopes, old @places, old @delays)
+  claim has_only_shuffled(old self, self)
   claim (result is none) == (old self).at(place).is_empty()
   claim if result is some(letter) {
     letter < @size() and @place_of(letter) == place and every other in 0..@size() {
-      if @place_of(other) == place { @postmark_of(letter) <= @postmark_of(other) }
+      if @place_of(other) == place { @goes_before(letter, other) }
     }
   }
 
@@ -115,16 +142,17 @@ pub fn Mail.oldest(edit self, place: Place) -> Letter? {
 }
 
 fn Mail.put_in_order(edit self, number: PlaceNumber) {
-  claim (@envelopes, @places, @delays) == (old @envelopes, old @places, old @delays)
+  claim has_only_shuffled(old self, self)
   claim @is_in_order[number]
 
-  heap = @heaps[number].sorted_by(letter => -@envelopes[letter].postmark)
+  var heap = replace(edit @heaps[number], [])
+  heap.sort_by(letter => seniority(letter, @envelopes, @tonight))
   prove every i, a in heap {
     every j, b in heap { i == j or a != b }
   }
 
   for depth, letter in heap {
-    invariant identical(self, Mail { ..old self, depths: @depths }) and @depths.size == @size()
+    invariant @depths.size == @envelopes.size
     invariant every done in 0..depth { @depths[heap[done]] == done }
     invariant every other, at in @places { at == number or @depths[other] == (old @depths)[other] }
 
@@ -221,6 +249,13 @@ pub fn Mail.drop(edit self, letter: Letter, town: Town, network: Network) {
   claim has_moved(old self, self, letter, landing)
 
   @move(letter, if @address_of(letter) == town { :doormat(town) } else { :office(town) })
+}
+
+// Letters with an earlier postmark are overdue from now on.
+pub fn Mail.begin_night(edit self, postmark: Size) {
+  claim identical(self, Mail { ..old self, tonight: postmark, is_in_order: @is_in_order })
+
+  (@tonight, @is_in_order) = (postmark, List.filled(place_count, false))
 }
 
 // A letter that has been delivered becomes its own reply, so there are always as many letters.

@@ -145,6 +145,7 @@ pub fn Railway.tick(edit self) {
     @at_dawn = Town.all.map(town => @mail.at(:doormat(town)).size)
   } else if @time == night_ticks + day_ticks {
     answer_all(edit @mail, @mornings.size)
+    @mail.begin_night(@mornings.size)
     (@time, @at_dawn, @expected) = (0, none, count_by_address(@mail))
   }
 }

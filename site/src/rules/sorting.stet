@@ -29,6 +29,11 @@ pub fn Waybill.exit_for(self, address: Town) -> Town? { @exits[Int(address)]?.to
 // How many other drops come before the one for this address.
 fn Waybill.drops_before(self, address: Town) -> Int? { @ahead.find(try @exit_for(address)) }
 
+// For each address, whether its drop is one of those that have holes.
+fn Waybill.near_addresses(self) -> List<Bool> {
+  Town.all.map(address => @drops_before(address) is some(drops) and drops < hole_count)
+}
+
 // The nearest stops have their own holes, and the rest of the mail is left mixed.
 pub fn spot_for(address: Town, waybill: Waybill, rack: Rack) -> Spot {
   claim if waybill.exits[Int(address)] is some(exit) and rack.labels.has(exit.town) {
@@ -60,7 +65,7 @@ pub fn sort_one(edit mail: Mail, express: Express, waybill: Waybill, rack: Rack)
   claim (result is none) == pile.is_empty()
   claim if result is some(sorted) {
     (old mail).place_of(sorted) == :aboard(express, :pile)
-      and (every other in pile { mail.postmark_of(sorted) <= mail.postmark_of(other) })
+      and (every other in pile { (old mail).goes_before(sorted, other) })
       and mail.place_of(sorted)
         == :aboard(express, spot_for(mail.address_of(sorted), waybill, rack))
   }
@@ -70,16 +75,50 @@ pub fn sort_one(edit mail: Mail, express: Express, waybill: Waybill, rack: Rack)
   letter
 }
 
+// The places where letters wait to go on the pile.
+const tied_up = [Spot.bags, :bundle(:soon), :bundle(:later)]
+
 // Tips whatever is most urgent onto the pile. Returns false if there's nothing to do.
 pub fn refill_pile(edit mail: Mail, express: Express, waybill: Waybill) -> Bool {
   claim has_only_sorted(old mail, mail, express)
 
-  choices = [Spot.bags, :bundle(:soon), :bundle(:later)].filter_map(
-    spot => (spot, try urgency(mail, express, spot, waybill))
-  )
+  choices = tied_up.filter_map(spot => (spot, try urgency(mail, express, spot, waybill)))
   (chosen, _) = choices.min_by(choice => choice.1) else return false
-  mail.hand_over_all(:aboard(express, chosen), :aboard(express, :pile))
+
+  // An overdue letter stays in its bundle until it has a hole. One that has no way would otherwise
+  // be sorted ahead of the rest, every time.
+  is_near = waybill.near_addresses()
+  letters = mail.at(:aboard(express, chosen)).filter(
+    letter => chosen == :bags
+      or not mail.is_overdue(letter)
+      or is_near[Int(mail.address_of(letter))]
+  )
+  tip_onto_pile(edit mail, express, letters)
   true
+}
+
+// Puts every overdue letter that has a hole on the pile, without waiting for that to be cleared.
+pub fn fetch_overdue(edit mail: Mail, express: Express, waybill: Waybill) {
+  claim has_only_sorted(old mail, mail, express)
+
+  is_near = waybill.near_addresses()
+  for spot in tied_up {
+    letters = mail.at(:aboard(express, spot))
+      .filter(letter => mail.is_overdue(letter) and is_near[Int(mail.address_of(letter))])
+    tip_onto_pile(edit mail, express, letters)
+  }
+}
+
+fn tip_onto_pile(edit mail: Mail, express: Express, letters: [Letter]) {
+  proved require every letter in letters {
+    letter < mail.size()
+      and mail.place_of(letter).is_aboard(express)
+      and mail.place_of(letter) is not :aboard(_, :hole(_))
+  }
+
+  claim has_only_sorted(old mail, mail, express)
+
+  for letter in reverse letters { mail.hand_over(letter, :aboard(express, :pile)) }
 }
 
 // The least is the most urgent. Older mail comes first, or busy clerks would never get back to it.

@@ -40,6 +40,33 @@ test "a bag is always opened, but a bundle stays tied until something in it has 
   expect next_on_pile([(:bundle(:later), :lydport)]) == [:lydport]
 }
 
+test "overdue letters are fetched from bags and bundles if they have a hole, and go by number" {
+  var mail = carriage_with([
+    (:bags, :crewdon),
+    (:bundle(:later), :lydport),
+    (:pile, :ravenby),
+    (:bundle(:soon), :ashwick),
+    (:bags, :dovering),
+    (:bundle(:soon), :kingsmere),
+  ])
+  fetch_overdue(edit mail, :highlander, leaving_tarn())
+  expect mail.at(:aboard(:highlander, :pile)) == [2]
+
+  mail.begin_night(1)
+  fetch_overdue(edit mail, :highlander, leaving_tarn())
+  for letter in [some(0), some(1), some(2), some(3), none] {
+    expect sort_one(edit mail, :highlander, leaving_tarn(), Rack()) == letter
+  }
+}
+
+test "an overdue letter with no hole stays in a bundle that's untied, but not in a bag" {
+  (spot, tipped) = each((Spot.bags, 3), (Spot.bundle(:later), 1))
+  var mail = carriage_with([(spot, :skerrow), (spot, :dovering), (spot, :lydport)])
+  mail.begin_night(1)
+  expect refill_pile(edit mail, :highlander, leaving_tarn())
+  expect mail.at(:aboard(:highlander, :pile)).size == tipped
+}
+
 test "a letter misses its drop if it's anywhere in the carriage but its hole" {
   var mail =
     carriage_with(Spot.all().flat_map(spot => [(spot, Town.ravenby), (spot, Town.crewdon)]))

@@ -277,6 +277,7 @@ fn Train.sort(edit self, edit mail: Mail) {
     @is_caught_up = not sorting.refill_pile(edit mail, @express, @waybill)
   }
 
+  if @elapsed == clearing_ticks { sorting.fetch_overdue(edit mail, @express, @waybill) }
   for _ in 0..@clerks * letters_per_clerk {
     @just_sorted.push(sorting.sort_one(edit mail, @express, @waybill, @rack) else return)
   }
