@@ -108,3 +108,25 @@ test "a letter that's kept aboard by a train that unloads hasn't missed its drop
   expect railway.train(:highlander).last_exchange?.has_unloaded == true
   expect diary.entries.last()?.text == "Tipped on the sorting pile"
 }
+
+// Follows the letter to the last instant before the Highlander passes the town.
+fn follow_up_to(edit diary: Diary, edit railway: Railway, town: Town) {
+  loop {
+    (train, route) = (railway.train(:highlander), railway.network.route(:highlander))
+    is_last = train.elapsed + 1 == route.leg_time(train.call)
+    if is_last and route.stop_at(train.call).town == town { return }
+    railway.tick()
+    diary.keep(railway)
+  }
+}
+
+test "a letter hasn't missed its drop at a net that has just been taken down" {
+  var railway = Railway(1), plan = Plan()
+  var diary = diary_to(:ryemouth, railway)
+  follow_up_to(edit diary, edit railway, :ryemouth)
+  plan.change(:highlander, :switch_net(:ryemouth))
+  railway.adopt(plan)
+  follow(edit diary, edit railway, "Tied")
+  expect diary.lot.standing(railway.network) == :no_way
+  expect not diary.entries.any(entry => entry.text.starts_with("Missed"))
+}

@@ -100,3 +100,18 @@ pub fn open_paused(width: Int = 1440, height: Int = 900) -> BrowserTab {
 pub fn open_card(tab: BrowserTab, town: Town) {
   tab.press_in(css(".town-name", text: town.title), "enter")
 }
+
+fn minutes_of(time: Str) -> Int {
+  (time[..2].to_int() else panic("no hour")) * 60 + (time[3..5].to_int() else panic("no minute"))
+}
+
+// Plays to the end of a minute before midnight, and pauses. It hurries, since frames are slow here.
+pub fn play_through(tab: BrowserTab, time: Str) {
+  minutes = minutes_of(time) + 1 - minutes_of(tab.texts(css("[role=timer]"))[0])
+  tab.click("Fast forward")
+  wait(250ms * (minutes / 2))
+  tab.click("Play")
+  wait(500ms * (minutes % 2))
+  tab.click("Pause")
+  expect minutes_of(tab.texts(css("[role=timer]"))[0]) == minutes_of(time) + 1
+}

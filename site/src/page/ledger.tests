@@ -1,5 +1,5 @@
 import test_tabs { BrowserTab, css, wait }
-import ../viewing { open_card, open_paused }
+import ../viewing { open_card, open_paused, play_through }
 
 with test_tabs
 
@@ -112,4 +112,19 @@ test "a change of plan in the morning alters neither the notice nor that morning
   hurry(tab, 1s)
   expect totals(tab)[1] != first_morning[1] and tab.texts(css(".morning dd")) == first_morning
   expect read_ledger(tab, ".by-morning tbody tr > *")[1..] == first_morning
+}
+
+test "letters that a new stop finds in another hole are counted in the caption, row and ledger" {
+  set_time_limit(5m)
+  tab = open_paused()
+  play_through(tab, "10:45")
+  open_card(tab, :thornby)
+  tab.click("Send the Highlander here")
+  play_through(tab, "10:57")
+  expect tab.texts(css(".caption"))
+    == ["Thornby: dropped 981, snatched 503. 393 weren't sorted in time, and ride on."]
+  expect tab.texts(css("#status-highlander")) == ["393 missed their drop"]
+
+  // Three more have been aboard since they missed Elmstead.
+  expect troubles(tab, ".by-train", "Highlander") == ["0", "396"]
 }

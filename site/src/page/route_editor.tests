@@ -2,7 +2,7 @@
 import test_tabs { BrowserTab, css, wait }
 import ../rules/country { Town }
 import ../rules/place { Spot }
-import ../viewing { draw_through, open_paused, world_after }
+import ../viewing { draw_through, open_paused, play_through, world_after }
 import ./ledger { troubles }
 
 with test_tabs
@@ -24,21 +24,6 @@ fn caption(tab: BrowserTab) -> Text { tab.texts(css(".caption"))[0] }
 fn change(tab: BrowserTab, label: Str) {
   tab.click(label)
   wait(250ms)
-}
-
-fn minutes_of(time: Str) -> Int {
-  (time[..2].to_int() else panic("no hour")) * 60 + (time[3..5].to_int() else panic("no minute"))
-}
-
-// Plays to the end of a minute before midnight, and pauses. It hurries, since frames are slow here.
-fn play_through(tab: BrowserTab, time: Str) {
-  minutes = minutes_of(time) + 1 - minutes_of(tab.texts(css("[role=timer]"))[0])
-  tab.click("Fast forward")
-  wait(250ms * (minutes / 2))
-  tab.click("Play")
-  wait(500ms * (minutes % 2))
-  tab.click("Pause")
-  expect minutes_of(tab.texts(css("[role=timer]"))[0]) == minutes_of(time) + 1
 }
 
 fn open_with_relief() -> BrowserTab {

@@ -210,3 +210,22 @@ test "a relief train's 2,014 letters are delivered or go into the post office, a
   expect unloaded.count(letter => mail.place_of(letter) == :doormat(:millbeck)) == 248
   expect unloaded.count(letter => mail.place_of(letter) == :office(:millbeck)) == 1766
 }
+
+test "each letter for a new stop is delivered there or misses its drop, even in another hole" {
+  (town, sent_at, passed_at, letters, missed) =
+    each((Town.thornby, 1380, 1718, 393, 393), (Town.fenwick, 960, 1613, 95, 90))
+  var evening = Evening()
+  evening.run_until(sent_at)
+  evening.change(:highlander, :add(town))
+  its_own = place.Spot.all()
+    .flat_map(spot => evening.railway.mail.at(:aboard(:highlander, spot)))
+    .filter(letter => evening.railway.mail.address_of(letter) == town)
+  expect its_own.size == letters
+
+  evening.run_until(passed_at)
+  railway = evening.railway
+  standings = its_own.map(letter => Lot.of(railway.mail, letter).standing(railway.network))
+  expect standings.count(standing => standing == :missed_drop) == missed
+  expect standings.count(standing => standing == :delivered) == letters - missed
+  expect railway.train(:highlander).last_exchange?.missed == missed
+}
