@@ -1,6 +1,8 @@
-import ./rules/country { running_time }
+import random
+import ./rules/country { Town, running_time }
+import ./rules/place { Spot }
 import ./rules/plan { Plan }
-import ./rules/railway { day_ticks, night_ticks }
+import ./rules/railway { day_ticks, night_ticks, tinker }
 
 fn follow(edit diary: Diary, edit railway: Railway, until: Str) {
   for _ in 0..20_000 {
@@ -129,4 +131,66 @@ test "a letter hasn't missed its drop at a net that has just been taken down" {
   follow(edit diary, edit railway, "Tied")
   expect diary.lot.standing(railway.network) == :no_way
   expect not diary.entries.any(entry => entry.text.starts_with("Missed"))
+}
+
+// A diary for each letter aboard the train.
+fn diaries_aboard(express: Express, railway: Railway) -> List<Diary> {
+  mail = railway.mail
+  Spot.all().flat_map(spot => mail.at(:aboard(express, spot))).map(letter => Diary {
+    letter,
+    envelope: mail.envelopes[letter],
+    place: mail.place_of(letter),
+    lot: Lot.of(mail, letter),
+  })
+}
+
+// Runs a tick, and checks that the stories which tell of a miss are the ones that are counted.
+fn tick_and_check_stories(edit diaries: List<Diary>, express: Express, edit railway: Railway) {
+  call = railway.train(express).call
+  railway.tick()
+  train = railway.train(express)
+  exchange = if train.call == call { none } else { train.last_exchange }
+  var told = 0
+  for edit diary in diaries {
+    was_delayed = diary.lot.is_delayed
+    diary.entries.clear()
+    diary.keep(railway)
+    if diary.entries.any(entry => entry.text.starts_with("Missed")) {
+      expect diary.lot.standing(railway.network) == :missed_drop
+      told += 1
+    } else if diary.lot.holder == :train(express) {
+      expect diary.lot.is_delayed == was_delayed
+      expect not (exchange?.stop is some(stop)
+        and stop.has_net
+        and stop.town == diary.envelope.address)
+    }
+  }
+
+  expect told == (exchange?.missed else 0)
+}
+
+test "whatever is changed at the last instant, a story tells of a miss just when one is counted" {
+  set_time_limit(5m)
+  seed = each(0..4)
+  var railway = Railway(seed), plan = Plan(), rng = random.new(seed)
+  for _ in 0..40 {
+    express = Express.all[rng.below(4)]
+    route = copy plan.route(express)
+    if not route.is_running() { continue }
+    while railway.train(express).elapsed + 2 != route.leg_time(railway.train(express).call) {
+      railway.tick()
+    }
+
+    var diaries = diaries_aboard(express, railway)
+    tick_and_check_stories(edit diaries, express, edit railway)
+    for _ in 0..rng.below(3) { tinker(edit plan, edit rng) }
+    if rng.below(4) == 0 {
+      ahead = route.stop_at(railway.train(express).call).town
+      _ = plan.change(express, :switch_net(ahead)) catch _ {}
+    }
+
+    railway.adopt(plan)
+    railway.set_order(express, rng.below(8) == 0)
+    tick_and_check_stories(edit diaries, express, edit railway)
+  }
 }

@@ -119,6 +119,17 @@ pub fn Railway.tick(edit self) {
 
   claim every at, train in @trains { has_run_on((old @trains)[at], train, @network) }
 
+  // No letter rides past a net at its own address without being counted as missing its drop.
+  claim every letter, envelope in old @mail.envelopes {
+    if (old @mail).place_of(letter) is :aboard(express, _)
+        and (old self).train(express).passing(@network) is some(stop)
+        and stop.has_net
+        and stop.town == envelope.address
+        and @mail.place_of(letter).is_aboard(express) {
+      @mail.delays[letter]
+    }
+  }
+
   // What's counted is what's on the doormats, and the count at six o'clock stands until dusk.
   claim every town: Town {
     @arrived(town)

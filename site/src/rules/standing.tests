@@ -21,7 +21,7 @@ fn Model.foresee(edit self, railway: Railway) {
     stop = next_passed(train, network) else continue
     var (before, moved) = (copy mail, copy train)
     moved.tick(edit mail, network)
-    @pass(train, stop, before, mail, network)
+    expect moved.last_exchange?.missed == @pass(train, stop, before, mail, network)
   }
 }
 
@@ -31,11 +31,20 @@ fn next_passed(train: Train, network: Network) -> Stop? {
   route.stop_at(train.call)
 }
 
-fn Model.pass(edit self, train: Train, stop: Stop, before: Mail, after: Mail, network: Network) {
+// Returns how many letters miss their drop.
+fn Model.pass(
+  edit self,
+  train: Train,
+  stop: Stop,
+  before: Mail,
+  after: Mail,
+  network: Network,
+) -> Int {
   // A train that unloads snatches no bag, and nothing misses its drop.
   is_unloading = train.has_order and stop.has_net
   is_full = not is_unloading and before.at(:hook(stop.town, train.express)).size == bag_capacity
   exits = network.exits(train.express, train.call + 1)
+  var missed = 0
   for letter, Envelope { address, .. } in after.envelopes {
     place = after.place_of(letter)
     if place is :aboard(_, _) { @is_left[letter] = false } else { @has_missed[letter] = false }
@@ -48,10 +57,14 @@ fn Model.pass(edit self, train: Train, stop: Stop, before: Mail, after: Mail, ne
 
     was_aboard = before.place_of(letter) is :aboard(express, _) and express == train.express
     is_unsorted = place is :aboard(_, spot) and spot is not :hole(_)
-    if was_aboard and is_unsorted and train.waybill.exit_for(address) == stop.town {
-      if not is_unloading { @has_missed[letter] = true }
+    is_late = is_unsorted and train.waybill.exit_for(address) == stop.town and not is_unloading
+    is_past_home = place is :aboard(_, _) and stop.has_net and address == stop.town
+    if was_aboard and (is_late or is_past_home) {
+      (@has_missed[letter], missed) = (true, missed + 1)
     }
   }
+
+  missed
 }
 
 fn Model.standings(self, railway: Railway) -> List<Standing> {
