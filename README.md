@@ -80,8 +80,9 @@ Each letter always has one standing, the first of these that fits:
    a way.
 3. **Left behind.** A train snatched a full bag while the letter was in that post office, and the
    postmaster bags its address for that train. It stays so until it boards a train.
-4. **Missed its drop.** It wasn't sorted in time for its stop, as the train's row counts it. It stays
-   so until it leaves that train.
+4. **Missed its drop.** It wasn't sorted in time for its stop, or it has ridden past a net at its own
+   address, as it can in another town's hole after a change of plan. The caption and the train's row
+   count it, and its story tells of it. It stays so until it leaves that train.
 5. **On its way.**
 
 A change of plan alters "No way" at once, even while paused. Neither a change nor dusk clears "Left
@@ -161,6 +162,12 @@ that:
 - No plan has more than fourteen clerks, 42 hooks or 42 nets, or a route that has over ten stops or
   names a town twice. Clerks are refused only if there would be more than fourteen.
 
+**No letter rides past a net at its own address without being counted as missing its drop.** A train
+lists the letters that miss their drop as it passes a stop. It's proved that:
+- Every letter for that town which stays aboard past its net is on the list.
+- Each letter on the list is still aboard, and is marked as missing its drop. No other letter that
+  stays aboard is newly marked, and the stop's count is the length of the list.
+
 **The standings tell the truth.** That's proved of "Delivered" and "No way", but not of how the other
 three divide the rest. The claims are in rules/standing.stet and rules/census.stet, and on
 `Railway.adopt`. It's proved that:
@@ -188,11 +195,11 @@ aren't. These are only tested:
 - **That a standing order doesn't alter how the mail moves.** A railway that has one is compared with
   one that hasn't, tick by tick, until the train unloads.
 - **That letters take a quick way.** Journeys and drops are compared with a plain search.
-- **Which letters are left behind or miss their drop,** that dusk clears neither, and the figures for
+- **Which letters are left behind or miss a connection,** that dusk clears neither, and the figures for
   each town, train and address. They're compared with a plain model, on busy routes that are redrawn
-  under the trains. The order of a card's list, and the hint's choice, are tested by examples. One
-  case is known to be wrong: after a redrawing, a letter that's already in a hole can ride past its
-  own town without being counted (see REVIEWS.md).
+  under the trains. The order of a card's list, and the hint's choice, are tested by examples.
+- **That a letter's story tells of a miss just when one is counted,** and that none is counted twice
+  at one stop. A story is kept for every letter aboard, while the plan changes at the last instant.
 - **That a card's promise is about the stop that its button makes,** with the apparatus in stock, and
   that a new stop never takes a way from any letter.
 - **Which changes to a route are accepted, and what each one draws.**

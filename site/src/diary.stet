@@ -28,13 +28,11 @@ const kept_entries = 6
 // `time` is the railway's time when it happened.
 pub data Entry { time: Int, text: Text }
 
-// `exit` is the stop where the letter should leave the train that it's on.
 pub data Diary {
   letter: Letter,
   envelope: Envelope,
   place: Place,
   lot: Lot,
-  exit: Town? = none,
   is_reply: Bool = false,
   entries: List<Entry> = [],
 }
@@ -77,18 +75,11 @@ pub fn Diary.keep(edit self, railway: Railway) {
   if now != @place { @write(railway, describe(now, railway)) }
   (@place, @lot) = (now, Lot.of(railway.mail, @letter))
 
-  planned = @exit.take()
   :aboard(express, _) = now else return
   train = railway.train(express)
-  if train.elapsed == 0
-      and planned is some(town)
-      and train.last_exchange is some(last)
-      and last.stop.town == town
-      and not last.has_unloaded {
-    @write(railway, "Missed its drop at {town.title}, and rides on")
+  if train.just_missed.has(@letter) and train.last_exchange is some(last) {
+    @write(railway, "Missed its drop at {last.stop.town.title}, and rides on")
   }
-
-  @exit = train.waybill.exit_for(@envelope.address)
 }
 
 fn Diary.write(edit self, railway: Railway, text: Str) {

@@ -185,19 +185,27 @@ pub fn Mail.post(edit self, envelope: Envelope) {
   @envelopes.push(envelope)
 }
 
-// Delays each letter in the place whose address is one of those chosen, and returns how many there
-// are, counting any that had been delayed before.
-pub fn Mail.delay(edit self, place: Place, is_chosen: [Bool]) -> Int {
-  proved require place is not :doormat(_)
-  claim identical(self, Mail { ..old self, delays: @delays })
-  claim every letter, was_delayed in old @delays {
-    @delays[letter]
-      == (was_delayed or (@place_of(letter) == place and is_chosen[Int(@address_of(letter))]))
+// The letters in the place whose address is one of those chosen.
+pub fn Mail.chosen_at(self, place: Place, is_chosen: [Bool]) -> List<Letter> {
+  claim every letter in result { letter < @size() and @place_of(letter) == place }
+  claim every letter in 0..@size() {
+    result.has(letter) == (@place_of(letter) == place and is_chosen[Int(@address_of(letter))])
   }
 
-  chosen = @at(place).filter(letter => is_chosen[Int(@address_of(letter))])
-  for letter in chosen { @delays[letter] = true }
-  chosen.size
+  @at(place).filter(letter => is_chosen[Int(@address_of(letter))])
+}
+
+pub fn Mail.delay(edit self, letters: [Letter]) {
+  proved require every letter in letters {
+    letter < @size() and @place_of(letter) is not :doormat(_)
+  }
+
+  claim identical(self, Mail { ..old self, delays: @delays })
+  claim every letter, was_delayed in old @delays {
+    @delays[letter] == (was_delayed or letters.has(letter))
+  }
+
+  for letter in letters { @delays[letter] = true }
 }
 
 // The letter is now in this place, and its delay is over if it has changed hands. Nothing else has

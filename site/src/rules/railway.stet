@@ -120,6 +120,10 @@ pub fn Railway.tick(edit self) {
   claim every at, train in @trains { has_run_on((old @trains)[at], train, @network) }
 
   // No letter rides past a net at its own address without being counted as missing its drop.
+  claim every at, train in @trains {
+    train.has_listed_misses((old @trains)[at].passing(@network), old @mail, @mail)
+  }
+
   claim every letter, envelope in old @mail.envelopes {
     if (old @mail).place_of(letter) is :aboard(express, _)
         and (old self).train(express).passing(@network) is some(stop)
@@ -166,6 +170,9 @@ fn Railway.run_trains(edit self) {
   claim @mail.envelopes == old @mail.envelopes
   claim every letter in 0..@mail.size() { (old self).may_carry(letter, @mail.place_of(letter)) }
   claim every at, train in @trains { has_run_on((old @trains)[at], train, @network) }
+  claim every at, train in @trains {
+    train.has_listed_misses((old @trains)[at].passing(@network), old @mail, @mail)
+  }
 
   for at, edit train in @trains {
     invariant identical(@network, old @network) and @trains.size == express_count
@@ -173,6 +180,16 @@ fn Railway.run_trains(edit self) {
     // The trains take their turns in order.
     invariant every done in 0..at {
       @trains[done].is_ready(@network) and has_run_on((old @trains)[done], @trains[done], @network)
+    }
+
+    invariant every done in 0..at {
+      @trains[done].has_listed_misses((old @trains)[done].passing(@network), old @mail, @mail)
+    }
+
+    invariant every letter in 0..@mail.size() {
+      if (old @mail).place_of(letter) is :aboard(express, _) and Int(express) >= at {
+        @mail.delays[letter] == (old @mail).delays[letter]
+      }
     }
 
     // A letter waits for its own train's turn, and no later train moves it out of the town or
@@ -216,7 +233,7 @@ spec fn has_answered(before: Mail, after: Mail, postmark: Size, done: Int) -> Bo
 
 // Everyone who got a letter answers it. The letters that are still on their way carry on.
 fn answer_all(edit mail: Mail, postmark: Size) {
-  claim has_answered(old mail, mail, postmark, Town.all.size)
+  claim has_answered(old mail, mail, postmark, Town.all.size) and mail.delays == old mail.delays
 
   for done, town in Town.all {
     while mail.at(:doormat(town)).last() is some(letter) {

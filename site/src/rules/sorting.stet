@@ -50,11 +50,13 @@ pub fn spot_for(address: Town, waybill: Waybill, rack: Rack) -> Spot {
 
 // Letters have only moved about inside this carriage, and none has been taken out of a stop's hole.
 pub spec fn has_only_sorted(before: Mail, after: Mail, express: Express) -> Bool {
-  after.envelopes == before.envelopes and every letter in 0..before.size() {
-    (from, to) = (before.place_of(letter), after.place_of(letter))
-    to == from
-      or (from.is_aboard(express) and to.is_aboard(express) and from is not :aboard(_, :hole(_)))
-  }
+  after.envelopes == before.envelopes
+    and after.delays == before.delays
+    and every letter in 0..before.size() {
+      (from, to) = (before.place_of(letter), after.place_of(letter))
+      to == from
+        or (from.is_aboard(express) and to.is_aboard(express) and from is not :aboard(_, :hole(_)))
+    }
 }
 
 // Sorts the oldest letter on the pile, and returns it.
@@ -141,16 +143,39 @@ fn urgency(mail: Mail, express: Express, spot: Spot, waybill: Waybill) -> Urgenc
     .min()
 }
 
-// Delays the letters that should leave the train at this town, but haven't reached its hole.
-// Returns how many there are.
-pub fn delay_unsorted(edit mail: Mail, express: Express, town: Town, waybill: Waybill) -> Int {
-  claim (mail.envelopes, mail.places) == (old mail.envelopes, old mail.places)
-
-  is_due = Town.all.map(address => waybill.exit_for(address) == town)
-  var unsorted = 0
-  for spot in [Spot.bags, :pile, :bundle(:soon), :bundle(:later)] {
-    unsorted += mail.delay(:aboard(express, spot), is_due)
+// The letters that miss their drop as the train passes a net. They should leave it there, but
+// haven't been sorted. Or they're the town's own, and were put in another hole before the route was
+// changed.
+pub fn missing_drop(
+  mail: Mail,
+  express: Express,
+  town: Town,
+  waybill: Waybill,
+  rack: Rack,
+) -> List<Letter> {
+  claim every letter in result {
+    letter < mail.size()
+      and mail.place_of(letter) is :aboard(on, spot)
+      and on == express
+      and not is_hole_for(town, spot, rack)
   }
 
-  unsorted
+  claim every letter in 0..mail.size() {
+    if mail.place_of(letter) is :aboard(on, spot)
+        and on == express
+        and mail.address_of(letter) == town {
+      result.has(letter) or is_hole_for(town, spot, rack)
+    }
+  }
+
+  Spot.all().filter(spot => not is_hole_for(town, spot, rack)).flat_map(spot => {
+    is_due = Town.all.map(
+      address => address == town or (spot is not :hole(_) and waybill.exit_for(address) == town)
+    )
+    mail.chosen_at(:aboard(express, spot), is_due)
+  })
+}
+
+fn is_hole_for(town: Town, spot: Spot, rack: Rack) -> Bool {
+  spot is :hole(hole) and rack.labels[hole] == town
 }

@@ -68,8 +68,10 @@ test "an overdue letter with no hole stays in a bundle that's untied, but not in
 }
 
 test "a letter misses its drop if it's anywhere in the carriage but its hole" {
-  var mail =
-    carriage_with(Spot.all().flat_map(spot => [(spot, Town.ravenby), (spot, Town.crewdon)]))
-  expect delay_unsorted(edit mail, :highlander, :ravenby, leaving_tarn()) == 4
-  expect mail.delays == Spot.all().flat_map(spot => [spot is not :hole(_), false])
+  letters = Spot.all().flat_map(spot => [(spot, Town.ravenby), (spot, Town.crewdon)])
+  var rack = Rack()
+  for hole in 0..hole_count { rack.free(hole, leaving_tarn().ahead) }
+  missed = missing_drop(carriage_with(letters), :highlander, :ravenby, leaving_tarn(), rack)
+  expect missed.map(letter => letters[letter])
+    == Spot.all().filter(spot => spot != :hole(0)).map(spot => (spot, Town.ravenby))
 }

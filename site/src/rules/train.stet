@@ -32,7 +32,8 @@ pub data Exchange {
 }
 
 // The train is `elapsed` ticks along the leg that ends at `call`. `just_sorted` has the letters
-// that were sorted in the last tick. `has_order` says that it's to unload at its next net.
+// that were sorted in the last tick, and `just_missed` those that missed their drop. `has_order`
+// says that it's to unload at its next net.
 pub type Train {
   pub readonly express: Express,
   pub readonly call: Int,
@@ -40,6 +41,7 @@ pub type Train {
   pub readonly rack: Rack,
   pub readonly waybill: Waybill,
   pub readonly just_sorted: List<Letter> = [],
+  pub readonly just_missed: List<Letter> = [],
   pub readonly last_exchange: Exchange? = none,
   pub readonly has_order: Bool = false,
   pub clerks: Clerks,
@@ -83,6 +85,8 @@ pub spec fn has_run_on(before: Train, after: Train, network: Network) -> Bool {
       == (if passing is none { before.elapsed + Int(route.is_running()) } else { 0 })
     and after.has_order == (before.has_order and not before.unloads_at(passing))
     and (passing is none or after.last_exchange?.has_unloaded == before.unloads_at(passing))
+    and after.just_missed.size
+      == (if passing is none { 0 } else { after.last_exchange?.missed else 0 })
     and every hole in 0..hole_count {
       if before.is_emptied(hole, passing) {
         has_next_net(after.rack, hole, route, after.call)
@@ -142,9 +146,30 @@ pub spec fn Train.may_exchange(
       :hook(town, express) if express == @express => @may_snatch(passing, town, to)
       :aboard(express, spot) if express == @express =>
         @may_drop(passing, spot, before.address_of(letter), to, network)
+      :aboard(_, _) => to == from and after.delays[letter] == before.delays[letter]
       else => to == from
     }
   }
+}
+
+// The letters that the train lists as having just missed their drop are still aboard, and take in
+// any that it has carried past their own net. They're marked, and no other letter aboard is newly
+// so.
+pub spec fn Train.has_listed_misses(self, passed: Stop?, before: Mail, after: Mail) -> Bool {
+  (every letter in @just_missed {
+    letter < before.size()
+      and before.place_of(letter).is_aboard(@express)
+      and after.place_of(letter).is_aboard(@express)
+  })
+    and every letter in 0..before.size() {
+      if before.place_of(letter).is_aboard(@express)
+          and after.place_of(letter).is_aboard(@express) {
+        is_past_home =
+          passed is some(stop) and stop.has_net and stop.town == before.address_of(letter)
+        after.delays[letter] == (before.delays[letter] or @just_missed.has(letter))
+          and if is_past_home { @just_missed.has(letter) }
+      }
+    }
 }
 
 // No letter has boarded a train, left one, gone to another town or been delivered, and no delay
@@ -168,6 +193,15 @@ spec fn has_delayed_none(before: Mail, after: Mail) -> Bool {
     after.delays[letter]
       == (before.delays[letter]
         and after.place_of(letter).holder() == before.place_of(letter).holder())
+  }
+}
+
+// A letter that has stayed aboard a train has the delay that it had.
+spec fn has_kept_delays_aboard(before: Mail, after: Mail) -> Bool {
+  after.size() == before.size() and every letter in 0..before.size() {
+    if before.place_of(letter) is :aboard(_, _) and after.place_of(letter) is :aboard(_, _) {
+      after.delays[letter] == before.delays[letter]
+    }
   }
 }
 
@@ -253,8 +287,10 @@ pub fn Train.tick(edit self, edit mail: Mail, network: Network) {
   claim @is_ready(network)
   claim has_run_on(old self, self, network)
   claim (old self).may_exchange((old self).passing(network), old mail, mail, network)
+  claim @has_listed_misses((old self).passing(network), old mail, mail)
 
   @just_sorted.clear()
+  @just_missed.clear()
   route = network.route(@express)
   if not route.is_running() { return }
 
@@ -288,6 +324,7 @@ fn Train.pass(edit self, stop: Stop, edit mail: Mail, network: Network) {
   claim @is_ready(network)
   claim (@express, @clerks, @call, @elapsed) == (old @express, old @clerks, old @call + 1, 0)
   claim (old self).may_exchange(stop, old mail, mail, network)
+  claim @has_listed_misses(stop, old mail, mail) and @last_exchange?.missed == @just_missed.size
 
   spec is_unloading = (old self).unloads_at(stop)
   claim @has_order == (old @has_order and not is_unloading)
@@ -319,6 +356,16 @@ fn Train.pass(edit self, stop: Stop, edit mail: Mail, network: Network) {
   }
 
   freed = if stop.has_net { @rack.hole_for(stop.town) } else { none }
+  @just_missed = if stop.has_net and not @has_order {
+    sorting.missing_drop(mail, @express, stop.town, @waybill, @rack)
+  } else {
+    []
+  }
+
+  mail.delay(@just_missed)
+
+  // The town's own letters leave if they're in its hole, or if the train unloads.
+  proof network.home_connects(@express, stop.town)
   exchange = if @has_order and stop.has_net {
     @unload(stop, freed, edit mail, network)
   } else {
@@ -346,7 +393,7 @@ fn Train.pass(edit self, stop: Stop, edit mail: Mail, network: Network) {
 
 // The usual work at a stop. `freed` is the stop's own hole, if it has a net.
 fn Train.swap_bags(self, stop: Stop, freed: Hole?, edit mail: Mail, network: Network) -> Exchange {
-  claim not result.has_unloaded
+  claim not result.has_unloaded and result.missed == @just_missed.size
   claim mail.envelopes == old mail.envelopes and every letter in 0..mail.size() {
     from = (old mail).place_of(letter)
     mail.place_of(letter)
@@ -359,9 +406,10 @@ fn Train.swap_bags(self, stop: Stop, freed: Hole?, edit mail: Mail, network: Net
       }
   }
 
-  var exchange = Exchange { stop }
+  claim has_kept_delays_aboard(old mail, mail)
+
+  var exchange = Exchange { stop, missed: @just_missed.size }
   if freed is some(hole) {
-    exchange.missed = sorting.delay_unsorted(edit mail, @express, stop.town, @waybill)
     exchange.dropped = drop_bag(edit mail, @express, hole, stop.town, network)
   }
 
@@ -371,7 +419,9 @@ fn Train.swap_bags(self, stop: Stop, freed: Hole?, edit mail: Mail, network: Net
   }
 
   if exchange.snatched == bag_capacity {
-    exchange.left_behind = mail.delay(:office(stop.town), @wanted_from(stop.town, network))
+    left = mail.chosen_at(:office(stop.town), @wanted_from(stop.town, network))
+    mail.delay(left)
+    exchange.left_behind = left.size
   }
 
   exchange
@@ -380,7 +430,7 @@ fn Train.swap_bags(self, stop: Stop, freed: Hole?, edit mail: Mail, network: Net
 // Puts off the train's mail, sorted or not, and takes none on. Even an order can't drop a letter
 // where it has neither its address nor an onward connection, so those ride on.
 fn Train.unload(self, stop: Stop, freed: Hole?, edit mail: Mail, network: Network) -> Exchange {
-  claim result.has_unloaded and has_delayed_none(old mail, mail)
+  claim result.has_unloaded and result.missed == 0 and has_delayed_none(old mail, mail)
   claim mail.envelopes == old mail.envelopes and every letter in 0..mail.size() {
     (from, address) = ((old mail).place_of(letter), mail.address_of(letter))
     is_emptied = freed is some(hole) and from == :aboard(@express, :hole(hole))
@@ -428,7 +478,7 @@ fn Train.unload(self, stop: Stop, freed: Hole?, edit mail: Mail, network: Networ
 // Empties a hole into the town's net, and returns how many letters went. The routes may have
 // changed since a letter was sorted, so any whose connection has gone goes back on the pile.
 fn drop_bag(edit mail: Mail, express: Express, hole: Hole, town: Town, network: Network) -> Int {
-  claim mail.at(:aboard(express, :hole(hole))).is_empty()
+  claim mail.at(:aboard(express, :hole(hole))).is_empty() and has_delayed_none(old mail, mail)
   claim mail.envelopes == old mail.envelopes and every letter in 0..mail.size() {
     from = (old mail).place_of(letter)
     mail.place_of(letter)
