@@ -2,7 +2,7 @@
 import random
 import test_tabs { BrowserTab, css, open_tab, wait }
 import ../rules/route { Express }
-import ../viewing { open_undrawn, stops }
+import ../viewing { draw_through, open_card, open_paused, open_undrawn, stops }
 
 with test_tabs
 
@@ -177,6 +177,45 @@ test "a train in the shed says that its letters are stuck, until it has a route 
   // One stop isn't a route.
   for town in stops(tab)[1..] { tab.click("Skip {town} for the Highlander") }
   expect highlander_row(tab) == ["2,910", warning]
+}
+
+test "a drag gives a route to the chosen train that has one stop, as one step to undo" {
+  set_time_limit(5m)
+  tab = open_paused()
+  for town in stops(tab) {
+    if town != "Kingsmere" { tab.click("Skip {town} for the Highlander") }
+  }
+
+  draw_through(tab, [:skerrow, :kilbrack])
+  expect tab.texts(css(".route h2")) == ["The Highlander"] and stops(tab) == ["Skerrow", "Kilbrack"]
+  expect highlander_row(tab) == ["2,910", "Next: Kilbrack"]
+  expect tab.texts(css("#status-night_owl")) == ["In the shed, with no route"]
+  tab.click("Undo")
+  expect stops(tab) == ["Kingsmere"]
+  expect tab.is_visible("Drag from town to town on the map to give it a route.")
+
+  draw_through(tab, [:kingsmere, :elmstead])
+  expect stops(tab) == ["Kingsmere", "Elmstead"]
+}
+
+// The Night Owl has just a stop at Tarn, and the Fenman is chosen.
+fn open_with_lone_stop() -> BrowserTab {
+  tab = open_paused()
+  tab.click("Night Owl")
+  open_card(tab, :tarn)
+  tab.click("Send the Night Owl here")
+  tab.click("Close Tarn")
+  tab.click("Fenman")
+  tab
+}
+
+test "a train with one stop is spare, and takes its turn before a later one that has none" {
+  set_time_limit(5m)
+  tab = open_with_lone_stop()
+  draw_through(tab, [:wexcombe, :ashwick])
+  expect tab.texts(css(".route h2")) == ["The Night Owl"] and stops(tab) == ["Wexcombe", "Ashwick"]
+  tab.click("Moonraker")
+  expect stops(tab).is_empty()
 }
 
 // The description that a screen reader gives after a train's name.
