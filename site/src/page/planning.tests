@@ -1,8 +1,10 @@
 // The sidebar works without a GPU, so most of these tests are quick.
 import random
+import shading { vec2 }
 import test_tabs { BrowserTab, css, open_tab, wait }
+import ../map/lens { position_of }
 import ../rules/route { Express }
-import ../viewing { draw_through, open_card, open_paused, open_undrawn, stops }
+import ../viewing { draw_through, open_card, open_paused, open_undrawn, point_at, stops }
 
 with test_tabs
 
@@ -216,6 +218,20 @@ test "a train with one stop is spare, and takes its turn before a later one that
   expect tab.texts(css(".route h2")) == ["The Night Owl"] and stops(tab) == ["Wexcombe", "Ashwick"]
   tab.click("Moonraker")
   expect stops(tab).is_empty()
+}
+
+test "a drag that gives no route leaves a lone stop elsewhere as it was, and is no step to undo" {
+  set_time_limit(5m)
+  tab = open_with_lone_stop()
+  point_at(tab, position_of(:wexcombe))
+  tab.pointer_down()
+  point_at(tab, position_of(:wexcombe) - vec2(12, 8))
+  tab.pointer_up()
+  expect tab.texts(css(".route h2")) == ["The Night Owl"] and stops(tab) == ["Tarn"]
+  draw_through(tab, [:wexcombe, :ashwick, :wexcombe])
+  expect stops(tab) == ["Tarn"]
+  tab.click("Undo")
+  expect stops(tab).is_empty() and tab.is_disabled("Undo")
 }
 
 // The description that a screen reader gives after a train's name.

@@ -78,6 +78,13 @@ pub table Refusal | reason: Str {
 // Whose route a stroke from this town should draw. It carries on a route that ends there, or else
 // starts one for a train that's in the shed. The train that's been chosen has the first claim.
 pub fn Plan.express_to_draw(self, town: Town, chosen: Express) -> Express? {
+  claim if not @route(chosen).is_running() { result == chosen }
+  claim if result is some(express) {
+    @route(express).ends_at(town) or not @route(express).is_running()
+  } else {
+    every route in @routes { route.is_running() and not route.ends_at(town) }
+  }
+
   if @route(chosen).ends_at(town) or @route(chosen).stops.is_empty() { return chosen }
   if Express.all.first_where(other => @route(other).ends_at(town)) is some(other) { return other }
   Express.all.first_where(other => @route(other).stops.is_empty())

@@ -1,3 +1,6 @@
+import random
+import ./network { drawn_routes }
+
 const northward = Route.through([:ashwick, :crewdon, :ravenby])
 
 pub fn plan_of(routes: [Route]) -> Plan {
@@ -81,4 +84,23 @@ test "a stroke carries on a route that ends at its town, or starts one for a spa
   expect plan.express_to_draw(:penhallow, :moonraker) == :moonraker
   expect plan.express_to_draw(:millbeck, :highlander) == :night_owl
   expect plan_of(List.filled(6, northward)).express_to_draw(:crewdon, :highlander) is none
+}
+
+test "a stroke from any other town treats a train with one stop as it does one with none" (
+  seed: Int,
+) {
+  var rng = random.new(seed), towns: List<Town> = Town.all[..12]
+  rng.shuffle(edit towns)
+  (spare, chosen) = (Express.all[rng.below(6)], Express.all[rng.below(6)])
+  (lone, from, to) = (towns[0], towns[1], towns[each(0, 2)])
+  var routes = drawn_routes(seed)
+  routes[Int(spare)] = Route {}
+  var without = plan_of(routes)
+  routes[Int(spare)].stops.push(Stop { town: lone, has_hook: each(true, false) })
+  var with_one = plan_of(routes)
+
+  expect with_one.express_to_draw(from, chosen) == without.express_to_draw(from, chosen)
+  without.change(spare, :lay(from, to))
+  with_one.change(spare, :lay(from, to))
+  expect with_one == without
 }
