@@ -14,7 +14,9 @@ has four pigeonholes for the nearest stops, and two for mixed bundles that are s
 
 ## What you can do
 - **Drag from town to town** to draw a route for a spare train, or to carry one on from its end. Drag
-  back to rub it out. Six towns start with no train at all.
+  back to rub it out. Six towns start with no train at all. A train with one stop is spare, just as
+  one with none is. A drag from that stop carries on from it, and one that gives it a route from
+  anywhere else replaces it. If the chosen train is spare, it gets the route wherever the drag begins.
 - **Tap a town** to put up or take down its hooks and nets. Mail changes trains where one has a net
   and another has a hook. There are 42 of each, and a route can have ten stops. The town's card can
   also add it to the chosen route, so a keyboard can draw whatever a drag can.
@@ -159,6 +161,7 @@ that:
 - A train keeps its place if its leg is still there, and otherwise starts on the most similar leg.
   One that leaves the shed starts from its first stop. It then takes the stops in turn, out and
   back, and passes each when the leg's time is up.
+- A drag is refused a train only if every train has two stops or more, and none ends at its town.
 - No plan has more than fourteen clerks, 42 hooks or 42 nets, or a route that has over ten stops or
   names a town twice. Clerks are refused only if there would be more than fourteen.
 

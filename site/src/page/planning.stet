@@ -21,9 +21,9 @@ pub live can_redo = @history.can_redo()
 // The train that the cutaway shows, and whose route is being worked on.
 pub var chosen = Express.highlander
 
-// While a route is being drawn, `end` is the town that it has reached. `before` is the plan as it
-// was, so that the whole stroke is one step to undo.
-data Stroke { end: Town, before: Plan }
+// While a route is being drawn, `start` is the town where the stroke began, and `end` the one that
+// it has reached. `before` is the plan as it was, so that the whole stroke is one step to undo.
+data Stroke { start: Town, end: Town, before: Plan }
 
 var stroke: Stroke? = none
 pub live drawing_from = @stroke?.end
@@ -49,9 +49,8 @@ fn changed(express: Express, wanted: Change) -> Plan {
 
 // The network that sending the chosen train to this town would make, if it would have a new stop.
 pub fn network_with_stop(town: Town) -> Network? {
-  // A change ends the stroke first, and that rubs out a route that has only one stop.
-  if @stroke is not none and not @current.route(@chosen).is_running() { return none }
-  @current.network_with_stop(@chosen, town)
+  // A change ends the stroke first.
+  after_stroke().network_with_stop(@chosen, town)
 }
 
 pub fn choose(express: Express) {
@@ -106,7 +105,7 @@ pub fn begin_stroke(town: Town) {
   }
 
   choose(express)
-  @stroke = Stroke { end: town, before: @current }
+  @stroke = Stroke { start: town, end: town, before: @current }
 }
 
 pub fn draw_to(town: Town) {
@@ -126,15 +125,20 @@ pub fn draw_to(town: Town) {
   warn_if_bare(@chosen, town)
 }
 
+// The plan as it would be if any stroke ended now. A route that has been rubbed out as far as its
+// first town is gone altogether, but a spare train that has been given no route is as it was.
+fn after_stroke() -> Plan {
+  drawn = @stroke else return @current
+  if @current.route(@chosen).is_running() { return @current }
+  if not drawn.before.route(@chosen).ends_at(drawn.start) { return drawn.before }
+  changed(@chosen, :clear) catch _ { panic("a route can always be rubbed out") }
+}
+
 pub fn end_stroke() {
+  plan = after_stroke()
   finished = @stroke.take() else return
-
-  // A route that has been rubbed out as far as its first town is gone altogether.
-  if not @current.route(@chosen).is_running() {
-    _ = @saved.set(changed(@chosen, :clear)) catch _ {}
-  }
-
-  if finished.before != @current { @history.record(finished.before) }
+  if plan != @current { @saved.set(plan) }
+  if finished.before != plan { @history.record(finished.before) }
 }
 
 fn warn_if_bare(express: Express, town: Town) {

@@ -40,7 +40,7 @@ pub view RouteEditor() {
         <Icon name={icons.eraser}/>
       </button>
     </header>
-    if @route.stops.is_empty() {
+    if not @route.is_running() {
       <p class="muted">"Drag from town to town on the map to give it a route."</p>
     }
     <ol class="stops">

@@ -56,7 +56,8 @@ pub fn Plan.network(self) -> Network {
 }
 
 // `lay` draws the route onward from one of its ends, or rubs out that end if it goes back the way
-// that it came. `add` fits a town in wherever that makes the shortest detour.
+// that it came. From any other town, it replaces a lone stop. `add` fits a town in wherever that
+// makes the shortest detour.
 pub type Change =
   | lay(from: Town, to: Town)
   | add(Town)
@@ -85,9 +86,9 @@ pub fn Plan.express_to_draw(self, town: Town, chosen: Express) -> Express? {
     every route in @routes { route.is_running() and not route.ends_at(town) }
   }
 
-  if @route(chosen).ends_at(town) or @route(chosen).stops.is_empty() { return chosen }
+  if @route(chosen).ends_at(town) or not @route(chosen).is_running() { return chosen }
   if Express.all.first_where(other => @route(other).ends_at(town)) is some(other) { return other }
-  Express.all.first_where(other => @route(other).stops.is_empty())
+  Express.all.first_where(other => not @route(other).is_running())
 }
 
 pub fn Plan.staff(edit self, express: Express, clerks: Clerks) {
@@ -108,6 +109,11 @@ pub fn Plan.change(edit self, express: Express, change: Change) {
 
   var routes = @routes
   edit route = routes[Int(express)]
+  if change is :lay(from, _) and not route.is_running() and not route.ends_at(from) {
+    route.stops.clear()
+  }
+
+  before = copy route
   match change {
     :lay(from, to) => lay(edit route, from, to)
     :add(town) => insert(edit route, shortest_detour(route, town), town)
@@ -117,7 +123,7 @@ pub fn Plan.change(edit self, express: Express, change: Change) {
     :clear => route.stops.clear()
   }
 
-  equip_new_stops(edit routes, express, @route(express))
+  equip_new_stops(edit routes, express, before)
   if hooks_used(routes) > apparatus_stock { fail Refusal.out_of_hooks }
   if nets_used(routes) > apparatus_stock { fail Refusal.out_of_nets }
   @routes = routes
