@@ -143,3 +143,62 @@ test "on a narrow phone, a load keeps off its train's name, and the caption off 
     == ["Kingsmere: unloaded 2,101. 809 had no connection there, and ride on."]
   expect is_caption_clear(tab)
 }
+
+// Small, middling and large phones, each way up, and one whose browser's bars take some room.
+const phones = [(320, 568), (375, 667), (430, 932)].flat_map(((width, height)) => [
+  (width, height),
+  (height, width),
+]) + [(740, 360), (844, 390), (750, 300)]
+
+fn Phone.turned_to(tab: BrowserTab, width: Int, height: Int) -> Phone {
+  tab.resize(width, height)
+  wait(250ms)
+  Phone { tab, width: F64(width), height: F64(height) }
+}
+
+// Swipes until each of the matches has been wholly in the window.
+fn Phone.see_all(self, selector: Str) {
+  var unseen = List.filled_by(@tab.count(css(selector)), at => at)
+  for _ in 0..30 {
+    boxes = @tab.bounding_boxes(css(selector))
+    unseen.retain(at => not @shows(boxes[at]))
+    @swipe_toward(boxes[unseen.last() else return])
+  }
+
+  expect unseen == []
+}
+
+test "whatever the phone and whichever way up, every control can be reached and no town is hidden" {
+  set_time_limit(15m)
+  tab = open_paused()
+  tab.click("Follow a letter")
+  tab.click("Fast forward")
+  wait(56s)
+  tab.click("Pause")
+  for (width, height) in phones {
+    phone = Phone.turned_to(tab, width, height)
+    expect not tab.overflows_horizontally(css("html"))
+    phone.see_all("aside button, .morning, .hole-label, .caption")
+    phone.see_all(".town-name")
+
+    // Kingsmere has the longest card.
+    phone.tap(name_of(:kingsmere))
+    expect phone.shows(tab.bounding_box(css(".town-card h2")))
+    for selector in [".town-card", ".hint", ".morning"] { expect not covers_a_town(tab, selector) }
+    phone.see_all(".town-card button")
+    phone.tap("Close Kingsmere")
+    expect tab.count(css(".town-card")) == 0
+  }
+}
+
+test "in any window, a long caption keeps off the labels, and each load off its train's name" {
+  set_time_limit(10m)
+  tab = open_paused()
+  tab.click("Fenman")
+  play_through(tab, "10:38")
+  expect tab.texts(css(".caption"))[0].size > 90
+  for (width, height) in phones + [(360, 740), (761, 501), (800, 600), (1024, 768), (1440, 900)] {
+    _ = Phone.turned_to(tab, width, height)
+    expect is_caption_clear(tab) and gaps_before_loads(tab).all(gap => gap >= 4.0)
+  }
+}
