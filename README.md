@@ -103,9 +103,18 @@ behind" or "Missed its drop", which show again when a way returns. A reply start
   before, and **a followed letter** shows its standing.
 
 Equals go alphabetically, a train by its name without "the", and one letter reads in the singular.
-A thread is a row of stitches with an arrowhead, which no track has. On a phone, the card is below
-the map and the morning's notice is over the carriage, so that neither hides the map. A screen reader
-hears a train's load and status after its name, and hears the hint change while the night is paused.
+A thread is a row of stitches with an arrowhead, which no track has. A screen reader hears a train's
+load and status after its name, and hears the hint change while the night is paused.
+
+## On a phone
+A finger can reach every control, whichever way up the phone is. A drag on the map draws or moves it,
+and a swipe anywhere else scrolls. The hint is above the map, and neither it, a town's card nor the
+morning's notice covers a town. The caption is above the pigeonholes' labels.
+- **Upright,** the map comes first, then any card, the carriage and the controls. The morning's notice
+  is over the carriage.
+- **Sideways,** the controls are at the left and scroll by themselves, and a card lies over them until
+  it's closed. Beside them are the map, any notice and the carriage. Any window that's no more than 500
+  pixels high, and is wide enough, is laid out so.
 
 ## The rules that it keeps
 Each rule lists what's proved of it, for every tick and every change of plan. The proofs are about

@@ -5,6 +5,7 @@
   --font-size: 14px;
   --font-heading: "Iowan Old Style", "Palatino Linotype", Palatino, Georgia, "DejaVu Serif", serif;
   --radius: 6px;
+  --sidebar: 17rem;
   --night: #080c18;
   --panel: #0c1120;
   --rule: #222b44;
@@ -25,7 +26,7 @@ main {
 }
 
 html, body { margin: 0; height: 100%; background: var(--night); }
-main { height: 100dvh; display: grid; grid-template-columns: 17rem minmax(0, 1fr); grid-template-rows: minmax(0, 1fr) auto; color: var(--cream); }
+main { height: 100dvh; display: grid; grid-template-columns: var(--sidebar) minmax(0, 1fr); grid-template-rows: minmax(0, 1fr) auto; color: var(--cream); }
 canvas { position: absolute; inset: 0; width: 100%; height: 100%; }
 
 /* The sidebar */
@@ -65,7 +66,7 @@ small { color: var(--dim); }
   position: relative;
   display: grid;
   grid-template-columns: 1fr auto;
-  gap: 0;
+  gap: 0 0.3rem;
   width: 100%;
   padding: 0.3rem 0.6rem;
   border-left: 3px solid;
@@ -158,7 +159,7 @@ button.toggle:hover, button.remove:hover { color: #fff; }
 .map-card header { display: flex; align-items: center; justify-content: space-between; }
 .town-card { inset: 0.5rem 0.5rem auto auto; max-height: calc(100% - 1rem); overflow-y: auto; }
 .town-card.left { inset: 0.5rem auto auto 0.5rem; }
-@media (min-width: 761px) {
+@media (width > 760px) and (height > 500px) {
   .map:has(.town-card.left) .hint { inset: 0.3rem 0.3rem auto auto; }
 }
 .backlogs { margin: 0; padding: 0 0 0 0.5rem; border-left: 2px dashed var(--rule); list-style: none; line-height: 1.35; }
@@ -228,21 +229,28 @@ dialog h3 { margin: 0; font: 1.05rem/1.3 var(--font-heading); }
   inset: 0.2rem auto auto 0.4rem;
   margin: 0;
   padding: 0 0.5rem;
-  border-radius: 1rem;
-  font-size: 0.8rem;
+  border-radius: 0.6rem;
+  font-size: clamp(0.7rem, 1.2vw, 0.8rem);
+  line-height: 1.25;
   background: #0c1120b0;
 }
 
-/* A narrow screen has the pictures first, and scrolls down to the controls. */
-@media (max-width: 760px) {
-  main { height: auto; grid-template-columns: minmax(0, 1fr); grid-template-rows: auto; }
-  aside { grid-row: 3; border-right: none; overflow: visible; }
-  /* A town's card goes below the map, where it hides none of its threads. */
-  .map { overflow: visible; }
-  .ground { position: relative; height: 72vw; overflow: clip; }
-  .town-card, .town-card.left { position: static; width: auto; max-height: none; border-radius: 0; }
-  /* The morning's notice would hide half of the map, so it lies over the foot of the cutaway. */
-  .morning { bottom: -45vw; z-index: 1; padding-inline: 0.3rem; column-gap: 0.4rem; font-size: 0.72rem; }
+/* A phone, whichever way up. The map takes every swipe, so it never fills the window, and it's too
+   small to have anything laid over it. */
+@media (width <= 760px), (height <= 500px) {
+  main {
+    /* --pictures is their width. The cutaway has room above its labels for three lines of caption. */
+    --carriage: max(0.46 * var(--pictures), 0.37 * var(--pictures) + 3rem);
+    height: auto;
+    /* A card that opens mustn't scroll the map away. */
+    overflow-anchor: none;
+  }
+  /* The hint has a strip of its own, whose height doesn't change with its words during a drag. */
+  .map { padding-top: 2.2rem; overflow: visible; }
+  .hint { top: 0; max-width: calc(100% - 0.6rem); font-size: 0.7rem; }
+  .ground { position: relative; overflow: clip; }
+  .town-name, .town-name.city { font-size: 8px; letter-spacing: 0; }
+  .morning { padding-inline: 0.3rem; column-gap: 0.4rem; font-size: 0.72rem; }
   dialog.ledger { width: 98vw; padding-inline: 0.5rem; }
   .totals { column-gap: 0.3rem; }
   .totals dt { font-size: 0.72rem; }
@@ -250,15 +258,45 @@ dialog h3 { margin: 0; font: 1.05rem/1.3 var(--font-heading); }
   .morning .totals { flex: 100%; flex-wrap: nowrap; gap: 0; }
   .morning .totals div { flex: auto; display: grid; justify-items: center; }
   .morning .totals div + div { border-left: 1px solid var(--dim); }
-  .morning .totals dt { font-size: min(0.72rem, 3vw); }
+  .morning .totals dt { font-size: min(0.72rem, 0.03 * var(--pictures)); }
   .ledger .totals dd { font-size: 1rem; }
   .ledger table, .ledger th, .ledger th * { font-size: 0.72rem; }
   .ledger :is(th, td) { padding-inline: 0.15rem; }
   .ledger th { vertical-align: bottom; }
   .ledger th button { flex-direction: column-reverse; gap: 0; height: auto; margin: 0; padding: 0; text-align: inherit; }
-  .cutaway { height: 46vw; }
-  .hint { max-width: calc(100% - 0.6rem); font-size: 0.7rem; }
-  .caption { font-size: 0.7rem; }
-  .town-name, .town-name.city { font-size: 8px; letter-spacing: 0; }
-  .trains { grid-template-columns: 1fr 1fr; }
+  .cutaway { height: var(--carriage); }
+}
+
+/* Upright, it has the pictures first, and scrolls down to the controls. */
+@media (width <= 760px) and (height > 500px), (width <= 560px) {
+  main { --pictures: 100vw; grid-template-columns: minmax(0, 1fr); grid-template-rows: auto; }
+  aside { grid-row: 3; border-right: none; overflow: visible; }
+  .ground { height: min(64vw, 100dvh - 9rem); }
+  /* A town's card goes below the map, where it hides none of its threads. */
+  .town-card, .town-card.left { position: static; width: auto; max-height: none; border-radius: 0; }
+  /* The morning's notice would hide half of the map, so it lies over the foot of the cutaway. */
+  .morning { bottom: calc(0.2rem - var(--carriage)); z-index: 1; }
+  .trains { grid-template-columns: repeat(auto-fit, minmax(max(10rem, 45%), 1fr)); }
+}
+
+/* Sideways, the controls stay at the side, and the pictures scroll from the map to the carriage. */
+@media (width > 560px) and (height <= 500px) {
+  main { --pictures: calc(100vw - var(--sidebar)); grid-template-rows: auto auto; }
+  aside { position: sticky; top: 0; height: 100dvh; padding: 0.6rem; }
+  /* That leaves room for the morning's notice, or for enough of the carriage to swipe. */
+  .ground { height: calc(100dvh - 8.5rem); }
+  .town-name, .town-name.city { font-size: clamp(8px, 2.5dvh, 1.2vw); }
+  /* A town's card lies over the controls until it's closed. */
+  .town-card, .town-card.left {
+    position: fixed;
+    inset: 0 auto 0 0;
+    align-content: start;
+    width: var(--sidebar);
+    max-height: none;
+    border-radius: 0;
+    background: var(--panel);
+    overscroll-behavior: contain;
+  }
+  .morning { position: relative; bottom: 0; width: 100%; max-width: none; border-radius: 0; }
+  .cutaway { max-height: 85dvh; }
 }

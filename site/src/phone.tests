@@ -4,18 +4,20 @@ import test_tabs { BoundingBox, BrowserTab, css, wait }
 import ./map/lens { Lens, position_of }
 import ./map/towns
 import ./rules/country { Town }
-import ./viewing { map, open_paused, open_undrawn, play_through, size_of, stops }
+import ./viewing { map, open_phone, play_through, size_of, stops }
 
 with test_tabs
 
 data Phone { tab: BrowserTab, width: F64, height: F64 }
 
-// It's paused by a key, so the page hasn't been scrolled.
 fn Phone.new(width: Int, height: Int) -> Phone {
-  tab = open_undrawn(width, height)
-  tab.press("p")
+  Phone { tab: open_phone(width, height), width: F64(width), height: F64(height) }
+}
+
+fn Phone.turn_to(edit self, width: Int, height: Int) {
+  @tab.resize(width, height)
   wait(250ms)
-  Phone { tab, width: F64(width), height: F64(height) }
+  (@width, @height) = (F64(width), F64(height))
 }
 
 fn Phone.shows(self, box: BoundingBox) -> Bool {
@@ -43,11 +45,18 @@ fn Phone.touch(self, points: [(F64, F64)]) {
 
 fn middle_of(box: BoundingBox) -> (F64, F64) { (box.x + box.width / 2.0, box.y + box.height / 2.0) }
 
-// Swipes toward a box that's above or below the window. A finger on the map would only drag that.
+// Swipes toward a box that's above or below the window. A finger on the map, or at its very edge,
+// would only drag that.
 fn Phone.swipe_toward(self, box: BoundingBox) {
   (x, ground) = (middle_of(box).0, @tab.bounding_box(css(map)))
   heights = List.filled_by(10, step => @height * (0.05 + 0.1 * F64(step)))
-  clear = heights.filter(y => not ground.overlaps(BoundingBox { x, y, width: 1.0, height: 1.0 }))
+  clear = heights.filter(y => not ground.overlaps(BoundingBox {
+    x,
+    y: y - 20.0,
+    width: 1.0,
+    height: 40.0,
+  }))
+
   expect not clear.is_empty()
 
   // A browser waits for the finger to go a little way before it scrolls.
@@ -99,6 +108,7 @@ test "on a phone that's held sideways, a finger can play, unload, draw and read 
   (width, height) = each((667, 375), (740, 360), (844, 390))
   phone = Phone(width, height)
   tab = phone.tab
+  expect not tab.overflows_horizontally(css("html, aside"))
   for pace in ["Play", "Pause"] {
     phone.tap(pace)
     expect tab.attribute(pace, "aria-pressed") == "true"
@@ -135,7 +145,7 @@ fn is_caption_clear(tab: BrowserTab) -> Bool {
 
 test "on a narrow phone, a load keeps off its train's name, and the caption off the labels" {
   set_time_limit(5m)
-  tab = open_paused(width: 320, height: 700)
+  tab = open_phone(320, 700)
   expect tab.texts(css(".trains .number"))[0] == "2,910" and gaps_before_loads(tab)[0] >= 4.0
   tab.click("Unload at Kingsmere")
   play_through(tab, "10:36")
@@ -149,12 +159,6 @@ const phones = [(320, 568), (375, 667), (430, 932)].flat_map(((width, height)) =
   (width, height),
   (height, width),
 ]) + [(740, 360), (844, 390), (750, 300)]
-
-fn Phone.turned_to(tab: BrowserTab, width: Int, height: Int) -> Phone {
-  tab.resize(width, height)
-  wait(250ms)
-  Phone { tab, width: F64(width), height: F64(height) }
-}
 
 // Swipes until each of the matches has been wholly in the window.
 fn Phone.see_all(self, selector: Str) {
@@ -170,35 +174,37 @@ fn Phone.see_all(self, selector: Str) {
 
 test "whatever the phone and whichever way up, every control can be reached and no town is hidden" {
   set_time_limit(15m)
-  tab = open_paused()
+  var phone = Phone(375, 667)
+  tab = copy phone.tab
   tab.click("Follow a letter")
   tab.click("Fast forward")
   wait(56s)
   tab.click("Pause")
   for (width, height) in phones {
-    phone = Phone.turned_to(tab, width, height)
-    expect not tab.overflows_horizontally(css("html"))
+    phone.turn_to(width, height)
+    expect not tab.overflows_horizontally(css("html, aside"))
     phone.see_all("aside button, .morning, .hole-label, .caption")
     phone.see_all(".town-name")
 
-    // Kingsmere has the longest card.
-    phone.tap(name_of(:kingsmere))
+    // Wexcombe's card is longer than a sideways phone is high.
+    phone.tap(name_of(:wexcombe))
     expect phone.shows(tab.bounding_box(css(".town-card h2")))
     for selector in [".town-card", ".hint", ".morning"] { expect not covers_a_town(tab, selector) }
     phone.see_all(".town-card button")
-    phone.tap("Close Kingsmere")
+    phone.tap("Close Wexcombe")
     expect tab.count(css(".town-card")) == 0
   }
 }
 
 test "in any window, a long caption keeps off the labels, and each load off its train's name" {
   set_time_limit(10m)
-  tab = open_paused()
+  var phone = Phone(375, 667)
+  tab = copy phone.tab
   tab.click("Fenman")
   play_through(tab, "10:38")
   expect tab.texts(css(".caption"))[0].size > 90
   for (width, height) in phones + [(360, 740), (761, 501), (800, 600), (1024, 768), (1440, 900)] {
-    _ = Phone.turned_to(tab, width, height)
+    phone.turn_to(width, height)
     expect is_caption_clear(tab) and gaps_before_loads(tab).all(gap => gap >= 4.0)
   }
 }

@@ -10,8 +10,9 @@ import ./world { World }
 pub const map = "#map"
 const cutaway = "#cutaway"
 
-fn open_window(width: Int, height: Int) -> BrowserTab {
+fn open_window(width: Int, height: Int, is_phone: Bool = false) -> BrowserTab {
   tab = open_blank_tab()
+  if is_phone { tab.add_touch_screen() }
   tab.add_gpu()
   tab.resize(width, height)
   tab.set_frame_rate(4)
@@ -93,6 +94,15 @@ pub fn stage_color(tab: BrowserTab, place: Vec2) -> TestColor {
 pub fn open_paused(width: Int = 1440, height: Int = 900) -> BrowserTab {
   tab = open_undrawn(width, height)
   tab.click("Pause")
+  wait(250ms)
+  tab
+}
+
+// The same with a touch screen. It's paused by a key, so the page hasn't been scrolled.
+pub fn open_phone(width: Int, height: Int) -> BrowserTab {
+  tab = open_window(width, height, is_phone: true)
+  wait(1s)
+  tab.press("p")
   wait(250ms)
   tab
 }
