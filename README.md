@@ -55,16 +55,13 @@ until the page is closed or another tab changes the plan. Each visit starts agai
 night, so the letters and the mornings' counts aren't kept.
 
 ## Unloading
-**A question for the owner:** should unloading put off mail that has no onward connection there? The
-ticket has a train put off its mail, but the spec says that no letter is dropped where it has neither
-its address nor an onward connection. The spec's rule is kept, so such letters stay aboard, and the
-caption counts them. That includes mail that only this same train could carry on from there.
-
 "Unload at Millbeck" names the next net that the chosen train will pass. A press gives the order, and
 another withdraws it. While it stands, the train's status is "Unloading at Millbeck", in place of any
 other, and the train works as usual. As it passes that net:
 - It puts off its mail, sorted or not. The town's own letters are delivered, and those that other
   trains can carry on go into the post office. Nothing misses its drop there.
+- It keeps the mail that has no onward connection there, even if this same train could carry it on,
+  and the caption counts that.
 - It snatches no bag. The letters on its hook go back into the post office, with the standings that
   they had.
 - The caption says how many were unloaded, and the order is spent.
@@ -72,7 +69,8 @@ other, and the train works as usual. As it passes that net:
 Each train has its own order, which can be given while paused, and outlasts dusk. It isn't part of
 the plan, so it's not saved, undone or shared between tabs. After a change of plan it applies to
 whichever net is now next. A train in the shed, or with no nets, loses its order and can't be given
-one.
+one. A hidden tab has no frames, so it may keep an order while another tab sends its train through the
+shed.
 
 ## Why the mail isn't home
 Each letter always has one standing, the first of these that fits:
@@ -144,15 +142,14 @@ that holds the mail (rules/mail.stet), so it holds whatever the trains do. It's 
   is taken, unless the train unloads there. There's no other way from town to town.
 
 A drop goes by the routes at the time, so if you then take a connection away, its mail waits in the
-town.
+town. A letter that others could have carried on may still wait there for the train that it has left.
 
 **On a plan that's left alone, every letter with a way gets home in the end,** however much newer mail
 there is. Long routes may take more than eight nights. The reason is that a letter which makes its
 drop is nearer home than when it boarded, and that the eldest letter with a way on each train makes
-its drop once it's overdue. So they get home in turn. That whole argument is only tested. It's proved
-that:
-- Each letter that a clerk sorts is the oldest on the table, and of overdue equals the first in their
-  fixed order.
+its drop once it's overdue, and the clerks have got through any that a change left with no way. So they
+get home in turn. That's only tested. What's proved is that each letter which a clerk sorts is the
+oldest on the table, and of overdue equals the first in their fixed order.
 
 **A train unloads only when it's ordered to, and once for each order.** It's proved that:
 - No train starts with an order, and neither a tick nor a change of plan gives it one. Giving or
@@ -170,9 +167,10 @@ that:
 - A train keeps its place if its leg is still there, and otherwise starts on the most similar leg.
   One that leaves the shed starts from its first stop. It then takes the stops in turn, out and
   back, and passes each when the leg's time is up.
-- A drag is refused a train only if every train has two stops or more, and none ends at its town.
 - No plan has more than fourteen clerks, 42 hooks or 42 nets, or a route that has over ten stops or
   names a town twice. Clerks are refused only if there would be more than fourteen.
+- There's a train for a drag to draw unless every one has two stops or more, and none ends at the town
+  where the drag begins.
 
 **No letter rides past a net at its own address without being counted as missing its drop.** A train
 lists the letters that miss their drop as it passes a stop. It's proved that:
@@ -221,7 +219,8 @@ aren't. These are only tested:
 - **The pictures and the page,** including that it saves your plan, hands it to the railway, and
   turns one press of Unload into just one order. Its tests open it with a software GPU, look for each
   kind of thing in the pictures, read back the figures and the shed's warning, and work the map by
-  mouse and by finger. It hasn't been run on a real GPU, touch screen or screen reader.
+  mouse and by finger. On nine sizes of phone, they swipe to the controls and look for overlaps. It
+  hasn't been run on a real GPU, touch screen or screen reader.
 
 ## The code
 It's all in site/src.
