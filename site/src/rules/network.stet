@@ -76,8 +76,6 @@ pub spec fn Network.connects(self, express: Express, town: Town, address: Town) 
 
 pub proof fn Network.home_connects(self, express: Express, town: Town) {
   claim @connects(express, town, town)
-
-  prove can_reach(without(express, @routes), town, town, 0)
 }
 
 pub fn Network.journey(self, from: Town, address: Town) -> Journey? {
