@@ -16,7 +16,8 @@ has four pigeonholes for the nearest stops, and two for mixed bundles that are s
 - **Drag from town to town** to draw a route for a spare train, or to carry one on from its end. Drag
   back to rub it out. Six towns start with no train at all. A train with one stop is spare, just as
   one with none is. A drag from that stop carries on from it, and one that gives it a route from
-  anywhere else replaces it. If the chosen train is spare, it gets the route wherever the drag begins.
+  anywhere else replaces it. One from anywhere else that ends with no route leaves the stop as it was.
+  If the chosen train is spare, it gets the route wherever the drag begins, even at another's lone stop.
 - **Tap a town** to put up or take down its hooks and nets. Mail changes trains where one has a net
   and another has a hook. There are 42 of each, and a route can have ten stops. The town's card can
   also add it to the chosen route, so a keyboard can draw whatever a drag can.
