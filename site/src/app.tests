@@ -11,8 +11,8 @@ import ./rules/country { Town }
 import ./rules/place { Place }
 import ./rules/plan { first_routes }
 import ./viewing {
-  color_at, draw_through, map, on_map, point_at, map_color, open_paused, open_world, skip,
-  stage_color, stops, world_after,
+  color_at, draw_through, map, on_map, point_at, map_color, open_paused, open_world, play_through,
+  skip, stage_color, stops, world_after,
 }
 
 with test_tabs
@@ -138,6 +138,16 @@ test "the tally accounts for every letter, at the pace that's chosen" {
     == ["In the shed, with no route", "In the shed, with no route"]
 }
 
+test "in slow motion, twelve seconds take the Highlander just past Kingsmere" {
+  set_time_limit(5m)
+  tab = open_paused()
+  tab.click("Slow motion")
+  wait(12s)
+  expect tab.texts(css("[role=timer]")) == ["10:36 pm"]
+  expect tab.texts(css(".caption"))
+    == ["Kingsmere: dropped 811, snatched 1,600, left 2,154 behind."]
+}
+
 test "the cutaway shows the chosen train under the moon" {
   set_time_limit(15m)
   tab = open_world()
@@ -196,6 +206,19 @@ test "the pigeonholes are labeled for the nearest stops, and fill with their tow
   expect elmstead.r > elmstead.b + 50
     and millbeck.g > millbeck.r + 10
     and brightness(millbeck) > 330
+}
+
+test "a short route leaves holes spare, and the caption says when a stop has no hook" {
+  set_time_limit(5m)
+  tab = open_paused()
+  draw_through(tab, [:skerrow, :kilbrack])
+  tab.click("Hook at Kilbrack for the Night Owl")
+  wait(250ms)
+  expect tab.texts(css(".hole-label b"))
+    == ["Far mix", "Near mix", "Kilbrack", "Skerrow", "Spare", "Spare"]
+
+  play_through(tab, "10:44")
+  expect tab.texts(css(".caption")) == ["Kilbrack: dropped 0, no hook."]
 }
 
 test "clerks stand at a heaped table, and letters fly from their hands" {
@@ -355,6 +378,20 @@ test "a followed letter shows its standing, which a change of plan alters at onc
   tab.click("Play")
   wait(2500ms)
   expect tab.texts(standing) == ["On its way"]
+}
+
+test "F follows a letter, whose card offers a ride on its train while another is chosen" {
+  set_time_limit(5m)
+  tab = open_paused()
+  tab.press("f")
+  wait(250ms)
+  expect tab.texts(css(".letter li span")) == ["Hung on the hook at Kingsmere"]
+
+  ride = "Ride with it on the Highlander"
+  tab.click("Fenman")
+  expect tab.is_visible(ride)
+  tab.click(ride)
+  expect tab.texts(css(".route h2")) == ["The Highlander"] and not tab.is_visible(ride)
 }
 
 test "the keys choose a train, pause the world and open the help" {

@@ -45,6 +45,20 @@ test "the ledger has the five totals, and the troubles of each town and train" {
   }
 }
 
+test "L opens the ledger, which begins with the towns that have most to come" {
+  set_time_limit(5m)
+  tab = open_paused()
+  tab.press("l")
+  wait(250ms)
+  expect tab.texts(css(".ledger h2")) == ["The ledger for night 1"]
+  expect tab.texts(css(".by-town tbody tr > :first-child"))[..3]
+    == ["Kingsmere", "Millbeck", "Crewdon"]
+  expect tab.texts(css(".by-town thead th"))
+    == ["Town", "Lit, %", "Arrived", "To come", "Outgoing", "No way", "Left behind"]
+  expect tab.texts(css(".by-town tbody tr > *"))[..7]
+    == ["Kingsmere", "2", "266", "10,349", "8,611", "1,652", "2,333"]
+}
+
 test "the ledger follows a train to the shed and back, while the night is paused" {
   set_time_limit(5m)
   tab = open_paused()
@@ -102,6 +116,22 @@ test "the notice and the ledger keep each morning's totals, and fit a phone" {
   }
 
   expect not tab.overflows_horizontally(css("html"))
+}
+
+test "each of six mornings' notices has its count, and compares it with the best so far" {
+  set_time_limit(30m)
+  tab = open_paused()
+  for earlier, (count, remark) in [
+    ("64,513", "Each of them will be answered tonight."),
+    ("63,967", "Your best is 64,513."),
+    ("63,964", "Your best is 64,513."),
+    ("64,031", "Your best is 64,513."),
+    ("64,533", "That's your best night yet."),
+    ("62,587", "Your best is 64,533."),
+  ] {
+    hurry(tab, if earlier == 0 { 56s } else { 63750ms })
+    expect tab.texts(css(".morning p")) == ["{count} of 100,000 letters arrived by six.", remark]
+  }
 }
 
 test "a change of plan in the morning alters neither the notice nor that morning's line" {

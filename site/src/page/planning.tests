@@ -136,6 +136,59 @@ test "whatever has been changed, undoing it all and redoing it all loses nothing
   expect plan_shown(tab) == last
 }
 
+test "a fifteenth clerk is refused, which is no step to undo" {
+  set_time_limit(5m)
+  tab = open_paused()
+  tab.click("Night Owl")
+  for _ in 0..3 { tab.click("One clerk more") }
+  expect tab.texts(css(".staffing span")) == ["4 clerks"]
+  tab.click("Moonraker")
+  tab.click("One clerk more")
+  expect tab.is_visible("Every clerk is at work. Take one off another train.")
+  expect tab.texts(css(".staffing span")) == ["1 clerk"]
+
+  tab.click("Undo")
+  tab.click("Night Owl")
+  expect tab.texts(css(".staffing span")) == ["3 clerks"]
+}
+
+test "a stop that's drawn when the stock has run out is bare, and can't be given a hook or a net" {
+  set_time_limit(5m)
+  tab = open_paused()
+  draw_through(tab, [
+    :skerrow, :glenorrin, :inverloy, :tarn, :coldfell, :whitsea, :holme, :yarrow, :eastness,
+    :dovering,
+  ])
+  tab.click("Moonraker")
+  draw_through(tab, [:penhallow, :trewin, :saltley, :ashwick, :lydport, :oakhurst])
+  expect tab.is_visible("There wasn't enough apparatus for Oakhurst. Take some down elsewhere.")
+
+  for (part, parts) in [("Hook", "hooks"), ("Net", "nets")] {
+    button = "{part} at Oakhurst for the Moonraker"
+    expect tab.attribute(button, "aria-pressed") == "false"
+    tab.click(button)
+    expect tab.is_visible("There are no {parts} left. Take one down somewhere else.")
+    expect tab.attribute(button, "aria-pressed") == "false"
+  }
+}
+
+test "when every train has a route, a drag draws nothing, and is no step to undo" {
+  set_time_limit(5m)
+  tab = open_paused()
+  draw_through(tab, [:skerrow, :kilbrack])
+  draw_through(tab, [:eastness, :dovering])
+  draw_through(tab, [:wexcombe, :ashwick])
+  expect tab.is_visible(
+    "Every train has a route. Draw on from the end of one, or send a train to the shed."
+  )
+  expect tab.texts(css(".route h2")) == ["The Moonraker"] and stops(tab) == ["Eastness", "Dovering"]
+
+  tab.click("Undo")
+  expect stops(tab).is_empty()
+  tab.click("Night Owl")
+  expect stops(tab) == ["Skerrow", "Kilbrack"]
+}
+
 // What the Highlander's row says, once the railway has had time to adopt the plan.
 fn highlander_row(tab: BrowserTab) -> List<Text> {
   wait(500ms)
