@@ -4,8 +4,9 @@ import ../art/colors { envelope_color }
 import ../art/sketch { Sketch }
 import ../rules/mail { Mail }
 import ../rules/place { Place }
+import ../rules/postmaster { bag_capacity }
 import ../rules/railway { Railway }
-import ../rules/train { Train, bag_capacity }
+import ../rules/train { Train }
 import ./bustle { Bustle }
 import ./clerks { Clerk }
 import ./lineside

@@ -1,9 +1,9 @@
 import ./network { drawn_routes }
 import ./place { Place, Spot, hole_count, place_count }
 import ./plan { Change, first_routes, plan_of }
+import ./postmaster { bag_capacity }
 import ./route { Route, Stop }
 import ./sorting { Waybill }
-import ./train { bag_capacity }
 
 fn run_for(edit railway: Railway, ticks: Int) {
   for _ in 0..ticks { railway.tick() }

@@ -4,9 +4,10 @@ import ./census { Census }
 import ./mail { Envelope }
 import ./network { drawn_routes }
 import ./plan { Plan, plan_of }
+import ./postmaster { bag_capacity }
 import ./railway { Railway, day_ticks, letter_count, nets_on, night_ticks, reachable_from }
 import ./route { Express, Stop }
-import ./train { Train, bag_capacity }
+import ./train { Train }
 
 type Model { is_left: List<Bool>, has_missed: List<Bool> }
 
