@@ -35,6 +35,12 @@ pub spec fn has_next_net(rack: Rack, hole: Hole, route: Route, call: Int) -> Boo
   }
 }
 
+// The second way of saying it takes in the first, so a train needs to claim only that one.
+pub proof fn next_net_is_next_stop(rack: Rack, hole: Hole, ahead: [Town], route: Route, call: Int) {
+  require route.is_line_ahead(call, ahead) and has_next_net(rack, hole, route, call)
+  claim has_next_stop(rack, hole, ahead)
+}
+
 // Only stops with nets have holes, and if one goes without, every hole belongs to a nearer stop.
 pub spec fn has_nearest_nets(rack: Rack, route: Route, call: Int) -> Bool {
   every hole in 0..hole_count {

@@ -119,11 +119,13 @@ pub fn Railway.tick(edit self) {
 
   claim every at, train in @trains { has_run_on((old @trains)[at], train, @network) }
 
-  // No letter rides past a net at its own address without being counted as missing its drop.
+  // Each train's list of missed drops is right. The counts and the letters' stories go by that.
   claim every at, train in @trains {
     train.has_listed_misses((old @trains)[at].passing(@network), old @mail, @mail)
   }
 
+  // No letter rides past a net at its own address unmarked. That's the harm which the lists are
+  // there to prevent, so it's said without them, and holds even if `has_listed_misses` has a slip.
   claim every letter, envelope in old @mail.envelopes {
     if (old @mail).place_of(letter) is :aboard(express, _)
         and (old self).train(express).passing(@network) is some(stop)

@@ -5,8 +5,7 @@ import ./network { Network }
 import ./place { Hole, Place, Spot, hole_count }
 import ./postmaster { bag_capacity }
 import ./rack {
-  Rack, has_first_stops, has_near_stop, has_nearest_nets, has_next_net, has_next_stop,
-  has_no_repeats,
+  Rack, has_first_stops, has_near_stop, has_nearest_nets, has_next_net, has_no_repeats,
 }
 import ./route { Express, Route, Stop }
 import ./sorting { Waybill, has_only_sorted }
@@ -55,9 +54,7 @@ pub fn Train.new(
     waybill: Waybill.from(call, express, network),
   }
 
-  train.relabel(edit mail)
-  proof rack.first_stops_are_nearest(train.rack, train.waybill.ahead, network.route(express), call)
-  postmaster.hang_bag(edit mail, express, call, network)
+  train.take_up_route(edit mail, network)
   train
 }
 
@@ -98,8 +95,10 @@ fn Train.sort(edit self, edit mail: Mail) {
   }
 }
 
+// Exchanges mail at the stop, and makes ready for the next leg.
 fn Train.pass(edit self, stop: Stop, edit mail: Mail, network: Network) {
   proved require @is_ready(network) and network.route(@express).passed_at(@call) == stop
+  proved require @just_missed.is_empty()
   claim @is_ready(network)
   claim (@express, @clerks, @call, @elapsed) == (old @express, old @clerks, old @call + 1, 0)
   claim (old self).may_exchange(stop, old mail, mail, network)
@@ -119,40 +118,32 @@ fn Train.pass(edit self, stop: Stop, edit mail: Mail, network: Network) {
     }
   }
 
+  // The stop's hole goes to the next stop that lacks one, and the other holes keep their labels.
   claim every hole in 0..hole_count {
     if (old self).is_emptied(hole, stop) {
       has_next_net(@rack, hole, network.route(@express), @call)
-    }
-  }
-
-  // The stop's hole goes to the next stop that lacks one, and the other holes keep their labels.
-  claim every hole in 0..hole_count {
-    if stop.has_net and (old @rack).labels[hole] == stop.town {
-      has_next_stop(@rack, hole, @waybill.ahead)
     } else {
       @rack.labels[hole] == (old @rack).labels[hole]
     }
   }
 
   freed = if stop.has_net { @rack.hole_for(stop.town) } else { none }
-  @just_missed = if stop.has_net and not @has_order {
-    sorting.missing_drop(mail, @express, stop.town, @waybill, @rack)
-  } else {
-    []
-  }
-
-  mail.delay(@just_missed)
 
   // The town's own letters leave if they're in its hole, or if the train unloads.
   proof network.home_connects(@express, stop.town)
-  exchange = if @has_order and stop.has_net {
-    @unload(stop, freed, edit mail, network)
+  if @has_order and stop.has_net {
+    @last_exchange = @unload(stop, freed, edit mail, network)
+    @has_order = false
   } else {
-    @swap_bags(stop, freed, edit mail, network)
+    if stop.has_net {
+      @just_missed = sorting.missing_drop(mail, @express, stop.town, @waybill, @rack)
+    }
+
+    mail.delay(@just_missed)
+    @last_exchange = @swap_bags(stop, freed, edit mail, network)
   }
 
-  if exchange.has_unloaded { @has_order = false }
-  (@call, @elapsed, @last_exchange, @is_caught_up) = (@call + 1, 0, exchange, false)
+  (@call, @elapsed, @is_caught_up) = (@call + 1, 0, false)
   @waybill = Waybill.from(@call, @express, network)
   spec before = @rack
   if freed is some(hole) { @rack.free(hole, @waybill.ahead) }
@@ -167,6 +158,18 @@ fn Train.pass(edit self, stop: Stop, edit mail: Mail, network: Network) {
 
   // The next bag is hung in another town, so a letter that was taken down here stays down.
   proof network.legs_join_two_towns(@express, @call - 1)
+  postmaster.hang_bag(edit mail, @express, @call, network)
+}
+
+// Labels the holes by a new waybill, and has a bag hung at the next stop.
+fn Train.take_up_route(edit self, edit mail: Mail, network: Network) {
+  proved require network.route(@express).is_line_ahead(@call, @waybill.ahead)
+  claim identical(self, Train { ..old self, rack: @rack })
+  claim has_nearest_nets(@rack, network.route(@express), @call)
+  claim has_stayed_put(old mail, mail)
+
+  @relabel(edit mail)
+  proof rack.first_stops_are_nearest(@rack, @waybill.ahead, network.route(@express), @call)
   postmaster.hang_bag(edit mail, @express, @call, network)
 }
 

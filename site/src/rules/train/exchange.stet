@@ -1,9 +1,10 @@
 // The mail that leaves a train and boards it as it passes a stop.
 part of train
 
-// What happened at a stop. `missed` counts the letters that weren't sorted in time, and rode on.
-// `left_behind` counts those that a full bag had no room for. If the train unloaded, `kept` counts
-// those that had no connection there.
+// What happened at a stop. `missed` counts the letters that missed their drop and rode on: those
+// that weren't sorted in time, and the town's own that lay in another hole. `left_behind` counts
+// those that a full bag had no room for. If the train unloaded, `kept` counts those that had no
+// connection there.
 pub data Exchange {
   stop: Stop,
   snatched: Int = 0,
@@ -81,11 +82,10 @@ fn Train.unload(self, stop: Stop, freed: Hole?, edit mail: Mail, network: Networ
     }
 
     if mail.place_of(letter).holder() != :train(@express) { continue }
-    if network.connection(@express, stop.town, mail.address_of(letter)) is none {
-      kept += 1
-    } else {
-      mail.drop(letter, stop.town, network)
+    if drop_if_connected(edit mail, letter, @express, stop.town, network) {
       dropped += 1
+    } else {
+      kept += 1
     }
   }
 
@@ -121,15 +121,29 @@ fn drop_bag(edit mail: Mail, express: Express, hole: Hole, town: Town, network: 
           and to == after_drop(express, town, mail.address_of(other), network))
     }
 
-    if network.connection(express, town, mail.address_of(letter)) is none {
-      mail.hand_over(letter, :aboard(express, :pile))
-    } else {
-      mail.drop(letter, town, network)
+    if drop_if_connected(edit mail, letter, express, town, network) {
       dropped += 1
+    } else {
+      mail.hand_over(letter, :aboard(express, :pile))
     }
   }
 
   dropped
+}
+
+// Drops the letter if the town is its address or has an onward connection, and says whether it did.
+fn drop_if_connected(
+  edit mail: Mail,
+  letter: Letter,
+  express: Express,
+  town: Town,
+  network: Network,
+) -> Bool {
+  proved require letter < mail.size() and mail.place_of(letter).is_aboard(express)
+
+  if network.connection(express, town, mail.address_of(letter)) is none { return false }
+  mail.drop(letter, town, network)
+  true
 }
 
 // Where a letter goes when its hole is emptied at a town.

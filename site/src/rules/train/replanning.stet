@@ -24,9 +24,7 @@ pub fn Train.replan(edit self, before: Route, edit mail: Mail, network: Network)
   @waybill = Waybill.from(@call, @express, network)
   prove if @next_net() is some(town) { route.serves(town) }
   @set_order(@has_order)
-  @relabel(edit mail)
-  proof rack.first_stops_are_nearest(@rack, @waybill.ahead, route, @call)
-  postmaster.hang_bag(edit mail, @express, @call, network)
+  @take_up_route(edit mail, network)
 }
 
 // What a redrawing does to a train. Call 1 is reached by the leg that leaves the first stop.
