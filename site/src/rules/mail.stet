@@ -10,6 +10,9 @@ pub type Letter = Size
 // `postmark` is the number of nights that had ended when the letter was written.
 pub data Envelope { sender: Town, address: Town, postmark: Size = 0 }
 
+// It was written on an earlier night.
+fn Envelope.is_overdue(self, tonight: Size) -> Bool { @postmark < tonight }
+
 // `heaps` lists the letters in each place. For each letter, `places` says which heap it's in, and
 // `depths` how far up that heap it lies. `delays` says whether it has been held up by the town or
 // train that has it: left behind by a full bag, or carried past its drop. `tonight` is the postmark
@@ -45,11 +48,12 @@ pub type Mail {
     if @is_in_order[number] { has_oldest_on_top(heap, @envelopes, @tonight) }
   }
 
-// The greatest is the oldest. Tonight's letters are all equals, but overdue ones go by number as
-// well, or those of one night could take turns at making each other miss their drops.
+// The order in which letters are sorted. The greatest is the oldest. Tonight's letters are all
+// equals, but overdue ones go by number as well, or those of one night could take turns at making
+// each other miss their drops.
 fn seniority(letter: Letter, envelopes: [Envelope], tonight: Size) -> (Int, Int) {
-  postmark = envelopes[letter].postmark
-  (-postmark, if postmark < tonight { -letter } else { 0 })
+  envelope = envelopes[letter]
+  (-envelope.postmark, if envelope.is_overdue(tonight) { -letter } else { 0 })
 }
 
 spec fn has_oldest_on_top(heap: [Letter], envelopes: [Envelope], tonight: Size) -> Bool {
@@ -82,8 +86,7 @@ pub fn Mail.postmark_of(self, letter: Letter) -> Size {
   @envelopes[letter].postmark
 }
 
-// It was written on an earlier night.
-pub fn Mail.is_overdue(self, letter: Letter) -> Bool { @postmark_of(letter) < @tonight }
+pub fn Mail.is_overdue(self, letter: Letter) -> Bool { @envelopes[letter].is_overdue(@tonight) }
 
 pub fn Mail.place_of(self, letter: Letter) -> Place {
   require letter < @size()
@@ -103,16 +106,6 @@ pub fn Mail.at(self, place: Place) -> [Letter] {
   @heaps[place.number()]
 }
 
-// The same letters in order of postmark, and from the top of the heap down where that's the same.
-pub fn Mail.oldest_first(self, place: Place) -> List<Letter> {
-  claim every letter in result { letter < @size() and @place_of(letter) == place }
-  claim every i, a in result {
-    every j, b in result { i == j or a != b }
-  }
-
-  @at(place).reversed().sorted_by(letter => @postmark_of(letter))
-}
-
 // Nothing has changed but the order within the heaps.
 spec fn has_only_shuffled(before: Mail, after: Mail) -> Bool {
   (after.envelopes, after.places, after.delays, after.tonight)
@@ -126,9 +119,9 @@ pub spec fn Mail.goes_before(self, letter: Letter, other: Letter) -> Bool {
     and if @postmark_of(letter) == @postmark_of(other) < @tonight { letter <= other }
 }
 
-// The oldest letter in a place, or the topmost of equals. It leaves the heap in order, so that
-// taking one letter after another needs no search.
-pub fn Mail.oldest(edit self, place: Place) -> Letter? {
+// The letter in a place that has most seniority, or the topmost of equals. It leaves the heap in
+// order, so that taking one letter after another needs no search.
+pub fn Mail.most_senior(edit self, place: Place) -> Letter? {
   claim has_only_shuffled(old self, self)
   claim (result is none) == (old self).at(place).is_empty()
   claim if result is some(letter) {

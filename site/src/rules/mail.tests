@@ -40,11 +40,11 @@ test "the oldest letter is found again after its heap has been added to or taken
     mail.post(Envelope { sender: :tarn, address: :holme, postmark })
   }
 
-  expect mail.oldest(:office(:tarn)) == 3 and mail.oldest(:office(:holme)) is none
+  expect mail.most_senior(:office(:tarn)) == 3 and mail.most_senior(:office(:holme)) is none
 
   // The top letter fills the gap that the newest leaves at the bottom.
   for letter in [2, 0] { mail.hand_over(letter, :hook(:tarn, :highlander)) }
-  expect mail.oldest(:office(:tarn)) == 3
+  expect mail.most_senior(:office(:tarn)) == 3
   mail.hand_over(2, :office(:tarn))
-  expect mail.oldest(:office(:tarn)) == 3
+  expect mail.most_senior(:office(:tarn)) == 3
 }

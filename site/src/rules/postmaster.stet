@@ -6,8 +6,7 @@ import ./route { Express, Stop }
 
 pub const bag_capacity = 1600
 
-// The oldest letters go first, or each night's replies would bury those that a full bag had left
-// behind.
+// Fills a bag, and hangs it on the train's hook.
 pub fn hang_bag(edit mail: Mail, express: Express, call: Int, network: Network) {
   claim has_only_hung(old mail, mail, express, network.route(express).passed_at(call))
 
@@ -16,11 +15,22 @@ pub fn hang_bag(edit mail: Mail, express: Express, call: Int, network: Network) 
 
   town = route.stop_at(call).town
   is_wanted = wanted_from(town, express, call, network)
-  queue = mail.oldest_first(:office(town))
+  queue = bagging_order(mail, town)
   for letter in queue {
     if mail.at(:hook(town, express)).size >= bag_capacity { return }
     if is_wanted[Int(mail.address_of(letter))] { mail.hand_over(letter, :hook(town, express)) }
   }
+}
+
+// The oldest letters go first, or each night's replies would bury those that a full bag had left
+// behind. Those of one night go from the top of the heap down, even if they're overdue.
+fn bagging_order(mail: Mail, town: Town) -> List<Letter> {
+  claim every letter in result { letter < mail.size() and mail.place_of(letter) == :office(town) }
+  claim every i, a in result {
+    every j, b in result { i == j or a != b }
+  }
+
+  mail.at(:office(town)).reversed().sorted_by(letter => mail.postmark_of(letter))
 }
 
 // The letters that he would have bagged for the train, and that are still in his post office.

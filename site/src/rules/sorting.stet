@@ -1,4 +1,4 @@
-// The clerks' work inside a carriage.
+// Where the clerks put each letter that they sort. pile.stet says which letters they take up.
 import ./country { Town }
 import ./mail { Letter, Mail }
 import ./network { Exit, Network }
@@ -27,12 +27,7 @@ pub fn Waybill.from(call: Int, express: Express, network: Network) -> Waybill {
 pub fn Waybill.exit_for(self, address: Town) -> Town? { @exits[Int(address)]?.town }
 
 // How many other drops come before the one for this address.
-fn Waybill.drops_before(self, address: Town) -> Int? { @ahead.find(try @exit_for(address)) }
-
-// For each address, whether its drop is one of those that have holes.
-fn Waybill.near_addresses(self) -> List<Bool> {
-  Town.all.map(address => @drops_before(address) is some(drops) and drops < hole_count)
-}
+pub fn Waybill.drops_before(self, address: Town) -> Int? { @ahead.find(try @exit_for(address)) }
 
 // The nearest stops have their own holes, and the rest of the mail is left mixed.
 pub fn spot_for(address: Town, waybill: Waybill, rack: Rack) -> Spot {
@@ -72,75 +67,9 @@ pub fn sort_one(edit mail: Mail, express: Express, waybill: Waybill, rack: Rack)
         == :aboard(express, spot_for(mail.address_of(sorted), waybill, rack))
   }
 
-  letter = try mail.oldest(:aboard(express, :pile))
+  letter = try mail.most_senior(:aboard(express, :pile))
   mail.hand_over(letter, :aboard(express, spot_for(mail.address_of(letter), waybill, rack)))
   letter
-}
-
-// The places where letters wait to go on the pile.
-const tied_up = [Spot.bags, :bundle(:soon), :bundle(:later)]
-
-// Tips whatever is most urgent onto the pile. Returns false if there's nothing to do.
-pub fn refill_pile(edit mail: Mail, express: Express, waybill: Waybill) -> Bool {
-  claim has_only_sorted(old mail, mail, express)
-
-  choices = tied_up.filter_map(spot => (spot, try urgency(mail, express, spot, waybill)))
-  (chosen, _) = choices.min_by(choice => choice.1) else return false
-
-  // An overdue letter stays in its bundle until it has a hole. One that has no way would otherwise
-  // be sorted ahead of the rest, every time.
-  is_near = waybill.near_addresses()
-  letters = mail.at(:aboard(express, chosen)).filter(
-    letter => chosen == :bags
-      or not mail.is_overdue(letter)
-      or is_near[Int(mail.address_of(letter))]
-  )
-  tip_onto_pile(edit mail, express, letters)
-  true
-}
-
-// Puts every overdue letter that has a hole on the pile, without waiting for that to be cleared.
-pub fn fetch_overdue(edit mail: Mail, express: Express, waybill: Waybill) {
-  claim has_only_sorted(old mail, mail, express)
-
-  is_near = waybill.near_addresses()
-  for spot in tied_up {
-    letters = mail.at(:aboard(express, spot))
-      .filter(letter => mail.is_overdue(letter) and is_near[Int(mail.address_of(letter))])
-    tip_onto_pile(edit mail, express, letters)
-  }
-}
-
-fn tip_onto_pile(edit mail: Mail, express: Express, letters: [Letter]) {
-  proved require every letter in letters {
-    letter < mail.size()
-      and mail.place_of(letter).is_aboard(express)
-      and mail.place_of(letter) is not :aboard(_, :hole(_))
-  }
-
-  claim has_only_sorted(old mail, mail, express)
-
-  for letter in reverse letters { mail.hand_over(letter, :aboard(express, :pile)) }
-}
-
-// The least is the most urgent. Older mail comes first, or busy clerks would never get back to it.
-data Urgency { postmark: Size, drops_before: Int }
-Urgency is Ordered
-
-// A bundle isn't worth untying until something in it has a hole, but a bag is always worth opening.
-fn urgency(mail: Mail, express: Express, spot: Spot, waybill: Waybill) -> Urgency? {
-  by_address = Town.all.map(address => {
-    drops = waybill.drops_before(address) else hole_count
-    if spot == :bags { min(drops, hole_count - 1) } else { drops }
-  })
-
-  mail.at(:aboard(express, spot))
-    .map(letter => Urgency {
-      postmark: mail.postmark_of(letter),
-      drops_before: by_address[Int(mail.address_of(letter))],
-    })
-    .filter(due => due.drops_before < hole_count)
-    .min()
 }
 
 // The letters that miss their drop as the train passes a net. They should leave it there, but

@@ -2,6 +2,7 @@
 import ./country { Town, running_time }
 import ./mail { Letter, Mail }
 import ./network { Network }
+import ./pile
 import ./place { Hole, Place, Spot, hole_count }
 import ./postmaster { bag_capacity }
 import ./rack {
@@ -13,9 +14,6 @@ import ./sorting { Waybill, has_only_sorted }
 part train/exchange, train/orders, train/replanning, train/specs
 
 const letters_per_clerk = 2
-
-// It takes the clerks this many ticks to clear the net after a stop.
-const clearing_ticks = 30
 
 pub type Clerks = Int where 1 <= it <= 4
 
@@ -84,12 +82,7 @@ fn Train.sort(edit self, edit mail: Mail) {
 
   claim has_only_sorted(old mail, mail, @express)
 
-  is_table_clear = mail.at(:aboard(@express, :pile)).is_empty()
-  if is_table_clear and not @is_caught_up and @elapsed >= clearing_ticks {
-    @is_caught_up = not sorting.refill_pile(edit mail, @express, @waybill)
-  }
-
-  if @elapsed == clearing_ticks { sorting.fetch_overdue(edit mail, @express, @waybill) }
+  pile.take_up(edit mail, @express, @waybill, @elapsed, edit @is_caught_up)
   for _ in 0..@clerks * letters_per_clerk {
     @just_sorted.push(sorting.sort_one(edit mail, @express, @waybill, @rack) else return)
   }

@@ -1,5 +1,6 @@
 import ./mail { Envelope }
 import ./network { network_of }
+import ./pile { clearing_ticks }
 
 const long_line =
   Route.through([:tarn, :ravenby, :crewdon, :ashwick, :lydport, :kingsmere, :ryemouth, :dovering])
