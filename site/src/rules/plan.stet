@@ -109,21 +109,20 @@ pub fn Plan.change(edit self, express: Express, change: Change) {
 
   var routes = @routes
   edit route = routes[Int(express)]
-  if change is :lay(from, _) and not route.is_running() and not route.ends_at(from) {
-    route.stops.clear()
+  allowance = Allowance {
+    hooks: @spare_hooks() + hooks_used([route]),
+    nets: @spare_nets() + nets_used([route]),
   }
 
-  before = copy route
   match change {
-    :lay(from, to) => lay(edit route, from, to)
-    :add(town) => insert(edit route, shortest_detour(route, town), town)
+    :lay(from, to) => lay(edit route, from, to, allowance)
+    :add(town) => insert(edit route, shortest_detour(route, town), town, allowance)
     :remove(town) => _ = route.stops.remove(position(route, town))
     :switch_hook(town) => toggle(edit route.stops[position(route, town)].has_hook)
     :switch_net(town) => toggle(edit route.stops[position(route, town)].has_net)
     :clear => route.stops.clear()
   }
 
-  equip_new_stops(edit routes, express, before)
   if hooks_used(routes) > apparatus_stock { fail Refusal.out_of_hooks }
   if nets_used(routes) > apparatus_stock { fail Refusal.out_of_nets }
   @routes = routes
@@ -136,44 +135,43 @@ pub fn Plan.network_with_stop(self, express: Express, town: Town) -> Network? {
   plan.network()
 }
 
-// A new stop gets a hook and a net, for as long as the stock lasts.
-fn equip_new_stops(edit routes: List<Route>, express: Express, before: Route) {
-  proved require Int(express) < routes.size and is_drawable(routes[Int(express)])
-  claim routes == (old routes).with_item_at(Int(express), routes[Int(express)])
-  claim is_drawable(routes[Int(express)])
-
-  var hooks = hooks_used(routes), nets = nets_used(routes)
-  for edit stop in routes[Int(express)].stops {
-    if before.find(stop.town) is not none { continue }
-    (stop.has_hook, stop.has_net) = (hooks < apparatus_stock, nets < apparatus_stock)
-    (hooks, nets) = (hooks + 1, nets + 1)
-  }
-}
+// How many hooks and nets a route may have, which is all that the other routes leave.
+data Allowance { hooks: Int, nets: Int }
 
 fn toggle(edit is_on: Bool) { is_on = not is_on }
 
 fn position(route: Route, town: Town) -> Int { route.find(town) else fail Refusal.not_there }
 
-fn lay(edit route: Route, from: Town, to: Town) {
+fn lay(edit route: Route, from: Town, to: Town, allowance: Allowance) {
   claim if is_drawable(old route) { is_drawable(route) }
 
-  if route.stops.is_empty() { insert(edit route, 0, from) }
+  // A spare train's route starts afresh, unless it's drawn on from a lone stop.
+  if not route.is_running() and not route.ends_at(from) {
+    route.stops.clear()
+    insert(edit route, 0, from, allowance)
+  }
+
   if not route.ends_at(from) { fail Refusal.not_an_end }
 
   end = position(route, from)
   if route.find(to) is some(back) and (back - end).abs() == 1 {
     _ = route.stops.remove(end)
   } else {
-    insert(edit route, if end == route.stops.size - 1 { end + 1 } else { 0 }, to)
+    insert(edit route, if end == route.stops.size - 1 { end + 1 } else { 0 }, to, allowance)
   }
 }
 
-fn insert(edit route: Route, at: Int, town: Town) {
+// A new stop gets a hook and a net, for as long as the stock lasts.
+fn insert(edit route: Route, at: Int, town: Town, allowance: Allowance) {
   claim if is_drawable(old route) { is_drawable(route) }
 
   if route.find(town) is not none { fail Refusal.already_there }
   if route.stops.size == most_stops { fail Refusal.too_long }
-  route.stops.insert(at, Stop { town, has_hook: false, has_net: false })
+  route.stops.insert(at, Stop {
+    town,
+    has_hook: hooks_used([route]) < allowance.hooks,
+    has_net: nets_used([route]) < allowance.nets,
+  })
 }
 
 fn shortest_detour(route: Route, town: Town) -> Int {
