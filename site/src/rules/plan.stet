@@ -107,11 +107,12 @@ pub fn Plan.change(edit self, express: Express, change: Change) {
   claim @clerks == old @clerks
   claim never panics
 
-  var routes = @routes
-  edit route = routes[Int(express)]
-  allowance = Allowance {
-    hooks: @spare_hooks() + hooks_used([route]),
-    nets: @spare_nets() + nets_used([route]),
+  var route = copy @route(express)
+
+  // The route may have all that the others leave.
+  allowance = Apparatus {
+    hooks: @spare_hooks() + apparatus_on(route).hooks,
+    nets: @spare_nets() + apparatus_on(route).nets,
   }
 
   match change {
@@ -123,8 +124,9 @@ pub fn Plan.change(edit self, express: Express, change: Change) {
     :clear => route.stops.clear()
   }
 
-  if hooks_used(routes) > apparatus_stock { fail Refusal.out_of_hooks }
-  if nets_used(routes) > apparatus_stock { fail Refusal.out_of_nets }
+  var routes = @routes
+  routes[Int(express)] = route
+  check_stock(routes)
   @routes = routes
 }
 
@@ -135,14 +137,29 @@ pub fn Plan.network_with_stop(self, express: Express, town: Town) -> Network? {
   plan.network()
 }
 
-// How many hooks and nets a route may have, which is all that the other routes leave.
-data Allowance { hooks: Int, nets: Int }
+fn check_stock(routes: [Route]) {
+  proved require routes.size == express_count and routes.all(is_drawable)
+  claim succeeds == can_build(routes)
+  claim never panics
+
+  if hooks_used(routes) > apparatus_stock { fail Refusal.out_of_hooks }
+  if nets_used(routes) > apparatus_stock { fail Refusal.out_of_nets }
+}
+
+data Apparatus { hooks: Int, nets: Int }
+
+fn apparatus_on(route: Route) -> Apparatus {
+  Apparatus {
+    hooks: route.stops.count(stop => stop.has_hook),
+    nets: route.stops.count(stop => stop.has_net),
+  }
+}
 
 fn toggle(edit is_on: Bool) { is_on = not is_on }
 
 fn position(route: Route, town: Town) -> Int { route.find(town) else fail Refusal.not_there }
 
-fn lay(edit route: Route, from: Town, to: Town, allowance: Allowance) {
+fn lay(edit route: Route, from: Town, to: Town, allowance: Apparatus) {
   claim if is_drawable(old route) { is_drawable(route) }
 
   // A spare train's route starts afresh, unless it's drawn on from a lone stop.
@@ -162,15 +179,16 @@ fn lay(edit route: Route, from: Town, to: Town, allowance: Allowance) {
 }
 
 // A new stop gets a hook and a net, for as long as the stock lasts.
-fn insert(edit route: Route, at: Int, town: Town, allowance: Allowance) {
+fn insert(edit route: Route, at: Int, town: Town, allowance: Apparatus) {
   claim if is_drawable(old route) { is_drawable(route) }
 
   if route.find(town) is not none { fail Refusal.already_there }
   if route.stops.size == most_stops { fail Refusal.too_long }
+  used = apparatus_on(route)
   route.stops.insert(at, Stop {
     town,
-    has_hook: hooks_used([route]) < allowance.hooks,
-    has_net: nets_used([route]) < allowance.nets,
+    has_hook: used.hooks < allowance.hooks,
+    has_net: used.nets < allowance.nets,
   })
 }
 

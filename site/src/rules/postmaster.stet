@@ -25,7 +25,10 @@ pub fn hang_bag(edit mail: Mail, express: Express, call: Int, network: Network) 
 // The oldest letters go first, or each night's replies would bury those that a full bag had left
 // behind. Those of one night go from the top of the heap down, even if they're overdue.
 fn bagging_order(mail: Mail, town: Town) -> List<Letter> {
-  claim every letter in result { letter < mail.size() and mail.place_of(letter) == :office(town) }
+  claim every letter in result {
+    letter < mail.size() and mail.place_of(letter) == :office(town)
+  }
+
   claim every i, a in result {
     every j, b in result { i == j or a != b }
   }
