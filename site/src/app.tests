@@ -10,6 +10,7 @@ import ./map/track { Leg }
 import ./rules/country { Town }
 import ./rules/place { Place }
 import ./rules/plan { first_routes }
+import ./rules/testing/probes { letters_aboard }
 import ./viewing {
   color_at, draw_through, map, on_map, point_at, map_color, open_paused, open_world, play_through,
   skip, stage_color, stops, world_after,
@@ -132,7 +133,7 @@ test "the tally accounts for every letter, at the pace that's chosen" {
   expect tab.texts(css(".tally dd"))
     == [delivered, aboard, 100_000 - delivered - aboard].map(n => n.with_commas())
 
-  on_highlander = places.count(place => place is :aboard(:highlander, _))
+  on_highlander = letters_aboard(mail, :highlander).size
   expect tab.texts(css(".trains .number"))[0] == on_highlander.with_commas()
   expect tab.texts(css(".trains small"))[4..]
     == ["In the shed, with no route", "In the shed, with no route"]

@@ -1,8 +1,9 @@
 import random
 import ./rules/country { Town, running_time }
-import ./rules/place { Spot }
 import ./rules/plan { Plan }
-import ./rules/railway { day_ticks, night_ticks, tinker }
+import ./rules/railway { day_ticks, night_ticks }
+import ./rules/testing/probes { about_to_pass, letters_aboard }
+import ./rules/testing/samples { tinker }
 
 fn follow(edit diary: Diary, edit railway: Railway, until: Str) {
   for _ in 0..20_000 {
@@ -12,6 +13,14 @@ fn follow(edit diary: Diary, edit railway: Railway, until: Str) {
   }
 
   panic("the diary never said {until}")
+}
+
+// Follows the letter to the last instant before the Highlander passes the town.
+fn follow_up_to(edit diary: Diary, edit railway: Railway, town: Town) {
+  while about_to_pass(railway.train(:highlander), railway.network)?.town != town {
+    railway.tick()
+    diary.keep(railway)
+  }
 }
 
 // The first letter in the Highlander's first bag that's addressed to this town.
@@ -95,11 +104,7 @@ test "a letter that's kept aboard by a train that unloads hasn't missed its drop
   var railway = Railway(1, letters: 3000), plan = Plan()
   var diary = diary_to(:carrick, railway)
   follow(edit diary, edit railway, "Sorted for Millbeck")
-  while railway.train(:highlander).next_net() != :millbeck
-      or railway.train(:highlander).elapsed + 1 < running_time(:elmstead, :millbeck) {
-    railway.tick()
-    diary.keep(railway)
-  }
+  follow_up_to(edit diary, edit railway, :millbeck)
 
   // Its connection is taken away at the last moment.
   plan.change(:midlander, :clear)
@@ -109,17 +114,6 @@ test "a letter that's kept aboard by a train that unloads hasn't missed its drop
   diary.keep(railway)
   expect railway.train(:highlander).last_exchange?.has_unloaded == true
   expect diary.entries.last()?.text == "Tipped on the sorting pile"
-}
-
-// Follows the letter to the last instant before the Highlander passes the town.
-fn follow_up_to(edit diary: Diary, edit railway: Railway, town: Town) {
-  loop {
-    (train, route) = (railway.train(:highlander), railway.network.route(:highlander))
-    is_last = train.elapsed + 1 == route.leg_time(train.call)
-    if is_last and route.stop_at(train.call).town == town { return }
-    railway.tick()
-    diary.keep(railway)
-  }
 }
 
 test "a letter hasn't missed its drop at a net that has just been taken down" {
@@ -136,7 +130,7 @@ test "a letter hasn't missed its drop at a net that has just been taken down" {
 // A diary for each letter aboard the train.
 fn diaries_aboard(express: Express, railway: Railway) -> List<Diary> {
   mail = railway.mail
-  Spot.all().flat_map(spot => mail.at(:aboard(express, spot))).map(letter => Diary {
+  letters_aboard(mail, express).map(letter => Diary {
     letter,
     envelope: mail.envelopes[letter],
     place: mail.place_of(letter),

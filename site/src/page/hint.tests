@@ -1,9 +1,9 @@
 import test_tabs { css }
 import ../map/lens { position_of }
 import ../rules/census { census_of }
-import ../rules/network { network_of }
 import ../rules/route { Route }
 import ../rules/standing { Lot }
+import ../rules/testing/samples { network_of }
 import ../viewing { draw_through, open_card, open_paused, point_at }
 
 // The Highlander runs between Tarn and Ravenby, and no other train has a route.

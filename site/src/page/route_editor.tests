@@ -1,7 +1,7 @@
 // These give orders to unload, and read back what the page then says.
 import test_tabs { BrowserTab, css, wait }
 import ../rules/country { Town }
-import ../rules/place { Spot }
+import ../rules/testing/probes { letters_aboard }
 import ../viewing { draw_through, open_paused, play_through, world_after }
 import ./ledger { troubles }
 
@@ -152,7 +152,7 @@ test "the caption counts the letters that had no connection, and they stay aboar
   // No other train goes to these towns.
   its_own = [Town.glenorrin, :inverloy, :ravenby, :elmstead, :ryemouth]
   mail = world_after(0s).railway.mail
-  letters = Spot.all().flat_map(spot => mail.at(:aboard(:highlander, spot)))
+  letters = letters_aboard(mail, :highlander)
   expect letters.count(letter => its_own.has(mail.address_of(letter))) == 809
 }
 

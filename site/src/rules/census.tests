@@ -1,8 +1,9 @@
 import random
-import ./network { drawn_routes, network_of }
 import ./plan { Change, Plan, plan_of }
 import ./railway { Railway, night_ticks }
 import ./route { Express, Route }
+import ./testing/probes { letters_aboard }
+import ./testing/samples { drawn_routes, network_of }
 
 // A census with this many letters in each of these lots.
 pub fn census_of(lots: [(Lot, Int)]) -> Census {
@@ -205,7 +206,7 @@ test "a relief train's 2,014 letters are delivered or go into the post office, a
   before = copy evening.railway.mail
   evening.run_until(2575)
   mail = evening.railway.mail
-  unloaded = place.Spot.all().flat_map(spot => before.at(:aboard(:night_owl, spot)))
+  unloaded = letters_aboard(before, :night_owl)
   expect unloaded.size == 2014 and not unloaded.any(letter => mail.delays[letter])
   expect unloaded.count(letter => mail.place_of(letter) == :doormat(:millbeck)) == 248
   expect unloaded.count(letter => mail.place_of(letter) == :office(:millbeck)) == 1766
@@ -217,8 +218,7 @@ test "each letter for a new stop is delivered there or misses its drop, even in 
   var evening = Evening()
   evening.run_until(sent_at)
   evening.change(:highlander, :add(town))
-  its_own = place.Spot.all()
-    .flat_map(spot => evening.railway.mail.at(:aboard(:highlander, spot)))
+  its_own = letters_aboard(evening.railway.mail, :highlander)
     .filter(letter => evening.railway.mail.address_of(letter) == town)
   expect its_own.size == letters
 

@@ -1,5 +1,5 @@
-import ./network { network_of }
 import ./route { Route }
+import ./testing/samples { network_of }
 
 // Three letters from Tarn, which have been snatched aboard the Highlander.
 fn snatched_mail() -> Mail {

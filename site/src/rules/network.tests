@@ -1,12 +1,5 @@
-import random
 import ./country { running_time }
-import ./route { Stop }
-
-// A network in which the first few expresses have these routes, and the rest have none.
-pub fn network_of(routes: [Route]) -> Network {
-  Network.of(List.filled_by(express_count, i => routes.get(i) else Route {}))
-    else panic("these routes can't be built")
-}
+import ./testing/samples { drawn_routes, network_of }
 
 const northward = Route.through([:ashwick, :crewdon, :ravenby, :tarn])
 const eastward = Route.through([:crewdon, :millbeck, :thornby])
@@ -49,25 +42,6 @@ test "of two trains between the same towns, the quicker counts, whichever is lis
   direct = Route.through([:tarn, :ravenby])
   expect network_of([northward, direct]).journey(:tarn, :ravenby)?.ticks == 308 + 308
   expect network_of([direct, northward]).journey(:tarn, :ravenby)?.ticks == 308 + 308
-}
-
-// The first twelve towns are few enough that routes among them often cross.
-pub const near_towns: List<Town> = Town.all[..12]
-
-// Six routes of up to seven stops, of which some lack a hook or a net.
-pub fn drawn_routes(seed: Int, among: [Town] = near_towns) -> List<Route> {
-  var rng = random.new(seed), routes = List<Route>()
-  for _ in Express.all {
-    var towns: List<Town> = among, route = Route {}
-    rng.shuffle(edit towns)
-    for town in towns[..rng.below(8)] {
-      route.stops.push(Stop { town, has_hook: rng.below(4) > 0, has_net: rng.below(4) > 0 })
-    }
-
-    routes.push(route)
-  }
-
-  routes
 }
 
 // The least time from each town to each other one, found by trying every town as a junction. A

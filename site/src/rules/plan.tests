@@ -1,8 +1,9 @@
 import random
-import ./network { drawn_routes }
+import ./testing/samples { drawn_routes }
 
 const northward = Route.through([:ashwick, :crewdon, :ravenby])
 
+// A plan in which the first few expresses have these routes, and the rest have none.
 pub fn plan_of(routes: [Route]) -> Plan {
   Plan { ..Plan(), routes: List.filled_by(Express.all.size, i => routes.get(i) else Route {}) }
 }

@@ -1,9 +1,9 @@
-import ./network { drawn_routes }
-import ./place { Place, Spot, hole_count, place_count }
 import ./plan { Change, first_routes, plan_of }
-import ./postmaster { bag_capacity }
 import ./route { Route, Stop }
-import ./sorting { Waybill }
+import ./testing/checks { check_holes, check_home_or_no_way, check_hooks, tick_and_check_drops }
+import ./testing/plain { letters_with_a_way, nets_on, reachable_from, trip_from }
+import ./testing/probes { about_to_pass, count_everywhere, letters_aboard }
+import ./testing/samples { busy_plan, drawn_routes, tinkered_plan, with_lone_clerks }
 
 fn run_for(edit railway: Railway, ticks: Int) {
   for _ in 0..ticks { railway.tick() }
@@ -12,10 +12,6 @@ fn run_for(edit railway: Railway, ticks: Int) {
 // Runs the trains with the clock stopped, so that no letter is answered.
 fn run_trains(edit railway: Railway, ticks: Int) {
   for _ in 0..ticks { railway.run_trains() }
-}
-
-fn count_everywhere(mail: Mail) -> Int {
-  List.filled_by(place_count, number => mail.at(Place.numbered(number)).size).sum()
 }
 
 test "the first routes deliver most of a hundred thousand letters by morning" {
@@ -65,17 +61,13 @@ fn redraw(edit railway: Railway, edit plan: Plan, express: Express, change: Chan
   railway.adopt(plan)
 }
 
-fn count_aboard(railway: Railway, express: Express) -> Int {
-  railway.mail.places.count(number => Place.numbered(number) is :aboard(on, _) and on == express)
-}
-
 test "a train that loses its route keeps its mail, and delivers it when it has another" {
   var railway = Railway(1, letters: 5000), plan = Plan()
   run_for(edit railway, 1500)
-  aboard = count_aboard(railway, :highlander)
+  aboard = load_of(railway).size
   redraw(edit railway, edit plan, :highlander, :clear)
   run_for(edit railway, 1500)
-  expect count_aboard(railway, :highlander) == aboard > 100
+  expect load_of(railway).size == aboard > 100
 
   for stop in first_routes[0].stops {
     redraw(edit railway, edit plan, :highlander, :add(stop.town))
@@ -86,7 +78,7 @@ test "a train that loses its route keeps its mail, and delivers it when it has a
   }
 
   run_for(edit railway, 6000)
-  expect count_aboard(railway, :highlander) < aboard / 2
+  expect load_of(railway).size < aboard / 2
 }
 
 test "drawing a route onward doesn't move its train" {
@@ -112,32 +104,30 @@ fn running_between(from: Town, to: Town) -> Railway {
   railway
 }
 
-fn letters_aboard(railway: Railway) -> Set<Letter> {
-  Set.of(Spot.all().flat_map(spot => railway.mail.at(:aboard(:highlander, spot))))
-}
+fn load_of(railway: Railway) -> Set<Letter> { Set.of(letters_aboard(railway.mail, :highlander)) }
 
 test "a train stays near if the stop ahead is skipped or put back, and its bag is taken in" {
   var railway = running_between(:ryemouth, :kingsmere), plan = Plan()
-  aboard = letters_aboard(railway)
+  aboard = load_of(railway)
   expect aboard.size == 2910 and not railway.mail.at(:hook(:kingsmere, :highlander)).is_empty()
 
   redraw(edit railway, edit plan, :highlander, :remove(:kingsmere))
-  expect whereabouts(railway) == (:ryemouth, :elmstead, 0) and letters_aboard(railway) == aboard
+  expect whereabouts(railway) == (:ryemouth, :elmstead, 0) and load_of(railway) == aboard
   expect railway.train(:highlander).last_exchange is none
   expect railway.mail.at(:hook(:kingsmere, :highlander)).is_empty()
 
   railway.adopt(Plan())
-  expect whereabouts(railway) == (:ryemouth, :kingsmere, 0) and letters_aboard(railway) == aboard
+  expect whereabouts(railway) == (:ryemouth, :kingsmere, 0) and load_of(railway) == aboard
 }
 
 test "a train exchanges no mail at the stop that it's moved to" {
   var railway = running_between(:ryemouth, :kingsmere), plan = Plan()
-  aboard = letters_aboard(railway)
+  aboard = load_of(railway)
   redraw(edit railway, edit plan, :highlander, :remove(:ryemouth))
   expect whereabouts(railway) == (:elmstead, :kingsmere, 0)
 
   run_for(edit railway, 100)
-  expect whereabouts(railway) == (:elmstead, :kingsmere, 100) and letters_aboard(railway) == aboard
+  expect whereabouts(railway) == (:elmstead, :kingsmere, 100) and load_of(railway) == aboard
 }
 
 test "a train makes for a town that's fitted into its leg" {
@@ -195,86 +185,6 @@ test "a train works with as many clerks as the plan gives it" {
   expect railway.trains.map(train => train.clerks) == [3, 2, 4, 2, 1, 1]
 }
 
-// Finds the towns that mail can reach by spreading out from one, without the network's own table.
-pub fn reachable_from(start: Town, routes: [Route]) -> Set<Town> {
-  var reached = Set.of([start])
-  for _ in 0..routes.size {
-    for route in routes {
-      if route.stops.any(stop => stop.has_hook and reached.has(stop.town)) {
-        for stop in route.stops {
-          if stop.has_net { reached.add(stop.town) }
-        }
-      }
-    }
-  }
-
-  reached
-}
-
-// Runs one tick. Each letter that boarded or left a train did so at the stop that the train passed,
-// by a hook or a net there, and one that left can get home from that town by other trains.
-fn tick_and_check_drops(edit railway: Railway) {
-  before = copy railway.mail.places
-  calls = railway.trains.map(train => train.call)
-  railway.tick()
-  passed = railway.trains.map(train => {
-    call = calls[Int(train.express)]
-    if train.call == call { return none }
-    trip_from(call, railway.network.route(train.express)).first()
-  })
-
-  for letter, number in before {
-    if number == railway.mail.places[letter] { continue }
-    match (Place.numbered(number), railway.mail.place_of(letter)) {
-      (:aboard(express, _), :aboard(same, _)) => expect same == express
-      (:aboard(express, _), :office(town) | :doormat(town) | :hook(town, _)) => {
-        expect passed[Int(express)] is some(stop) and stop.town == town and stop.has_net
-        var others = copy railway.network.routes
-        others[Int(express)] = Route {}
-        expect reachable_from(town, others).has(railway.mail.address_of(letter))
-      }
-      (from, :aboard(express, _)) => expect passed[Int(express)] is some(stop)
-        and stop.has_hook
-        and from == :hook(stop.town, express)
-      else => {}
-    }
-  }
-}
-
-// The stops of a round trip, from this call on, written out without the route's own arithmetic.
-fn trip_from(call: Int, route: Route) -> List<Stop> {
-  if route.stops.size < 2 { return [] }
-  trip = route.stops + route.stops[1..route.stops.size - 1].reversed()
-  trip[call.floor_mod(trip.size)..] + trip[..call.floor_mod(trip.size)]
-}
-
-// A bag hangs only on the hook that its train is coming to, so none can be left out all night.
-fn check_hooks(railway: Railway) {
-  for train in railway.trains {
-    next = trip_from(train.call, railway.network.route(train.express)).first()
-    for town in Town.all {
-      is_next = next is some(stop) and stop.town == town and stop.has_hook
-      expect railway.mail.at(:hook(town, train.express)).size
-        <= if is_next { bag_capacity } else { 0 }
-    }
-  }
-}
-
-fn check_holes(railway: Railway) {
-  for train in railway.trains {
-    expect train.waybill == Waybill.from(train.call, train.express, railway.network)
-    var nearest = Set<Town>()
-    for stop in trip_from(train.call, railway.network.route(train.express)) {
-      if stop.has_net and nearest.size < hole_count { nearest.add(stop.town) }
-    }
-
-    expect Set.of(train.rack.labels.filter_map(label => label)) == nearest
-    for hole, label in train.rack.labels {
-      expect label is not none or railway.mail.at(:aboard(train.express, :hole(hole))).is_empty()
-    }
-  }
-}
-
 test "whatever is redrawn, the nearest stops have the holes and no letter is stranded" (
   steps: List<(Express, Change, u8)>,
 ) {
@@ -313,7 +223,7 @@ test "on tangled routes, mail is exchanged only in passing, and all that can get
   }
 
   run_trains(edit railway, 6 * night_ticks)
-  check_none_left_behind(railway)
+  check_home_or_no_way(railway)
 }
 
 test "letters that were sorted for a connection stay aboard if it's taken away" {
@@ -340,31 +250,7 @@ test "after any redrawing, each letter is delivered or has no way to be" (
 
   run_trains(edit railway, 3 * night_ticks)
   expect railway.network.routes == plan.routes
-  check_none_left_behind(railway)
-}
-
-fn check_none_left_behind(railway: Railway) { expect letters_with_a_way(railway).is_empty() }
-
-// The letters that aren't home, and could get there.
-fn letters_with_a_way(railway: Railway) -> List<Letter> {
-  routes = railway.network.routes
-  reachable = Town.all.map(town => reachable_from(town, routes))
-  var letters = List<Letter>()
-  for letter, envelope in railway.mail.envelopes {
-    starts: List<Town> = match railway.mail.place_of(letter) {
-      :doormat(_) => []
-      :office(town) | :hook(town, _) => [town]
-      :aboard(express, _) => nets_on(routes[Int(express)])
-    }
-
-    if starts.any(town => reachable[Int(town)].has(envelope.address)) { letters.push(letter) }
-  }
-
-  letters
-}
-
-pub fn nets_on(route: Route) -> List<Town> {
-  route.stops.filter(stop => stop.has_net and route.is_running()).map(stop => stop.town)
+  check_home_or_no_way(railway)
 }
 
 test "the spare trains and clerks are enough to light most of every town" {
@@ -388,7 +274,7 @@ test "the spare trains and clerks are enough to light most of every town" {
 
 // Runs whole nights, with their replies. Returns how many of the first hundred thousand letters
 // have a way home, and still haven't come.
-fn count_overdue(plan: Plan, nights: Int) -> Int {
+fn count_first_undelivered(plan: Plan, nights: Int) -> Int {
   var railway = Railway(1)
   railway.adopt(plan)
   count_undelivered(edit railway, nights * (night_ticks + day_ticks))
@@ -413,22 +299,20 @@ fn count_undelivered(edit railway: Railway, ticks: Int) -> Int {
 
 test "a letter that a full bag leaves behind isn't buried under the replies" {
   set_time_limit(120s)
-  expect count_overdue(Plan(), 3) == 0
+  expect count_first_undelivered(Plan(), 3) == 0
 }
 
 test "a letter in a bundle gets its turn, though the clerks never catch up" {
   set_time_limit(120s)
-  expect count_overdue(with_lone_clerks(Plan()), 8) == 0
+  expect count_first_undelivered(with_lone_clerks(Plan()), 8) == 0
 }
 
-// These towns include the largest, so bags are full and the clerks fall behind.
 test "on busy routes, however they're staffed, newer mail never keeps a letter from home" {
   set_time_limit(5m)
   seed = each(0..40)
-  var plan = plan_of(drawn_routes(seed, among: Town.all[11..23])[..2 + seed % 5])
-  var rng = random.new(seed)
+  var plan = busy_plan(seed, trains: 2 + seed % 5), rng = random.new(seed)
   for express in Express.all { plan.staff(express, 1 + rng.below(2)) }
-  expect count_overdue(plan, 8) == 0
+  expect count_first_undelivered(plan, 8) == 0
 }
 
 // The page opens at 10:32 on the first night.
@@ -452,11 +336,6 @@ test "letters that miss their drop, and are put off where they boarded, get home
 
   eighth_morning = 7 * (night_ticks + day_ticks) + night_ticks
   expect count_undelivered(edit railway, eighth_morning - opening_time) == 0
-}
-
-fn with_lone_clerks(take plan: Plan) -> Plan {
-  for express in Express.all { plan.staff(express, 1) }
-  plan
 }
 
 // The first routes with a clerk to each train, this long after the page opens. The trains are
@@ -484,31 +363,10 @@ test "letters get home though they share a bundle with older mail that has no wa
   expect count_undelivered(edit railway, 8 * (night_ticks + day_ticks)) == 0
 }
 
-// The first routes after twenty changes, which leave them as busy as ever.
-fn tinkered_plan(seed: Int) -> Plan {
-  var plan = Plan(), rng = random.new(seed)
-  for _ in 0..20 { tinker(edit plan, edit rng) }
-  plan
-}
-
-// Adds a stop to a route, skips one, or switches a hook or a net, unless that's refused.
-pub fn tinker(edit plan: Plan, edit rng: random.Rng) {
-  express = Express.all[rng.below(express_count)]
-  stops = copy plan.route(express).stops
-  var changes = List.filled(3, Change.add(Town.all[rng.below(Town.all.size)]))
-  if not stops.is_empty() {
-    town = stops[rng.below(stops.size)].town
-    changes.extend([Change.remove(town), :switch_hook(town), :switch_net(town)])
-  }
-
-  _ = plan.change(express, changes[rng.below(changes.size)]) catch _ {}
-}
-
 // The oldest letter aboard that has a way, and of equals the one with the lowest number.
 fn eldest_aboard(railway: Railway, train: Train) -> Letter? {
   mail = railway.mail
-  Spot.all()
-    .flat_map(spot => mail.at(:aboard(train.express, spot)))
+  letters_aboard(mail, train.express)
     .filter(letter => train.waybill.exit_for(mail.address_of(letter)) is not none)
     .min_by(letter => (mail.postmark_of(letter), letter))
 }
@@ -516,13 +374,12 @@ fn eldest_aboard(railway: Railway, train: Train) -> Letter? {
 // If this tick brings the train to its eldest letter's stop, and that was written before the night
 // in which the leg began, it's that letter.
 fn eldest_due(railway: Railway, train: Train) -> Letter? {
-  route = railway.network.route(train.express)
-  if not route.is_running() or train.elapsed + 1 < route.leg_time(train.call) { return none }
+  stop = try about_to_pass(train, railway.network)
   if not railway.is_night() or train.elapsed > railway.time { return none }
   letter = try eldest_aboard(railway, train)
   exit = train.waybill.exit_for(railway.mail.address_of(letter))
   is_old = railway.mail.postmark_of(letter) < railway.mornings.size
-  if is_old and exit == route.stop_at(train.call).town { letter } else { none }
+  if is_old and exit == stop.town { letter } else { none }
 }
 
 // No test can wait for ever, and a loop that never ends is rare. But a letter can go round one only
@@ -633,7 +490,7 @@ test "on tangled routes, each order unloads its train once, and strands no lette
   }
 
   run_trains(edit railway, 6 * night_ticks)
-  check_none_left_behind(railway)
+  check_home_or_no_way(railway)
 }
 
 fn tick_and_check_orders(edit railway: Railway, edit standing_orders: List<Bool>) {
@@ -650,7 +507,7 @@ fn tick_and_check_orders(edit railway: Railway, edit standing_orders: List<Bool>
     var others = copy railway.network.routes
     others[at] = Route {}
     onward = reachable_from(stop.town, others)
-    kept = Spot.all().flat_map(spot => railway.mail.at(:aboard(train.express, spot)))
+    kept = letters_aboard(railway.mail, train.express)
     expect train.last_exchange?.kept == kept.size
     expect not kept.any(letter => onward.has(railway.mail.address_of(letter)))
   }

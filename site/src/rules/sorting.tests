@@ -1,9 +1,5 @@
 import ./mail { Envelope }
-import ./network { network_of }
-import ./route { Route }
-
-const long_line =
-  Route.through([:tarn, :ravenby, :crewdon, :ashwick, :lydport, :kingsmere, :ryemouth, :dovering])
+import ./testing/samples { long_line, network_of }
 
 // The Highlander has just left Tarn, so Ravenby, Crewdon, Ashwick and Lydport are the nearest
 // stops.

@@ -2,11 +2,13 @@
 import random
 import ./census { Census }
 import ./mail { Envelope }
-import ./network { drawn_routes }
-import ./plan { Plan, plan_of }
+import ./plan { Plan }
 import ./postmaster { bag_capacity }
-import ./railway { Railway, day_ticks, letter_count, nets_on, night_ticks, reachable_from }
+import ./railway { Railway, day_ticks, letter_count, night_ticks }
 import ./route { Express, Stop }
+import ./testing/plain { nets_on, reachable_from }
+import ./testing/probes { about_to_pass }
+import ./testing/samples { busy_plan }
 import ./train { Train }
 
 type Model { is_left: List<Bool>, has_missed: List<Bool> }
@@ -15,21 +17,15 @@ type Model { is_left: List<Bool>, has_missed: List<Bool> }
 // tick on a copy, a train at a time.
 fn Model.foresee(edit self, railway: Railway) {
   network = railway.network
-  if railway.trains.all(train => next_passed(train, network) is none) { return }
+  if railway.trains.all(train => about_to_pass(train, network) is none) { return }
 
   var mail = copy railway.mail
   for train in railway.trains {
-    stop = next_passed(train, network) else continue
+    stop = about_to_pass(train, network) else continue
     var (before, moved) = (copy mail, copy train)
     moved.tick(edit mail, network)
     expect moved.last_exchange?.missed == @pass(train, stop, before, mail, network)
   }
-}
-
-fn next_passed(train: Train, network: Network) -> Stop? {
-  route = network.route(train.express)
-  if not route.is_running() or train.elapsed + 1 < route.leg_time(train.call) { return none }
-  route.stop_at(train.call)
 }
 
 // Returns how many letters miss their drop.
@@ -109,9 +105,6 @@ fn Model.check(self, railway: Railway) {
     }
   }
 }
-
-// These towns include the largest, so bags are full and the clerks fall behind.
-pub fn busy_plan(seed: Int) -> Plan { plan_of(drawn_routes(seed, among: Town.all[11..23])) }
 
 test "through redrawings, orders and dusk, every letter has the standing that a plain model gives it" {
   set_time_limit(5m)

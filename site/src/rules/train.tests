@@ -1,9 +1,7 @@
 import ./mail { Envelope }
-import ./network { network_of }
 import ./pile { clearing_ticks }
-
-const long_line =
-  Route.through([:tarn, :ravenby, :crewdon, :ashwick, :lydport, :kingsmere, :ryemouth, :dovering])
+import ./testing/probes { letters_aboard }
+import ./testing/samples { long_line, network_of }
 
 // The Highlander alone, as it comes up to its first stop.
 type Run { mail: Mail, network: Network, train: Train }
@@ -210,8 +208,6 @@ fn Run.unload(edit self, town: Town) -> Exchange {
   @pass(town)
 }
 
-fn Run.count_aboard(self) -> Int { Spot.all().sum(spot => @count(:aboard(:highlander, spot))) }
-
 // From Crewdon, this runs to the towns at the far end of the long line.
 const far_branch = Route.through([:crewdon, :lydport, :ryemouth, :dovering])
 
@@ -231,7 +227,7 @@ test "a train unloads its holes, bundles, pile and bags, and nothing misses its 
   expect run.unload(:crewdon)
     == Exchange { stop: long_line.stops[2], has_unloaded: true, dropped: 1607 }
   expect run.count(:doormat(:crewdon)) == 407 and run.count(:office(:crewdon)) == 1200
-  expect run.count_aboard() == 0 and not run.mail.delays.has(true)
+  expect letters_aboard(run.mail, :highlander).is_empty() and not run.mail.delays.has(true)
 }
 
 test "a train that unloads keeps the mail that no other train could carry on, and delivers it" {
