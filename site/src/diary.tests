@@ -1,7 +1,7 @@
 import random
 import ./rules/country { Town, running_time }
-import ./rules/plan { Plan }
 import ./rules/railway { day_ticks, night_ticks }
+import ./rules/testing/game { Game }
 import ./rules/testing/probes { about_to_pass, letters_aboard }
 import ./rules/testing/samples { tinker }
 
@@ -49,36 +49,30 @@ test "a diary follows its letter to the door, and then follows the reply" {
 }
 
 test "a diary says when its letter misses a drop" {
-  var railway = Railway(1), plan = Plan()
-  plan.staff(:highlander, 1)
-  railway.adopt(plan)
+  var game = Game()
+  game.staff(:highlander, 1)
 
   // The clerk can't get through this bag before Ryemouth, and its first letters are sorted last.
-  var diary = diary_to(:ryemouth, railway)
-  follow(edit diary, edit railway, "Missed")
+  var diary = diary_to(:ryemouth, game.railway)
+  follow(edit diary, edit game.railway, "Missed")
   expect diary.entries.last()?.text == "Missed its drop at Ryemouth, and rides on"
   expect diary.place is :aboard(:highlander, _)
-  expect diary.lot.standing(railway.network) == :missed_drop
+  expect diary.lot.standing(game.railway.network) == :missed_drop
 
   // One clerk would take more than a night to get back to it.
-  plan.staff(:highlander, 4)
-  railway.adopt(plan)
-  follow(edit diary, edit railway, "Delivered")
-  expect diary.lot.standing(railway.network) == :delivered
-  follow(edit diary, edit railway, "Waiting")
-  expect diary.is_reply and diary.lot.standing(railway.network) == :on_its_way
+  game.staff(:highlander, 4)
+  follow(edit diary, edit game.railway, "Delivered")
+  expect diary.lot.standing(game.railway.network) == :delivered
+  follow(edit diary, edit game.railway, "Waiting")
+  expect diary.is_reply and diary.lot.standing(game.railway.network) == :on_its_way
 }
 
 // Follows a letter by a new train from Ravenby, which reaches Tarn this many ticks after dusk.
 fn diary_due_at(lateness: Int) -> (Diary, Railway) {
-  var railway = Railway(1, letters: 3000), plan = Plan()
-  for _ in 0..night_ticks + day_ticks + lateness - 2 * running_time(:tarn, :ravenby) {
-    railway.tick()
-  }
-
-  plan.change(:night_owl, :lay(:tarn, :ravenby))
-  railway.adopt(plan)
-  (Diary.begin(railway, :night_owl, 0) else panic("there's mail"), railway)
+  var game = Game(letters: 3000)
+  game.run_for(night_ticks + day_ticks + lateness - 2 * running_time(:tarn, :ravenby))
+  game.change(:night_owl, :lay(:tarn, :ravenby))
+  (Diary.begin(game.railway, :night_owl, 0) else panic("there's mail"), game.railway)
 }
 
 test "a diary follows the reply to a letter that's delivered on the stroke of dusk" {
@@ -101,29 +95,27 @@ test "a diary always has its letter's own envelope, whenever that's delivered" {
 }
 
 test "a letter that's kept aboard by a train that unloads hasn't missed its drop" {
-  var railway = Railway(1, letters: 3000), plan = Plan()
-  var diary = diary_to(:carrick, railway)
-  follow(edit diary, edit railway, "Sorted for Millbeck")
-  follow_up_to(edit diary, edit railway, :millbeck)
+  var game = Game(letters: 3000)
+  var diary = diary_to(:carrick, game.railway)
+  follow(edit diary, edit game.railway, "Sorted for Millbeck")
+  follow_up_to(edit diary, edit game.railway, :millbeck)
 
   // Its connection is taken away at the last moment.
-  plan.change(:midlander, :clear)
-  railway.adopt(plan)
-  railway.set_order(:highlander, true)
-  railway.tick()
-  diary.keep(railway)
-  expect railway.train(:highlander).last_exchange?.has_unloaded == true
+  game.change(:midlander, :clear)
+  game.railway.set_order(:highlander, true)
+  game.railway.tick()
+  diary.keep(game.railway)
+  expect game.railway.train(:highlander).last_exchange?.has_unloaded == true
   expect diary.entries.last()?.text == "Tipped on the sorting pile"
 }
 
 test "a letter hasn't missed its drop at a net that has just been taken down" {
-  var railway = Railway(1), plan = Plan()
-  var diary = diary_to(:ryemouth, railway)
-  follow_up_to(edit diary, edit railway, :ryemouth)
-  plan.change(:highlander, :switch_net(:ryemouth))
-  railway.adopt(plan)
-  follow(edit diary, edit railway, "Tied")
-  expect diary.lot.standing(railway.network) == :no_way
+  var game = Game()
+  var diary = diary_to(:ryemouth, game.railway)
+  follow_up_to(edit diary, edit game.railway, :ryemouth)
+  game.change(:highlander, :switch_net(:ryemouth))
+  follow(edit diary, edit game.railway, "Tied")
+  expect diary.lot.standing(game.railway.network) == :no_way
   expect not diary.entries.any(entry => entry.text.starts_with("Missed"))
 }
 
@@ -166,25 +158,27 @@ fn tick_and_check_stories(edit diaries: List<Diary>, express: Express, edit rail
 test "whatever is changed at the last instant, a story tells of a miss just when one is counted" {
   set_time_limit(5m)
   seed = each(0..4)
-  var railway = Railway(seed), plan = Plan(), rng = random.new(seed)
+  var game = Game(seed: seed), rng = random.new(seed)
   for _ in 0..40 {
     express = Express.all[rng.below(4)]
-    route = copy plan.route(express)
+    route = copy game.plan.route(express)
     if not route.is_running() { continue }
-    while railway.train(express).elapsed + 2 != route.leg_time(railway.train(express).call) {
-      railway.tick()
+    while game.railway.train(express).elapsed + 2
+        != route.leg_time(game.railway.train(express).call) {
+      game.railway.tick()
     }
 
-    var diaries = diaries_aboard(express, railway)
-    tick_and_check_stories(edit diaries, express, edit railway)
+    var diaries = diaries_aboard(express, game.railway)
+    tick_and_check_stories(edit diaries, express, edit game.railway)
+    var plan = game.plan
     for _ in 0..rng.below(3) { tinker(edit plan, edit rng) }
     if rng.below(4) == 0 {
-      ahead = route.stop_at(railway.train(express).call).town
+      ahead = route.stop_at(game.railway.train(express).call).town
       _ = plan.change(express, :switch_net(ahead)) catch _ {}
     }
 
-    railway.adopt(plan)
-    railway.set_order(express, rng.below(8) == 0)
-    tick_and_check_stories(edit diaries, express, edit railway)
+    game.adopt(plan)
+    game.railway.set_order(express, rng.below(8) == 0)
+    tick_and_check_stories(edit diaries, express, edit game.railway)
   }
 }

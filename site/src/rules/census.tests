@@ -1,7 +1,8 @@
 import random
-import ./plan { Change, Plan, plan_of }
-import ./railway { Railway, night_ticks }
+import ./plan { Plan, plan_of }
+import ./railway { night_ticks }
 import ./route { Express, Route }
+import ./testing/game { Game, opening_time }
 import ./testing/probes { letters_aboard }
 import ./testing/samples { drawn_routes, network_of }
 
@@ -12,104 +13,86 @@ pub fn census_of(lots: [(Lot, Int)]) -> Census {
   Census { counts }
 }
 
-// A railway that follows a plan, as the page's does. It begins at 10:32 on the first night.
-type Evening { railway: Railway, plan: Plan }
-
-fn Evening.new() -> Evening {
-  var evening = Evening { railway: Railway(1), plan: Plan() }
-  evening.run_until(960)
-  evening
+fn totals(game: Game) -> List<Int> {
+  Census.of(game.railway.mail).totals(game.railway.network).counts
 }
 
-fn Evening.run_until(edit self, time: Int) {
-  while @railway.time != time { @railway.tick() }
+fn held_by(game: Game, holder: Holder, standing: Standing) -> Int {
+  Census.of(game.railway.mail).held_by(holder, standing, game.railway.network)
 }
 
-fn Evening.change(edit self, express: Express, change: Change) {
-  @plan.change(express, change)
-  @railway.adopt(@plan)
-}
-
-fn Evening.census(self) -> Census { Census.of(@railway.mail) }
-
-fn Evening.totals(self) -> List<Int> { @census().totals(@railway.network).counts }
-
-fn Evening.held_by(self, holder: Holder, standing: Standing) -> Int {
-  @census().held_by(holder, standing, @railway.network)
-}
-
-fn Evening.no_way_to(self, address: Town) -> Int {
-  @census().addressed_to(address, :no_way, @railway.network)
+fn no_way_to(game: Game, address: Town) -> Int {
+  Census.of(game.railway.mail).addressed_to(address, :no_way, game.railway.network)
 }
 
 const first_totals: List<Int> = [642, 27_594, 10_030, 64, 61_670]
 
 test "on the first routes, some mail is stranded, some left behind and some carried on" {
-  evening = Evening()
-  expect evening.totals() == first_totals
-  expect evening.held_by(:town(:crewdon), :no_way) == 1156
-  expect evening.held_by(:town(:crewdon), :left_behind) == 3926
-  expect Express.all.map(express => evening.held_by(:train(express), :missed_drop))
+  game = Game.opened()
+  expect totals(game) == first_totals
+  expect held_by(game, :town(:crewdon), :no_way) == 1156
+  expect held_by(game, :town(:crewdon), :left_behind) == 3926
+  expect Express.all.map(express => held_by(game, :train(express), :missed_drop))
     == [0, 0, 30, 34, 0, 0]
-  expect evening.no_way_to(:kingsmere) == 1737
+  expect no_way_to(game, :kingsmere) == 1737
 }
 
 test "nothing has a way in the shed, and delays show again when a way returns" {
-  var evening = Evening()
-  evening.change(:highlander, :clear)
-  expect evening.totals() == [642, 54_796, 7027, 64, 37_471]
-  expect evening.held_by(:train(:highlander), :no_way) == 2910
+  var game = Game.opened()
+  game.change(:highlander, :clear)
+  expect totals(game) == [642, 54_796, 7027, 64, 37_471]
+  expect held_by(game, :train(:highlander), :no_way) == 2910
 
   // One stop is no route.
-  evening.change(:highlander, :add(:kingsmere))
-  expect evening.totals() == [642, 54_796, 7027, 64, 37_471]
+  game.change(:highlander, :add(:kingsmere))
+  expect totals(game) == [642, 54_796, 7027, 64, 37_471]
 
-  evening.change(:fenman, :clear)
-  expect evening.held_by(:train(:fenman), :missed_drop) == 0
-  evening.railway.adopt(Plan())
-  expect evening.totals() == first_totals
+  game.change(:fenman, :clear)
+  expect held_by(game, :train(:fenman), :missed_drop) == 0
+  game.adopt(Plan())
+  expect totals(game) == first_totals
 }
 
 test "a net gives no way to a letter that has no hook" {
-  var evening = Evening()
-  evening.change(:night_owl, :lay(:skerrow, :tarn))
-  expect evening.totals()[1] == 27_537
-  evening.change(:night_owl, :switch_hook(:skerrow))
-  evening.change(:night_owl, :switch_hook(:tarn))
-  expect evening.totals()[1] == 27_594 and evening.no_way_to(:tarn) == 1755
+  var game = Game.opened()
+  game.change(:night_owl, :lay(:skerrow, :tarn))
+  expect totals(game)[1] == 27_537
+  game.change(:night_owl, :switch_hook(:skerrow))
+  game.change(:night_owl, :switch_hook(:tarn))
+  expect totals(game)[1] == 27_594 and no_way_to(game, :tarn) == 1755
 }
 
 test "the totals through the first night, and the letters that dusk finds still left behind" {
-  var evening = Evening()
-  evening.run_until(night_ticks / 2)
-  expect evening.totals() == [38_972, 27_594, 15_675, 2734, 15_025]
-  expect evening.held_by(:train(:westerner), :missed_drop) == 1795
+  var game = Game.opened()
+  game.run_until(night_ticks / 2)
+  expect totals(game) == [38_972, 27_594, 15_675, 2734, 15_025]
+  expect held_by(game, :train(:westerner), :missed_drop) == 1795
 
-  evening.run_until(night_ticks)
-  expect evening.totals() == [64_513, 27_594, 4585, 0, 3308]
-  expect evening.held_by(:town(:kingsmere), :left_behind) == 2820
-  expect evening.held_by(:town(:millbeck), :left_behind) == 1765
+  game.run_until(night_ticks)
+  expect totals(game) == [64_513, 27_594, 4585, 0, 3308]
+  expect held_by(game, :town(:kingsmere), :left_behind) == 2820
+  expect held_by(game, :town(:millbeck), :left_behind) == 1765
 
-  evening.run_until(0)
-  expect evening.totals() == [0, 27_594, 3353, 0, 69_053]
+  game.run_until(0)
+  expect totals(game) == [0, 27_594, 3353, 0, 69_053]
 }
 
-fn Evening.mornings(self) -> List<List<Int>> { @railway.mornings.map(totals => totals.counts) }
+fn mornings(game: Game) -> List<List<Int>> { game.railway.mornings.map(morning => morning.counts) }
 
 test "each morning's totals are kept, whatever comes after six" {
-  var evening = Evening()
-  evening.run_until(night_ticks)
+  var game = Game.opened()
+  game.run_until(night_ticks)
   first: List<Int> = [64_513, 27_594, 4585, 0, 3308]
-  expect evening.mornings() == [first]
+  expect mornings(game) == [first]
 
-  var changed = copy evening
+  var changed = copy game
   changed.change(:highlander, :clear)
   changed.run_until(0)
-  expect changed.mornings() == [first] and changed.totals()[1] > 27_594
+  expect mornings(changed) == [first] and totals(changed)[1] > 27_594
 
-  evening.run_until(0)
-  evening.run_until(night_ticks)
-  expect evening.mornings() == [first, [63_967, 27_594, 6394, 0, 2045]]
+  game.run_until(0)
+  game.run_until(night_ticks)
+  expect mornings(game) == [first, [63_967, 27_594, 6394, 0, 2045]]
 }
 
 fn waiting_in_tarn(address: Town, is_delayed: Bool = false) -> Lot {
@@ -140,52 +123,54 @@ test "a town's five largest backlogs come most first, and equals alphabetically"
   expect census.backlogs(:ravenby, network).is_empty()
 }
 
-fn Evening.promise(self, express: Express, town: Town) -> Int? {
-  @census().promise(@railway.network, try @plan.network_with_stop(express, town))
+fn promise(game: Game, express: Express, town: Town) -> Int? {
+  proposed = try game.plan.network_with_stop(express, town)
+  Census.of(game.railway.mail).promise(game.railway.network, proposed)
 }
 
 test "a promise reckons with the hooks and nets in stock, and isn't made for a refused stop" {
-  var evening = Evening(), long = Route.through(Town.all[10..20])
-  evening.plan =
-    plan_of([long, long, long, Route.through(Town.all[10..19]), Route.through(Town.all[10..13])])
-  evening.railway.adopt(evening.plan)
-  expect evening.promise(:midlander, :crewdon) is none
+  var game = Game.opened(), long = Route.through(Town.all[10..20])
+  game.adopt(plan_of([
+    long,
+    long,
+    long,
+    Route.through(Town.all[10..19]),
+    Route.through(Town.all[10..13]),
+  ]))
+  expect promise(game, :midlander, :crewdon) is none
 
   // There's one hook to spare, and then a net too.
-  evening.change(:night_owl, :switch_hook(:holme))
-  by_hook = evening.promise(:midlander, :crewdon) else 0
-  evening.change(:night_owl, :switch_net(:holme))
-  expect 0 < by_hook < (evening.promise(:midlander, :crewdon) else 0)
+  game.change(:night_owl, :switch_hook(:holme))
+  by_hook = promise(game, :midlander, :crewdon) else 0
+  game.change(:night_owl, :switch_net(:holme))
+  expect 0 < by_hook < (promise(game, :midlander, :crewdon) else 0)
 
   // One route is full, and the other has the town already.
-  expect evening.promise(:highlander, :crewdon) is none
-    and evening.promise(:midlander, :holme) is none
+  expect promise(game, :highlander, :crewdon) is none and promise(game, :midlander, :holme) is none
 }
 
-fn Evening.are_stranded(self) -> List<Bool> {
-  mail = @railway.mail
-  List.filled_by(mail.size(), letter => Lot.of(mail, letter).standing(@railway.network) == :no_way)
+fn are_stranded(game: Game) -> List<Bool> {
+  (mail, network) = (game.railway.mail, game.railway.network)
+  List.filled_by(mail.size(), letter => Lot.of(mail, letter).standing(network) == :no_way)
 }
 
 test "on tangled routes, a stop gives a way to as many letters as promised, and takes none away" (
   seed: Int,
 ) {
   set_time_limit(120s)
-  var evening = Evening { railway: Railway(seed, letters: 2000), plan: Plan() }
-  var rng = random.new(seed)
-  evening.run_until(960)
-  evening.plan = plan_of(drawn_routes(seed, among: Town.all[..20]))
-  evening.railway.adopt(evening.plan)
+  var game = Game(seed: seed, letters: 2000), rng = random.new(seed)
+  game.run_until(opening_time)
+  game.adopt(plan_of(drawn_routes(seed, among: Town.all[..20])))
 
   // That's enough to fill routes and use up the stock.
   for _ in 0..50 {
-    evening.run_until(evening.railway.time + rng.below(100))
+    game.run_until(game.railway.time + rng.below(100))
     (express, town) = (Express.all[rng.below(6)], Town.all[rng.below(town_count)])
-    (promised, before) = (evening.promise(express, town), evening.are_stranded())
-    _ = evening.change(express, :add(town)) catch _ {}
+    (promised, before) = (promise(game, express, town), are_stranded(game))
+    _ = game.change(express, :add(town)) catch _ {}
 
     var gained = 0
-    for letter, is_stranded in evening.are_stranded() {
+    for letter, is_stranded in are_stranded(game) {
       expect before[letter] or not is_stranded
       gained += Int(before[letter] and not is_stranded)
     }
@@ -195,17 +180,17 @@ test "on tangled routes, a stop gives a way to as many letters as promised, and 
 }
 
 test "a relief train's 2,014 letters are delivered or go into the post office, and none is delayed" {
-  var evening = Evening()
-  evening.change(:night_owl, :lay(:crewdon, :millbeck))
-  evening.change(:night_owl, :lay(:millbeck, :kingsmere))
-  evening.run_until(2100)
-  expect evening.held_by(:train(:night_owl), :missed_drop) == 414
-  evening.railway.set_order(:night_owl, true)
+  var game = Game.opened()
+  game.change(:night_owl, :lay(:crewdon, :millbeck))
+  game.change(:night_owl, :lay(:millbeck, :kingsmere))
+  game.run_until(2100)
+  expect held_by(game, :train(:night_owl), :missed_drop) == 414
+  game.railway.set_order(:night_owl, true)
 
-  evening.run_until(2574)
-  before = copy evening.railway.mail
-  evening.run_until(2575)
-  mail = evening.railway.mail
+  game.run_until(2574)
+  before = copy game.railway.mail
+  game.run_until(2575)
+  mail = game.railway.mail
   unloaded = letters_aboard(before, :night_owl)
   expect unloaded.size == 2014 and not unloaded.any(letter => mail.delays[letter])
   expect unloaded.count(letter => mail.place_of(letter) == :doormat(:millbeck)) == 248
@@ -215,15 +200,15 @@ test "a relief train's 2,014 letters are delivered or go into the post office, a
 test "each letter for a new stop is delivered there or misses its drop, even in another hole" {
   (town, sent_at, passed_at, letters, missed) =
     each((Town.thornby, 1380, 1718, 393, 393), (Town.fenwick, 960, 1613, 95, 90))
-  var evening = Evening()
-  evening.run_until(sent_at)
-  evening.change(:highlander, :add(town))
-  its_own = letters_aboard(evening.railway.mail, :highlander)
-    .filter(letter => evening.railway.mail.address_of(letter) == town)
+  var game = Game.opened()
+  game.run_until(sent_at)
+  game.change(:highlander, :add(town))
+  its_own = letters_aboard(game.railway.mail, :highlander)
+    .filter(letter => game.railway.mail.address_of(letter) == town)
   expect its_own.size == letters
 
-  evening.run_until(passed_at)
-  railway = evening.railway
+  game.run_until(passed_at)
+  railway = game.railway
   standings = its_own.map(letter => Lot.of(railway.mail, letter).standing(railway.network))
   expect standings.count(standing => standing == :missed_drop) == missed
   expect standings.count(standing => standing == :delivered) == letters - missed
