@@ -1,5 +1,7 @@
 import ./rack { Rack }
+import ./railway { day_ticks, night_ticks }
 import ./sorting { carriage_with, leaving_tarn, sort_one }
+import ./testing/game { Game }
 
 // The addresses of the letters that the clerks take up next.
 fn next_on_pile(letters: [(Spot, Town)]) -> List<Town> {
@@ -45,4 +47,30 @@ test "an overdue letter with no hole stays in a bundle that's untied, but not in
   mail.begin_night(1)
   expect refill(edit mail, :highlander, leaving_tarn())
   expect mail.at(:aboard(:highlander, :pile)).size == tipped
+}
+
+test "a bag's old letters are sorted before its replies" {
+  set_time_limit(120s)
+  (clerks, old_sorted, replies_sorted) = each((1, 690, 0), (2, 787, 593))
+  var game = Game()
+  game.run_for(night_ticks + day_ticks)
+  expect game.railway.mornings[0].of(:delivered) == 64_513
+  game.staff(:midlander, clerks)
+
+  // It snatches a bag at Millbeck at 10:21, and passes Thornby at 10:33.
+  game.run_for(637)
+  bag = Set.of(game.railway.mail.at(:hook(:millbeck, :midlander)))
+  expect game.railway.mail.at(:hook(:millbeck, :midlander))
+      .count(letter => game.railway.mail.postmark_of(letter) == 0)
+    == 787
+
+  var by_postmark = [0, 0]
+  while game.railway.train(:midlander).last_exchange?.stop.town != :thornby {
+    game.railway.tick()
+    for letter in game.railway.train(:midlander).just_sorted {
+      if bag.has(letter) { by_postmark[game.railway.mail.postmark_of(letter)] += 1 }
+    }
+  }
+
+  expect game.railway.time == 1013 and by_postmark == [old_sorted, replies_sorted]
 }

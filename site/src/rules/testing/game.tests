@@ -1,8 +1,10 @@
 // A railway that follows a plan, as the page's does.
+import ../country { Town }
 import ../plan { Change, Plan }
 import ../railway { Railway, letter_count }
 import ../route { Express }
 import ../train { Clerks }
+import ./plain { trip_from }
 
 // The page's tests pause at 10:32 on the first night, which is this many ticks after dusk.
 pub const opening_time = 960
@@ -43,4 +45,18 @@ pub fn Game.change(edit self, express: Express, change: Change) {
 pub fn Game.staff(edit self, express: Express, clerks: Clerks) {
   @plan.staff(express, clerks)
   @railway.adopt(@plan)
+}
+
+// The towns at the ends of a train's leg, and how many ticks along it the train is.
+pub fn whereabouts(game: Game, express: Express = :highlander) -> (Town, Town, Int) {
+  train = game.railway.train(express)
+  trip = trip_from(train.call - 1, game.railway.network.route(express))
+  (trip[0].town, trip[1].town, train.elapsed)
+}
+
+// The first night on the first routes, when the Highlander is a hundred ticks along this leg.
+pub fn running_between(from: Town, to: Town) -> Game {
+  var game = Game()
+  while whereabouts(game) != (from, to, 100) { game.railway.tick() }
+  game
 }
