@@ -1,6 +1,6 @@
 // These open the page in a tab that has a GPU, and look for things in its pictures.
 import shading { direction, vec2 }
-import test_tabs { BrowserTab, TestColor, css, open_tab, wait }
+import test_tabs { BrowserTab, TestColor, css, wait }
 import ./cutaway/lineside
 import ./cutaway/stage { clerk_xs, door_x, hole_center, table_y }
 import ./map/lens { position_of }
@@ -12,8 +12,8 @@ import ./rules/place { Place }
 import ./rules/plan { first_routes }
 import ./rules/testing/probes { letters_aboard }
 import ./viewing {
-  color_at, draw_through, map, on_map, point_at, map_color, open_paused, open_world, play_through,
-  skip, stage_color, stops, world_after,
+  color_at, draw_through, laptop, map, on_map, point_at, map_color, open_page, open_paused,
+  open_without_gpu, play_through, skip, stage_color, stops, world_after,
 }
 
 with test_tabs
@@ -28,14 +28,13 @@ fn lit_houses(tab: BrowserTab, town: Town) -> Int {
 }
 
 test "without a GPU, the page says what it needs" {
-  tab = open_tab("/")
-  wait(100ms)
+  tab = open_without_gpu()
   expect tab.is_visible("The Night Mail needs a browser that has WebGPU.")
 }
 
 test "the map shows a dark island in a blue sea, and names its towns" {
   set_time_limit(15m)
-  tab = open_world()
+  tab = open_page(size: laptop, is_drawn: true)
   (sea, field) = (map_color(tab, vec2(8, 55)), map_color(tab, vec2(118, 63)))
   expect sea.b > sea.g + 12 and sea.b < 90
   expect field.g > sea.g + 8 and field.b < field.g + 15 and field.g < 90
@@ -44,7 +43,7 @@ test "the map shows a dark island in a blue sea, and names its towns" {
 
 test "by morning, windows are lit where the post has come, and the ledger has the count" {
   set_time_limit(15m)
-  tab = open_world()
+  tab = open_page(size: laptop, is_drawn: true)
   expect lit_houses(tab, :yarrow) <= 1
   night_sky = stage_color(tab, vec2(45, -27))
 
@@ -77,7 +76,7 @@ test "by morning, windows are lit where the post has come, and the ledger has th
 
 test "each route is drawn in its own color, with a lit train on it" {
   set_time_limit(15m)
-  tab = open_world()
+  tab = open_page(size: laptop, is_drawn: true)
   red = map_color(tab, Leg.ending_at(2, first_routes[0], :highlander).at(0.5))
   green = map_color(tab, Leg.ending_at(2, first_routes[1], :westerner).at(0.5))
   expect red.r > red.g + 40 and green.g > green.r + 25
@@ -100,7 +99,7 @@ test "each route is drawn in its own color, with a lit train on it" {
 
 test "waiting mail swirls round its town, and a train's mail streams behind it" {
   set_time_limit(15m)
-  tab = open_world()
+  tab = open_page(size: laptop, is_drawn: true)
   roost = motes.roost_for(:office(:dovering), world_after(0s).railway, 0)
   middle = (roost.inner + roost.outer) / 2
   around = List.filled_by(16, k => roost.center + direction(F32(k) * 0.39) * vec2(1, 0.8) * middle)
@@ -115,8 +114,7 @@ test "waiting mail swirls round its town, and a train's mail streams behind it" 
 
 test "the tally accounts for every letter, at the pace that's chosen" {
   set_time_limit(15m)
-  tab = open_world()
-  tab.set_gpu_drawing(false)
+  tab = open_page(size: laptop)
   expect tab.texts(css("[role=timer]")) == ["10:32 pm"]
 
   tab.click("Fast forward")
@@ -151,7 +149,7 @@ test "in slow motion, twelve seconds take the Highlander just past Kingsmere" {
 
 test "the cutaway shows the chosen train under the moon" {
   set_time_limit(15m)
-  tab = open_world()
+  tab = open_page(size: laptop, is_drawn: true)
   (boiler, moon) = (vec2(45, -16), vec2(78, -31))
   expect stage_color(tab, boiler).r > stage_color(tab, boiler).g + 30
   expect stage_color(tab, moon).b > 180 and stage_color(tab, moon - vec2(0, 6)).b < 160
@@ -167,7 +165,7 @@ fn is_canvas_colored(color: TestColor) -> Bool {
 
 test "a bag comes up on its hook, and another is left in the net" {
   set_time_limit(15m)
-  tab = open_world()
+  tab = open_page(size: laptop, is_drawn: true)
   skip(tab, 1500ms)
   coming = lineside.sightings(world_after(1500ms).railway, :highlander, 0)[1]
   expect coming.has_hanging_bag and 15 < coming.ahead < 60
@@ -186,7 +184,7 @@ fn brightness(color: TestColor) -> Int { color.r + color.g + color.b }
 
 test "the pigeonholes are labeled for the nearest stops, and fill with their towns' letters" {
   set_time_limit(15m)
-  tab = open_world()
+  tab = open_page(size: laptop, is_drawn: true)
   labels = css(".hole-label b")
   expect tab.texts(labels)
     == ["Far mix", "Near mix", "Kingsmere", "Ravenby", "Elmstead", "Millbeck"]
@@ -224,7 +222,7 @@ test "a short route leaves holes spare, and the caption says when a stop has no 
 
 test "clerks stand at a heaped table, and letters fly from their hands" {
   set_time_limit(15m)
-  tab = open_world()
+  tab = open_page(size: laptop, is_drawn: true)
   skip(tab, 3s)
   legs = clerk_xs.map(x => stage_color(tab, vec2(x + 0.9, -8.3)))
 
@@ -238,8 +236,7 @@ test "clerks stand at a heaped table, and letters fly from their hands" {
 
 test "a drag draws a route for a spare train, and its towns light up" {
   set_time_limit(15m)
-  tab = open_world()
-  tab.set_gpu_drawing(false)
+  tab = open_page(size: laptop)
   draw_through(tab, [:dunwold, :dovering, :eastness, :dovering])
   expect tab.texts(css(".route h2")) == ["The Night Owl"]
   expect stops(tab) == ["Dunwold", "Dovering"]
@@ -259,8 +256,7 @@ test "a drag draws a route for a spare train, and its towns light up" {
 
 test "a route is drawn on from its end, and its apparatus and clerks can be changed" {
   set_time_limit(15m)
-  tab = open_world()
-  tab.set_gpu_drawing(false)
+  tab = open_page(size: laptop)
   draw_through(tab, [:glenorrin, :skerrow, :kilbrack])
   expect stops(tab)[..3] == ["Kilbrack", "Skerrow", "Glenorrin"]
   tab.click("Undo")
@@ -290,8 +286,7 @@ test "a route is drawn on from its end, and its apparatus and clerks can be chan
 
 test "the wheel zooms the map, and a drag over open country moves it" {
   set_time_limit(15m)
-  tab = open_world()
-  tab.set_gpu_drawing(false)
+  tab = open_page(size: laptop)
   name = css(".town-name", text: "Millbeck")
   before = tab.bounding_box(name).x
   point_at(tab, vec2(92, 30))
@@ -308,8 +303,7 @@ test "the wheel zooms the map, and a drag over open country moves it" {
 
 test "a tap on a town opens its card, from which a train can be sent there" {
   set_time_limit(15m)
-  tab = open_world()
-  tab.set_gpu_drawing(false)
+  tab = open_page(size: laptop)
   expect tab.has_text(css(".hint"), "27,594 letters have no way home")
   draw_through(tab, [:skerrow])
 
@@ -335,8 +329,7 @@ test "a tap on a town opens its card, from which a train can be sent there" {
 
 test "a letter can be followed, on the map and in the carriage" {
   set_time_limit(15m)
-  tab = open_world()
-  tab.set_gpu_drawing(false)
+  tab = open_page(size: laptop)
   tab.click("Follow a letter")
   wait(250ms)
   expect tab.texts(css(".letter li span")) == ["Hung on the hook at Kingsmere"]
@@ -397,8 +390,7 @@ test "F follows a letter, whose card offers a ride on its train while another is
 
 test "the keys choose a train, pause the world and open the help" {
   set_time_limit(15m)
-  tab = open_world()
-  tab.set_gpu_drawing(false)
+  tab = open_page(size: laptop)
   tab.press("t")
   expect tab.texts(css(".route h2")) == ["The Westerner"]
   tab.press("p")
@@ -416,8 +408,7 @@ test "the keys choose a train, pause the world and open the help" {
 
 test "the page fits a phone, and the night goes on after the GPU is lost" {
   set_time_limit(15m)
-  tab = open_world()
-  tab.set_gpu_drawing(false)
+  tab = open_page(size: laptop)
   tab.resize(390, 800)
   wait(10s)
   expect not tab.overflows_horizontally(css("html"))
@@ -430,7 +421,7 @@ test "the page fits a phone, and the night goes on after the GPU is lost" {
 
 test "the night goes on if the GPU is lost and found again while the tab is hidden" {
   set_time_limit(15m)
-  tab = open_world()
+  tab = open_page(size: laptop, is_drawn: true)
   tab.hide()
   wait(1s)
   tab.lose_gpu(missing_for: 1s)
@@ -444,8 +435,7 @@ test "the night goes on if the GPU is lost and found again while the tab is hidd
 // The page may see all of an outage, just its start, just its end or none of it.
 test "the clock runs again after each loss of the GPU, whenever the tab is in view" {
   set_time_limit(15m)
-  tab = open_world()
-  tab.set_gpu_drawing(false)
+  tab = open_page(size: laptop)
   for sees_start in [true, false] {
     for sees_end in [true, false] {
       for outage in [0s, 5s] {
@@ -467,8 +457,7 @@ test "the clock runs again after each loss of the GPU, whenever the tab is in vi
 
 test "the keyboard can zoom the map, move it and draw a route in any order" {
   set_time_limit(15m)
-  tab = open_world()
-  tab.set_gpu_drawing(false)
+  tab = open_page(size: laptop)
 
   // This route doubles back, so adding each town by its shortest detour wouldn't draw it.
   tab.press_in("Night Owl", "enter")

@@ -4,14 +4,18 @@ import test_tabs { BoundingBox, BrowserTab, css, wait }
 import ./map/lens { Lens, position_of }
 import ./map/towns
 import ./rules/country { Town }
-import ./viewing { map, open_phone, play_through, size_of, stops }
+import ./viewing { map, open_paused, play_through, size_of, stops }
 
 with test_tabs
 
 data Phone { tab: BrowserTab, width: F64, height: F64 }
 
 fn Phone.new(width: Int, height: Int) -> Phone {
-  Phone { tab: open_phone(width, height), width: F64(width), height: F64(height) }
+  Phone {
+    tab: open_paused(size: (width, height), has_touch: true),
+    width: F64(width),
+    height: F64(height),
+  }
 }
 
 fn Phone.turn_to(edit self, width: Int, height: Int) {
@@ -145,7 +149,7 @@ fn is_caption_clear(tab: BrowserTab) -> Bool {
 
 test "on a narrow phone, a load keeps off its train's name, and the caption off the labels" {
   set_time_limit(5m)
-  tab = open_phone(320, 700)
+  tab = open_paused(size: (320, 700), has_touch: true)
   expect tab.texts(css(".trains .number"))[0] == "2,910" and gaps_before_loads(tab)[0] >= 4.0
   tab.click("Unload at Kingsmere")
   play_through(tab, "10:36")

@@ -1,6 +1,6 @@
 // Helpers for the tests that open the page and look at it.
 import shading { Vec2, vec2 }
-import test_tabs { BrowserTab, TestColor, css, open_blank_tab, wait }
+import test_tabs { BrowserTab, TestColor, css, open_blank_tab, open_tab, wait }
 import ./cutaway/stage
 import ./map/lens { Lens, position_of }
 import ./rules/country { Town }
@@ -10,31 +10,44 @@ import ./world { World }
 pub const map = "#map"
 const cutaway = "#cutaway"
 
-fn open_window(width: Int, height: Int, is_phone: Bool = false) -> BrowserTab {
+// A window's width and height. Pictures are drawn sooner in the smaller.
+pub const desktop = (1440, 900)
+pub const laptop = (1200, 720)
+
+// The first routes, playing at 10:32 on the first night. Drawing is slow in a test, so there are no
+// pictures to read unless `is_drawn`, or until a `skip`.
+pub fn open_page(
+  size: (Int, Int) = desktop,
+  has_touch: Bool = false,
+  is_drawn: Bool = false,
+) -> BrowserTab {
   tab = open_blank_tab()
-  if is_phone { tab.add_touch_screen() }
+  if has_touch { tab.add_touch_screen() }
   tab.add_gpu()
-  tab.resize(width, height)
+  tab.resize(size.0, size.1)
   tab.set_frame_rate(4)
   tab.set_gpu_drawing(false)
   tab.visit("/")
+  if is_drawn { skip(tab, 1s) } else { wait(1s) }
   tab
 }
 
-pub fn open_world() -> BrowserTab {
-  tab = open_window(1200, 720)
-  skip(tab, 1s)
+// The same, paused. That's done by a key, so a phone's page hasn't been scrolled.
+pub fn open_paused(size: (Int, Int) = desktop, has_touch: Bool = false) -> BrowserTab {
+  tab = open_page(size: size, has_touch: has_touch)
+  tab.press("p")
+  wait(250ms)
   tab
 }
 
-// It's quicker than `open_world`, for a test that reads no pictures.
-pub fn open_undrawn(width: Int, height: Int) -> BrowserTab {
-  tab = open_window(width, height)
-  wait(1s)
+// The night never starts, but the sidebar works. It's far quicker, since it needs no Chromium.
+pub fn open_without_gpu() -> BrowserTab {
+  tab = open_tab("/")
+  wait(100ms)
   tab
 }
 
-// The page's world, this long after `open_world`.
+// The page's world, this long after `open_page`.
 pub fn world_after(time: Duration) -> World {
   var world = World(1, Plan())
   world.advance(1.0 + F64(time.ms()) / 1000.0)
@@ -88,23 +101,6 @@ pub fn map_color(tab: BrowserTab, place: Vec2) -> TestColor {
 // The color at a place in the cutaway, in feet.
 pub fn stage_color(tab: BrowserTab, place: Vec2) -> TestColor {
   color_at(tab, cutaway, stage.to_pixels(place, size_of(tab, cutaway)))
-}
-
-// The first routes, paused at 10:32 on the first night.
-pub fn open_paused(width: Int = 1440, height: Int = 900) -> BrowserTab {
-  tab = open_undrawn(width, height)
-  tab.click("Pause")
-  wait(250ms)
-  tab
-}
-
-// The same with a touch screen. It's paused by a key, so the page hasn't been scrolled.
-pub fn open_phone(width: Int, height: Int) -> BrowserTab {
-  tab = open_window(width, height, is_phone: true)
-  wait(1s)
-  tab.press("p")
-  wait(250ms)
-  tab
 }
 
 pub fn open_card(tab: BrowserTab, town: Town) {

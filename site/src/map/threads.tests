@@ -48,7 +48,7 @@ test "threads lead to the addresses on the open card, and go when it's closed" w
 
 test "on a phone, the card leaves the whole map in view" with test_tabs {
   set_time_limit(5m)
-  tab = open_paused(width: 390, height: 800)
+  tab = open_paused(size: (390, 800))
   open_card(tab, :kingsmere)
   (ground, card) = (tab.bounding_box(css("#map")), tab.bounding_box(css(".town-card")))
   expect card.y >= ground.y + ground.height - 0.5 and card.height < 800.0 - ground.height

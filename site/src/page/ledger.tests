@@ -83,7 +83,7 @@ const first_morning: List<Text> = ["64,513", "27,594", "4,585", "0", "3,308"]
 
 test "the notice and the ledger keep each morning's totals, and fit a phone" {
   set_time_limit(15m)
-  tab = open_paused(width: 360, height: 740)
+  tab = open_paused(size: (360, 740))
   hurry(tab, 26s)
   expect totals(tab) == ["38,972", "27,594", "15,675", "2,734", "15,025"]
   expect troubles(tab, ".by-train", "Westerner") == ["0", "1,795"]

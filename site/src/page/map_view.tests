@@ -3,7 +3,7 @@ import random
 import test_tabs { BrowserTab, css, wait }
 import ../map/lens { position_of }
 import ../rules/country { Town }
-import ../viewing { map, on_map, open_undrawn, stops }
+import ../viewing { desktop, map, on_map, open_page, stops }
 
 with test_tabs
 
@@ -47,7 +47,7 @@ fn open_cards(tab: BrowserTab) -> List<Text> { tab.texts(css(".town-card h2")) }
 
 test "a drag from name to name draws a route, as one step, and opens no card" {
   set_time_limit(5m)
-  (tab, hand) = (open_undrawn(1440, 900), each(Hand.all))
+  (tab, hand) = (open_page(), each(Hand.all))
   trace_out(tab, hand, [at_name(tab, :skerrow), at_name(tab, :kilbrack)])
   expect tab.texts(css(".route h2")) == ["The Night Owl"]
   expect stops(tab) == ["Skerrow", "Kilbrack"] and open_cards(tab).is_empty()
@@ -57,7 +57,7 @@ test "a drag from name to name draws a route, as one step, and opens no card" {
 
 test "the wheel over a name zooms the map about that point" {
   set_time_limit(5m)
-  tab = open_undrawn(1440, 900)
+  tab = open_page()
   (millbeck, tarn) = (tab.bounding_box(name_of(:millbeck)), tab.bounding_box(name_of(:tarn)))
   tab.scroll_by(name_of(:millbeck), 0.0, -200.0)
   expect tab.bounding_box(name_of(:tarn)).x < tarn.x - 20.0
@@ -70,7 +70,7 @@ test "the wheel over a name zooms the map about that point" {
 
 test "a click, a tap or Enter on a name opens its town's card" {
   set_time_limit(5m)
-  tab = open_undrawn(1440, 900)
+  tab = open_page()
   tab.click(name_of(:millbeck))
   expect open_cards(tab) == ["Millbeck"]
   tab.tap(name_of(:skerrow))
@@ -80,7 +80,7 @@ test "a click, a tap or Enter on a name opens its town's card" {
 }
 
 // A desktop and a phone, whose names have different sizes.
-const windows = [(1440, 900), (390, 800)]
+const windows = [desktop, (390, 800)]
 
 // Every town is in one of these, next to its neighbors, so a stroke crosses no others on its way.
 const chains: List<List<Town>> = [
@@ -95,10 +95,10 @@ const chains: List<List<Town>> = [
 
 test "a stroke can begin, pass and end anywhere on a name, as it can on the houses" {
   set_time_limit(10m)
-  ((width, height), hand) = (each(windows), each(Hand.all))
-  tab = open_undrawn(width, height)
+  (size, hand) = (each(windows), each(Hand.all))
+  tab = open_page(size: size)
   tab.click("Night Owl")
-  var rng = random.new(width + Int(hand))
+  var rng = random.new(size.0 + Int(hand))
   for turn, towns in chains {
     var path = towns.map(town => at_name(tab, town, across: rng.float(), down: rng.float()))
     if towns.get(turn) is some(town) { path[turn] = at_houses(tab, town) }
@@ -116,8 +116,7 @@ fn spread(tab: BrowserTab) -> F64 {
 
 test "a scroll or a pinch on a name zooms the map, and does nothing else" {
   set_time_limit(10m)
-  (width, height) = each(windows)
-  tab = open_undrawn(width, height)
+  tab = open_page(size: each(windows))
   whole = spread(tab)
   for town in [Town.tarn, :millbeck, :dovering] {
     tab.scroll_by(name_of(town), 0.0, -200.0)
@@ -139,7 +138,7 @@ test "a scroll or a pinch on a name zooms the map, and does nothing else" {
 
 test "a drag opens no card, even one so short that the browser takes it for a click" {
   set_time_limit(10m)
-  tab = open_undrawn(1440, 900)
+  tab = open_page()
   for hand in Hand.all {
     for aim in [at_name(tab, :skerrow), at_name(tab, :millbeck), at_houses(tab, :tarn)] {
       trace_out(tab, hand, [aim, Aim { ..aim, x: aim.x + 12.0 }])
@@ -151,7 +150,7 @@ test "a drag opens no card, even one so short that the browser takes it for a cl
 // On a phone, a card may open under the finger, which mustn't then press one of its buttons.
 test "a tap on any name or houses opens that town's card, and leaves the plan alone" {
   set_time_limit(10m)
-  tab = open_undrawn(390, 800)
+  tab = open_page(size: (390, 800))
   for town in Town.all {
     for aim in [at_name(tab, town), at_houses(tab, town)] {
       trace_out(tab, :finger, [aim])

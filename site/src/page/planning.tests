@@ -1,21 +1,15 @@
 // The sidebar works without a GPU, so most of these tests are quick.
 import random
 import shading { vec2 }
-import test_tabs { BrowserTab, css, open_tab, wait }
+import test_tabs { BrowserTab, css, wait }
 import ../map/lens { position_of }
 import ../rules/route { Express }
-import ../viewing { draw_through, open_card, open_paused, open_undrawn, point_at, stops }
+import ../viewing { draw_through, open_card, open_paused, open_without_gpu, point_at, stops }
 
 with test_tabs
 
-fn open_page() -> BrowserTab {
-  tab = open_tab("/")
-  wait(100ms)
-  tab
-}
-
 test "a route is still there after a reload" {
-  tab = open_page()
+  tab = open_without_gpu()
   tab.click("Skip Glenorrin for the Highlander")
   tab.reload()
   expect stops(tab) == ["Inverloy", "Ravenby", "Millbeck", "Elmstead", "Kingsmere", "Ryemouth"]
@@ -54,7 +48,7 @@ fn tinker(tab: BrowserTab, seed: Int) {
 
 test "whatever has been changed or undone, a reload shows the same plan" {
   set_time_limit(5m)
-  (tab, seed) = (open_page(), each(0..4))
+  (tab, seed) = (open_without_gpu(), each(0..4))
   for step in 0..12 {
     tinker(tab, seed * 100 + step)
     if step % 4 == seed and not tab.is_disabled("Undo") { tab.click("Undo") }
@@ -67,7 +61,7 @@ test "whatever has been changed or undone, a reload shows the same plan" {
 }
 
 test "the night opens on the saved routes, so a train in the shed has no mail" {
-  tab = open_page()
+  tab = open_without_gpu()
   tab.click("Send to the shed")
   tab.reload()
   wait(100ms)
@@ -77,7 +71,7 @@ test "the night opens on the saved routes, so a train in the shed has no mail" {
 }
 
 test "the first routes can be brought back, and that can be undone" {
-  tab = open_page()
+  tab = open_without_gpu()
   expect tab.is_disabled("Back to the first routes")
   tab.click("Send to the shed")
   tab.click("Back to the first routes")
@@ -87,7 +81,7 @@ test "the first routes can be brought back, and that can be undone" {
 }
 
 test "two tabs share the plan, and neither undoes the other's work" {
-  (first, second) = (open_page(), open_page())
+  (first, second) = (open_without_gpu(), open_without_gpu())
   first.click("Skip Glenorrin for the Highlander")
   second.click("Skip Ryemouth for the Highlander")
   wait(100ms)
@@ -98,7 +92,7 @@ test "two tabs share the plan, and neither undoes the other's work" {
 }
 
 test "a saved plan that's damaged or breaks a limit gives way to the first routes" {
-  tab = open_page()
+  tab = open_without_gpu()
   tab.click("Skip Glenorrin for the Highlander")
   text = tab.stored(:local, "plan") else panic("the plan is saved")
   (good, bad) = each(("[3,2,2,2,1,1]", "[4,4,4,4,4,4]"), ("ravenby", "inverloy"), ("routes", "\""))
@@ -108,7 +102,7 @@ test "a saved plan that's damaged or breaks a limit gives way to the first route
 }
 
 test "the plan can still be changed when it can't be saved" {
-  tab = open_page()
+  tab = open_without_gpu()
   tab.set_storage_full(true)
   tab.click("Skip Glenorrin for the Highlander")
   tab.click("Skip Inverloy for the Highlander")
@@ -116,7 +110,7 @@ test "the plan can still be changed when it can't be saved" {
 }
 
 test "a change that's undone by mistake can be brought back" {
-  tab = open_page()
+  tab = open_without_gpu()
   tab.click("Skip Glenorrin for the Highlander")
   tab.press("control+z")
   expect stops(tab)[0] == "Glenorrin"
@@ -126,7 +120,7 @@ test "a change that's undone by mistake can be brought back" {
 
 test "whatever has been changed, undoing it all and redoing it all loses nothing" {
   set_time_limit(5m)
-  (tab, seed) = (open_page(), each(0..3))
+  (tab, seed) = (open_without_gpu(), each(0..3))
   first = plan_shown(tab)
   for step in 0..12 { tinker(tab, seed * 100 + step) }
   last = plan_shown(tab)
@@ -197,8 +191,7 @@ fn highlander_row(tab: BrowserTab) -> List<Text> {
 
 test "a skipped stop, Undo and Redo each leave the train near where it was, with its mail" {
   set_time_limit(5m)
-  tab = open_undrawn(1440, 900)
-  tab.click("Pause")
+  tab = open_paused()
   expect highlander_row(tab) == ["2,910", "Next: Kingsmere"]
   tab.click("Skip Kingsmere for the Highlander")
   expect highlander_row(tab) == ["2,910", "Next: Elmstead"]
@@ -211,7 +204,7 @@ test "a skipped stop, Undo and Redo each leave the train near where it was, with
 // The night begins with the Highlander leaving Elmstead for Kingsmere, and opens 900 ticks later.
 // That's time to reach Ryemouth, in 654, and not to come back.
 test "on a saved plan that lacks its first leg, a train starts on the most similar one" {
-  tab = open_page()
+  tab = open_without_gpu()
   tab.click("Skip Kingsmere for the Highlander")
   tab.reload()
   expect highlander_row(tab)[1] == "Next: Elmstead"
@@ -219,8 +212,7 @@ test "on a saved plan that lacks its first leg, a train starts on the most simil
 
 test "a train in the shed says that its letters are stuck, until it has a route again" {
   set_time_limit(5m)
-  tab = open_undrawn(1440, 900)
-  tab.click("Pause")
+  tab = open_paused()
   tab.click("Send to the shed")
   warning = "2,910 letters are stuck in the shed. Give it a route."
   expect highlander_row(tab) == ["2,910", warning]
@@ -296,8 +288,7 @@ fn heard(tab: BrowserTab, train: Str) -> List<Text> {
 
 test "a screen reader hears each train's load and status" {
   set_time_limit(5m)
-  tab = open_undrawn(1440, 900)
-  tab.click("Pause")
+  tab = open_paused()
   expect heard(tab, "Highlander") == ["2,910 letters aboard.", "Next: Kingsmere"]
   expect heard(tab, "Fenman") == ["3,123 letters aboard.", "30 missed their drop"]
   expect heard(tab, "Night Owl") == ["0 letters aboard.", "In the shed, with no route"]

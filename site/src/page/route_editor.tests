@@ -170,7 +170,7 @@ test "an order isn't saved, or shared with another tab" {
 
 test "on a phone, a finger or a keyboard works the button, which keeps the focus" {
   set_time_limit(5m)
-  tab = open_paused(width: 360, height: 740)
+  tab = open_paused(size: (360, 740))
   for is_given in [true, false] {
     tab.tap("Unload at Kingsmere")
     expect button(tab).1 == is_given
