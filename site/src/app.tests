@@ -10,10 +10,13 @@ import ./map/track { Leg }
 import ./rules/country { Town }
 import ./rules/place { Place }
 import ./rules/plan { first_routes }
+import ./rules/route { Express }
 import ./rules/testing/probes { letters_aboard }
-import ./viewing {
-  color_at, draw_through, laptop, map, on_map, point_at, map_color, open_page, open_paused,
-  open_without_gpu, play_through, skip, stage_color, stops, world_after,
+import ./testing/pointing { draw_through, name_of, open_card, point_at }
+import ./testing/reading { Row, caption, row_of, stops }
+import ./testing/viewing {
+  color_at, laptop, map, map_color, on_map, open_page, open_paused, open_without_gpu, play_through,
+  skip, stage_color, world_after,
 }
 
 with test_tabs
@@ -132,9 +135,11 @@ test "the tally accounts for every letter, at the pace that's chosen" {
     == [delivered, aboard, 100_000 - delivered - aboard].map(n => n.with_commas())
 
   on_highlander = letters_aboard(mail, :highlander).size
-  expect tab.texts(css(".trains .number"))[0] == on_highlander.with_commas()
-  expect tab.texts(css(".trains small"))[4..]
-    == ["In the shed, with no route", "In the shed, with no route"]
+  expect row_of(tab, :highlander).load == on_highlander.with_commas()
+  expect tab.count(css(".trains li")) == 6
+  for spare in [Express.night_owl, :moonraker] {
+    expect row_of(tab, spare) == Row { status: "In the shed, with no route" }
+  }
 }
 
 test "in slow motion, twelve seconds take the Highlander just past Kingsmere" {
@@ -143,8 +148,7 @@ test "in slow motion, twelve seconds take the Highlander just past Kingsmere" {
   tab.click("Slow motion")
   wait(12s)
   expect tab.texts(css("[role=timer]")) == ["10:36 pm"]
-  expect tab.texts(css(".caption"))
-    == ["Kingsmere: dropped 811, snatched 1,600, left 2,154 behind."]
+  expect caption(tab) == "Kingsmere: dropped 811, snatched 1,600, left 2,154 behind."
 }
 
 test "the cutaway shows the chosen train under the moon" {
@@ -192,8 +196,7 @@ test "the pigeonholes are labeled for the nearest stops, and fill with their tow
   // Kingsmere goes by, and its hole is given to Inverloy.
   skip(tab, 5s)
   expect tab.texts(labels) == ["Far mix", "Near mix", "Inverloy", "Ravenby", "Elmstead", "Millbeck"]
-  expect tab.texts(css(".caption"))
-    == ["Kingsmere: dropped 811, snatched 1,600, left 2,154 behind."]
+  expect caption(tab) == "Kingsmere: dropped 811, snatched 1,600, left 2,154 behind."
 
   mail = world_after(5s).railway.mail
   counts = stage.pigeonholes.map(spot => mail.at(:aboard(:highlander, spot)).size)
@@ -217,7 +220,7 @@ test "a short route leaves holes spare, and the caption says when a stop has no 
     == ["Far mix", "Near mix", "Kilbrack", "Skerrow", "Spare", "Spare"]
 
   play_through(tab, "10:44")
-  expect tab.texts(css(".caption")) == ["Kilbrack: dropped 0, no hook."]
+  expect caption(tab) == "Kilbrack: dropped 0, no hook."
 }
 
 test "clerks stand at a heaped table, and letters fly from their hands" {
@@ -278,8 +281,7 @@ test "a route is drawn on from its end, and its apparatus and clerks can be chan
   tab.set_gpu_drawing(false)
   tab.click("Send to the shed")
   wait(500ms)
-  expect tab.texts(css(".trains small"))[0]
-    == "2,910 letters are stuck in the shed. Give it a route."
+  expect row_of(tab, :highlander).status == "2,910 letters are stuck in the shed. Give it a route."
   draw_through(tab, Town.all[..11])
   expect stops(tab).size == 10 and tab.is_visible("A route can't have more than ten stops.")
 }
@@ -287,7 +289,7 @@ test "a route is drawn on from its end, and its apparatus and clerks can be chan
 test "the wheel zooms the map, and a drag over open country moves it" {
   set_time_limit(15m)
   tab = open_page(size: laptop)
-  name = css(".town-name", text: "Millbeck")
+  name = name_of(:millbeck)
   before = tab.bounding_box(name).x
   point_at(tab, vec2(92, 30))
   tab.scroll_by(css("#map"), 0.0, -300.0)
@@ -323,7 +325,7 @@ test "a tap on a town opens its card, from which a train can be sent there" {
   expect tab.has_text(css(".hint"), "25,042 letters have no way home")
     and tab.count(css(".town-card p")) == 3
 
-  tab.click(css(".town-name", text: "Kingsmere"))
+  tab.click(name_of(:kingsmere))
   expect tab.texts(css(".town-card li > span")) == ["Highlander", "Westerner", "Fenman"]
 }
 
@@ -462,18 +464,18 @@ test "the keyboard can zoom the map, move it and draw a route in any order" {
   // This route doubles back, so adding each town by its shortest detour wouldn't draw it.
   tab.press_in("Night Owl", "enter")
   for (town, button) in [
-    ("Skerrow", "Send the Night Owl here"),
-    ("Whitsea", "Send the Night Owl here"),
-    ("Tarn", "Run on from Whitsea"),
-    ("Coldfell", "Run on from Skerrow"),
+    (Town.skerrow, "Send the Night Owl here"),
+    (:whitsea, "Send the Night Owl here"),
+    (:tarn, "Run on from Whitsea"),
+    (:coldfell, "Run on from Skerrow"),
   ] {
-    tab.press_in(css(".town-name", text: town), "enter")
+    open_card(tab, town)
     tab.press_in(button, "enter")
   }
 
   expect stops(tab) == ["Tarn", "Whitsea", "Skerrow", "Coldfell"]
 
-  name = css(".town-name", text: "Elmstead")
+  name = name_of(:elmstead)
   before = tab.bounding_box(name).x
   tab.press_in(css(".map [tabindex='0']"), "+")
   zoomed = tab.bounding_box(name).x

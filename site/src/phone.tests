@@ -4,7 +4,9 @@ import test_tabs { BoundingBox, BrowserTab, css, wait }
 import ./map/lens { Lens, position_of }
 import ./map/towns
 import ./rules/country { Town }
-import ./viewing { map, open_paused, play_through, size_of, stops }
+import ./testing/pointing { name_of }
+import ./testing/reading { caption, row_of, stops }
+import ./testing/viewing { map, open_paused, play_through, size_of }
 
 with test_tabs
 
@@ -105,8 +107,6 @@ fn covers_a_town(tab: BrowserTab, selector: Str) -> Bool {
   towns_shown(tab).any(town => town.overlaps(box))
 }
 
-fn name_of(town: Town) -> Text { css("#name-{town.name}") }
-
 test "on a phone that's held sideways, a finger can play, unload, draw and read a town's card" {
   set_time_limit(10m)
   (width, height) = each((667, 375), (740, 360), (844, 390))
@@ -120,7 +120,7 @@ test "on a phone that's held sideways, a finger can play, unload, draw and read 
 
   phone.tap("Fenman")
   phone.tap(css(".unload"))
-  expect tab.texts(css("#status-fenman"))[0].starts_with("Unloading at")
+  expect row_of(tab, :fenman).status.starts_with("Unloading at")
   _ = phone.bring_into_view(css("#cutaway"))
 
   _ = phone.bring_into_view(css(map))
@@ -143,18 +143,17 @@ fn gaps_before_loads(tab: BrowserTab) -> List<F64> {
 }
 
 fn is_caption_clear(tab: BrowserTab) -> Bool {
-  (caption, labels) = (tab.bounding_box(css(".caption")), tab.bounding_boxes(css(".hole-label")))
-  labels.size == 6 and not labels.any(label => label.overlaps(caption))
+  (words, labels) = (tab.bounding_box(css(".caption")), tab.bounding_boxes(css(".hole-label")))
+  labels.size == 6 and not labels.any(label => label.overlaps(words))
 }
 
 test "on a narrow phone, a load keeps off its train's name, and the caption off the labels" {
   set_time_limit(5m)
   tab = open_paused(size: (320, 700), has_touch: true)
-  expect tab.texts(css(".trains .number"))[0] == "2,910" and gaps_before_loads(tab)[0] >= 4.0
+  expect row_of(tab, :highlander).load == "2,910" and gaps_before_loads(tab)[0] >= 4.0
   tab.click("Unload at Kingsmere")
   play_through(tab, "10:36")
-  expect tab.texts(css(".caption"))
-    == ["Kingsmere: unloaded 2,101. 809 had no connection there, and ride on."]
+  expect caption(tab) == "Kingsmere: unloaded 2,101. 809 had no connection there, and ride on."
   expect is_caption_clear(tab)
 }
 
@@ -206,7 +205,7 @@ test "in any window, a long caption keeps off the labels, and each load off its 
   tab = copy phone.tab
   tab.click("Fenman")
   play_through(tab, "10:38")
-  expect tab.texts(css(".caption"))[0].size > 90
+  expect caption(tab).size > 90
   for (width, height) in phones + [(360, 740), (761, 501), (800, 600), (1024, 768), (1440, 900)] {
     phone.turn_to(width, height)
     expect is_caption_clear(tab) and gaps_before_loads(tab).all(gap => gap >= 4.0)

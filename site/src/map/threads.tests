@@ -1,5 +1,6 @@
 import test_tabs { BrowserTab, TestColor, css }
-import ../viewing { map_color, open_card, open_paused, skip }
+import ../testing/pointing { name_of, open_card }
+import ../testing/viewing { map_color, open_paused, skip }
 
 test "a thread is thicker for more letters, and can be seen on a phone with just one" {
   lens = Lens {
@@ -39,7 +40,7 @@ test "threads lead to the addresses on the open card, and go when it's closed" w
 
   // The card hides neither the hint nor the furthest of those towns.
   card = tab.bounding_box(css(".town-card"))
-  expect [".hint", "#name-yarrow"].all(other => not card.overlaps(tab.bounding_box(css(other))))
+  expect [css(".hint"), name_of(:yarrow)].all(other => not card.overlaps(tab.bounding_box(other)))
 
   tab.click("Close Kingsmere")
   skip(tab, 500ms)

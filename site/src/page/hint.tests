@@ -4,7 +4,8 @@ import ../rules/census { census_of }
 import ../rules/route { Route }
 import ../rules/standing { Lot }
 import ../rules/testing/samples { network_of }
-import ../viewing { draw_through, open_card, open_paused, point_at }
+import ../testing/pointing { draw_through, open_card, point_at }
+import ../testing/viewing { open_paused }
 
 // The Highlander runs between Tarn and Ravenby, and no other train has a route.
 fn advice_on(lots: [(Lot, Int)]) -> Text {

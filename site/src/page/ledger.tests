@@ -1,25 +1,11 @@
 import test_tabs { BrowserTab, css, wait }
-import ../viewing { open_card, open_paused, play_through }
+import ../testing/pointing { open_card }
+import ../testing/reading { caption, read_ledger, row_of, troubles }
+import ../testing/viewing { open_paused, play_through }
 
 with test_tabs
 
-// Opens the ledger, reads all that matches, and closes it again.
-fn read_ledger(tab: BrowserTab, selector: Str) -> List<Text> {
-  tab.click("Ledger")
-  wait(250ms)
-  texts = tab.texts(css(".ledger {selector}"))
-  tab.click("Close")
-  texts
-}
-
 fn totals(tab: BrowserTab) -> List<Text> { read_ledger(tab, ".totals dd") }
-
-// The last two figures in a town's or a train's row.
-pub fn troubles(tab: BrowserTab, table: Str, name: Str) -> List<Text> {
-  cells = read_ledger(tab, "{table} tbody :is(tr > :first-child, tr > :nth-last-child(-n + 2))")
-  row = cells.find(name) else panic("the ledger has no row for {name}")
-  cells[row + 1..row + 3]
-}
 
 const first_totals: List<Text> = ["642", "27,594", "10,030", "64", "61,670"]
 
@@ -151,9 +137,9 @@ test "letters that a new stop finds in another hole are counted in the caption, 
   open_card(tab, :thornby)
   tab.click("Send the Highlander here")
   play_through(tab, "10:57")
-  expect tab.texts(css(".caption"))
-    == ["Thornby: dropped 981, snatched 503. 393 weren't sorted in time, and ride on."]
-  expect tab.texts(css("#status-highlander")) == ["393 missed their drop"]
+  expect caption(tab)
+    == "Thornby: dropped 981, snatched 503. 393 weren't sorted in time, and ride on."
+  expect row_of(tab, :highlander).status == "393 missed their drop"
 
   // Three more have been aboard since they missed Elmstead.
   expect troubles(tab, ".by-train", "Highlander") == ["0", "396"]

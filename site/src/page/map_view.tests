@@ -1,18 +1,12 @@
 // These work the map by mouse and by finger. They read no pictures, so the GPU draws nothing.
 import random
 import test_tabs { BrowserTab, css, wait }
-import ../map/lens { position_of }
 import ../rules/country { Town }
-import ../viewing { desktop, map, on_map, open_page, stops }
+import ../testing/pointing { Aim, Hand, at_houses, name_of, trace_out }
+import ../testing/reading { stops }
+import ../testing/viewing { desktop, map, open_page }
 
 with test_tabs
-
-type Hand = mouse | finger
-
-// A place on the page, in pixels from the top left corner of an element.
-data Aim { target: Text, x: F64, y: F64 }
-
-fn name_of(town: Town) -> Text { css(".town-name", text: town.title) }
 
 // `across` and `down` run from 0 to 1 over the name. A test's tab measures a city's name in
 // capitals, but points at it in small letters, which are narrower.
@@ -20,27 +14,6 @@ fn at_name(tab: BrowserTab, town: Town, across: F64 = 0.5, down: F64 = 0.5) -> A
   box = tab.bounding_box(name_of(town))
   width = if town.size >= 7 { box.width * 0.7 } else { box.width }
   Aim { target: name_of(town), x: 1.0 + (width - 2.0) * across, y: 1.0 + (box.height - 2.0) * down }
-}
-
-fn at_houses(tab: BrowserTab, town: Town) -> Aim {
-  pixel = on_map(tab, position_of(town))
-  Aim { target: css(map), x: F64(pixel.x), y: F64(pixel.y) }
-}
-
-// Presses at the first place, moves through the rest and lets go.
-fn trace_out(tab: BrowserTab, hand: Hand, path: [Aim]) {
-  for index, Aim { target, x, y } in path {
-    match hand {
-      :mouse => {
-        tab.point_at(target, x, y)
-        if index == 0 { tab.pointer_down() }
-      }
-      :finger if index == 0 => tab.finger_down(target, x, y)
-      :finger => tab.finger_move(target, x, y)
-    }
-  }
-
-  if hand == :mouse { tab.pointer_up() } else { tab.finger_up() }
 }
 
 fn open_cards(tab: BrowserTab) -> List<Text> { tab.texts(css(".town-card h2")) }

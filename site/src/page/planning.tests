@@ -4,7 +4,9 @@ import shading { vec2 }
 import test_tabs { BrowserTab, css, wait }
 import ../map/lens { position_of }
 import ../rules/route { Express }
-import ../viewing { draw_through, open_card, open_paused, open_without_gpu, point_at, stops }
+import ../testing/pointing { draw_through, open_card, point_at }
+import ../testing/reading { Row, heard_of, row_of, stops }
+import ../testing/viewing { change_plan, open_paused, open_without_gpu }
 
 with test_tabs
 
@@ -65,9 +67,8 @@ test "the night opens on the saved routes, so a train in the shed has no mail" {
   tab.click("Send to the shed")
   tab.reload()
   wait(100ms)
-  expect tab.texts(css(".trains small"))[0] == "In the shed, with no route"
-  expect tab.texts(css(".trains li:first-child .number")).all(number => number.is_empty())
-  expect tab.texts(css(".trains li:nth-child(2) .number")).any(number => not number.is_empty())
+  expect row_of(tab, :highlander) == Row { status: "In the shed, with no route" }
+  expect not row_of(tab, :westerner).load.is_empty()
 }
 
 test "the first routes can be brought back, and that can be undone" {
@@ -183,22 +184,16 @@ test "when every train has a route, a drag draws nothing, and is no step to undo
   expect stops(tab) == ["Skerrow", "Kilbrack"]
 }
 
-// What the Highlander's row says, once the railway has had time to adopt the plan.
-fn highlander_row(tab: BrowserTab) -> List<Text> {
-  wait(500ms)
-  tab.texts(css(".trains li:first-child :is(.number, small)"))
-}
-
 test "a skipped stop, Undo and Redo each leave the train near where it was, with its mail" {
   set_time_limit(5m)
   tab = open_paused()
-  expect highlander_row(tab) == ["2,910", "Next: Kingsmere"]
-  tab.click("Skip Kingsmere for the Highlander")
-  expect highlander_row(tab) == ["2,910", "Next: Elmstead"]
-  tab.click("Undo")
-  expect highlander_row(tab) == ["2,910", "Next: Kingsmere"]
-  tab.click("Redo")
-  expect highlander_row(tab) == ["2,910", "Next: Elmstead"]
+  expect row_of(tab, :highlander) == Row { load: "2,910", status: "Next: Kingsmere" }
+  change_plan(tab, "Skip Kingsmere for the Highlander")
+  expect row_of(tab, :highlander) == Row { load: "2,910", status: "Next: Elmstead" }
+  change_plan(tab, "Undo")
+  expect row_of(tab, :highlander) == Row { load: "2,910", status: "Next: Kingsmere" }
+  change_plan(tab, "Redo")
+  expect row_of(tab, :highlander) == Row { load: "2,910", status: "Next: Elmstead" }
 }
 
 // The night begins with the Highlander leaving Elmstead for Kingsmere, and opens 900 ticks later.
@@ -207,23 +202,28 @@ test "on a saved plan that lacks its first leg, a train starts on the most simil
   tab = open_without_gpu()
   tab.click("Skip Kingsmere for the Highlander")
   tab.reload()
-  expect highlander_row(tab)[1] == "Next: Elmstead"
+  wait(500ms)
+  expect row_of(tab, :highlander).status == "Next: Elmstead"
 }
 
 test "a train in the shed says that its letters are stuck, until it has a route again" {
   set_time_limit(5m)
   tab = open_paused()
-  tab.click("Send to the shed")
-  warning = "2,910 letters are stuck in the shed. Give it a route."
-  expect highlander_row(tab) == ["2,910", warning]
-  expect tab.texts(css(".trains li:first-child .missed")) == [warning]
-  expect tab.texts(css(".trains small"))[5] == "In the shed, with no route"
-  tab.click("Undo")
-  expect highlander_row(tab) == ["2,910", "Next: Inverloy"]
+  change_plan(tab, "Send to the shed")
+  stuck = Row {
+    load: "2,910",
+    status: "2,910 letters are stuck in the shed. Give it a route.",
+    is_warning: true,
+  }
+
+  expect row_of(tab, :highlander) == stuck
+  expect row_of(tab, :moonraker).status == "In the shed, with no route"
+  change_plan(tab, "Undo")
+  expect row_of(tab, :highlander) == Row { load: "2,910", status: "Next: Inverloy" }
 
   // One stop isn't a route.
-  for town in stops(tab)[1..] { tab.click("Skip {town} for the Highlander") }
-  expect highlander_row(tab) == ["2,910", warning]
+  for town in stops(tab)[1..] { change_plan(tab, "Skip {town} for the Highlander") }
+  expect row_of(tab, :highlander) == stuck
 }
 
 test "a drag gives a route to the chosen train that has one stop, as one step to undo" {
@@ -235,8 +235,9 @@ test "a drag gives a route to the chosen train that has one stop, as one step to
 
   draw_through(tab, [:skerrow, :kilbrack])
   expect tab.texts(css(".route h2")) == ["The Highlander"] and stops(tab) == ["Skerrow", "Kilbrack"]
-  expect highlander_row(tab) == ["2,910", "Next: Kilbrack"]
-  expect tab.texts(css("#status-night_owl")) == ["In the shed, with no route"]
+  wait(250ms)
+  expect row_of(tab, :highlander) == Row { load: "2,910", status: "Next: Kilbrack" }
+  expect row_of(tab, :night_owl).status == "In the shed, with no route"
   tab.click("Undo")
   expect stops(tab) == ["Kingsmere"]
   expect tab.is_visible("Drag from town to town on the map to give it a route.")
@@ -279,19 +280,12 @@ test "a drag that gives no route leaves a lone stop elsewhere as it was, and is 
   expect stops(tab).is_empty() and tab.is_disabled("Undo")
 }
 
-// The description that a screen reader gives after a train's name.
-fn heard(tab: BrowserTab, train: Str) -> List<Text> {
-  wait(500ms)
-  ids = tab.attribute(train, "aria-describedby") else ""
-  ids.words().list().flat_map(id => tab.texts(css("#{id}")))
-}
-
 test "a screen reader hears each train's load and status" {
   set_time_limit(5m)
   tab = open_paused()
-  expect heard(tab, "Highlander") == ["2,910 letters aboard.", "Next: Kingsmere"]
-  expect heard(tab, "Fenman") == ["3,123 letters aboard.", "30 missed their drop"]
-  expect heard(tab, "Night Owl") == ["0 letters aboard.", "In the shed, with no route"]
-  tab.click("Send to the shed")
-  expect heard(tab, "Highlander")[1] == "2,910 letters are stuck in the shed. Give it a route."
+  expect heard_of(tab, :highlander) == ["2,910 letters aboard.", "Next: Kingsmere"]
+  expect heard_of(tab, :fenman) == ["3,123 letters aboard.", "30 missed their drop"]
+  expect heard_of(tab, :night_owl) == ["0 letters aboard.", "In the shed, with no route"]
+  change_plan(tab, "Send to the shed")
+  expect heard_of(tab, :highlander)[1] == "2,910 letters are stuck in the shed. Give it a route."
 }

@@ -1,7 +1,8 @@
 import shading { vec2 }
 import test_tabs { BrowserTab, css }
 import ../map/lens { position_of }
-import ../viewing { draw_through, open_card, open_paused, point_at }
+import ../testing/pointing { draw_through, open_card, point_at }
+import ../testing/viewing { open_paused }
 
 with test_tabs
 

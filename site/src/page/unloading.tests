@@ -2,8 +2,9 @@
 import test_tabs { BrowserTab, css, wait }
 import ../rules/country { Town }
 import ../rules/testing/probes { letters_aboard }
-import ../viewing { draw_through, open_paused, play_through, world_after }
-import ./ledger { troubles }
+import ../testing/pointing { draw_through }
+import ../testing/reading { caption, heard_of, row_of, troubles }
+import ../testing/viewing { change_plan, open_paused, play_through, world_after }
 
 with test_tabs
 
@@ -12,18 +13,6 @@ const unload = ".route .unload"
 // The button's words, and whether it's pressed.
 fn button(tab: BrowserTab) -> (Text, Bool) {
   (tab.texts(css(unload))[0], tab.attribute(css(unload), "aria-pressed") == "true")
-}
-
-fn status(tab: BrowserTab, express: Express) -> Text { tab.texts(css("#status-{express.name}"))[0] }
-
-fn aboard(tab: BrowserTab, express: Express) -> Text { tab.texts(css("#load-{express.name}"))[0] }
-
-fn caption(tab: BrowserTab) -> Text { tab.texts(css(".caption"))[0] }
-
-// Presses a button that changes the plan, and gives the railway a frame to adopt it.
-fn change(tab: BrowserTab, label: Str) {
-  tab.click(label)
-  wait(250ms)
 }
 
 fn open_with_relief() -> BrowserTab {
@@ -38,14 +27,14 @@ test "a train unloads at the net that its button names, and then runs on as usua
   set_time_limit(5m)
   tab = open_with_relief()
   play_through(tab, "10:50")
-  expect aboard(tab, :night_owl) == "1,600 letters aboard."
+  expect heard_of(tab, :night_owl)[0] == "1,600 letters aboard."
   expect button(tab) == ("Unload at Kingsmere", false)
   tab.click("Unload at Kingsmere")
   expect button(tab) == ("Unload at Kingsmere", true)
 
   play_through(tab, "11:05")
   expect caption(tab) == "Kingsmere: unloaded 1,600."
-  expect status(tab, :night_owl) == "Next: Millbeck"
+  expect row_of(tab, :night_owl).status == "Next: Millbeck"
   expect button(tab) == ("Unload at Millbeck", false)
   play_through(tab, "11:25")
   expect caption(tab).starts_with("Millbeck: dropped 0, snatched 1,600")
@@ -55,10 +44,10 @@ test "an order is its own train's, takes the place of its status, and clears its
   set_time_limit(5m)
   tab = open_with_relief()
   play_through(tab, "11:10")
-  expect aboard(tab, :night_owl) == "2,014 letters aboard."
-  expect status(tab, :night_owl) == "414 missed their drop"
+  expect heard_of(tab, :night_owl)[0] == "2,014 letters aboard."
+  expect row_of(tab, :night_owl).status == "414 missed their drop"
   tab.click("Unload at Millbeck")
-  expect status(tab, :night_owl) == "Unloading at Millbeck"
+  expect row_of(tab, :night_owl).status == heard_of(tab, :night_owl)[1] == "Unloading at Millbeck"
   tab.click("Fenman")
   expect not button(tab).1
   tab.click("Night Owl")
@@ -90,8 +79,8 @@ test "an order goes to the next net when its own is taken down" {
   set_time_limit(5m)
   tab = open_with_relief()
   tab.click("Unload at Millbeck")
-  change(tab, "Net at Millbeck for the Night Owl")
-  expect status(tab, :night_owl) == "Unloading at Kingsmere"
+  change_plan(tab, "Net at Millbeck for the Night Owl")
+  expect row_of(tab, :night_owl).status == "Unloading at Kingsmere"
   play_through(tab, "10:44")
   expect caption(tab) == "Millbeck: no net, snatched 1,600, left 2,059 behind."
   play_through(tab, "11:05")
@@ -103,7 +92,7 @@ test "a train with no nets loses its order, and can't be given one" {
   tab = open_with_relief()
   tab.click("Unload at Millbeck")
   for town in ["Crewdon", "Millbeck", "Kingsmere"] {
-    change(tab, "Net at {town} for the Night Owl")
+    change_plan(tab, "Net at {town} for the Night Owl")
   }
 
   for train in ["Moonraker", "Night Owl"] {
@@ -111,7 +100,7 @@ test "a train with no nets loses its order, and can't be given one" {
     expect button(tab) == ("Unload", false) and tab.is_disabled("Unload")
   }
 
-  change(tab, "Net at Kingsmere for the Night Owl")
+  change_plan(tab, "Net at Kingsmere for the Night Owl")
   expect button(tab) == ("Unload at Kingsmere", false)
 }
 
@@ -120,9 +109,9 @@ test "an order is no step to undo, and one that's withdrawn changes nothing" {
   tab = open_paused()
   tab.click("Unload at Kingsmere")
   wait(250ms)
-  expect status(tab, :highlander) == "Unloading at Kingsmere" and tab.is_disabled("Undo")
+  expect row_of(tab, :highlander).status == "Unloading at Kingsmere" and tab.is_disabled("Undo")
   tab.click("Unload at Kingsmere")
-  expect status(tab, :highlander) == "Next: Kingsmere"
+  expect row_of(tab, :highlander).status == "Next: Kingsmere"
   play_through(tab, "10:36")
   expect caption(tab) == "Kingsmere: dropped 811, snatched 1,600, left 2,154 behind."
 
@@ -135,9 +124,9 @@ test "a train that's sent to the shed keeps its mail and loses its order, which 
   set_time_limit(5m)
   tab = open_paused()
   tab.click("Unload at Kingsmere")
-  change(tab, "Send to the shed")
-  expect status(tab, :highlander) == "2,910 letters are stuck in the shed. Give it a route."
-  change(tab, "Undo")
+  change_plan(tab, "Send to the shed")
+  expect row_of(tab, :highlander).status == "2,910 letters are stuck in the shed. Give it a route."
+  change_plan(tab, "Undo")
   expect button(tab) == ("Unload at Inverloy", false)
 }
 
@@ -147,7 +136,7 @@ test "the caption counts the letters that had no connection, and they stay aboar
   tab.click("Unload at Kingsmere")
   play_through(tab, "10:36")
   expect caption(tab) == "Kingsmere: unloaded 2,101. 809 had no connection there, and ride on."
-  expect aboard(tab, :highlander) == "809 letters aboard."
+  expect heard_of(tab, :highlander)[0] == "809 letters aboard."
 
   // No other train goes to these towns.
   its_own = [Town.glenorrin, :inverloy, :ravenby, :elmstead, :ryemouth]
@@ -160,7 +149,7 @@ test "an order isn't saved, or shared with another tab" {
   set_time_limit(5m)
   (first, second) = (open_paused(), open_paused())
   first.click("Unload at Kingsmere")
-  change(first, "One clerk more")
+  change_plan(first, "One clerk more")
   expect second.texts(css(".staffing span")) == ["4 clerks"]
   expect button(first).1 and not button(second).1
   first.reload()
@@ -182,5 +171,5 @@ test "on a phone, a finger or a keyboard works the button, which keeps the focus
   wait(3s)
   expect button(tab) == ("Unload at Elmstead", false) and tab.is_focused("Unload at Elmstead")
   tab.press("space")
-  expect status(tab, :highlander) == "Unloading at Elmstead"
+  expect row_of(tab, :highlander).status == "Unloading at Elmstead"
 }

@@ -1,11 +1,10 @@
-// Helpers for the tests that open the page and look at it.
+// Helpers that open the page, let time pass and read its pictures.
 import shading { Vec2, vec2 }
 import test_tabs { BrowserTab, TestColor, css, open_blank_tab, open_tab, wait }
-import ./cutaway/stage
-import ./map/lens { Lens, position_of }
-import ./rules/country { Town }
-import ./rules/plan { Plan }
-import ./world { World }
+import ../cutaway/stage
+import ../map/lens { Lens }
+import ../rules/plan { Plan }
+import ../world { World }
 
 pub const map = "#map"
 const cutaway = "#cutaway"
@@ -76,24 +75,6 @@ pub fn on_map(tab: BrowserTab, place: Vec2) -> Vec2 {
   Lens { screen: size_of(tab, map) }.to_pixels(place)
 }
 
-pub fn point_at(tab: BrowserTab, place: Vec2) {
-  pixel = on_map(tab, place)
-  tab.point_at(css(map), F64(pixel.x), F64(pixel.y))
-}
-
-// Drags the pointer through these towns, and lets go.
-pub fn draw_through(tab: BrowserTab, towns: [Town]) {
-  for index, town in towns {
-    point_at(tab, position_of(town))
-    if index == 0 { tab.pointer_down() }
-  }
-
-  tab.pointer_up()
-}
-
-// The chosen route, as the sidebar lists it.
-pub fn stops(tab: BrowserTab) -> List<Text> { tab.texts(css(".route .stops li > span")) }
-
 pub fn map_color(tab: BrowserTab, place: Vec2) -> TestColor {
   color_at(tab, map, on_map(tab, place))
 }
@@ -101,10 +82,6 @@ pub fn map_color(tab: BrowserTab, place: Vec2) -> TestColor {
 // The color at a place in the cutaway, in feet.
 pub fn stage_color(tab: BrowserTab, place: Vec2) -> TestColor {
   color_at(tab, cutaway, stage.to_pixels(place, size_of(tab, cutaway)))
-}
-
-pub fn open_card(tab: BrowserTab, town: Town) {
-  tab.press_in(css(".town-name", text: town.title), "enter")
 }
 
 fn minutes_of(time: Str) -> Int {
@@ -120,4 +97,10 @@ pub fn play_through(tab: BrowserTab, time: Str) {
   wait(500ms * (minutes % 2))
   tab.click("Pause")
   expect minutes_of(tab.texts(css("[role=timer]"))[0]) == minutes_of(time) + 1
+}
+
+// Presses a button that changes the plan, and gives the railway a frame to adopt it.
+pub fn change_plan(tab: BrowserTab, label: Str) {
+  tab.click(label)
+  wait(250ms)
 }
