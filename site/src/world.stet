@@ -33,11 +33,8 @@ pub fn World.new(seed: Int, plan: Plan) -> World {
 
 pub fn World.adopt(edit self, plan: Plan) { @railway.adopt(plan) }
 
-// Whether each train has an order to unload.
-pub fn World.orders(self) -> List<Bool> { @railway.trains.map(train => train.has_order) }
-
-pub fn World.set_orders(edit self, orders: [Bool]) {
-  for at, express in Express.all { @railway.set_order(express, orders[at]) }
+pub fn World.set_order(edit self, express: Express, is_given: Bool) {
+  @railway.set_order(express, is_given)
 }
 
 // Chooses the train that the cutaway shows.

@@ -4,6 +4,7 @@ import shading { rgb, vec2 }
 import ../art/colors { envelope_color, to_bytes }
 import ../cutaway/stage
 import ../rules/train { Exchange }
+import ./device
 import ./planning
 import ./report { HoleReport }
 import ./state
@@ -16,7 +17,7 @@ pub view CutawayView() {
       aria-label="The {planning.chosen.title} from the lineside, with its sorting carriage cut away."
       on.mount={state.show_cutaway_on(element)}
     ></canvas>
-    if state.has_gpu == true and state.report.trains.get(Int(planning.chosen)) is some(train) {
+    if device.has_gpu == true and state.report.trains.get(Int(planning.chosen)) is some(train) {
       for column, hole in train.pigeonholes key column { <HoleLabel column={column} hole={hole}/> }
       if train.last_exchange is some(exchange) { <Caption exchange={exchange}/> }
     }

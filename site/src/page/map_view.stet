@@ -6,6 +6,7 @@ import extra/gestures
 import ../map/lens { position_of }
 import ../map/towns
 import ../rules/country { Town }
+import ./device
 import ./hint { Hint }
 import ./ledger { MorningNotice }
 import ./planning
@@ -98,15 +99,15 @@ pub view MapView() {
         on.keydown={steer(event)}
         on.mount={state.show_map_on(element)}
       ></canvas>
-      if state.has_gpu == true {
+      if device.has_gpu == true {
         for town in Town.all { <TownName town={town}/> }
       }
     </div>
-    if state.has_gpu == true {
+    if device.has_gpu == true {
       <Hint/>
       <MorningNotice/>
       if state.inspected is some(town) { <TownCard town={town} on.close={state.inspect(none)}/> }
-    } else if state.has_gpu == false {
+    } else if device.has_gpu == false {
       <p class="no-gpu">"The Night Mail needs a browser that has WebGPU."</p>
     }
   </section>

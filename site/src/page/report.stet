@@ -28,6 +28,7 @@ pub data TrainReport {
   aboard: Int,
   next_stop: Town?,
   next_net: Town?,
+  has_order: Bool,
   last_exchange: Exchange?,
   pigeonholes: List<HoleReport>,
 }
@@ -64,6 +65,7 @@ fn train_report(train: Train, railway: Railway) -> TrainReport {
     aboard: Spot.all().sum(spot => count(railway, :aboard(train.express, spot))),
     next_stop: if route.is_running() { route.stop_at(train.call).town } else { none },
     next_net: train.next_net(),
+    has_order: train.has_order,
     last_exchange: train.last_exchange,
     pigeonholes: stage.pigeonholes.map(spot => HoleReport {
       spot,

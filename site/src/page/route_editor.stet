@@ -97,15 +97,15 @@ pub view StopControls(express: Express, stop: Stop) {
 }
 
 view UnloadButton() {
-  live next_net = state.report.trains.get(Int(planning.chosen))?.next_net
+  live train = state.report.trains.get(Int(planning.chosen))
 
   <button
     class="unload small"
-    aria-pressed={state.has_order(planning.chosen)}
-    disabled={@next_net is none}
+    aria-pressed={@train?.has_order == true}
+    disabled={@train?.next_net is none}
     on.click={state.switch_order(planning.chosen)}
   >
-    if @next_net is some(town) { "Unload at {town.title}" } else { "Unload" }
+    if @train?.next_net is some(town) { "Unload at {town.title}" } else { "Unload" }
   </button>
 }
 

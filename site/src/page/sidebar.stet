@@ -116,7 +116,7 @@ view TrainButton(train: TrainReport) {
     <span id="load-{train.express.name}" class="sr-only">
       "{train.aboard.with_noun("letter", "letters")} aboard."
     </span>
-    if state.has_order(train.express) and train.next_net is some(town) {
+    if train.has_order and train.next_net is some(town) {
       <small id={@status} class="unloading">"Unloading at {town.title}"</small>
     } else if @missed > 0 {
       <small id={@status} class="missed">{missed_warning(@missed)}</small>

@@ -1,6 +1,5 @@
 // What the page knows, and the loop that runs the world and draws it.
 import browser
-import gpu
 import graphics
 import shading { Vec2, vec2 }
 import extra/gestures { Motion }
@@ -11,8 +10,9 @@ import ../map/map { MapPainter }
 import ../map/marks { Pointing }
 import ../rules/census { Backlog }
 import ../rules/country { Town }
-import ../rules/route { Express, express_count }
+import ../rules/route { Express }
 import ../world { World }
+import ./device
 import ./planning
 import ./report { Report }
 
@@ -29,12 +29,6 @@ pub type Sheet = ledger | help
 // Figures that changed on every frame would be a blur.
 const report_interval_ms = 120.0
 
-// It's none until the browser has answered.
-pub var has_gpu: Bool? = none
-
-// A hidden tab gets no frames, so a GPU can go and come back between two of them. This shows it.
-var gpus_lost = 0
-
 pub var lens = Lens {}
 
 // Where the pointer is on the map, in miles.
@@ -44,6 +38,7 @@ pub var pace = Pace.usual
 pub var sheet: Sheet? = none
 pub var report = Report {}
 pub var diary: Diary? = none
+var reported_at = 0.0
 
 // The town whose card is open, and the addresses that the card lists.
 pub var inspected: Town? = none
@@ -54,12 +49,11 @@ pub live backlogs: List<Backlog> = if @inspected is some(town) {
   []
 }
 
-// This picks the letter to follow, and is none if no letter should be.
-var luck: Size? = none
+// What the person has asked of the world since the last frame. `follow` has the luck that picks a
+// letter, or none to stop following.
+type Request = order(Express, is_given: Bool) | follow(Size?)
 
-// Whether each train has an order to unload. Each frame hands these to the railway, and takes back
-// those that still stand, so a press shows at once and a spent order is never given again.
-var orders = List.filled(express_count, false)
+var requests = List<Request>()
 
 pub var cutaway_size = vec2(1, 1)
 var map_canvas: HTMLCanvasElement? = none
@@ -75,13 +69,16 @@ pub fn point_at(place: Vec2?) { @pointer = place }
 
 pub fn inspect(town: Town?) { @inspected = town }
 
-pub fn follow_a_letter() { @luck = Random.below(1_000_000_000) }
+pub fn follow_a_letter() { @requests.push(:follow(Random.below(1_000_000_000))) }
 
-pub fn stop_following() { @luck = none }
+pub fn stop_following() { @requests.push(:follow(none)) }
 
-pub fn has_order(express: Express) -> Bool { @orders[Int(express)] }
-
-pub fn switch_order(express: Express) { @orders[Int(express)] = not has_order(express) }
+// The railway keeps the orders. The report is changed ahead of it, so that a press shows at once.
+pub fn switch_order(express: Express) {
+  is_given = not @report.trains[Int(express)].has_order
+  @report.trains[Int(express)].has_order = is_given
+  @requests.push(:order(express, is_given))
+}
 
 pub fn set_pace(wanted: Pace) { @pace = wanted }
 
@@ -89,49 +86,48 @@ pub fn open(wanted: Sheet) { @sheet = wanted }
 
 pub fn close() { @sheet = none }
 
-// A browser may take its GPU away, as after a long sleep, and then have none for a while.
-task find_gpu {
-  loop {
-    @has_gpu = await gpu.start()
-    if @has_gpu == true {
-      await gpu.lost()
-      @has_gpu = none
-      @gpus_lost += 1
-    }
-
-    await sleep(2s)
-  }
-}
-
 // The world belongs to this task, and outlives any one GPU.
 task play {
-  var world = World(1, planning.current)
-  var painter: MapPainter? = none, losses_seen = 0, followed: Size? = none
+  var world = World(1, planning.current), painter: MapPainter? = none
   @report = Report.of(world.railway)
-  var last_frame = await Window.next_frame(), last_report = 0.0
+  var last_frame = await Window.next_frame()
   loop {
     now = await Window.next_frame()
 
     // A hidden tab gets no frames, so the gap is limited.
     seconds = min(now - last_frame, 250.0) / 1000.0
     last_frame = now
-    if replace(edit losses_seen, @gpus_lost) != @gpus_lost { painter = none }
-    if @has_gpu != true { continue }
+    if device.has_gpu != true { continue }
 
-    world.adopt(planning.current)
-    world.set_orders(@orders)
-    world.watch(planning.chosen)
-    if replace(edit followed, @luck) != @luck { world.follow(@luck) }
+    steer(edit world)
     if @sheet is none { world.advance(seconds * @pace.rate) }
-
-    // When an order ends, the figures change with it, so the button never names a net that's gone.
-    if now - last_report >= report_interval_ms or world.orders() != @orders {
-      (@report, @diary, last_report) = (Report.of(world.railway), world.diary, now)
-      @orders = world.orders()
-    }
-
-    if painter is none { painter = MapPainter() }
+    update_report(world, now)
+    device.renew(edit painter)
     if edit painter is some(map) { draw(world, edit map) }
+  }
+}
+
+// Hands the world all that the person has done since the last frame.
+fn steer(edit world: World) {
+  world.adopt(planning.current)
+  world.watch(planning.chosen)
+  for request in @requests {
+    match request {
+      :order(express, is_given) => world.set_order(express, is_given)
+      :follow(luck) => world.follow(luck)
+    }
+  }
+
+  @requests.clear()
+}
+
+// An order that has ended is reported at once, so the button never names a net that's gone.
+fn update_report(world: World, now: F64) {
+  has_order_ended =
+    @report.trains.any(shown => shown.has_order != world.railway.train(shown.express).has_order)
+
+  if has_order_ended or now - @reported_at >= report_interval_ms {
+    (@report, @diary, @reported_at) = (Report.of(world.railway), world.diary, now)
   }
 }
 
