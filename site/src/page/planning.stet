@@ -4,7 +4,7 @@ import extra/undo
 import widgets/toasts
 import ../rules/country { Town }
 import ../rules/network { Network }
-import ../rules/plan { Change, Plan }
+import ../rules/plan { Change, Plan, Refusal }
 import ../rules/route { Express }
 import ../rules/train { Clerks }
 
@@ -34,18 +34,28 @@ fn forget_steps() {
   @history.clear()
 }
 
-// Saves the plan, as one step to undo.
-fn step_to(plan: Plan) {
-  if plan != @current { @history.record(@current) }
-  @saved.set(plan)
-}
-
 // The plan as it would be after this change.
 fn changed(express: Express, wanted: Change) -> Plan {
   var plan = copy @current
   plan.change(express, wanted)
   plan
 }
+
+// Ends any stroke, and saves a revised plan as one step to undo. Returns false if it's refused.
+fn take_step(revise: fn(edit Plan) fails Refusal) -> Bool {
+  end_stroke()
+  var plan = copy @current
+  _ = revise(edit plan) catch refusal {
+    show_refusal(refusal)
+    return false
+  }
+
+  if plan != @current { @history.record(@current) }
+  @saved.set(plan)
+  true
+}
+
+fn show_refusal(refusal: Refusal) { toasts.show(refusal.reason, kind: :warning) }
 
 // The network that sending the chosen train to this town would make, if it would have a new stop.
 pub fn network_with_stop(town: Town) -> Network? {
@@ -59,30 +69,13 @@ pub fn choose(express: Express) {
 }
 
 pub fn change(express: Express, wanted: Change) {
-  end_stroke()
-  _ = step_to(changed(express, wanted)) catch refusal {
-    toasts.show(refusal.reason, kind: :warning)
-    return
-  }
-
-  if wanted is :add(town) | :lay(_, town) { warn_if_bare(express, town) }
+  is_made = take_step((edit plan) => plan.change(express, wanted))
+  if is_made and wanted is :add(town) | :lay(_, town) { warn_if_bare(express, town) }
 }
 
-pub fn staff(clerks: Clerks) {
-  end_stroke()
-  var plan = copy @current
-  _ = plan.staff(@chosen, clerks) catch refusal {
-    toasts.show(refusal.reason, kind: :warning)
-    return
-  }
+pub fn staff(clerks: Clerks) { _ = take_step((edit plan) => plan.staff(@chosen, clerks)) }
 
-  step_to(plan)
-}
-
-pub fn start_over() {
-  end_stroke()
-  step_to(Plan())
-}
+pub fn start_over() { _ = take_step((edit plan) => plan = Plan()) }
 
 pub fn undo_change() {
   end_stroke()
@@ -114,7 +107,7 @@ pub fn draw_to(town: Town) {
   _ = @saved.set(changed(@chosen, :lay(end, town))) catch refusal {
     // Sweeping over a town that the route already has is no mistake.
     if refusal != :already_there {
-      toasts.show(refusal.reason, kind: :warning)
+      show_refusal(refusal)
       end_stroke()
     }
 
