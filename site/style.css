@@ -8,10 +8,15 @@
   --sidebar: 17rem;
   --night: #080c18;
   --panel: #0c1120;
+  --veil: color-mix(in srgb, var(--panel) 69%, transparent);
+  --raised: #1b243e;
   --rule: #222b44;
   --gold: #f3c271;
+  --brass: #8a6d3a;
   --cream: #efe6d0;
   --dim: #93a0bd;
+  --bright: #fff;
+  --ink: #000;
 }
 
 /* The look's own grays are tinted to match the night. */
@@ -19,8 +24,8 @@ main {
   --background: var(--panel);
   --card: var(--panel);
   --popover: #151d33;
-  --muted: #1b243e;
-  --secondary: #1b243e;
+  --muted: var(--raised);
+  --secondary: var(--raised);
   --accent: #253052;
   --border: var(--rule);
 }
@@ -75,7 +80,7 @@ small { color: var(--dim); }
   line-height: 1.3;
 }
 .trains button:hover { background: #131a2e; }
-.trains button[aria-pressed=true] { background: #1b243e; }
+.trains button[aria-pressed=true] { background: var(--raised); }
 .trains b { font: 0.95rem/1.3 var(--font-heading); }
 .trains .number { color: var(--cream); }
 .trains small { grid-column: 1 / -1; font-size: 0.75rem; }
@@ -86,10 +91,10 @@ small { color: var(--dim); }
   display: grid;
   gap: 0.25rem;
   padding: 0.5rem 0.6rem;
-  border: 1px solid #8a6d3a;
+  border: 1px solid var(--brass);
   border-radius: var(--radius);
   font-size: 0.78rem;
-  background: #f3c2710f;
+  background: color-mix(in srgb, var(--gold) 5.9%, transparent);
 }
 .letter header { display: flex; align-items: center; justify-content: space-between; }
 .letter h2 { font-size: 0.95rem; color: var(--gold); }
@@ -110,10 +115,10 @@ button.toggle {
   font-size: 0.75rem;
   color: var(--dim);
 }
-button.toggle[aria-pressed=true] { border: 1px solid #8a6d3a; color: var(--gold); background: #f3c2711a; }
+button.toggle[aria-pressed=true] { border: 1px solid var(--brass); color: var(--gold); background: color-mix(in srgb, var(--gold) 10.2%, transparent); }
 button.unload[aria-pressed=true] { border-color: var(--gold); color: var(--night); background: var(--gold); }
 button.remove { display: grid; padding: 0.25rem; color: var(--dim); }
-button.toggle:hover, button.remove:hover { color: #fff; }
+button.toggle:hover, button.remove:hover { color: var(--bright); }
 
 /* The map */
 .map { position: relative; overflow: clip; }
@@ -127,11 +132,11 @@ button.toggle:hover, button.remove:hover { color: #fff; }
   font: 11.5px/1.2 var(--font-heading);
   letter-spacing: 0.04em;
   color: #b9c4dc;
-  text-shadow: 0 0 3px #000, 0 1px 2px #000;
+  text-shadow: 0 0 3px var(--ink), 0 1px 2px var(--ink);
   white-space: nowrap;
   cursor: inherit;
 }
-.town-name:hover { color: #fff; }
+.town-name:hover { color: var(--bright); }
 .town-name.city { font-size: 12px; text-transform: uppercase; letter-spacing: 0.12em; color: #e4e9f5; }
 .hint {
   position: absolute;
@@ -141,7 +146,7 @@ button.toggle:hover, button.remove:hover { color: #fff; }
   font: italic 0.8rem/1.35 var(--font-heading);
   padding: 0.15rem 0.5rem;
   border-radius: var(--radius);
-  background: #0c1120b0;
+  background: var(--veil);
   pointer-events: none;
 }
 .map-card {
@@ -153,15 +158,12 @@ button.toggle:hover, button.remove:hover { color: #fff; }
   border: 1px solid var(--rule);
   border-radius: var(--radius);
   font-size: 0.8rem;
-  background: #0c1120e6;
+  background: color-mix(in srgb, var(--panel) 90.2%, transparent);
 }
 .map-card p { margin: 0; }
 .map-card header { display: flex; align-items: center; justify-content: space-between; }
 .town-card { inset: 0.5rem 0.5rem auto auto; max-height: calc(100% - 1rem); overflow-y: auto; }
 .town-card.left { inset: 0.5rem auto auto 0.5rem; }
-@media (width > 760px) and (height > 500px) {
-  .map:has(.town-card.left) .hint { inset: 0.3rem 0.3rem auto auto; }
-}
 .backlogs { margin: 0; padding: 0 0 0 0.5rem; border-left: 2px dashed var(--rule); list-style: none; line-height: 1.35; }
 .backlogs li { margin: 0; }
 .promise { color: #9fe3b8; }
@@ -223,7 +225,7 @@ dialog h3 { margin: 0; font: 1.05rem/1.3 var(--font-heading); }
 .hole-label .plate { width: 100%; border-radius: 2px; background: currentColor; animation: relabel 0.9s; }
 .hole-label span { margin-top: 0.3em; font-size: 1.5em; line-height: 1.2; color: var(--cream); }
 .hole-label span:not(:empty) { padding: 0 0.35em; border-radius: 1em; background: #170c05cc; }
-@keyframes relabel { from { box-shadow: 0 0 14px 5px #fff; scale: 1.25; } }
+@keyframes relabel { from { box-shadow: 0 0 14px 5px var(--bright); scale: 1.25; } }
 .caption {
   position: absolute;
   inset: 0.2rem auto auto 0.4rem;
@@ -232,7 +234,12 @@ dialog h3 { margin: 0; font: 1.05rem/1.3 var(--font-heading); }
   border-radius: 0.6rem;
   font-size: clamp(0.7rem, 1.2vw, 0.8rem);
   line-height: 1.25;
-  background: #0c1120b0;
+  background: var(--veil);
+}
+
+/* In a large window, the hint makes way for a card that opens at the left. */
+@media (width > 760px) and (height > 500px) {
+  .map:has(.town-card.left) .hint { inset: 0.3rem 0.3rem auto auto; }
 }
 
 /* A phone, whichever way up. The map takes every swipe, so it never fills the window, and it's too
