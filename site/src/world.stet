@@ -8,7 +8,7 @@ import ./rules/plan { Plan }
 import ./rules/railway { Railway }
 import ./rules/route { Express }
 
-const ticks_per_second = 60.0
+pub const ticks_per_second = 60.0
 
 // The world opens at half past ten, when the clerks are already at work.
 const opening_ticks = 900

@@ -1,4 +1,5 @@
 // The colors that tell one train or one town from another, in the pictures and on the page.
+import colors as css
 import math { tau }
 import shading { Rgb, cos, rgb, srgb }
 import ../rules/country { Town }
@@ -22,8 +23,10 @@ pub fn envelope_color(address: Town) -> Rgb {
   (rgb(cos(hue), cos(hue - tau / 3), cos(hue + tau / 3)) * 0.29 + 0.69).map(level => level * level)
 }
 
-// The color's red, green and blue, from 0 to 255, as CSS takes them.
-pub fn to_bytes(color: Rgb) -> (Int, Int, Int) {
+// The color as a style on the page takes it.
+pub fn to_css(color: Rgb) -> css.Color {
   level = color.to_srgb() * 255
-  (level.r.to_int_clamped(), level.g.to_int_clamped(), level.b.to_int_clamped())
+  css.rgb(to_byte(level.r), to_byte(level.g), to_byte(level.b))
 }
+
+fn to_byte(level: F32) -> u8 { u8(level.to_int_clamped(0, 255)) }

@@ -4,7 +4,7 @@ import shading { Vec2 }
 import ../art/colors { livery }
 import ../art/film
 import ../art/sketch { Sketch }
-import ../world { World }
+import ../world { World, ticks_per_second }
 import ./backdrop
 import ./carriage
 import ./engine
@@ -15,7 +15,7 @@ pub fn draw(canvas: HTMLCanvasElement, screen: Vec2, world: World) {
   express = world.bustle.express
   sky = world.sky()
   is_running = world.railway.network.route(express).is_running()
-  travelled = if is_running { sky.seconds * 60 * feet_per_tick } else { 0 }
+  travelled = if is_running { sky.seconds * ticks_per_second * feet_per_tick } else { 0 }
   sightings = lineside.sightings(world.railway, express, F32(world.fraction))
   paint = livery(express) * (sky.light.g * 0.5 + 0.16)
 

@@ -5,7 +5,7 @@ import ../rules/country { Town }
 
 const country_middle = vec2(100, 51)
 const country_size = vec2(216, 112)
-pub const closest_zoom: F32 = 5
+const closest_zoom: F32 = 5
 
 // At a `zoom` of 1 the whole country just fits the screen.
 pub data Lens { screen: Vec2 = vec2(1, 1), center: Vec2 = country_middle, zoom: F32 = 1 }

@@ -5,7 +5,7 @@ import graphics { RenderPass }
 import math { tau }
 import shading { Rgb, Vec2, direction, exp, fract, mix, random, rgb, smoothstep, sqrt, vec2 }
 import ../art/colors { envelope_color }
-import ../rules/country { Town }
+import ../rules/country { Town, town_count }
 import ../rules/mail { Mail }
 import ../rules/place { Place, place_count }
 import ../rules/railway { Railway }
@@ -63,7 +63,11 @@ fn behind_train(express: Express, railway: Railway, fraction: F32) -> Roost {
 pub data Mote { at: Vec2, color: Rgb, shine: F32 }
 
 // A letter's place and its address share one of the `words`, since all of them are sent to the GPU
-// for each frame.
+// for each frame. The address takes the lowest byte.
+const address_span = 256
+
+expect town_count <= address_span
+
 pub type Motes {
   motes: gpu.Buffer<Mote>,
   colors: gpu.Buffer<Rgb>,
@@ -82,7 +86,7 @@ pub fn Motes.new(count: Size) -> Motes {
 
 fn pack(edit words: List<u32>, mail: Mail) {
   for letter, envelope in mail.envelopes {
-    words[letter] = u32(mail.places[letter] * 256 + Int(envelope.address))
+    words[letter] = u32(mail.places[letter] * address_span + Int(envelope.address))
   }
 }
 
@@ -98,7 +102,7 @@ pub fn Motes.fly(edit self, railway: Railway, fraction: F32, seconds: F32, now: 
   step: F32 = if replace(edit @is_placed, true) { seconds } else { 1000 }
   @motes.each((letter, edit mote) => {
     word = words.items()[letter]
-    roost = roosts.items()[word / 256]
+    roost = roosts.items()[word / address_span]
 
     // Some letters lag more than others and stray further, which draws a crowd out into a plume.
     lag = 0.15 + random(letter *% 3 +% 2)
@@ -110,7 +114,7 @@ pub fn Motes.fly(edit self, railway: Railway, fraction: F32, seconds: F32, now: 
     movement = smoothstep(0.5, 3, (goal - mote.at).length())
     twinkle = 0.6 + fract(random(letter) + now * 0.05).powi(40) * 9
     mote.shine = mix(roost.resting * twinkle, 0.3, movement)
-    mote.color = moonlit.mix(@colors.items()[word % 256], 0.2 + movement * 0.8)
+    mote.color = moonlit.mix(@colors.items()[word % address_span], 0.2 + movement * 0.8)
   })
 }
 

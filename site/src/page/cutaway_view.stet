@@ -1,7 +1,7 @@
 // The cutaway's canvas, with the labels of its pigeonholes.
 import browser
 import shading { rgb, vec2 }
-import ../art/colors { envelope_color, to_bytes }
+import ../art/colors { envelope_color, to_css }
 import ../cutaway/stage
 import ../rules/train { Exchange }
 import ./device
@@ -36,12 +36,12 @@ fn title_of(hole: HoleReport) -> Str {
 view HoleLabel(column: Int, hole: HoleReport) {
   live at = stage.to_pixels(stage.hole_center(column) - vec2(0, 6.2), state.cutaway_size)
   live foot = state.cutaway_size.y / stage.camera(state.cutaway_size).size.y
-  live tint = to_bytes(hole.town.map(envelope_color) else rgb(0.5, 0.42, 0.3))
+  live tint = to_css(hole.town.map(envelope_color) else rgb(0.5, 0.42, 0.3))
 
   <div class="hole-label" style.left="{@at.x}px" style.top="{@at.y}px" style.font-size="{@foot}px">
     // A new label is a new element, so that it flashes as it goes up.
     for title in [title_of(hole)] {
-      <div class="plate" style.color="rgb({@tint.0} {@tint.1} {@tint.2})"><b>{title}</b></div>
+      <div class="plate" style.color={@tint}><b>{title}</b></div>
     }
     <span class="number">
       if hole.letters > 0 { {hole.letters.with_commas()} }

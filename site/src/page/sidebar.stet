@@ -1,6 +1,6 @@
 // The column beside the map: the clock, the night's tally and the list of trains.
 import icons { Icon }
-import ../art/colors { livery, to_bytes }
+import ../art/colors { livery, to_css }
 import ../rules/railway { letter_count }
 import ./letter_card { LetterCorner }
 import ./planning
@@ -96,7 +96,7 @@ expect missed_warning(1) == "1 missed its drop"
 expect missed_warning(1795) == "1,795 missed their drop"
 
 view TrainButton(train: TrainReport) {
-  live tint = to_bytes(livery(train.express))
+  live tint = to_css(livery(train.express))
   live missed = train.last_exchange?.missed else 0
   live status: HtmlName = "status-{train.express.name}"
 
@@ -106,7 +106,7 @@ view TrainButton(train: TrainReport) {
     aria-label={train.express.title}
     aria-describedby="load-{train.express.name} status-{train.express.name}"
     aria-pressed={planning.chosen == train.express}
-    style.color="rgb({@tint.0} {@tint.1} {@tint.2})"
+    style.color={@tint}
     on.click={planning.choose(train.express)}
   >
     <b>{train.express.title}</b>

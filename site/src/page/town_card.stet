@@ -1,6 +1,6 @@
 // A card about one town: how its mail is doing, and which trains serve it.
 import icons { Icon }
-import ../art/colors { livery, to_bytes }
+import ../art/colors { livery, to_css }
 import ../rules/census { Backlog }
 import ../rules/country { Town }
 import ../rules/route { Express, Stop }
@@ -102,10 +102,8 @@ view RunOn(town: Town) {
 }
 
 view Service(express: Express, stop: Stop) {
-  live tint = to_bytes(livery(express))
-
   <li>
-    <span style.color="rgb({@tint.0} {@tint.1} {@tint.2})">{express.title}</span>
+    <span style.color={to_css(livery(express))}>{express.title}</span>
     <StopControls express={express} stop={stop}/>
   </li>
 }
