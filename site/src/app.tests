@@ -485,3 +485,21 @@ test "the keyboard can zoom the map, move it and draw a route in any order" {
   tab.press("0")
   expect tab.bounding_box(name).x == before
 }
+
+test "the example in README.md works as it's written" {
+  set_time_limit(15m)
+  tab = open_page()
+  expect tab.has_text(css(".hint"), "27,594 letters have no way home, 3,640 of them in Wexcombe.")
+  tab.click(name_of(:wexcombe))
+  wait(5s)
+  expect tab.is_visible("A stop here would give 6,626 letters a way home.")
+  tab.click("Send the Highlander here")
+  wait(5s)
+  expect tab.has_text(css(".hint"), "20,968 letters have no way home, 3,406 of them in Dovering.")
+
+  tab.reload()
+  wait(1s)
+  tab.click("Fast forward")
+  wait(57s)
+  expect tab.texts(css(".morning p"))[0] == "66,975 of 100,000 letters arrived by six."
+}
